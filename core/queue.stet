@@ -1,0 +1,136 @@
+// Decides whose output is shown next. It treats that output as plain bytes, and leaves how it looks
+// to the screen.
+
+// Names a job. A sequencer never gives out the same id twice.
+pub type JobId = distinct Int
+
+// How a job's process ended. Anything but code 0 is a failure.
+pub type Exit = code(i32) | signal(i32)
+
+// Why a call was refused. A call that's refused changes nothing.
+pub type Refusal =
+  // The job was never added, or has ended and been shown.
+  | unknown_job
+  | already_closed
+  | already_exited
+
+pub Refusal is Shown {
+  fn text(self) -> Text {
+    match self {
+      :unknown_job => "the job was never added, or has ended"
+      :already_closed => "the job's output was already closed"
+      :already_exited => "the job's exit status was already reported"
+    }
+  }
+}
+
+// Output that's to be shown now. If it has an ending, it's the job's last.
+pub data Turn { job: JobId, text: List<u8>, ending: Exit? }
+
+pub data Job {
+  buffer: List<u8> = [],
+  is_open: Bool = true,
+  exit: Exit? = none,
+  // A job has a ticket while it has something to show. An earlier ticket has waited longer.
+  ticket: Size? = none,
+}
+
+fn Job.has_failed(self) -> Bool { @exit is some(exit) and exit != :code(0) }
+
+// A process can exit while its pipe still holds text, so a job ends only when both are done.
+fn Job.ending(self) -> Exit? {
+  if @is_open { none } else { @exit }
+}
+
+// Puts the job in line, unless it already has a place.
+fn Job.wait(edit self, edit next_ticket: Size) {
+  if @ticket is not none { return }
+  @ticket = next_ticket
+  next_ticket += 1
+}
+
+// What a waiting job is judged by when the floor is free.
+type Rank { has_failed: Bool, buffered: Size, ticket: Size }
+
+fn Rank.beats(self, other: Rank) -> Bool {
+  if @has_failed != other.has_failed { return @has_failed }
+  if @buffered != other.buffered { return @buffered > other.buffered }
+  @ticket < other.ticket
+}
+
+pub type Queue {
+  pub readonly jobs: Map<JobId, Job> = Map(),
+  // The job that has the floor.
+  pub readonly live: JobId? = none,
+  next_id: Size = 0,
+  next_ticket: Size = 0,
+}
+
+pub fn Queue.new() -> Queue { Queue {} }
+
+pub fn Queue.add_job(edit self) -> JobId {
+  id = JobId(@next_id)
+  @next_id += 1
+  @jobs[id] = Job {}
+  id
+}
+
+pub fn Queue.push(edit self, id: JobId, bytes: [u8]) {
+  edit job = @jobs.get(id) else fail Refusal.unknown_job
+  if not job.is_open { fail Refusal.already_closed }
+  if bytes.is_empty() { return }
+
+  job.buffer.extend(bytes)
+  job.wait(edit @next_ticket)
+}
+
+pub fn Queue.close_output(edit self, id: JobId) {
+  edit job = @jobs.get(id) else fail Refusal.unknown_job
+  if not job.is_open { fail Refusal.already_closed }
+
+  job.is_open = false
+  if job.exit is not none { job.wait(edit @next_ticket) }
+}
+
+pub fn Queue.report_exit(edit self, id: JobId, exit: Exit) {
+  edit job = @jobs.get(id) else fail Refusal.unknown_job
+  if job.exit is not none { fail Refusal.already_exited }
+
+  job.exit = exit
+
+  // A failure gets in line at once, though its explanation may still be in the pipe.
+  if job.has_failed() or not job.is_open { job.wait(edit @next_ticket) }
+}
+
+// Frees the floor. The job that had it gets in line again when it has more to show.
+pub fn Queue.pass_floor(edit self) { @live = none }
+
+// Takes what's to be shown next, or returns none if everything has to wait.
+pub fn Queue.next_turn(edit self) -> Turn? {
+  id = try (@live else @successor())
+  edit job = @jobs.get(id) else panic("the floor only goes to a job that's in the queue")
+  if job.ticket is none { return none }
+
+  job.ticket = none
+  turn = Turn { job: id, text: replace(edit job.buffer, []), ending: job.ending() }
+  if turn.ending is none {
+    @live = id
+  } else {
+    @jobs.swap_remove(id)
+    @live = none
+  }
+
+  turn
+}
+
+fn Queue.successor(self) -> JobId? {
+  var best: (JobId, Rank)? = none
+  for id, job in @jobs {
+    ticket = job.ticket else continue
+    rank = Rank { has_failed: job.has_failed(), buffered: job.buffer.size, ticket }
+    if best is some((_, leader)) and not rank.beats(leader) { continue }
+    best = (id, rank)
+  }
+
+  (try best).0
+}
