@@ -9,3 +9,4 @@ import ./core/queue
 pub type JobId = queue.JobId
 pub type Exit = queue.Exit
 pub type Refusal = queue.Refusal
+pub type Buffering = queue.Buffering

@@ -13,6 +13,8 @@ pub type Refusal =
   | unknown_job
   | already_closed
   | already_exited
+  // The bytes don't fit in the job's buffer, which has room for this many.
+  | no_room(Size)
 
 pub Refusal is Shown {
   fn text(self) -> Text {
@@ -20,9 +22,18 @@ pub Refusal is Shown {
       :unknown_job => "the job was never added, or has ended"
       :already_closed => "the job's output was already closed"
       :already_exited => "the job's exit status was already reported"
+      :no_room(room) => "the job's buffer only has room for {room.with_noun("byte", "bytes")}"
     }
   }
 }
+
+// How much a job may buffer, in bytes.
+pub data Buffering {
+  // The most that one job's buffer holds.
+  capacity: Size,
+  // The most that the tool pushes at once. A pipe is paused when that much would no longer fit.
+  read_size: Size,
+} where 1 <= read_size <= capacity, "read_size must be from 1 to capacity"
 
 // Output that's to be shown now. If it has an ending, it's the job's last.
 pub data Turn { job: JobId, text: List<u8>, ending: Exit? }
@@ -59,6 +70,7 @@ fn Rank.beats(self, other: Rank) -> Bool {
 }
 
 pub type Queue {
+  pub readonly buffering: Buffering,
   pub readonly jobs: Map<JobId, Job> = Map(),
   // The job that has the floor.
   pub readonly live: JobId? = none,
@@ -66,7 +78,7 @@ pub type Queue {
   next_ticket: Size = 0,
 }
 
-pub fn Queue.new() -> Queue { Queue {} }
+pub fn Queue.new(buffering: Buffering) -> Queue { Queue { buffering } }
 
 pub fn Queue.add_job(edit self) -> JobId {
   id = JobId(@next_id)
@@ -78,10 +90,18 @@ pub fn Queue.add_job(edit self) -> JobId {
 pub fn Queue.push(edit self, id: JobId, bytes: [u8]) {
   edit job = @jobs.get(id) else fail Refusal.unknown_job
   if not job.is_open { fail Refusal.already_closed }
+  room = @buffering.capacity - job.buffer.size
+  if bytes.size > room { fail Refusal.no_room(room) }
   if bytes.is_empty() { return }
 
   job.buffer.extend(bytes)
   job.wait(edit @next_ticket)
+}
+
+// Returns true if the job's pipe is open, and one more read of it might not fit.
+pub fn Queue.is_paused(self, id: JobId) -> Bool {
+  job = @jobs.get(id) else return false
+  job.is_open and @buffering.capacity - job.buffer.size < @buffering.read_size
 }
 
 pub fn Queue.close_output(edit self, id: JobId) {

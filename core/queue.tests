@@ -1,6 +1,8 @@
+const small = Buffering { capacity: 16, read_size: 4 }
+
 // Returns a queue in which the first of `count` jobs has the floor.
 fn busy_queue(count: Size) -> (Queue, List<JobId>) {
-  var queue = Queue.new(), ids = List<JobId>()
+  var queue = Queue.new(small), ids = List<JobId>()
   for _ in 0..count { ids.push(queue.add_job()) }
   queue.push(ids[0], "live")
   _ = queue.next_turn()
@@ -20,7 +22,7 @@ fn Queue.speakers(edit self) -> List<JobId> {
 }
 
 test "the first job to speak keeps the floor until it ends" {
-  var queue = Queue.new()
+  var queue = Queue.new(small)
   (a, b) = (queue.add_job(), queue.add_job())
   queue.push(b, "one")
   expect queue.next_turn() == Turn { job: b, text: copy "one".bytes, ending: none }
@@ -67,7 +69,7 @@ test "a failed job whose pipe is unread still goes before a successful one" {
 }
 
 test "a job with nothing to show doesn't take the floor" {
-  var queue = Queue.new()
+  var queue = Queue.new(small)
   (a, b) = (queue.add_job(), queue.add_job())
   queue.push(a, "")
   queue.close_output(a)
@@ -101,4 +103,24 @@ test "calls out of order are refused" {
     expect queue.close_output(id) fails :unknown_job
     expect queue.report_exit(id, :code(0)) fails :unknown_job
   }
+}
+
+test "a pipe is paused from when a read might not fit until its job has the floor" {
+  var (queue, ids) = busy_queue(2)
+  queue.push(ids[1], "x".repeat(12))
+  expect not queue.is_paused(ids[1])
+  queue.push(ids[1], "x")
+  expect queue.is_paused(ids[1])
+
+  queue.end(ids[0], :code(0))
+  expect queue.speakers() == ids
+  expect not queue.is_paused(ids[1])
+}
+
+test "a push that doesn't fit is refused whole" {
+  var (queue, ids) = busy_queue(2)
+  queue.push(ids[1], "x".repeat(13))
+  expect queue.push(ids[1], "four") fails :no_room(3)
+  queue.push(ids[1], "end")
+  expect queue.jobs[ids[1]].buffer == "xxxxxxxxxxxxxend".bytes
 }
