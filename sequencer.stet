@@ -1,12 +1,92 @@
-// Turns the simultaneous output of many jobs into one readable stream.
+// Turns the simultaneous output of many jobs into one readable stream. One job has the floor and is
+// shown live, while the others wait in bounded buffers. The tool that calls this keeps the
+// processes, the pipes and the clock.
 
 pub module
 
+// A panic would lose every job's buffered text, so a release has to prove each index and sum.
 must only panic explicitly
 
-import ./core/queue
+import ./core/queue { Queue }
+import ./core/screen { Screen }
 
 pub type JobId = queue.JobId
 pub type Exit = queue.Exit
 pub type Refusal = queue.Refusal
 pub type Buffering = queue.Buffering
+
+// What the tool has to do after a call.
+pub data Update {
+  // Write these bytes to the terminal or the log, after those of every earlier update.
+  text: List<u8> = [],
+  // Stop reading this job's pipe, until a later update resumes it.
+  stop_reading: JobId? = none,
+  // Start reading this job's pipe again.
+  resume_reading: JobId? = none,
+}
+
+// The jobs that write to one terminal or log.
+pub unique type Sequencer { queue: Queue, screen: Screen }
+
+export fn Sequencer.new(buffering: Buffering) -> Sequencer {
+  Sequencer { queue: Queue.new(buffering), screen: Screen.new() }
+}
+
+// Adds a job, whose labels will show `name`. A job can be added at any time.
+export fn Sequencer.add_job(edit self, name: Str) -> JobId {
+  id = @queue.add_job()
+  @screen.add_job(id, name)
+  id
+}
+
+// Takes the next bytes of a job's output, which may be cut anywhere. There's always room for
+// `read_size` of them, unless the job is paused.
+export fn Sequencer.push(edit self, job: JobId, bytes: [u8]) -> Update fails Refusal {
+  was_paused = @queue.is_paused(job)
+  @queue.push(job, bytes)
+
+  // A push never takes the floor from another job, so it has no pipe to resume.
+  text = show_turns(edit @queue, edit @screen).text
+  Update { text, stop_reading: if @queue.is_paused(job) and not was_paused { job } else { none } }
+}
+
+// Says that a job's pipe has reached its end. The job ends once it has exited too.
+export fn Sequencer.close_output(edit self, job: JobId) -> Update fails Refusal {
+  @queue.close_output(job)
+  show_turns(edit @queue, edit @screen)
+}
+
+// Says how a job's process ended. Call this as soon as it's known, even if the pipe is paused or
+// has more to read, so that a failure is shown early. The job ends once its output is closed too.
+export fn Sequencer.report_exit(edit self, job: JobId, exit: Exit) -> Update fails Refusal {
+  @queue.report_exit(job, exit)
+  show_turns(edit @queue, edit @screen)
+}
+
+// Ends the live job's turn early, as when it has gone quiet or may be waiting for a paused job. If
+// no job is waiting, the floor goes to the next one that has something to show.
+export fn Sequencer.pass_floor(edit self) -> Update {
+  @queue.pass_floor()
+  show_turns(edit @queue, edit @screen)
+}
+
+// Returns the job that has the floor.
+export fn Sequencer.live_job(self) -> JobId? { @queue.live }
+
+// Returns true if the tool shouldn't be reading this job's pipe for now.
+export fn Sequencer.is_paused(self, job: JobId) -> Bool { @queue.is_paused(job) }
+
+// Returns true if every job has ended and been shown.
+export fn Sequencer.is_done(self) -> Bool { @queue.jobs.is_empty() }
+
+// Shows all that's due. Only the last turn can be of a job whose pipe is open, since that job keeps
+// the floor, so there's at most one pipe to resume.
+fn show_turns(edit jobs: Queue, edit display: Screen) -> Update {
+  var update = Update {}
+  while jobs.next_turn() is some(turn) {
+    display.show(turn, edit update.text)
+    if turn.was_paused { update.resume_reading = turn.job }
+  }
+
+  update
+}

@@ -36,7 +36,7 @@ pub data Buffering {
 } where 1 <= read_size <= capacity, "read_size must be from 1 to capacity"
 
 // Output that's to be shown now. If it has an ending, it's the job's last.
-pub data Turn { job: JobId, text: List<u8>, ending: Exit? }
+pub data Turn { job: JobId, text: List<u8>, ending: Exit?, was_paused: Bool = false }
 
 pub data Job {
   buffer: List<u8> = [],
@@ -128,11 +128,12 @@ pub fn Queue.pass_floor(edit self) { @live = none }
 // Takes what's to be shown next, or returns none if everything has to wait.
 pub fn Queue.next_turn(edit self) -> Turn? {
   id = try (@live else @successor())
+  was_paused = @is_paused(id)
   edit job = @jobs.get(id) else panic("the floor only goes to a job that's in the queue")
   if job.ticket is none { return none }
 
   job.ticket = none
-  turn = Turn { job: id, text: replace(edit job.buffer, []), ending: job.ending() }
+  turn = Turn { job: id, text: replace(edit job.buffer, []), ending: job.ending(), was_paused }
   if turn.ending is none {
     @live = id
   } else {

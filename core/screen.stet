@@ -1,0 +1,65 @@
+// Writes turns as one stream, with a label wherever the job changes.
+
+import printf
+import ./queue { Exit, JobId, Turn }
+
+// What the screen remembers of a job that hasn't ended.
+type Speaker { name: Text, has_spoken: Bool = false }
+
+pub type Screen {
+  speakers: Map<JobId, Speaker> = Map(),
+  // The job whose label was written last, unless it has ended.
+  current: JobId? = none,
+  is_mid_line: Bool = false,
+}
+
+pub fn Screen.new() -> Screen { Screen {} }
+
+pub fn Screen.add_job(edit self, id: JobId, name: Str) {
+  // A name is often a command line, and a line break or an escape in it would spoil its labels.
+  @speakers[id] = Speaker { name: printf.replace_control_chars(name) }
+}
+
+fn Screen.speaker(self, id: JobId) -> edit Speaker {
+  @speakers.get(id) else panic("the screen has every job that's in the queue")
+}
+
+// Appends a turn to `out`.
+pub fn Screen.show(edit self, turn: Turn, edit out: List<u8>) {
+  // A job that ends with nothing more to say only needs its status line.
+  if not turn.text.is_empty() or turn.ending is none {
+    @switch_to(turn.job, edit out)
+    out.extend(turn.text)
+    if turn.text.last() is some(last) { @is_mid_line = last != '\n' }
+  }
+
+  exit = turn.ending else return
+  @leave_current(edit out)
+  out.extend("<== {@speaker(turn.job).name}: {describe(exit)}\n")
+  @speakers.swap_remove(turn.job)
+}
+
+fn Screen.switch_to(edit self, id: JobId, edit out: List<u8>) {
+  if @current == id { return }
+  @leave_current(edit out)
+
+  edit speaker = @speaker(id)
+  out.extend("==> {speaker.name}{if speaker.has_spoken { " (continued)" } else { "" }}\n")
+  speaker.has_spoken = true
+  @current = id
+}
+
+// Leaves the cursor at the start of an empty line.
+fn Screen.leave_current(edit self, edit out: List<u8>) {
+  if @is_mid_line { out.push('\n') }
+  @is_mid_line = false
+  @current = none
+}
+
+fn describe(exit: Exit) -> Text {
+  match exit {
+    :code(0) => "ok"
+    :code(code) => "failed with exit code {code}"
+    :signal(signal) => "killed by signal {signal}"
+  }
+}

@@ -1,0 +1,73 @@
+const roomy = Buffering { capacity: 1000, read_size: 100 }
+
+fn Update.shown(self) -> Text { @text.utf8_lossy() }
+
+fn Sequencer.end(edit self, job: JobId, exit: Exit = :code(0)) -> Text {
+  @close_output(job).shown() + @report_exit(job, exit).shown()
+}
+
+test "one job is live, and the others follow it with failures first" {
+  var jobs = Sequencer.new(roomy)
+  (app, docs, lint) = (jobs.add_job("app"), jobs.add_job("docs"), jobs.add_job("lint"))
+  expect jobs.push(app, "compil").shown() == "==> app\ncompil"
+  expect jobs.push(docs, "wrote 12 pages\n") == Update {}
+  expect jobs.push(lint, "bad\n") == Update {}
+  expect jobs.push(app, "ing\n").shown() == "ing\n"
+  expect jobs.end(docs) + jobs.end(lint, :code(2)) == ""
+  expect jobs.live_job() == app and not jobs.is_done()
+
+  expect jobs.end(app) == """
+    <== app: ok
+    ==> lint
+    bad
+    <== lint: failed with exit code 2
+    ==> docs
+    wrote 12 pages
+    <== docs: ok
+
+    """
+
+  expect jobs.live_job() is none and jobs.is_done()
+}
+
+test "a silent job has only a status line" {
+  var jobs = Sequencer.new(roomy)
+  expect jobs.end(jobs.add_job("link"), :signal(9)) == "<== link: killed by signal 9\n"
+}
+
+test "an unfinished line is ended before another job's label" {
+  var jobs = Sequencer.new(roomy)
+  (a, b) = (jobs.add_job("a"), jobs.add_job("b"))
+  _ = jobs.push(a, "50%\r")
+  _ = jobs.push(b, "no newline")
+  expect jobs.pass_floor().shown() == "\n==> b\nno newline"
+  _ = jobs.push(a, "100%\n")
+  expect jobs.end(b) == "\n<== b: ok\n==> a (continued)\n100%\n"
+}
+
+test "passing the floor to nobody doesn't break a line" {
+  var jobs = Sequencer.new(roomy)
+  a = jobs.add_job("a")
+  _ = jobs.push(a, "testing... ")
+  expect jobs.pass_floor() == Update {}
+  expect jobs.push(a, "ok\n").shown() == "ok\n"
+}
+
+test "a name can't break its line or set a color" {
+  var jobs = Sequencer.new(roomy)
+  expect jobs.end(jobs.add_job("é\n\u{1b}[31m")) == "<== é\u{fffd}\u{fffd}[31m: ok\n"
+}
+
+test "the tool is told once to stop reading a pipe, and once to resume" {
+  var jobs = Sequencer.new(Buffering { capacity: 8, read_size: 4 })
+  (a, b) = (jobs.add_job("a"), jobs.add_job("b"))
+  expect jobs.push(a, "1234567\n") == Update { text: copy "==> a\n1234567\n".bytes }
+  expect jobs.push(b, "1234") == Update {}
+  expect jobs.push(b, "5") == Update { stop_reading: b }
+  expect jobs.push(b, "6") == Update {}
+  expect jobs.push(b, "789") fails :no_room(2)
+  expect jobs.is_paused(b)
+
+  expect jobs.pass_floor() == Update { text: copy "==> b\n123456".bytes, resume_reading: b }
+  expect not jobs.is_paused(b)
+}
