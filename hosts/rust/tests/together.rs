@@ -1,0 +1,104 @@
+//! Runs the caller on real processes.
+
+use std::collections::HashMap;
+use std::{fs, path::Path, process::Command};
+
+/// Runs the jobs in an empty folder, and returns the exit code and the output.
+fn together(folder: &str, jobs: &[(&str, &str)]) -> (i32, String) {
+    let folder = Path::new(env!("CARGO_TARGET_TMPDIR")).join(folder);
+    if folder.exists() {
+        fs::remove_dir_all(&folder).unwrap();
+    }
+    fs::create_dir_all(&folder).unwrap();
+
+    // The time limit turns a deadlock into a failed test.
+    let output = Command::new("timeout")
+        .args(["60", env!("CARGO_BIN_EXE_together")])
+        .args(jobs.iter().flat_map(|&(name, command)| [name, command]))
+        .current_dir(folder)
+        .output()
+        .unwrap();
+    (
+        output.status.code().unwrap(),
+        String::from_utf8(output.stdout).unwrap(),
+    )
+}
+
+/// Sorts the stream back into each job's text. It leaves out line breaks, which a switch may add.
+fn text_by_job(stream: &str) -> HashMap<&str, String> {
+    let mut texts: HashMap<&str, String> = HashMap::new();
+    let mut current = None;
+    for line in stream.lines() {
+        if let Some(label) = line.strip_prefix("==> ") {
+            current = Some(label.trim_end_matches(" (continued)"));
+        } else if line.starts_with("<== ") {
+            current = None;
+        } else {
+            texts
+                .entry(current.expect("text follows a label"))
+                .or_default()
+                .push_str(line);
+        }
+    }
+    texts
+}
+
+fn numbers(prefix: &str, last: u32) -> String {
+    (1..=last).map(|n| format!("{prefix}{n}")).collect()
+}
+
+#[test]
+fn both_streams_and_the_exit_status_are_shown() {
+    let (code, stream) = together(
+        "streams",
+        &[("a", "printf 'one\\ntwo' >&2; printf ' three'; exit 3")],
+    );
+    assert_eq!(
+        (code, &*stream),
+        (1, "==> a\none\ntwo three\n<== a: failed with exit code 3\n")
+    );
+}
+
+#[test]
+fn a_signal_is_a_failure() {
+    assert_eq!(
+        together("signal", &[("a", "kill -9 $$")]),
+        (1, "<== a: killed by signal 9\n".into())
+    );
+}
+
+#[test]
+fn twelve_jobs_that_overfill_their_buffers_lose_nothing() {
+    let jobs: Vec<_> = ('a'..='l')
+        .map(|name| (name.to_string(), format!("seq 200000 | sed s/^/{name}/")))
+        .collect();
+    let jobs: Vec<_> = jobs
+        .iter()
+        .map(|(name, command)| (name.as_str(), command.as_str()))
+        .collect();
+    let (code, stream) = together("twelve", &jobs);
+    assert_eq!(code, 0);
+
+    let texts = text_by_job(&stream);
+    for (name, _) in jobs {
+        assert!(
+            texts[name] == numbers(name, 200_000),
+            "the text of {name} differs"
+        );
+        assert_eq!(stream.matches(&format!("<== {name}: ok\n")).count(), 1);
+    }
+}
+
+#[test]
+fn a_live_job_that_waits_for_a_paused_one_does_not_hang() {
+    let waiter = "echo waiting; touch started; until [ -e done ]; do printf .; sleep 0.1; done";
+    let worker = "until [ -e started ]; do sleep 0.1; done; seq 200000; touch done";
+    let (code, stream) = together("lock", &[("waiter", waiter), ("worker", worker)]);
+    assert_eq!(code, 0);
+    assert!(text_by_job(&stream)["worker"] == numbers("", 200_000));
+}
+
+#[test]
+fn no_jobs_is_a_usage_error() {
+    assert_eq!(together("usage", &[]), (2, String::new()));
+}
