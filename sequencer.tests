@@ -71,3 +71,14 @@ test "the tool is told once to stop reading a pipe, and once to resume" {
   expect jobs.pass_floor() == Update { text: copy "==> b\n123456".bytes, resume_reading: b }
   expect not jobs.is_paused(b)
 }
+
+test "a switch never splits a character, and what's held is shown at the end" {
+  var jobs = Sequencer.new(roomy)
+  (a, b) = (jobs.add_job("a"), jobs.add_job("b"))
+  expect jobs.push(a, "caf\u{e9}".bytes[..4]).shown() == "==> a\ncaf"
+  _ = jobs.push(b, "\u{1b}[3")
+  expect jobs.pass_floor().shown() == "\n==> b\n"
+  _ = jobs.push(a, "\u{e9}".bytes[1..])
+  expect jobs.pass_floor().shown() == "==> a (continued)\né"
+  expect jobs.end(b) + jobs.end(a) == "\n<== a: ok\n==> b (continued)\n^[[3\n<== b: ok\n"
+}

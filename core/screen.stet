@@ -2,22 +2,22 @@
 
 import printf
 import ./queue { Exit, JobId, Turn }
+import ./stream { Stream }
 
 // What the screen remembers of a job that hasn't ended.
-type Speaker { name: Text, has_spoken: Bool = false }
+type Speaker { name: Text, stream: Stream, has_spoken: Bool = false }
 
 pub type Screen {
   speakers: Map<JobId, Speaker> = Map(),
   // The job whose label was written last, unless it has ended.
   current: JobId? = none,
-  is_mid_line: Bool = false,
 }
 
 pub fn Screen.new() -> Screen { Screen {} }
 
 pub fn Screen.add_job(edit self, id: JobId, name: Str) {
   // A name is often a command line, and a line break or an escape in it would spoil its labels.
-  @speakers[id] = Speaker { name: printf.replace_control_chars(name) }
+  @speakers[id] = Speaker { name: printf.replace_control_chars(name), stream: Stream.new() }
 }
 
 fn Screen.speaker(self, id: JobId) -> edit Speaker {
@@ -27,10 +27,12 @@ fn Screen.speaker(self, id: JobId) -> edit Speaker {
 // Appends a turn to `out`.
 pub fn Screen.show(edit self, turn: Turn, edit out: List<u8>) {
   // A job that ends with nothing more to say only needs its status line.
-  if not turn.text.is_empty() or turn.ending is none {
+  has_text = not turn.text.is_empty() or @speaker(turn.job).stream.is_holding()
+  if has_text or turn.ending is none {
     @switch_to(turn.job, edit out)
-    out.extend(turn.text)
-    if turn.text.last() is some(last) { @is_mid_line = last != '\n' }
+    edit speaker = @speaker(turn.job)
+    speaker.stream.write(turn.text, edit out)
+    if turn.ending is not none { speaker.stream.flush(edit out) }
   }
 
   exit = turn.ending else return
@@ -49,11 +51,8 @@ fn Screen.switch_to(edit self, id: JobId, edit out: List<u8>) {
   @current = id
 }
 
-// Leaves the cursor at the start of an empty line.
 fn Screen.leave_current(edit self, edit out: List<u8>) {
-  if @is_mid_line { out.push('\n') }
-  @is_mid_line = false
-  @current = none
+  if @current.take() is some(id) { @speaker(id).stream.suspend(edit out) }
 }
 
 fn describe(exit: Exit) -> Text {

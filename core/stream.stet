@@ -1,0 +1,61 @@
+// Passes one job's bytes to the terminal, so that another job can take over after any write.
+
+import ./tokens { first_token, max_sequence, spell_out }
+
+pub type Stream {
+  // The start of a character or an escape sequence whose end hasn't come yet.
+  held: List<u8> = [],
+  is_mid_line: Bool = false,
+}
+
+pub fn Stream.new() -> Stream { Stream {} }
+
+pub fn Stream.is_holding(self) -> Bool { not @held.is_empty() }
+
+// Appends the job's next bytes to `out`, apart from an unfinished character or sequence.
+pub fn Stream.write(edit self, bytes: [u8], edit out: List<u8>) {
+  claim @held.size < max_sequence
+
+  if @held.is_empty() {
+    @held = @write_tokens(bytes, edit out)
+  } else {
+    @held = @write_tokens(@held + bytes, edit out)
+  }
+}
+
+// Returns the bytes that are left over.
+fn Stream.write_tokens(edit self, bytes: [u8], edit out: List<u8>) -> List<u8> {
+  var rest = bytes
+  while first_token(rest) is some(token) {
+    part = rest[..token.size]
+    rest = rest[token.size..]
+    if token.kind is :unsafe_control { spell_out(part, edit out) } else { out.extend(part) }
+    match token.kind {
+      :text => @is_mid_line = not part.ends_with("\n")
+      :unsafe_control => @is_mid_line = true
+      :style | :erase | :ascii => {}
+    }
+  }
+
+  copy rest
+}
+
+// Appends what's held, once the job has no more bytes to finish it with.
+pub fn Stream.flush(edit self, edit out: List<u8>) {
+  if @held.is_empty() { return }
+  if @held.starts_with("\u{1b}") {
+    spell_out(@held[..1], edit out)
+    out.extend(@held[1..])
+  } else {
+    out.extend(@held)
+  }
+
+  @held.clear()
+  @is_mid_line = true
+}
+
+// Leaves the cursor at the start of an empty line.
+pub fn Stream.suspend(edit self, edit out: List<u8>) {
+  if @is_mid_line { out.push('\n') }
+  @is_mid_line = false
+}

@@ -1,0 +1,80 @@
+// Splits a job's bytes into text and the controls that a terminal would act on.
+
+const escape = 0x1b
+const shift_out = 0x0e  // Switches the terminal to another character set.
+const c1_lead = 0xc2    // In UTF-8, the controls U+0080 to U+009F begin with this byte.
+
+// Bounds what's held back for a sequence that never ends. Setting every attribute and three RGB
+// colors at once takes under 100 bytes.
+pub const max_sequence = 256
+
+const parameter_bytes = ascii_set("0123456789;:")
+
+pub type Kind =
+  | text
+  // Sets colors or attributes: ESC [ … m.
+  | style
+  // Erases part of the cursor's line: ESC [ … K.
+  | erase
+  // Selects ASCII, as `tput sgr0` does: ESC ( B.
+  | ascii
+  // A control that could reach another job's lines or change how they look. If it begins a
+  // sequence, the rest of that is text.
+  | unsafe_control
+
+pub data Token { kind: Kind, size: Size }
+
+// Returns the token that `bytes` begins with, or none if that depends on bytes still to come.
+pub fn first_token(bytes: [u8]) -> Token? {
+  claim if result is some(token) {
+    1 <= token.size <= bytes.size
+  } else {
+    bytes.size < max_sequence
+  }
+
+  claim if result is some(token) and token.kind is :style { token.size >= 3 }
+
+  match bytes {
+    [] | [tokens.escape] | [tokens.escape, '('] | [tokens.c1_lead] => none
+    [tokens.escape, '(', 'B', ..] => Token { kind: :ascii, size: 3 }
+    [tokens.escape, '[', ..] => control_sequence(bytes.first_items(max_sequence))
+    [tokens.escape | tokens.shift_out, ..] => Token { kind: :unsafe_control, size: 1 }
+    [tokens.c1_lead, 0x80..=0x9f, ..] => Token { kind: :unsafe_control, size: 2 }
+    else => text_run(bytes)
+  }
+}
+
+fn control_sequence(bytes: [u8]) -> Token? {
+  require bytes.size >= 2
+
+  end = bytes.skip(2, parameter_bytes)
+  if end == bytes.size and end < max_sequence { return none }
+  match bytes.get(end) {
+    some('m') => Token { kind: :style, size: end + 1 }
+    some('K') => Token { kind: :erase, size: end + 1 }
+    else => Token { kind: :unsafe_control, size: 1 }
+  }
+}
+
+fn text_run(bytes: [u8]) -> Token? {
+  require bytes.size >= 1
+
+  if bytes[1..].find_where(byte => byte is tokens.escape | tokens.shift_out | tokens.c1_lead)
+      is some(at) {
+    return Token { kind: :text, size: at + 1 }
+  }
+
+  // A label mustn't land in the middle of a character.
+  size = bytes.trim_partial_char().size
+  if size == 0 { none } else { Token { kind: :text, size } }
+}
+
+// Appends a control in the notation of `less`, as in ^[ or <U+009B>.
+pub fn spell_out(control: [u8], edit out: List<u8>) {
+  match control {
+    [tokens.escape] => out.extend("^[")
+    [tokens.shift_out] => out.extend("^N")
+    [tokens.c1_lead, code] => out.extend("<U+{code.hex(4).upper_ascii()}>")
+    else => panic("only an unsafe control is spelled out")
+  }
+}
