@@ -82,3 +82,15 @@ test "a switch never splits a character, and what's held is shown at the end" {
   expect jobs.pass_floor().shown() == "==> a (continued)\né"
   expect jobs.end(b) + jobs.end(a) == "\n<== a: ok\n==> b (continued)\n^[[3\n<== b: ok\n"
 }
+
+test "a color is reset when its job leaves the floor, and set again when it returns" {
+  var jobs = Sequencer.new(roomy)
+  (a, b) = (jobs.add_job("a"), jobs.add_job("b"))
+  _ = jobs.push(a, "\u{1b}[1;31mred")
+  _ = jobs.push(b, "plain\n")
+  expect jobs.pass_floor().shown() == "\u{1b}[0m\n\u{1b}[K==> b\nplain\n"
+
+  _ = jobs.push(a, "still red\n")
+  expect jobs.end(b) == "<== b: ok\n==> a (continued)\n\u{1b}[1m\u{1b}[31mstill red\n"
+  expect jobs.end(a) == "\u{1b}[0m\u{1b}[K<== a: ok\n"
+}

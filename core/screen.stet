@@ -47,6 +47,7 @@ fn Screen.switch_to(edit self, id: JobId, edit out: List<u8>) {
 
   edit speaker = @speaker(id)
   out.extend("==> {speaker.name}{if speaker.has_spoken { " (continued)" } else { "" }}\n")
+  speaker.stream.resume(edit out)
   speaker.has_spoken = true
   @current = id
 }

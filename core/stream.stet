@@ -1,14 +1,20 @@
 // Passes one job's bytes to the terminal, so that another job can take over after any write.
 
+import ./style { Style }
 import ./tokens { first_token, max_sequence, spell_out }
+
+const reset = "\u{1b}[0m"
+const erase_line = "\u{1b}[K"
 
 pub type Stream {
   // The start of a character or an escape sequence whose end hasn't come yet.
   held: List<u8> = [],
   is_mid_line: Bool = false,
+  style: Style,
+  has_used_styles: Bool = false,
 }
 
-pub fn Stream.new() -> Stream { Stream {} }
+pub fn Stream.new() -> Stream { Stream { style: Style.new() } }
 
 pub fn Stream.is_holding(self) -> Bool { not @held.is_empty() }
 
@@ -33,7 +39,11 @@ fn Stream.write_tokens(edit self, bytes: [u8], edit out: List<u8>) -> List<u8> {
     match token.kind {
       :text => @is_mid_line = not part.ends_with("\n")
       :unsafe_control => @is_mid_line = true
-      :style | :erase | :ascii => {}
+      :erase | :ascii => {}
+      :style => {
+        @style.apply(part[2..part.size - 1])
+        @has_used_styles = true
+      }
     }
   }
 
@@ -54,8 +64,17 @@ pub fn Stream.flush(edit self, edit out: List<u8>) {
   @is_mid_line = true
 }
 
-// Leaves the cursor at the start of an empty line.
+// Leaves the cursor at the start of an empty line, in the default style.
 pub fn Stream.suspend(edit self, edit out: List<u8>) {
+  // This doesn't ask @style whether a reset is needed, since a terminal may read an odd sequence
+  // differently.
+  if @has_used_styles { out.extend(reset) }
   if @is_mid_line { out.push('\n') }
+
+  // A line that scrolls into view is painted in the background color of that moment.
+  if @has_used_styles { out.extend(erase_line) }
   @is_mid_line = false
 }
+
+// Gives the job its style back, on a terminal that's in the default one.
+pub fn Stream.resume(self, edit out: List<u8>) { @style.restore(edit out) }
