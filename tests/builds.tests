@@ -1,0 +1,175 @@
+// Runs random builds, in which jobs' reads, exits and switches interleave. Each call is compared
+// with a plain model, and so is what a terminal makes of the whole stream.
+
+import random
+import sequencer { Buffering, Exit, JobId, Sequencer, Update }
+import ./terminal { Cell, print }
+
+const cursor_up = "\u{1b}[A"
+
+const characters: List<Text> = ["a", "b", "m", "\n", "\n", "\r", "é", "£", "🦀"]
+const styles = "0m m 1m 2;4m 22m 24;39m 31m ;32m 44m 49m 38;5;0m 48;2;1;0;4;1m 38;5;22m K"
+
+// Returns one character or one sequence.
+fn random_piece(edit rng: random.Rng) -> Text {
+  match rng.below(20) {
+    0 => cursor_up
+    1..=6 => "\u{1b}[{rng.choice(styles.words().list()) else panic("there are styles")}"
+    else => characters[rng.below(characters.size)]
+  }
+}
+
+type Process {
+  id: JobId,
+  pieces: List<Text>,
+  exit: Exit,
+  bytes_read: Int = 0,
+  bytes_shown: Int = 0,
+  cells_shown: Int = 0,
+  is_closed: Bool = false,
+  has_exited: Bool = false,
+  is_paused: Bool = false,
+}
+
+fn Process.buffered(self) -> Int { @bytes_read - @bytes_shown }
+fn Process.has_failed(self) -> Bool { @has_exited and @exit != :code(0) }
+fn Process.has_ended(self) -> Bool { @has_exited and @is_closed }
+
+// Returns the whole pieces that have been read, as they'd look on a terminal of the job's own.
+fn Process.alone(self) -> List<Cell> {
+  var text = ""
+  for piece in @pieces {
+    if text.size + piece.size > @bytes_read { break }
+    text.add(piece)
+  }
+
+  print(text.replace(cursor_up, "^[[A"))
+}
+
+// A job is known here by its position in `processes`, which is also its name.
+type Build {
+  buffering: Buffering,
+  processes: List<Process> = [],
+  live: Int? = none,
+  // The longest wait is first.
+  waiting: List<Int> = [],
+  // The job of each label that has begun a turn, and the one that's still in force.
+  labeled: List<Int> = [],
+  on_screen: Int? = none,
+  expected: List<Cell> = [],
+  stream: List<u8> = [],
+}
+
+fn Build.label(edit self, text: Str) {
+  if @expected.last() is some(cell) and cell.char != '\n' { @expected.append(print("\n")) }
+  @expected.append(print("{text}\n"))
+}
+
+fn Build.show(edit self, job: Int) {
+  process = copy @processes[job]
+  if @on_screen != job and (process.buffered() > 0 or not process.has_ended()) {
+    @label(if @labeled.has(job) { "==> {job} (continued)" } else { "==> {job}" })
+    @labeled.push(job)
+    @on_screen = job
+  }
+
+  cells = process.alone()
+  @expected.extend(cells[process.cells_shown..])
+  @processes[job].cells_shown = cells.size
+  @processes[job].bytes_shown = process.bytes_read
+  if not process.has_ended() { return }
+
+  @on_screen = none
+  match process.exit {
+    :code(0) => @label("<== {job}: ok")
+    :code(code) => @label("<== {job}: failed with exit code {code}")
+    :signal(signal) => @label("<== {job}: killed by signal {signal}")
+  }
+}
+
+fn Build.hand_out_floor(edit self) {
+  loop {
+    failed = @waiting.filter(job => @processes[job].has_failed())
+    candidates = if failed.is_empty() { @waiting } else { failed }
+    job = @live else (candidates.min_by(each => -@processes[each].buffered()) else return)
+    @waiting.retain(each => each != job)
+    @show(job)
+    if not @processes[job].has_ended() {
+      @live = job
+      return
+    }
+
+    @live = none
+  }
+}
+
+// Makes one of the calls that the job could cause now, if there's any.
+fn Build.advance(edit self, edit jobs: Sequencer, job: Int, edit rng: random.Rng) -> Update {
+  edit process = @processes[job]
+  output = process.pieces.join("")
+  unread = output.bytes[process.bytes_read..]
+  if not process.has_exited and unread.size < 40 and rng.below(4) == 0 {
+    process.has_exited = true
+    if process.has_failed() or process.has_ended() { @waiting.push_unique(job) }
+    return jobs.report_exit(process.id, process.exit)
+  }
+
+  if process.is_closed or process.is_paused { return Update {} }
+  if unread.is_empty() {
+    process.is_closed = true
+    if process.has_ended() { @waiting.push_unique(job) }
+    return jobs.close_output(process.id)
+  }
+
+  chunk = copy unread.first_items(1 + rng.below(@buffering.read_size))
+  process.bytes_read += chunk.size
+  @waiting.push_unique(job)
+  jobs.push(process.id, chunk)
+}
+
+// Does what an update says, and checks the sequencer against the model.
+fn Build.obey(edit self, update: Update, jobs: Sequencer) {
+  @stream.extend(update.text)
+  @hand_out_floor()
+  expect jobs.live_job() == @live.map(job => @processes[job].id)
+  for edit process in @processes {
+    if update.stop_reading == process.id or update.resume_reading == process.id {
+      expect process.is_paused == (update.resume_reading == process.id)
+      process.is_paused = not process.is_paused
+    }
+
+    expect process.buffered() <= @buffering.capacity
+    expect process.is_paused
+      == (not process.is_closed and process.buffered() + @buffering.read_size > @buffering.capacity)
+    expect process.is_paused == jobs.is_paused(process.id)
+  }
+}
+
+test "every job looks as it would alone, on lines of its own, and is shown in its turn" (
+  seed: u32,
+) {
+  var rng = random.new(seed)
+  capacity = 1 + rng.below(30)
+  buffering = Buffering { capacity, read_size: 1 + rng.below(capacity) }
+  job_count = 1 + rng.below(12)
+  passes_in_100 = [0, 3, 30][rng.below(3)]
+
+  var jobs = Sequencer.new(buffering), build = Build { buffering }
+  while build.processes.count(process => process.has_ended()) < job_count {
+    job = rng.below(job_count)
+    if job >= build.processes.size {
+      pieces = List.filled_by(rng.below(40), _ => random_piece(edit rng))
+      exit = [Exit.code(0), Exit.code(0), Exit.code(1), Exit.signal(9)][rng.below(4)]
+      build.processes.push(Process { id: jobs.add_job("{build.processes.size}"), pieces, exit })
+    } else if rng.below(100) < passes_in_100 {
+      build.live = none
+      build.obey(jobs.pass_floor(), jobs)
+    } else {
+      update = build.advance(edit jobs, job, edit rng)
+      build.obey(update, jobs)
+    }
+  }
+
+  expect jobs.is_done()
+  expect print(build.stream) == build.expected
+}
