@@ -77,10 +77,62 @@ pub type Queue {
   next_id: Size = 0,
   next_ticket: Size = 0,
 }
+  // **Bounded.**
+  claim every _, job in @jobs { job.buffer.size <= @buffering.capacity }
+  // **Nothing is forgotten.** A job that has text or has ended is in line.
+  claim every _, job in @jobs {
+    if not job.buffer.is_empty() or (not job.is_open and job.exit is not none) {
+      job.ticket is not none
+    }
+  }
+  claim every id, _ in @jobs { Int(id) < @next_id }
+  claim if @live is some(id) { @jobs.has(id) }
+
+// The text that a job has pushed and that no turn has taken yet.
+pub spec fn Queue.unshown(self, id: JobId) -> [u8] {
+  if @jobs.get(id) is some(job) { job.buffer } else { [] }
+}
+
+pub spec fn Queue.is_open(self, id: JobId) -> Bool { @jobs.get(id) is some(job) and job.is_open }
+
+spec fn Queue.exit_of(self, id: JobId) -> Exit? { @jobs.get(id)?.exit }
+
+spec fn Queue.is_waiting(self, id: JobId) -> Bool {
+  @jobs.get(id) is some(job) and job.ticket is not none
+}
+
+spec fn is_failure(exit: Exit?) -> Bool { exit is not none | some(:code(0)) }
+
+spec fn Queue.may_precede(self, first: JobId, other: JobId) -> Bool {
+  if not @is_waiting(other) { return true }
+  if is_failure(@exit_of(first)) != is_failure(@exit_of(other)) {
+    return is_failure(@exit_of(first))
+  }
+
+  @unshown(first).size >= @unshown(other).size
+}
+
+// The live job has nothing left to show, or else the floor is free and no job has.
+pub spec fn Queue.is_settled(self) -> Bool {
+  if @live is some(id) {
+    not @is_waiting(id)
+  } else {
+    every _, job in @jobs { job.ticket is none }
+  }
+}
+
+spec fn Queue.differs_only_in(self, before: Queue, id: JobId) -> Bool {
+  every other: JobId {
+    other == id or identical(@jobs.get(other), before.jobs.get(other))
+  }
+}
 
 pub fn Queue.new(buffering: Buffering) -> Queue { Queue { buffering } }
 
 pub fn Queue.add_job(edit self) -> JobId {
+  claim not (old @jobs).has(result) and @is_open(result) and @unshown(result).is_empty()
+  claim @differs_only_in(old self, result)
+
   id = JobId(@next_id)
   @next_id += 1
   @jobs[id] = Job {}
@@ -88,6 +140,18 @@ pub fn Queue.add_job(edit self) -> JobId {
 }
 
 pub fn Queue.push(edit self, id: JobId, bytes: [u8]) {
+  // **Exactly once.** The bytes go after the job's own earlier ones, and nowhere else.
+  claim if succeeds {
+    @unshown(id) == (old self).unshown(id) + bytes
+  } else {
+    identical(self, old self)
+  }
+
+  claim succeeds == old (@is_open(id) and @unshown(id).size + bytes.size <= @buffering.capacity)
+  claim @exit_of(id) == old @exit_of(id) and @is_open(id) == old @is_open(id)
+  claim if old @is_waiting(id) { @is_waiting(id) }
+  claim @differs_only_in(old self, id)
+
   edit job = @jobs.get(id) else fail Refusal.unknown_job
   if not job.is_open { fail Refusal.already_closed }
   room = @buffering.capacity - job.buffer.size
@@ -105,6 +169,12 @@ pub fn Queue.is_paused(self, id: JobId) -> Bool {
 }
 
 pub fn Queue.close_output(edit self, id: JobId) {
+  claim succeeds == old @is_open(id)
+  claim if succeeds { not @is_open(id) } else { identical(self, old self) }
+  claim @unshown(id) == old @unshown(id) and @exit_of(id) == old @exit_of(id)
+  claim if old @is_waiting(id) { @is_waiting(id) }
+  claim @differs_only_in(old self, id)
+
   edit job = @jobs.get(id) else fail Refusal.unknown_job
   if not job.is_open { fail Refusal.already_closed }
 
@@ -113,6 +183,12 @@ pub fn Queue.close_output(edit self, id: JobId) {
 }
 
 pub fn Queue.report_exit(edit self, id: JobId, exit: Exit) {
+  claim succeeds == old (@jobs.has(id) and @exit_of(id) is none)
+  claim if succeeds { @exit_of(id) == exit } else { identical(self, old self) }
+  claim @unshown(id) == old @unshown(id) and @is_open(id) == old @is_open(id)
+  claim if old @is_waiting(id) or (succeeds and is_failure(exit)) { @is_waiting(id) }
+  claim @differs_only_in(old self, id)
+
   edit job = @jobs.get(id) else fail Refusal.unknown_job
   if job.exit is not none { fail Refusal.already_exited }
 
@@ -123,10 +199,48 @@ pub fn Queue.report_exit(edit self, id: JobId, exit: Exit) {
 }
 
 // Frees the floor. The job that had it gets in line again when it has more to show.
-pub fn Queue.pass_floor(edit self) { @live = none }
+pub fn Queue.pass_floor(edit self) {
+  claim @live is none and identical(@jobs, old @jobs)
+
+  @live = none
+}
 
 // Takes what's to be shown next, or returns none if everything has to wait.
 pub fn Queue.next_turn(edit self) -> Turn? {
+  spec before = old self
+
+  claim (result is none) == before.is_settled()
+  claim if result is none { identical(self, before) }
+
+  // **Exactly once.** A turn has all that its job had buffered, and a job only leaves with its
+  // last.
+  claim if result is some(turn) {
+    turn.text == before.unshown(turn.job)
+      and @unshown(turn.job).is_empty()
+      and turn.ending == (if before.is_open(turn.job) { none } else { before.exit_of(turn.job) })
+      and @jobs.has(turn.job) == (turn.ending is none)
+      and @differs_only_in(before, turn.job)
+  }
+
+  // A job keeps the floor until it ends.
+  claim if result is some(turn) {
+    before.is_waiting(turn.job)
+      and (before.live is none or before.live == turn.job)
+      and @live == (if turn.ending is none { turn.job } else { none })
+  }
+
+  // A successful job never jumps ahead of a failed one that's waiting.
+  claim if before.live is none and result is some(turn) and turn.ending == :code(0) {
+    every other: JobId {
+      not (before.is_waiting(other) and is_failure(before.exit_of(other)))
+    }
+  }
+
+  // **Failures first,** and then the fullest buffer.
+  claim if before.live is none and result is some(turn) {
+    every other: JobId { before.may_precede(turn.job, other) }
+  }
+
   id = try (@live else @successor())
   was_paused = @is_paused(id)
   edit job = @jobs.get(id) else panic("the floor only goes to a job that's in the queue")
@@ -145,8 +259,23 @@ pub fn Queue.next_turn(edit self) -> Turn? {
 }
 
 fn Queue.successor(self) -> JobId? {
+  claim if result is some(chosen) {
+    @is_waiting(chosen) and every id, _ in @jobs { @may_precede(chosen, id) }
+  } else {
+    every _, job in @jobs { job.ticket is none }
+  }
+
   var best: (JobId, Rank)? = none
   for id, job in @jobs {
+    invariant if best is some((chosen, leader)) {
+      @is_waiting(chosen)
+        and leader.has_failed == is_failure(@exit_of(chosen))
+        and leader.buffered == @unshown(chosen).size
+        and every seen, _ in @jobs { _rest.has(seen) or @may_precede(chosen, seen) }
+    } else {
+      every seen, each in @jobs { _rest.has(seen) or each.ticket is none }
+    }
+
     ticket = job.ticket else continue
     rank = Rank { has_failed: job.has_failed(), buffered: job.buffer.size, ticket }
     if best is some((_, leader)) and not rank.beats(leader) { continue }

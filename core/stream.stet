@@ -25,7 +25,8 @@ pub fn Stream.write(edit self, bytes: [u8], edit out: List<u8>) {
   if @held.is_empty() {
     @held = @write_tokens(bytes, edit out)
   } else {
-    @held = @write_tokens(@held + bytes, edit out)
+    joined = replace(edit @held, []) + bytes
+    @held = @write_tokens(joined, edit out)
   }
 }
 
