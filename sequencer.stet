@@ -27,6 +27,8 @@ pub data Update {
 
 // The jobs that write to one terminal or log.
 pub unique type Sequencer { queue: Queue, screen: Screen }
+  // **No stall.** Between calls, no job waits for a free floor, and the live job has no backlog.
+  claim @queue.is_settled()
 
 export fn Sequencer.new(buffering: Buffering) -> Sequencer {
   Sequencer { queue: Queue.new(buffering), screen: Screen.new() }
@@ -42,6 +44,15 @@ export fn Sequencer.add_job(edit self, name: Str) -> JobId {
 // Takes the next bytes of a job's output, which may be cut anywhere. There's always room for
 // `read_size` of them, unless the job is paused.
 export fn Sequencer.push(edit self, job: JobId, bytes: [u8]) -> Update fails Refusal {
+  // **Flow control.** A tool that pauses when it's told to is never refused.
+  claim if old (@queue.is_open(job)
+      and not @is_paused(job)
+      and bytes.size <= @queue.buffering.read_size) {
+    succeeds
+  }
+
+  claim if succeeds { tells_pauses(result, old @queue, @queue) } else { identical(self, old self) }
+
   was_paused = @queue.is_paused(job)
   @queue.push(job, bytes)
 
@@ -52,6 +63,8 @@ export fn Sequencer.push(edit self, job: JobId, bytes: [u8]) -> Update fails Ref
 
 // Says that a job's pipe has reached its end. The job ends once it has exited too.
 export fn Sequencer.close_output(edit self, job: JobId) -> Update fails Refusal {
+  claim if succeeds { tells_pauses(result, old @queue, @queue) } else { identical(self, old self) }
+
   @queue.close_output(job)
   show_turns(edit @queue, edit @screen)
 }
@@ -59,6 +72,8 @@ export fn Sequencer.close_output(edit self, job: JobId) -> Update fails Refusal 
 // Says how a job's process ended. Call this as soon as it's known, even if the pipe is paused or
 // has more to read, so that a failure is shown early. The job ends once its output is closed too.
 export fn Sequencer.report_exit(edit self, job: JobId, exit: Exit) -> Update fails Refusal {
+  claim if succeeds { tells_pauses(result, old @queue, @queue) } else { identical(self, old self) }
+
   @queue.report_exit(job, exit)
   show_turns(edit @queue, edit @screen)
 }
@@ -66,12 +81,18 @@ export fn Sequencer.report_exit(edit self, job: JobId, exit: Exit) -> Update fai
 // Ends the live job's turn early, as when it has gone quiet or may be waiting for a paused job. If
 // no job is waiting, the floor goes to the next one that has something to show.
 export fn Sequencer.pass_floor(edit self) -> Update {
+  claim tells_pauses(result, old @queue, @queue)
+
   @queue.pass_floor()
   show_turns(edit @queue, edit @screen)
 }
 
 // Returns the job that has the floor.
-export fn Sequencer.live_job(self) -> JobId? { @queue.live }
+export fn Sequencer.live_job(self) -> JobId? {
+  claim if result is some(job) { not @is_paused(job) }
+
+  @queue.live
+}
 
 // Returns true if the tool shouldn't be reading this job's pipe for now.
 export fn Sequencer.is_paused(self, job: JobId) -> Bool { @queue.is_paused(job) }
@@ -79,11 +100,31 @@ export fn Sequencer.is_paused(self, job: JobId) -> Bool { @queue.is_paused(job) 
 // Returns true if every job has ended and been shown.
 export fn Sequencer.is_done(self) -> Bool { @queue.jobs.is_empty() }
 
+// The update names just the pipes that have become paused, and the open ones that no longer are.
+spec fn tells_pauses(update: Update, before: Queue, after: Queue) -> Bool {
+  every job: JobId {
+    (update.stop_reading == job) == (after.is_paused(job) and not before.is_paused(job))
+      and (update.resume_reading == job)
+        == (before.is_paused(job) and after.is_open(job) and not after.is_paused(job))
+  }
+}
+
 // Shows all that's due. Only the last turn can be of a job whose pipe is open, since that job keeps
 // the floor, so there's at most one pipe to resume.
 fn show_turns(edit jobs: Queue, edit display: Screen) -> Update {
+  claim jobs.is_settled() and tells_pauses(result, old jobs, jobs) and result.stop_reading is none
+  claim every job: JobId { jobs.is_open(job) == (old jobs).is_open(job) }
+  claim if (old jobs).keeps_floor() { jobs.live == old jobs.live }
+  claim if result.resume_reading is some(job) { jobs.live == job }
+
   var update = Update {}
   while jobs.next_turn() is some(turn) {
+    invariant tells_pauses(update, old jobs, jobs)
+    invariant every job: JobId { jobs.is_open(job) == (old jobs).is_open(job) }
+    invariant if (old jobs).keeps_floor() { jobs.keeps_floor() and jobs.live == old jobs.live }
+    invariant if update.resume_reading is some(job) { jobs.live == job and jobs.is_settled() }
+    decreases jobs.jobs.size + (if jobs.is_settled() { 0 } else { 1 })
+
     display.show(turn, edit update.text)
     if turn.was_paused { update.resume_reading = turn.job }
   }

@@ -121,6 +121,11 @@ pub spec fn Queue.is_settled(self) -> Bool {
   }
 }
 
+// There's a live job, and it hasn't ended.
+pub spec fn Queue.keeps_floor(self) -> Bool {
+  @live is some(id) and (@is_open(id) or not @is_waiting(id))
+}
+
 spec fn Queue.differs_only_in(self, before: Queue, id: JobId) -> Bool {
   every other: JobId {
     other == id or identical(@jobs.get(other), before.jobs.get(other))
