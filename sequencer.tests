@@ -35,6 +35,13 @@ test "a silent job has only a status line" {
   expect jobs.end(jobs.add_job("link"), :signal(9)) == "<== link: killed by signal 9\n"
 }
 
+test "a silent failure looks the same if it exits before its pipe closes" {
+  var jobs = Sequencer.new(roomy)
+  link = jobs.add_job("link")
+  expect jobs.report_exit(link, :signal(9)) == Update {}
+  expect jobs.close_output(link).shown() == "<== link: killed by signal 9\n"
+}
+
 test "an unfinished line is ended before another job's label" {
   var jobs = Sequencer.new(roomy)
   (a, b) = (jobs.add_job("a"), jobs.add_job("b"))

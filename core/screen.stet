@@ -26,9 +26,9 @@ fn Screen.speaker(self, id: JobId) -> edit Speaker {
 
 // Appends a turn to `out`.
 pub fn Screen.show(edit self, turn: Turn, edit out: List<u8>) {
-  // A job that ends with nothing more to say only needs its status line.
-  has_text = not turn.text.is_empty() or @speaker(turn.job).stream.is_holding()
-  if has_text or turn.ending is none {
+  // A label waits for some text, so a silent job has only its status line.
+  must_flush = turn.ending is not none and @speaker(turn.job).stream.is_holding()
+  if not turn.text.is_empty() or must_flush {
     @switch_to(turn.job, edit out)
     edit speaker = @speaker(turn.job)
     speaker.stream.write(turn.text, edit out)

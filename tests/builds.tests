@@ -67,7 +67,7 @@ fn Build.label(edit self, text: Str) {
 
 fn Build.show(edit self, job: Int) {
   process = copy @processes[job]
-  if @on_screen != job and (process.buffered() > 0 or not process.has_ended()) {
+  if @on_screen != job and process.buffered() > 0 {
     @label(if @labeled.has(job) { "==> {job} (continued)" } else { "==> {job}" })
     @labeled.push(job)
     @on_screen = job
