@@ -22,3 +22,24 @@
 5. No buffer grows past its limit, and a tool that stops reading when it's told to is never refused.
 6. Nothing waits while the floor is free, and a pipe that was paused is resumed when its job gets the
    floor.
+
+## Other rules
+- Of two waiting jobs that are otherwise equal, the one that has waited longer goes first.
+- Any exit but code 0 is a failure. A failed job gets in line as soon as its exit is reported, even
+  with an empty buffer, and then keeps the floor until its pipe is closed. If the tool passes the floor
+  before that, the job isn't waiting again until it has more text or is closed.
+- A job with nothing to show doesn't take the floor, and a silent job has only its status line.
+- A job that resumes after another's label is labeled `==> name (continued)`.
+- If a job leaves in the middle of a line, a line break is added. The rest follows on a new line.
+- A job that has ever set a color or an attribute gets a reset whenever it leaves. Labels have no
+  color, so jobs that write plain text make a plain stream.
+- The sequences that pass are `ESC [ … m`, `ESC [ … K` and `ESC ( B`, of up to 256 bytes. Any other
+  ESC is shown as `^[`, shift-out as `^N`, and a C1 control as in `<U+009B>`.
+- The terminal is taken to use UTF-8. Bytes that aren't valid UTF-8 pass unchanged.
+- An unfinished character or sequence is held back, outside the buffer's limit, until it's whole or the
+  job ends. That's under 256 bytes for each job.
+- A control character in a job's name is shown as U+FFFD.
+- Closing a paused job's output ends its pause, and no update resumes it.
+- The limit is for each job. Ended jobs keep their buffers until they're shown, however many there are.
+- `together` gives its jobs no standard input, and waits for a pipe that a job's background process
+  still holds open.
