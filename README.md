@@ -76,8 +76,8 @@ four times as long.
 
 ## What's proved
 
-- The queue hands each pushed byte to the screen once, in its job's order, and drops a job only after
-  it has closed, exited and handed over all its text.
+- The queue of buffers gives out each byte that it takes exactly once, in its job's order. It drops a
+  job only after that has closed, exited and given out all its text.
 - When the floor is free, it goes to a waiting failed job if there is one, and to the fullest buffer
   among the failed jobs, or else among the rest. Any job with buffered text, or that has ended, is
   waiting.
@@ -91,7 +91,9 @@ four times as long.
 
 ## What's only tested
 
-All that happens between the queue and the returned bytes: that the text is all there, that two jobs
-never share a line, that colors are reset and restored, and the labels. So is the breaking of ties.
+Feeding the queue, and turning what it gives out into the returned bytes: that the text is all there,
+that two jobs never share a line, that colors are reset and restored, and the labels. So is the
+breaking of ties.
+
 Random builds of up to twelve jobs are compared, character by character and color by color, with a
 plain model on a small simulated terminal. The Rust caller is tested on real processes.

@@ -29,8 +29,11 @@ pub data Update {
 pub unique type Sequencer { queue: Queue, screen: Screen }
   // **No stall.** Between calls, no job waits for a free floor, and the live job has no backlog.
   claim @queue.is_settled()
+  claim every method { @queue.buffering == old @queue.buffering }
 
 export fn Sequencer.new(buffering: Buffering) -> Sequencer {
+  claim result.queue.buffering == buffering
+
   Sequencer { queue: Queue.new(buffering), screen: Screen.new() }
 }
 

@@ -85,6 +85,7 @@ pub type Queue {
       job.ticket is not none
     }
   }
+  claim every method { @buffering == old @buffering }
   claim every id, _ in @jobs { Int(id) < @next_id }
   claim if @live is some(id) { @jobs.has(id) }
 
@@ -132,7 +133,11 @@ spec fn Queue.differs_only_in(self, before: Queue, id: JobId) -> Bool {
   }
 }
 
-pub fn Queue.new(buffering: Buffering) -> Queue { Queue { buffering } }
+pub fn Queue.new(buffering: Buffering) -> Queue {
+  claim result.buffering == buffering and result.jobs.is_empty()
+
+  Queue { buffering }
+}
 
 pub fn Queue.add_job(edit self) -> JobId {
   claim not (old @jobs).has(result) and @is_open(result) and @unshown(result).is_empty()
@@ -169,13 +174,15 @@ pub fn Queue.push(edit self, id: JobId, bytes: [u8]) {
 
 // Returns true if the job's pipe is open, and one more read of it might not fit.
 pub fn Queue.is_paused(self, id: JobId) -> Bool {
+  claim result == (@is_open(id) and @unshown(id).size + @buffering.read_size > @buffering.capacity)
+
   job = @jobs.get(id) else return false
   job.is_open and @buffering.capacity - job.buffer.size < @buffering.read_size
 }
 
 pub fn Queue.close_output(edit self, id: JobId) {
   claim succeeds == old @is_open(id)
-  claim if succeeds { not @is_open(id) } else { identical(self, old self) }
+  claim if succeeds { @jobs.has(id) and not @is_open(id) } else { identical(self, old self) }
   claim @unshown(id) == old @unshown(id) and @exit_of(id) == old @exit_of(id)
   claim if old @is_waiting(id) { @is_waiting(id) }
   claim @differs_only_in(old self, id)
