@@ -3,12 +3,12 @@
 
 import random
 import sequencer { Buffering, Exit, JobId, Sequencer, Update }
-import ./terminal { Cell, print }
+import ./terminal { Cell, Terminal, print }
 
 const cursor_up = "\u{1b}[A"
 
-const characters: List<Text> = ["a", "b", "m", "\n", "\n", "\r", "é", "£", "🦀"]
-const styles = "0m m 1m 2;4m 22m 24;39m 31m ;32m 44m 49m 38;5;0m 48;2;1;0;4;1m 38;5;22m K"
+const characters: List<Text> = ["a", "b", "m", "\n", "\n", "\r", "\t", "\u{8}", "é", "£", "🦀"]
+const styles = "0m m 1m 2;4m 22m 24;39m 31m ;32m 44m 49m 38;5;0m 48;2;1;0;4;1m 38;5;22m K 1K 2K"
 
 // Returns one character or one sequence.
 fn random_piece(edit rng: random.Rng) -> Text {
@@ -25,7 +25,7 @@ type Process {
   exit: Exit,
   bytes_read: Int = 0,
   bytes_shown: Int = 0,
-  cells_shown: Int = 0,
+  text_shown: Text = "",
   is_closed: Bool = false,
   has_exited: Bool = false,
   is_paused: Bool = false,
@@ -35,15 +35,15 @@ fn Process.buffered(self) -> Int { @bytes_read - @bytes_shown }
 fn Process.has_failed(self) -> Bool { @has_exited and @exit != :code(0) }
 fn Process.has_ended(self) -> Bool { @has_exited and @is_closed }
 
-// Returns the whole pieces that have been read, as they'd look on a terminal of the job's own.
-fn Process.alone(self) -> List<Cell> {
+// Returns the whole pieces that have been read, as they should reach the terminal.
+fn Process.text_read(self) -> Text {
   var text = ""
   for piece in @pieces {
     if text.size + piece.size > @bytes_read { break }
     text.add(piece)
   }
 
-  print(text.replace(cursor_up, "^[[A"))
+  text.replace(cursor_up, "^[[A")
 }
 
 // A job is known here by its position in `processes`, which is also its name.
@@ -56,26 +56,29 @@ type Build {
   // The job of each label that has begun a turn, and the one that's still in force.
   labeled: List<Int> = [],
   on_screen: Int? = none,
-  expected: List<Cell> = [],
-  stream: List<u8> = [],
+  // Each label and each turn gets a new terminal, so they can't affect each other.
+  panes: List<Terminal> = [],
+  // This one gets the sequencer's stream.
+  screen: Terminal = Terminal.new(),
 }
 
-fn Build.label(edit self, text: Str) {
-  if @expected.last() is some(cell) and cell.char != '\n' { @expected.append(print("\n")) }
-  @expected.append(print("{text}\n"))
-}
+fn Build.label(edit self, text: Str) { @panes.push(print("{text}\n")) }
 
 fn Build.show(edit self, job: Int) {
   process = copy @processes[job]
   if @on_screen != job and process.buffered() > 0 {
     @label(if @labeled.has(job) { "==> {job} (continued)" } else { "==> {job}" })
+    @panes.push(Terminal.new(print(process.text_shown).pen))
     @labeled.push(job)
     @on_screen = job
   }
 
-  cells = process.alone()
-  @expected.extend(cells[process.cells_shown..])
-  @processes[job].cells_shown = cells.size
+  text = process.text_read()
+  if text != process.text_shown {
+    @panes[@panes.size - 1].write(text[process.text_shown.size..])
+  }
+
+  @processes[job].text_shown = text
   @processes[job].bytes_shown = process.bytes_read
   if not process.has_ended() { return }
 
@@ -129,8 +132,11 @@ fn Build.advance(edit self, edit jobs: Sequencer, job: Int, edit rng: random.Rng
 
 // Does what an update says, and checks the sequencer against the model.
 fn Build.obey(edit self, update: Update, jobs: Sequencer) {
-  @stream.extend(update.text)
+  @screen.write(update.text)
   @hand_out_floor()
+
+  // The live job is shown at once, and not just by the end of the build.
+  if @panes.last() is some(pane) { expect @screen.rows.last_items(pane.rows.size) == pane.rows }
   expect jobs.live_job() == @live.map(job => @processes[job].id)
   for edit process in @processes {
     if update.stop_reading == process.id or update.resume_reading == process.id {
@@ -143,6 +149,20 @@ fn Build.obey(edit self, update: Update, jobs: Sequencer) {
       == (not process.is_closed and process.buffered() + @buffering.read_size > @buffering.capacity)
     expect process.is_paused == jobs.is_paused(process.id)
   }
+}
+
+// The screen has to be the panes, one below another.
+fn Build.check_screen(self) {
+  var rows = List<List<Cell>>(), printed = List<Cell>()
+  for pane in @panes {
+    is_mid_line = pane.printed.last() is some(cell) and cell.char != '\n'
+    rows.extend(pane.rows)
+    printed.extend(pane.printed)
+    if is_mid_line { printed.extend(print("\n").printed) } else { _ = rows.pop() }
+  }
+
+  expect @screen.printed == printed
+  expect @screen.rows == rows + Terminal.new().rows
 }
 
 test "every job looks as it would alone, on lines of its own, and is shown in its turn" (
@@ -171,5 +191,5 @@ test "every job looks as it would alone, on lines of its own, and is shown in it
   }
 
   expect jobs.is_done()
-  expect print(build.stream) == build.expected
+  build.check_screen()
 }
