@@ -63,3 +63,30 @@ test "where the chunks are cut makes no difference" (picks: List<List<u8>>) {
   whole = chunks.flat_map(chunk => chunk)
   expect written(chunks.map(chunk => chunk[..])) == written([whole[..]])
 }
+
+// One of each kind of token, and whether it leaves the line unfinished, or else as it was.
+const line_effects: List<(Text, Bool?)> = [
+  ("a", true),
+  ("\r", true),
+  ("\n", false),
+  ("\u{e}", true),
+  ("\u{9b}", true),
+  ("\u{1b}[A", true),
+  ("\u{1b}[31m", none),
+  ("\u{1b}[2K", none),
+  ("\u{1b}(B", none),
+]
+
+test "a job that leaves gets a line break only if its line is unfinished" {
+  var stream = Stream.new(), out = List<u8>(), is_unfinished = false
+  for (text, effect) in [each(line_effects), each(line_effects), each(line_effects)] {
+    stream.write(text, edit out)
+    is_unfinished = effect else is_unfinished
+  }
+
+  // Leaving again, with nothing written since, adds no second break.
+  out.clear()
+  stream.suspend(edit out)
+  stream.suspend(edit out)
+  expect out.count(byte => byte == '\n') == if is_unfinished { 1 } else { 0 }
+}

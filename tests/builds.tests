@@ -5,23 +5,47 @@ import random
 import sequencer { Buffering, Exit, JobId, Sequencer, Update }
 import ./terminal { Cell, Terminal, print }
 
-const cursor_up = "\u{1b}[A"
+// A character or a sequence as a job writes it, and as it should reach the terminal.
+data Piece { written: Text, shown: Text }
+
+fn unchanged(text: Str) -> Piece { Piece { written: text, shown: text } }
+
+const unsafe_controls = [
+  Piece { written: "\u{1b}[A", shown: "^[[A" },
+  Piece { written: "\u{1b}(0", shown: "^[(0" },
+  Piece { written: "\u{e}", shown: "^N" },
+  Piece { written: "\u{80}", shown: "<U+0080>" },
+  Piece { written: "\u{9f}", shown: "<U+009F>" },
+]
+
+// One of these may be a job's last piece.
+const unfinished = [
+  Piece { written: "\u{1b}", shown: "^[" },
+  Piece { written: "\u{1b}(", shown: "^[(" },
+  Piece { written: "\u{1b}[3", shown: "^[[3" },
+]
 
 const characters: List<Text> = ["a", "b", "m", "\n", "\n", "\r", "\t", "\u{8}", "é", "£", "🦀"]
 const styles = "0m m 1m 2;4m 22m 24;39m 31m ;32m 44m 49m 38;5;0m 48;2;1;0;4;1m 38;5;22m K 1K 2K"
 
-// Returns one character or one sequence.
-fn random_piece(edit rng: random.Rng) -> Text {
+fn random_piece(edit rng: random.Rng) -> Piece {
   match rng.below(20) {
-    0 => cursor_up
-    1..=6 => "\u{1b}[{rng.choice(styles.words().list()) else panic("there are styles")}"
-    else => characters[rng.below(characters.size)]
+    0 | 1 => unsafe_controls[rng.below(unsafe_controls.size)]
+    2 => unchanged("\u{1b}(B")
+    3..=8 => unchanged("\u{1b}[{rng.choice(styles.words().list()) else panic("there are styles")}")
+    else => unchanged(characters[rng.below(characters.size)])
   }
+}
+
+fn random_output(edit rng: random.Rng) -> List<Piece> {
+  var pieces = List.filled_by(rng.below(40), _ => random_piece(edit rng))
+  if rng.below(5) == 0 { pieces.push(unfinished[rng.below(unfinished.size)]) }
+  pieces
 }
 
 type Process {
   id: JobId,
-  pieces: List<Text>,
+  pieces: List<Piece>,
   exit: Exit,
   bytes_read: Int = 0,
   bytes_shown: Int = 0,
@@ -37,13 +61,14 @@ fn Process.has_ended(self) -> Bool { @has_exited and @is_closed }
 
 // Returns the whole pieces that have been read, as they should reach the terminal.
 fn Process.text_read(self) -> Text {
-  var text = ""
+  var text = "", size = 0
   for piece in @pieces {
-    if text.size + piece.size > @bytes_read { break }
-    text.add(piece)
+    size += piece.written.size
+    if size > @bytes_read or (unfinished.has(piece) and not @has_ended()) { break }
+    text.add(piece.shown)
   }
 
-  text.replace(cursor_up, "^[[A")
+  text
 }
 
 // A job is known here by its position in `processes`, which is also its name.
@@ -66,14 +91,14 @@ fn Build.label(edit self, text: Str) { @panes.push(print("{text}\n")) }
 
 fn Build.show(edit self, job: Int) {
   process = copy @processes[job]
-  if @on_screen != job and process.buffered() > 0 {
+  text = process.text_read()
+  if @on_screen != job and (process.buffered() > 0 or text != process.text_shown) {
     @label(if @labeled.has(job) { "==> {job} (continued)" } else { "==> {job}" })
     @panes.push(Terminal.new(print(process.text_shown).pen))
     @labeled.push(job)
     @on_screen = job
   }
 
-  text = process.text_read()
   if text != process.text_shown {
     @panes[@panes.size - 1].write(text[process.text_shown.size..])
   }
@@ -109,7 +134,7 @@ fn Build.hand_out_floor(edit self) {
 // Makes one of the calls that the job could cause now, if there's any.
 fn Build.advance(edit self, edit jobs: Sequencer, job: Int, edit rng: random.Rng) -> Update {
   edit process = @processes[job]
-  output = process.pieces.join("")
+  output = process.pieces.map(piece => piece.written).join("")
   unread = output.bytes[process.bytes_read..]
   if not process.has_exited and unread.size < 40 and rng.below(4) == 0 {
     process.has_exited = true
@@ -178,7 +203,7 @@ test "every job looks as it would alone, on lines of its own, and is shown in it
   while build.processes.count(process => process.has_ended()) < job_count {
     job = rng.below(job_count)
     if job >= build.processes.size {
-      pieces = List.filled_by(rng.below(40), _ => random_piece(edit rng))
+      pieces = random_output(edit rng)
       exit = [Exit.code(0), Exit.code(0), Exit.code(1), Exit.signal(9)][rng.below(4)]
       build.processes.push(Process { id: jobs.add_job("{build.processes.size}"), pieces, exit })
     } else if rng.below(100) < passes_in_100 {
