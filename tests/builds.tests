@@ -3,7 +3,7 @@
 
 import random
 import sequencer { Buffering, Exit, JobId, Sequencer, Update }
-import ./terminal { Cell, Terminal, print }
+import ./terminal { Cell, Terminal, known_settings, print }
 
 // A character or a sequence as a job writes it, and as it should reach the terminal.
 data Piece { written: Text, shown: Text }
@@ -28,11 +28,15 @@ const unfinished = [
 const characters: List<Text> = ["a", "b", "m", "\n", "\n", "\r", "\t", "\u{8}", "é", "£", "🦀"]
 const styles = "0m m 1m 2;4m 22m 24;39m 31m ;32m 44m 49m 38;5;0m 48;2;1;0;4;1m 38;5;22m K 1K 2K"
 
+fn random_setting(edit rng: random.Rng) -> Text { known_settings[rng.below(known_settings.size)] }
+
 fn random_piece(edit rng: random.Rng) -> Piece {
   match rng.below(20) {
     0 | 1 => unsafe_controls[rng.below(unsafe_controls.size)]
     2 => unchanged("\u{1b}(B")
-    3..=8 => unchanged("\u{1b}[{rng.choice(styles.words().list()) else panic("there are styles")}")
+    3 | 4 => unchanged("\u{1b}[{random_setting(edit rng)}m")
+    5 => unchanged("\u{1b}[{random_setting(edit rng)};{random_setting(edit rng)}m")
+    6..=9 => unchanged("\u{1b}[{rng.choice(styles.words().list()) else panic("there are styles")}")
     else => unchanged(characters[rng.below(characters.size)])
   }
 }

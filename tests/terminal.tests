@@ -1,12 +1,27 @@
 // A small terminal with rows and a cursor. It shares no code with the library.
 
-pub data Pen {
-  is_bold: Bool = false,
-  is_dim: Bool = false,
-  is_underlined: Bool = false,
-  foreground: List<Int> = [],
-  background: List<Int> = [],
+pub table Attribute | set_by: List<Int>               | cleared_by: Int {
+  bold              | [1]                             | 22
+  dim               | [2]                             | 22
+  italic            | [3, 20]                         | 23
+  underline         | [4, 21]                         | 24
+  blink             | [5, 6]                          | 25
+  inverse           | [7]                             | 27
+  hidden            | [8]                             | 28
+  struck            | [9]                             | 29
+  font              | codes(11, 19)                   | 10
+  frame             | [51, 52]                        | 54
+  overline          | [53]                            | 55
+  script            | [73, 74]                        | 75
+  foreground        | codes(30, 38) + codes(90, 97)   | 39
+  background        | codes(40, 48) + codes(100, 107) | 49
+  underline_color   | [58]                            | 59
 }
+
+fn codes(first: Int, last: Int) -> List<Int> { List.filled_by(last - first + 1, n => first + n) }
+
+// Has the code and arguments that set each attribute, unless it's at its default.
+pub data Pen { attributes: Map<Attribute, List<Int>> = Map() }
 
 pub data Cell { char: Char, pen: Pen }
 
@@ -44,13 +59,13 @@ pub fn Terminal.write(edit self, bytes: [u8]) {
       ['\u{1b}', '[', ..] => {
         at += 2
         var parameters = ""
-        while chars[at] is '0'..='9' | ';' {
+        while chars[at] is '0'..='9' | ';' | ':' {
           parameters.push_char(chars[at])
           at += 1
         }
 
         match chars[at] {
-          'm' => @pen.set(parameters.split(';').map(number))
+          'm' => @pen.apply(parameters)
           'K' => @erase(number(parameters))
           else => panic("an unsafe or split sequence got through")
         }
@@ -101,32 +116,55 @@ fn Terminal.erase(edit self, mode: Int) {
 }
 
 // Erasing and scrolling paint in the background color.
-fn Pen.blank(self) -> Cell { Cell { char: ' ', pen: Pen { background: @background } } }
+fn Pen.blank(self) -> Cell {
+  Cell { char: ' ', pen: Pen { attributes: @attributes.filter((kind, _) => kind is :background) } }
+}
 
-fn Pen.set(edit self, codes: [Int]) {
+fn Pen.apply(edit self, parameters: Str) {
+  fields = parameters.split(';').map(field => field.split(':').map(number))
   var at = 0
-  while at < codes.size {
-    size = if codes[at] is not 38 | 48 { 1 } else if codes[at + 1] == 5 { 3 } else { 5 }
-    match codes[at] {
-      0 => self = Pen {}
-      1 => @is_bold = true
-      2 => @is_dim = true
-      22 => (@is_bold, @is_dim) = (false, false)
-      4 => @is_underlined = true
-      24 => @is_underlined = false
-      30..=38 => @foreground = codes[at..at + size]
-      39 => @foreground = []
-      40..=48 => @background = codes[at..at + size]
-      49 => @background = []
-      else => panic("no job uses this code")
-    }
-
+  while at < fields.size {
+    size = if fields[at] is not [38 | 48 | 58] { 1 } else if fields[at + 1] == [5] { 3 } else { 5 }
+    @set(fields[at..at + size].flat_map(field => field))
     at += size
   }
 }
 
+// Takes one code and its arguments. Like a real terminal, it ignores what it doesn't understand.
+fn Pen.set(edit self, setting: [Int]) {
+  if setting.any(n => n > 255) { return }
+  match setting {
+    [0] => @attributes.clear()
+    [4, 0] => _ = @attributes.swap_remove(:underline)
+    [_]
+        | [4, 1..=5]
+        | [38 | 48 | 58, 5, _]
+        | [38 | 48 | 58, 2, _, _, _]
+        | [38 | 48 | 58, 2, 0, _, _, _] => {
+      for attribute in Attribute.all {
+        if attribute.set_by.has(setting[0]) { @attributes[attribute] = setting }
+        if attribute.cleared_by == setting[0] { @attributes.swap_remove(attribute) }
+      }
+    }
+    else => {}
+  }
+}
+
+// Every code that the terminal knows, and each way to give one its arguments.
+pub const known_settings: List<Text> = Attribute.all
+  .flat_map(attribute => attribute.set_by + [attribute.cleared_by])
+  .flat_map(code => arguments_for(code).map(arguments => "{code}{arguments}"))
+
+fn arguments_for(code: Int) -> List<Text> {
+  match code {
+    4 => ["", ":0", ":3", ":5"]
+    38 | 48 | 58 => [";5;0", ";5;22", ";2;1;0;4", ":5:255", ":2:1:0:4", ":2::4:0:255"]
+    else => [""]
+  }
+}
+
 test "a style lasts until it's changed" {
-  bold_red = Pen { is_bold: true, foreground: [31] }
+  bold_red = Pen { attributes: Map.of_pairs([(:bold, [1]), (:foreground, [31])]) }
   expect print("\u{1b}[1;31ma\nb\u{1b}[mc").printed.map(cell => cell.pen)
     == [bold_red, bold_red, bold_red, Pen {}]
 }
@@ -148,6 +186,13 @@ test visible {
 
 test "erasing and scrolling paint in the background color" {
   rows = print("\u{1b}[1;44m\u{1b}[K\n").rows
-  expect rows
-    == List.filled(2, List.filled(width, Cell { char: ' ', pen: Pen { background: [44] } }))
+  blue = Cell { char: ' ', pen: Pen { attributes: Map.of_pairs([(:background, [44])]) } }
+  expect rows == List.filled(2, List.filled(width, blue))
+}
+
+test "every known setting has an effect" {
+  setting = each(known_settings)
+  everything = "\u{1b}[1;2;3;4;5;7;8;9;11;51;53;73;31;41;58;5;1m"
+  expect print("\u{1b}[{setting}m").pen != Pen {}
+    or print("{everything}\u{1b}[{setting}m").pen != print(everything).pen
 }

@@ -1,0 +1,33 @@
+// Takes the floor from a job that has set a style, and then gives it back.
+
+import sequencer { Buffering, Sequencer }
+import ./terminal { Pen, known_settings, print }
+
+fn check_switch(styles: Str) {
+  var jobs = Sequencer.new(Buffering { capacity: styles.size + 1, read_size: 1 })
+  (styled, plain) = (jobs.add_job("a"), jobs.add_job("b"))
+  var screen = print(jobs.push(styled, "w{styles}").text)
+  _ = jobs.push(plain, "x")
+  screen.write(jobs.pass_floor().text)
+  expect screen.printed.all(cell => cell.pen == Pen {})
+
+  _ = jobs.push(styled, "y")
+  screen.write(jobs.pass_floor().text)
+  expect screen.printed.last() == print("{styles}y").printed.last()
+}
+
+test "any two settings are kept from the next job, and restored" {
+  first = each(known_settings)
+  for second in known_settings { check_switch("\u{1b}[{first};{second}m") }
+}
+
+test "a long history of settings is kept from the next job, and restored" (picks: List<u8>) {
+  history = picks.map(pick => known_settings[pick % known_settings.size])
+  check_switch(history.map(setting => "\u{1b}[{setting}m").join(""))
+}
+
+test "a setting is restored however many others follow it" {
+  var styles = "\u{1b}[3m"
+  for code in 60..=255 { styles.add("\u{1b}[{code}m") }
+  check_switch(styles)
+}
