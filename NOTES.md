@@ -33,6 +33,11 @@
 - If a job leaves in the middle of a line, a line break is added. The rest follows on a new line.
 - A job that has ever set a color or an attribute gets a reset whenever it leaves. Labels have no
   color, so jobs that write plain text make a plain stream.
+- A job that resumes gets the last use of each code since its last reset, in order. A use whose
+  arguments aren't standard, as in `38;5;256`, `4:9` or `0:1`, is sent again too, but never in place of
+  a standard one, since a terminal may ignore it.
+- A code over 255 isn't restored. Nor is a color that's cut short or of an unknown kind, as in `38;5`
+  or `38;7;1`, or what follows that in the same sequence.
 - The sequences that pass are `ESC [ … m`, `ESC [ … K` and `ESC ( B`, of up to 256 bytes. Any other
   ESC is shown as `^[`, shift-out as `^N`, and a C1 control as in `<U+009B>`.
 - The terminal is taken to use UTF-8. Bytes that aren't valid UTF-8 pass unchanged.

@@ -4,8 +4,12 @@
 // state. So the last use of each code, replayed in order, has the same effect as the whole history,
 // and there's no need to know what the codes mean.
 
+// A terminal may ignore a code whose arguments aren't standard, as in 38;5;256 or 0:1. So that
+// counts as another code, which can't take the place of a standard use.
+data Code { number: u8, is_standard: Bool }
+
 // A code, and how the job wrote it with its arguments, as in 38;5;208 or 4:3.
-type Setting { code: u8, parameters: List<u8> }
+type Setting { code: Code, parameters: List<u8> }
 
 // The settings since the last reset, oldest first.
 pub type Style { settings: List<Setting> = [] }
@@ -24,9 +28,8 @@ pub fn Style.apply(edit self, parameters: [u8]) {
 }
 
 fn Style.remember(edit self, parameters: [u8]) {
-  // No terminal gives a meaning to a code over 255.
-  code = leading_number(parameters) else return
-  if code == 0 {
+  code = read_code(parameters) else return
+  if code.number == 0 and code.is_standard {
     @settings.clear()
   } else {
     @settings.retain(setting => setting.code != code)
@@ -44,12 +47,48 @@ pub fn Style.restore(self, edit out: List<u8>) {
   }
 }
 
-const digits = ascii_set("0123456789")
+// No terminal gives a meaning to a code over 255.
+fn read_code(setting: [u8]) -> Code? {
+  (number, arguments) = try cut_number(setting)
+  is_standard = match number {
+    4 => arguments is [] | [':', '0'..='5']
+    38 | 48 | 58 => is_color(arguments)
+    else => arguments.is_empty()
+  }
 
-// An empty parameter means 0.
-fn leading_number(parameters: [u8]) -> u8? {
-  size = parameters.skip(0, digits)
-  if size == 0 { 0 } else { u8.of(try parameters[..size].parse_digits(10)) }
+  Code { number, is_standard }
+}
+
+fn is_color(arguments: [u8]) -> Bool {
+  match arguments {
+    [':', '2', ':', ':', ..] => are_levels(arguments[3..], ':', 3)
+    [';' | ':', '2', ..] => are_levels(arguments[2..], arguments[0], 3)
+    [';' | ':', '5', ..] => are_levels(arguments[2..], arguments[0], 1)
+    else => false
+  }
+}
+
+// Returns true if there are just `count` numbers from 0 to 255, each after a separator.
+fn are_levels(arguments: [u8], separator: u8, count: Size) -> Bool {
+  var rest = arguments
+  for _ in 0..count {
+    if rest is not [_, '0'..='9', ..] or rest[0] != separator { return false }
+    (_, after) = cut_number(rest[1..]) else return false
+    rest = after
+  }
+
+  rest.is_empty()
+}
+
+// Returns the first number and what follows it, unless it's over 255. An empty parameter means 0.
+fn cut_number(parameters: [u8]) -> (u8, [u8])? {
+  var number: u8 = 0, size = 0
+  while size < parameters.size and parameters[size].is_digit() {
+    number = try u8.of(Int(number) * 10 + (parameters[size] - '0'))
+    size += 1
+  }
+
+  (number, parameters[size..])
 }
 
 // Returns the size of the first code with its arguments, or none if it's a malformed color.
@@ -60,11 +99,11 @@ fn setting_size(parameters: [u8]) -> Size? {
 
   // These set the color of the text, the background and the underline. With colons, a color's
   // arguments are all in the first parameter.
-  if parameters[..end].parse_digits(10) is not some(38 | 48 | 58) { return end }
+  if cut_number(parameters[..end]) is not some((38 | 48 | 58, [])) { return end }
 
-  argument_count = match leading_number(try parameters.slice(end + 1, parameters.size)) {
-    some(5) => 2  // 5;index
-    some(2) => 4  // 2;red;green;blue
+  argument_count = match cut_number(try parameters.slice(end + 1, parameters.size)) {
+    some((5, _)) => 2  // 5;index
+    some((2, _)) => 4  // 2;red;green;blue
     else => return none
   }
 

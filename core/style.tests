@@ -31,3 +31,11 @@ test "a job that never resets doesn't grow its style" {
   for n in 0..2000 { style.apply("{n % 2 + 1};38;5;{n % 256}") }
   expect style.settings.size == 3
 }
+
+test "only a standard use of a code takes the place of another" {
+  standard = each("38;5;255", "38:5:0", "38;2;0;9;255", "38:2:0:9:255", "38:2::0:9:255")
+  expect restored(["38;5;9", standard]) == "{standard} "
+
+  odd = each("38;5;256", "38;5;", "38;2;0;;0", "38:2:0:9", "38:5:1:2", "38:3:0:9:255")
+  expect restored(["38:7", standard, odd]) == "{standard} {odd} "
+}

@@ -31,3 +31,17 @@ test "a setting is restored however many others follow it" {
   for code in 60..=255 { styles.add("\u{1b}[{code}m") }
   check_switch(styles)
 }
+
+// tmux, for one, ignores each second setting.
+test "a setting that the terminal ignores doesn't cost the job an earlier one" {
+  (first, ignored) = each(
+    ("38;2;1;2;3", "38;2;256;256;256"),
+    ("38;5;9", "38:5"),
+    ("48;5;9", "48:7:1"),
+    ("4:3", "4:9"),
+    ("1", "1:2"),
+    ("31", "0:1"),
+  )
+
+  check_switch("\u{1b}[{first}m\u{1b}[{ignored}m")
+}
