@@ -1,5 +1,6 @@
 // Passes one job's bytes to the terminal, so that another job can take over after any write.
 
+import ./spelling { is_shown_as, is_shown_or_held, shown_in_parts, shown_unchanged, spelled }
 import ./style { Style }
 import ./tokens { first_token, max_sequence, spell_out }
 
@@ -21,6 +22,8 @@ pub fn Stream.is_holding(self) -> Bool { not @held.is_empty() }
 // Appends the job's next bytes to `out`, apart from an unfinished character or sequence.
 pub fn Stream.write(edit self, bytes: [u8], edit out: List<u8>) {
   claim @held.size < max_sequence
+  claim (old out).is_prefix_of(out)
+    and is_shown_or_held(old @held + bytes, out[old out.size..], @held)
 
   if @held.is_empty() {
     @held = @write_tokens(bytes, edit out)
@@ -32,11 +35,27 @@ pub fn Stream.write(edit self, bytes: [u8], edit out: List<u8>) {
 
 // Returns the bytes that are left over.
 fn Stream.write_tokens(edit self, bytes: [u8], edit out: List<u8>) -> List<u8> {
+  claim (old out).is_prefix_of(out) and is_shown_or_held(bytes, out[old out.size..], result)
+
+  spec var written: List<u8> = [], shown: List<u8> = []
   var rest = bytes
   while first_token(rest) is some(token) {
+    invariant bytes == written + rest and out == old out + shown and is_shown_as(written, shown)
+
     part = rest[..token.size]
     rest = rest[token.size..]
     if token.kind is :unsafe_control { spell_out(part, edit out) } else { out.extend(part) }
+    spec added = if token.kind is :unsafe_control and spelled(part) is some((word, _)) {
+      word
+    } else {
+      part
+    }
+
+    prove is_shown_as(part, added) by { shown_unchanged(part) }
+    proof shown_in_parts(written, shown, part, added)
+    spec written += part
+    spec shown += added
+
     match token.kind {
       :text => @is_mid_line = not part.ends_with("\n")
       :unsafe_control => @is_mid_line = true
@@ -53,7 +72,15 @@ fn Stream.write_tokens(edit self, bytes: [u8], edit out: List<u8>) -> List<u8> {
 
 // Appends what's held, once the job has no more bytes to finish it with.
 pub fn Stream.flush(edit self, edit out: List<u8>) {
+  claim (old out).is_prefix_of(out) and is_shown_as(old @held, out[old out.size..])
+  claim @held.is_empty()
+
   if @held.is_empty() { return }
+  proof {
+    shown_unchanged(@held)
+    shown_unchanged(@held[1..])
+  }
+
   if @held.starts_with("\u{1b}") {
     spell_out(@held[..1], edit out)
     out.extend(@held[1..])

@@ -1,5 +1,7 @@
 // Splits a job's bytes into text and the controls that a terminal would act on.
 
+import ./spelling { spelled }
+
 const escape = 0x1b
 const shift_out = 0x0e  // Switches the terminal to another character set.
 const c1_lead = 0xc2    // In UTF-8, the controls U+0080 to U+009F begin with this byte.
@@ -33,6 +35,9 @@ pub fn first_token(bytes: [u8]) -> Token? {
   }
 
   claim if result is some(token) and token.kind is :style { token.size >= 3 }
+  claim if result is some(token) and token.kind is :unsafe_control {
+    spelled(bytes[..token.size]) is some((_, size)) and size == token.size
+  }
 
   match bytes {
     [] | [tokens.escape] | [tokens.escape, '('] | [tokens.c1_lead] => none
@@ -71,6 +76,8 @@ fn text_run(bytes: [u8]) -> Token? {
 
 // Appends a control in the notation of `less`, as in ^[ or <U+009B>.
 pub fn spell_out(control: [u8], edit out: List<u8>) {
+  claim if spelled(control) is some((word, _)) { out == old out + word }
+
   match control {
     [tokens.escape] => out.extend("^[")
     [tokens.shift_out] => out.extend("^N")
