@@ -9,6 +9,8 @@ must only panic explicitly
 
 import ./core/queue { Queue }
 import ./core/screen { Screen }
+import ./core/spelling { is_shown_as }
+import ./core/transcript { adds, text_of }
 
 pub type JobId = queue.JobId
 pub type Exit = queue.Exit
@@ -26,19 +28,33 @@ pub data Update {
 }
 
 // The jobs that write to one terminal or log.
-pub unique type Sequencer { queue: Queue, screen: Screen }
+pub unique type Sequencer {
+  queue: Queue,
+  screen: Screen,
+  pushes: ProofOnly<List<Push>> = proof_only([]),
+}
+  // **Exactly once.** The screen has taken the start of what a job pushed, and the queue has the
+  // rest.
+  claim every job: JobId {
+    pushed_by(@pushes, job) == @screen.taken(job) + @queue.unshown(job)
+  }
+  claim every job: JobId { @screen.has(job) == @queue.jobs.has(job) }
+  claim every method except [push] { @pushes == old @pushes }
   // **No stall.** Between calls, no job waits for a free floor, and the live job has no backlog.
   claim @queue.is_settled()
   claim every method { @queue.buffering == old @queue.buffering }
 
 export fn Sequencer.new(buffering: Buffering) -> Sequencer {
   claim result.queue.buffering == buffering
+  claim result.pushes.is_empty() and result.screen.pieces.is_empty()
 
   Sequencer { queue: Queue.new(buffering), screen: Screen.new() }
 }
 
 // Adds a job, whose labels will show `name`. A job can be added at any time.
 export fn Sequencer.add_job(edit self, name: Str) -> JobId {
+  claim @screen.pieces == old @screen.pieces
+
   id = @queue.add_job()
   @screen.add_job(id, name)
   id
@@ -55,9 +71,12 @@ export fn Sequencer.push(edit self, job: JobId, bytes: [u8]) -> Update fails Ref
   }
 
   claim if succeeds { tells_pauses(result, old @queue, @queue) } else { identical(self, old self) }
+  claim if succeeds { adds(old @screen.pieces, @screen.pieces, result.text) }
+  claim if succeeds { @pushes == old @pushes + [Push { job, bytes }] }
 
   was_paused = @queue.is_paused(job)
   @queue.push(job, bytes)
+  @pushes = proof_only(@pushes + [Push { job, bytes }])
 
   // A push never takes the floor from another job, so it has no pipe to resume.
   text = show_turns(edit @queue, edit @screen).text
@@ -67,6 +86,7 @@ export fn Sequencer.push(edit self, job: JobId, bytes: [u8]) -> Update fails Ref
 // Says that a job's pipe has reached its end. The job ends once it has exited too.
 export fn Sequencer.close_output(edit self, job: JobId) -> Update fails Refusal {
   claim if succeeds { tells_pauses(result, old @queue, @queue) } else { identical(self, old self) }
+  claim if succeeds { adds(old @screen.pieces, @screen.pieces, result.text) }
 
   @queue.close_output(job)
   show_turns(edit @queue, edit @screen)
@@ -76,6 +96,7 @@ export fn Sequencer.close_output(edit self, job: JobId) -> Update fails Refusal 
 // has more to read, so that a failure is shown early. The job ends once its output is closed too.
 export fn Sequencer.report_exit(edit self, job: JobId, exit: Exit) -> Update fails Refusal {
   claim if succeeds { tells_pauses(result, old @queue, @queue) } else { identical(self, old self) }
+  claim if succeeds { adds(old @screen.pieces, @screen.pieces, result.text) }
 
   @queue.report_exit(job, exit)
   show_turns(edit @queue, edit @screen)
@@ -85,6 +106,7 @@ export fn Sequencer.report_exit(edit self, job: JobId, exit: Exit) -> Update fai
 // no job is waiting, the floor goes to the next one that has something to show.
 export fn Sequencer.pass_floor(edit self) -> Update {
   claim tells_pauses(result, old @queue, @queue)
+  claim adds(old @screen.pieces, @screen.pieces, result.text)
 
   @queue.pass_floor()
   show_turns(edit @queue, edit @screen)
@@ -101,7 +123,22 @@ export fn Sequencer.live_job(self) -> JobId? {
 export fn Sequencer.is_paused(self, job: JobId) -> Bool { @queue.is_paused(job) }
 
 // Returns true if every job has ended and been shown.
-export fn Sequencer.is_done(self) -> Bool { @queue.jobs.is_empty() }
+export fn Sequencer.is_done(self) -> Bool {
+  // **Exactly once.** By then, the updates have had all that each job pushed, in its order.
+  claim if result {
+    every job: JobId {
+      is_shown_as(pushed_by(@pushes, job), text_of(@screen.pieces, job))
+    }
+  }
+
+  @queue.jobs.is_empty()
+}
+
+spec data Push { job: JobId, bytes: List<u8> }
+
+spec fn pushed_by(pushes: [Push], job: JobId) -> [u8] {
+  pushes.flat_map(push => if push.job == job { push.bytes } else { [] })
+}
 
 // The update names just the pipes that have become paused, and the open ones that no longer are.
 spec fn tells_pauses(update: Update, before: Queue, after: Queue) -> Bool {
@@ -112,6 +149,16 @@ spec fn tells_pauses(update: Update, before: Queue, after: Queue) -> Bool {
   }
 }
 
+// Text has only moved from the queue to the screen, and a job has left both or neither.
+spec fn moves_text(old_jobs: Queue, old_display: Screen, jobs: Queue, display: Screen) -> Bool {
+  every job: JobId {
+    display.taken(job) + jobs.unshown(job) == old_display.taken(job) + old_jobs.unshown(job)
+      and if old_display.has(job) == old_jobs.jobs.has(job) {
+        display.has(job) == jobs.jobs.has(job)
+      }
+  }
+}
+
 // Shows all that's due. Only the last turn can be of a job whose pipe is open, since that job keeps
 // the floor, so there's at most one pipe to resume.
 fn show_turns(edit jobs: Queue, edit display: Screen) -> Update {
@@ -119,6 +166,8 @@ fn show_turns(edit jobs: Queue, edit display: Screen) -> Update {
   claim every job: JobId { jobs.is_open(job) == (old jobs).is_open(job) }
   claim if (old jobs).keeps_floor() { jobs.live == old jobs.live }
   claim if result.resume_reading is some(job) { jobs.live == job }
+  claim adds(old display.pieces, display.pieces, result.text)
+  claim moves_text(old jobs, old display, jobs, display)
 
   var update = Update {}
   while jobs.next_turn() is some(turn) {
@@ -126,6 +175,8 @@ fn show_turns(edit jobs: Queue, edit display: Screen) -> Update {
     invariant every job: JobId { jobs.is_open(job) == (old jobs).is_open(job) }
     invariant if (old jobs).keeps_floor() { jobs.keeps_floor() and jobs.live == old jobs.live }
     invariant if update.resume_reading is some(job) { jobs.live == job and jobs.is_settled() }
+    invariant adds(old display.pieces, display.pieces, update.text)
+    invariant moves_text(old jobs, old display, jobs, display)
     decreases jobs.jobs.size + (if jobs.is_settled() { 0 } else { 1 })
 
     display.show(turn, edit update.text)

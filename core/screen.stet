@@ -2,7 +2,9 @@
 
 import printf
 import ./queue { Exit, JobId, Turn }
+import ./spelling { is_shown_as, shown_in_parts }
 import ./stream { Stream }
+import ./transcript { Piece, adds, outcome, text_of, written_by }
 
 // What the screen remembers of a job that hasn't ended.
 type Speaker { name: Text, stream: Stream, has_spoken: Bool = false }
@@ -11,7 +13,20 @@ pub type Screen {
   speakers: Map<JobId, Speaker> = Map(),
   // The job whose label was written last, unless it has ended.
   current: JobId? = none,
+  // All that has been written.
+  pub readonly pieces: ProofOnly<List<Piece>> = proof_only([]),
 }
+  claim every job: JobId { is_shown_as(written_by(@pieces, job), text_of(@pieces, job)) }
+
+pub spec fn Screen.has(self, job: JobId) -> Bool { @speakers.has(job) }
+
+// The job's unfinished character or sequence.
+pub spec fn Screen.held(self, job: JobId) -> [u8] {
+  if @speakers.get(job) is some(speaker) { speaker.stream.held } else { [] }
+}
+
+// All the bytes that the job's turns have had.
+pub spec fn Screen.taken(self, job: JobId) -> [u8] { written_by(@pieces, job) + @held(job) }
 
 pub fn Screen.new() -> Screen { Screen {} }
 
@@ -26,37 +41,102 @@ fn Screen.speaker(self, id: JobId) -> edit Speaker {
 
 // Appends a turn to `out`.
 pub fn Screen.show(edit self, turn: Turn, edit out: List<u8>) {
+  claim (old out).is_prefix_of(out) and adds(old @pieces, @pieces, out[old out.size..])
+  claim every job: JobId {
+    @taken(job) == (old self).taken(job) + (if job == turn.job { turn.text } else { [] })
+      and @has(job) == ((old self).has(job) and (job != turn.job or turn.ending is none))
+  }
+
   // A label waits for some text, so a silent job has only its status line.
   must_flush = turn.ending is not none and @speaker(turn.job).stream.is_holding()
   if not turn.text.is_empty() or must_flush {
     @switch_to(turn.job, edit out)
-    edit speaker = @speaker(turn.job)
-    speaker.stream.write(turn.text, edit out)
-    if turn.ending is not none { speaker.stream.flush(edit out) }
+    @write_text(turn, edit out)
   }
 
   exit = turn.ending else return
   @leave_current(edit out)
-  out.extend("<== {@speaker(turn.job).name}: {describe(exit)}\n")
-  @speakers.swap_remove(turn.job)
+  @write_status(turn.job, exit, edit out)
+}
+
+fn Screen.write_text(edit self, turn: Turn, edit out: List<u8>) {
+  claim (old out).is_prefix_of(out) and adds(old @pieces, @pieces, out[old out.size..])
+  claim every job: JobId {
+    @taken(job) == (old self).taken(job) + (if job == turn.job { turn.text } else { [] })
+      and @has(job) == (old self).has(job)
+  }
+
+  edit speaker = @speaker(turn.job)
+  spec all = speaker.stream.held + turn.text
+  spec start = out.size
+  speaker.stream.write(turn.text, edit out)
+  spec (held, middle) = (speaker.stream.held, out)
+  if turn.ending is not none { speaker.stream.flush(edit out) }
+
+  spec (written, shown) = (all[..all.size - speaker.stream.held.size], out[start..])
+  prove is_shown_as(written, shown) by {
+    if turn.ending is not none {
+      shown_in_parts(all[..all.size - held.size], middle[start..], held, out[middle.size..])
+    }
+  }
+
+  proof shown_in_parts(written_by(@pieces, turn.job), text_of(@pieces, turn.job), written, shown)
+  @pieces = proof_only(@pieces + [Piece { job: turn.job, content: :text(written, shown) }])
+}
+
+fn Screen.write_status(edit self, id: JobId, exit: Exit, edit out: List<u8>) {
+  proved require @held(id).is_empty()
+  claim (old out).is_prefix_of(out) and adds(old @pieces, @pieces, out[old out.size..])
+  claim every job: JobId {
+    @taken(job) == (old self).taken(job) and @has(job) == ((old self).has(job) and job != id)
+  }
+
+  name = @speaker(id).name
+  out.extend("<== {name}: {describe(exit)}\n")
+  @pieces = proof_only(@pieces + [Piece { job: id, content: :status(name.bytes, exit) }])
+  @speakers.swap_remove(id)
 }
 
 fn Screen.switch_to(edit self, id: JobId, edit out: List<u8>) {
+  claim (old out).is_prefix_of(out) and adds(old @pieces, @pieces, out[old out.size..])
+  claim @has_text_of(old self)
+
   if @current == id { return }
   @leave_current(edit out)
 
   edit speaker = @speaker(id)
   out.extend("==> {speaker.name}{if speaker.has_spoken { " (continued)" } else { "" }}\n")
   speaker.stream.resume(edit out)
+  spec label = Piece { job: id, content: :label(speaker.name.bytes, speaker.has_spoken) }
+  spec restore = Piece { job: id, content: speaker.stream.resuming() }
   speaker.has_spoken = true
   @current = id
+  @pieces = proof_only(@pieces + [label] + [restore])
 }
 
 fn Screen.leave_current(edit self, edit out: List<u8>) {
-  if @current.take() is some(id) { @speaker(id).stream.suspend(edit out) }
+  claim (old out).is_prefix_of(out) and adds(old @pieces, @pieces, out[old out.size..])
+  claim @has_text_of(old self) and @current is none
+
+  id = @current else return
+  edit speaker = @speaker(id)
+  spec leave = Piece { job: id, content: speaker.stream.leaving() }
+  speaker.stream.suspend(edit out)
+  @current = none
+  @pieces = proof_only(@pieces + [leave])
+}
+
+spec fn Screen.has_text_of(self, before: Screen) -> Bool {
+  every job: JobId {
+    @has(job) == before.has(job)
+      and @held(job) == before.held(job)
+      and written_by(@pieces, job) == written_by(before.pieces, job)
+  }
 }
 
 fn describe(exit: Exit) -> Text {
+  claim result == outcome(exit)
+
   match exit {
     :code(0) => "ok"
     :code(code) => "failed with exit code {code}"

@@ -3,13 +3,14 @@
 import ./spelling { is_shown_as, is_shown_or_held, shown_in_parts, shown_unchanged, spelled }
 import ./style { Style }
 import ./tokens { first_token, max_sequence, spell_out }
+import ./transcript { Content }
 
 const reset = "\u{1b}[0m"
 const erase_line = "\u{1b}[K"
 
 pub type Stream {
   // The start of a character or an escape sequence whose end hasn't come yet.
-  held: List<u8> = [],
+  pub readonly held: List<u8> = [],
   is_mid_line: Bool = false,
   style: Style,
   has_used_styles: Bool = false,
@@ -92,8 +93,14 @@ pub fn Stream.flush(edit self, edit out: List<u8>) {
   @is_mid_line = true
 }
 
+pub spec fn Stream.leaving(self) -> Content { :leave(@has_used_styles, @is_mid_line) }
+
+pub spec fn Stream.resuming(self) -> Content { :restore(@style.replay()) }
+
 // Leaves the cursor at the start of an empty line, in the default style.
 pub fn Stream.suspend(edit self, edit out: List<u8>) {
+  claim out == old out + (old self).leaving().bytes()
+
   // This doesn't ask @style whether a reset is needed, since a terminal may read an odd sequence
   // differently.
   if @has_used_styles { out.extend(reset) }
@@ -105,4 +112,8 @@ pub fn Stream.suspend(edit self, edit out: List<u8>) {
 }
 
 // Gives the job its style back, on a terminal that's in the default one.
-pub fn Stream.resume(self, edit out: List<u8>) { @style.restore(edit out) }
+pub fn Stream.resume(self, edit out: List<u8>) {
+  claim out == old out + @resuming().bytes()
+
+  @style.restore(edit out)
+}

@@ -16,6 +16,8 @@ pub type Style { settings: List<Setting> = [] }
 
 pub fn Style.new() -> Style { Style {} }
 
+pub spec fn Style.replay(self) -> List<List<u8>> { @settings.map(setting => setting.parameters) }
+
 // Takes the parameters of ESC [ … m, which are digits, colons and semicolons.
 pub fn Style.apply(edit self, parameters: [u8]) {
   var rest: [u8]? = parameters
@@ -39,6 +41,8 @@ fn Style.remember(edit self, parameters: [u8]) {
 
 // Appends what takes a terminal from its default style to this one.
 pub fn Style.restore(self, edit out: List<u8>) {
+  claim out == old out + @replay().flat_map(setting => "\u{1b}[" + setting + "m")
+
   // Each has a sequence of its own, since terminals limit the parameters in one.
   for setting in @settings {
     out.extend("\u{1b}[")

@@ -1,0 +1,64 @@
+// For proofs: the stream as a list of pieces, which says what each of its bytes is there for.
+
+import ./queue { Exit, JobId }
+
+pub spec data Piece { job: JobId, content: Content }
+
+pub spec type Content =
+  // The job's name, and whether it has had a label before.
+  | label(List<u8>, Bool)
+  // The settings that give the job its style back.
+  | restore(List<List<u8>>)
+  // Some bytes that the job wrote, and how they're shown.
+  | text(List<u8>, List<u8>)
+  // Ends the job's turn. It may reset the style, and it may end the line.
+  | leave(Bool, Bool)
+  // The job's name, and how it ended.
+  | status(List<u8>, Exit)
+
+pub spec fn Content.bytes(self) -> [u8] {
+  match self {
+    :label(name, is_continued) => "==> " + name + only_if(is_continued, " (continued)") + "\n"
+    :restore(settings) => settings.flat_map(setting => "\u{1b}[" + setting + "m")
+    :text(_, shown) => shown
+    :leave(resets, ends_line) =>
+      only_if(resets, "\u{1b}[0m") + only_if(ends_line, "\n") + only_if(resets, "\u{1b}[K")
+    :status(name, exit) => "<== " + name + ": " + outcome(exit) + "\n"
+  }
+}
+
+spec fn only_if(is_needed: Bool, bytes: [u8]) -> [u8] {
+  if is_needed { bytes } else { [] }
+}
+
+pub spec fn outcome(exit: Exit) -> [u8] {
+  match exit {
+    :code(0) => "ok"
+    :code(code) => "failed with exit code " + signed_decimal(code)
+    :signal(signal) => "killed by signal " + signed_decimal(signal)
+  }
+}
+
+pub spec fn bytes_of(pieces: [Piece]) -> [u8] {
+  last = pieces.last() else return []
+  bytes_of(pieces[..pieces.size - 1]) + last.content.bytes()
+}
+
+// The bytes of the job's that the pieces show.
+pub spec fn written_by(pieces: [Piece], job: JobId) -> [u8] {
+  last = pieces.last() else return []
+  earlier = written_by(pieces[..pieces.size - 1], job)
+  if last.job == job and last.content is :text(written, _) { earlier + written } else { earlier }
+}
+
+// The job's text, as it is in the stream.
+pub spec fn text_of(pieces: [Piece], job: JobId) -> [u8] {
+  last = pieces.last() else return []
+  earlier = text_of(pieces[..pieces.size - 1], job)
+  if last.job == job and last.content is :text(_, shown) { earlier + shown } else { earlier }
+}
+
+// `after` is `before` and then some more pieces, which make up `bytes`.
+pub spec fn adds(before: [Piece], after: [Piece], bytes: [u8]) -> Bool {
+  before.is_prefix_of(after) and bytes_of(after) == bytes_of(before) + bytes
+}
