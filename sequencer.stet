@@ -7,10 +7,12 @@ pub module
 // A panic would lose every job's buffered text, so a release has to prove each index and sum.
 must only panic explicitly
 
-import ./core/queue { Queue }
+import ./core/queue { Queue, is_failure }
 import ./core/screen { Screen }
 import ./core/spelling { is_shown_as }
-import ./core/transcript { adds, text_of }
+import ./core/transcript { Piece, adds, ending_of, only_shows, text_of }
+
+part proofs/sequencer
 
 pub type JobId = queue.JobId
 pub type Exit = queue.Exit
@@ -38,7 +40,13 @@ pub unique type Sequencer {
   claim every job: JobId {
     pushed_by(@pushes, job) == @screen.taken(job) + @queue.unshown(job)
   }
-  claim every job: JobId { @screen.has(job) == @queue.jobs.has(job) }
+  claim have_same_jobs(@queue, @screen)
+  // An exit that was reported is the one that the job's status line gives.
+  claim every method {
+    every job: JobId {
+      if (old self).exit_of(job) is some(exit) { @exit_of(job) == exit }
+    }
+  }
   claim every method except [push] { @pushes == old @pushes }
   // **No stall.** Between calls, no job waits for a free floor, and the live job has no backlog.
   claim @queue.is_settled()
@@ -71,7 +79,7 @@ export fn Sequencer.push(edit self, job: JobId, bytes: [u8]) -> Update fails Ref
   }
 
   claim if succeeds { tells_pauses(result, old @queue, @queue) } else { identical(self, old self) }
-  claim if succeeds { adds(old @screen.pieces, @screen.pieces, result.text) }
+  claim if succeeds { @shows(result, old self) }
   claim if succeeds { @pushes == old @pushes + [Push { job, bytes }] }
 
   was_paused = @queue.is_paused(job)
@@ -86,7 +94,7 @@ export fn Sequencer.push(edit self, job: JobId, bytes: [u8]) -> Update fails Ref
 // Says that a job's pipe has reached its end. The job ends once it has exited too.
 export fn Sequencer.close_output(edit self, job: JobId) -> Update fails Refusal {
   claim if succeeds { tells_pauses(result, old @queue, @queue) } else { identical(self, old self) }
-  claim if succeeds { adds(old @screen.pieces, @screen.pieces, result.text) }
+  claim if succeeds { @shows(result, old self) }
 
   @queue.close_output(job)
   show_turns(edit @queue, edit @screen)
@@ -96,7 +104,8 @@ export fn Sequencer.close_output(edit self, job: JobId) -> Update fails Refusal 
 // has more to read, so that a failure is shown early. The job ends once its output is closed too.
 export fn Sequencer.report_exit(edit self, job: JobId, exit: Exit) -> Update fails Refusal {
   claim if succeeds { tells_pauses(result, old @queue, @queue) } else { identical(self, old self) }
-  claim if succeeds { adds(old @screen.pieces, @screen.pieces, result.text) }
+  claim if succeeds { @shows(result, old self) }
+  claim if succeeds { @exit_of(job) == exit }
 
   @queue.report_exit(job, exit)
   show_turns(edit @queue, edit @screen)
@@ -106,7 +115,7 @@ export fn Sequencer.report_exit(edit self, job: JobId, exit: Exit) -> Update fai
 // no job is waiting, the floor goes to the next one that has something to show.
 export fn Sequencer.pass_floor(edit self) -> Update {
   claim tells_pauses(result, old @queue, @queue)
-  claim adds(old @screen.pieces, @screen.pieces, result.text)
+  claim @shows(result, old self)
 
   @queue.pass_floor()
   show_turns(edit @queue, edit @screen)
@@ -134,6 +143,35 @@ export fn Sequencer.is_done(self) -> Bool {
   @queue.jobs.is_empty()
 }
 
+spec fn Sequencer.exit_of(self, job: JobId) -> Exit? {
+  @queue.exit_of(job) else ending_of(@screen.pieces, job)
+}
+
+// The update's text is just what the call added to the transcript, and it has failures first.
+spec fn Sequencer.shows(self, update: Update, before: Sequencer) -> Bool {
+  adds(before.screen.pieces, @screen.pieces, update.text)
+    and has_failures_first(@screen.pieces, before.screen.pieces.size, before.queue)
+}
+
+// **Failures first.** From `start` on, nothing is shown of a job that hasn't failed, unless it was
+// already live, until each failed job that was waiting has been shown to its end.
+spec fn has_failures_first(pieces: [Piece], start: Int, jobs: Queue) -> Bool {
+  opaque
+
+  every failed: JobId {
+    every at, piece in pieces {
+      if jobs.is_waiting(failed)
+          and is_failure(jobs.exit_of(failed))
+          and at >= start
+          and piece.content is not :leave(_, _)
+          and piece.job != jobs.live
+          and not is_failure(jobs.exit_of(piece.job)) {
+        ending_of(pieces[..at], failed) is not none
+      }
+    }
+  }
+}
+
 spec data Push { job: JobId, bytes: List<u8> }
 
 spec fn pushed_by(pushes: [Push], job: JobId) -> [u8] {
@@ -149,25 +187,28 @@ spec fn tells_pauses(update: Update, before: Queue, after: Queue) -> Bool {
   }
 }
 
-// Text has only moved from the queue to the screen, and a job has left both or neither.
-spec fn moves_text(old_jobs: Queue, old_display: Screen, jobs: Queue, display: Screen) -> Bool {
+// A job that has been added is in both the queue and the screen, until it has had its status line.
+spec fn have_same_jobs(jobs: Queue, display: Screen) -> Bool {
   every job: JobId {
-    display.taken(job) + jobs.unshown(job) == old_display.taken(job) + old_jobs.unshown(job)
-      and if old_display.has(job) == old_jobs.jobs.has(job) {
-        display.has(job) == jobs.jobs.has(job)
-      }
+    display.has(job) == jobs.jobs.has(job)
+      and (ending_of(display.pieces, job) is not none)
+        == (jobs.has_added(job) and not jobs.jobs.has(job))
   }
 }
 
 // Shows all that's due. Only the last turn can be of a job whose pipe is open, since that job keeps
 // the floor, so there's at most one pipe to resume.
 fn show_turns(edit jobs: Queue, edit display: Screen) -> Update {
+  proved require have_same_jobs(jobs, display)
+  claim have_same_jobs(jobs, display)
+  claim has_failures_first(display.pieces, old display.pieces.size, old jobs)
   claim jobs.is_settled() and tells_pauses(result, old jobs, jobs) and result.stop_reading is none
   claim every job: JobId { jobs.is_open(job) == (old jobs).is_open(job) }
   claim if (old jobs).keeps_floor() { jobs.live == old jobs.live }
   claim if result.resume_reading is some(job) { jobs.live == job }
   claim adds(old display.pieces, display.pieces, result.text)
   claim moves_text(old jobs, old display, jobs, display)
+  claim if (old jobs).is_settled() { display.pieces == old display.pieces }
 
   var update = Update {}
   while jobs.next_turn() is some(turn) {
@@ -177,9 +218,24 @@ fn show_turns(edit jobs: Queue, edit display: Screen) -> Update {
     invariant if update.resume_reading is some(job) { jobs.live == job and jobs.is_settled() }
     invariant adds(old display.pieces, display.pieces, update.text)
     invariant moves_text(old jobs, old display, jobs, display)
+    invariant have_same_jobs(jobs, display)
+    invariant has_failures_first(display.pieces, old display.pieces.size, old jobs)
+    invariant jobs.is_settled() or is_left_of(jobs, old jobs)
+    invariant if (old jobs).is_settled() {
+      jobs.is_settled() and display.pieces == old display.pieces
+    }
+
     decreases jobs.jobs.size + (if jobs.is_settled() { 0 } else { 1 })
 
+    spec earlier = display.pieces
     display.show(turn, edit update.text)
+    proof turn_keeps_failures_first(
+      earlier,
+      display.pieces,
+      old display.pieces.size,
+      old jobs,
+      turn.job,
+    )
     if turn.was_paused { update.resume_reading = turn.job }
   }
 

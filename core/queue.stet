@@ -86,7 +86,7 @@ pub type Queue {
     }
   }
   claim every method { @buffering == old @buffering }
-  claim every id, _ in @jobs { Int(id) < @next_id }
+  claim every id, _ in @jobs { @has_added(id) }
   claim if @live is some(id) { @jobs.has(id) }
 
 // The text that a job has pushed and that no turn has taken yet.
@@ -96,13 +96,15 @@ pub spec fn Queue.unshown(self, id: JobId) -> [u8] {
 
 pub spec fn Queue.is_open(self, id: JobId) -> Bool { @jobs.get(id) is some(job) and job.is_open }
 
-spec fn Queue.exit_of(self, id: JobId) -> Exit? { @jobs.get(id)?.exit }
+pub spec fn Queue.has_added(self, id: JobId) -> Bool { 0 <= Int(id) < @next_id }
 
-spec fn Queue.is_waiting(self, id: JobId) -> Bool {
+pub spec fn Queue.exit_of(self, id: JobId) -> Exit? { @jobs.get(id)?.exit }
+
+pub spec fn Queue.is_waiting(self, id: JobId) -> Bool {
   @jobs.get(id) is some(job) and job.ticket is not none
 }
 
-spec fn is_failure(exit: Exit?) -> Bool { exit is not none | some(:code(0)) }
+pub spec fn is_failure(exit: Exit?) -> Bool { exit is not none | some(:code(0)) }
 
 spec fn Queue.may_precede(self, first: JobId, other: JobId) -> Bool {
   if not @is_waiting(other) { return true }

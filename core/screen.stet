@@ -4,7 +4,9 @@ import printf
 import ./queue { Exit, JobId, Turn }
 import ./spelling { is_shown_as, shown_in_parts }
 import ./stream { Stream }
-import ./transcript { Piece, adds, outcome, text_of, written_by }
+import ./transcript {
+  Piece, adds, ending_of, is_labeled, labeled, only_shows, outcome, text_of, written_by,
+}
 
 // What the screen remembers of a job that hasn't ended.
 type Speaker { name: Text, stream: Stream, has_spoken: Bool = false }
@@ -17,6 +19,9 @@ pub type Screen {
   pub readonly pieces: ProofOnly<List<Piece>> = proof_only([]),
 }
   claim every job: JobId { is_shown_as(written_by(@pieces, job), text_of(@pieces, job)) }
+  claim is_labeled(@pieces)
+  claim @current == labeled(@pieces) and if @current is some(job) { @has(job) }
+  claim every job, _ in @speakers { ending_of(@pieces, job) is none }
 
 pub spec fn Screen.has(self, job: JobId) -> Bool { @speakers.has(job) }
 
@@ -31,6 +36,8 @@ pub spec fn Screen.taken(self, job: JobId) -> [u8] { written_by(@pieces, job) + 
 pub fn Screen.new() -> Screen { Screen {} }
 
 pub fn Screen.add_job(edit self, id: JobId, name: Str) {
+  proved require ending_of(@pieces, id) is none
+
   // A name is often a command line, and a line break or an escape in it would spoil its labels.
   @speakers[id] = Speaker { name: printf.replace_control_chars(name), stream: Stream.new() }
 }
@@ -41,10 +48,14 @@ fn Screen.speaker(self, id: JobId) -> edit Speaker {
 
 // Appends a turn to `out`.
 pub fn Screen.show(edit self, turn: Turn, edit out: List<u8>) {
+  proved require @has(turn.job)
   claim (old out).is_prefix_of(out) and adds(old @pieces, @pieces, out[old out.size..])
+  claim only_shows(@pieces, old @pieces.size, turn.job)
   claim every job: JobId {
     @taken(job) == (old self).taken(job) + (if job == turn.job { turn.text } else { [] })
       and @has(job) == ((old self).has(job) and (job != turn.job or turn.ending is none))
+      and ending_of(@pieces, job)
+        == if job == turn.job { turn.ending } else { ending_of(old @pieces, job) }
   }
 
   // A label waits for some text, so a silent job has only its status line.
@@ -60,10 +71,13 @@ pub fn Screen.show(edit self, turn: Turn, edit out: List<u8>) {
 }
 
 fn Screen.write_text(edit self, turn: Turn, edit out: List<u8>) {
+  proved require @current == turn.job
   claim (old out).is_prefix_of(out) and adds(old @pieces, @pieces, out[old out.size..])
+  claim only_shows(@pieces, old @pieces.size, turn.job)
   claim every job: JobId {
     @taken(job) == (old self).taken(job) + (if job == turn.job { turn.text } else { [] })
       and @has(job) == (old self).has(job)
+      and ending_of(@pieces, job) == ending_of(old @pieces, job)
   }
 
   edit speaker = @speaker(turn.job)
@@ -85,10 +99,13 @@ fn Screen.write_text(edit self, turn: Turn, edit out: List<u8>) {
 }
 
 fn Screen.write_status(edit self, id: JobId, exit: Exit, edit out: List<u8>) {
-  proved require @held(id).is_empty()
+  proved require @held(id).is_empty() and @current is none
   claim (old out).is_prefix_of(out) and adds(old @pieces, @pieces, out[old out.size..])
+  claim only_shows(@pieces, old @pieces.size, id)
   claim every job: JobId {
-    @taken(job) == (old self).taken(job) and @has(job) == ((old self).has(job) and job != id)
+    @taken(job) == (old self).taken(job)
+      and @has(job) == ((old self).has(job) and job != id)
+      and ending_of(@pieces, job) == if job == id { exit } else { ending_of(old @pieces, job) }
   }
 
   name = @speaker(id).name
@@ -99,7 +116,7 @@ fn Screen.write_status(edit self, id: JobId, exit: Exit, edit out: List<u8>) {
 
 fn Screen.switch_to(edit self, id: JobId, edit out: List<u8>) {
   claim (old out).is_prefix_of(out) and adds(old @pieces, @pieces, out[old out.size..])
-  claim @has_text_of(old self)
+  claim @has_text_of(old self) and only_shows(@pieces, old @pieces.size, id) and @current == id
 
   if @current == id { return }
   @leave_current(edit out)
@@ -117,6 +134,7 @@ fn Screen.switch_to(edit self, id: JobId, edit out: List<u8>) {
 fn Screen.leave_current(edit self, edit out: List<u8>) {
   claim (old out).is_prefix_of(out) and adds(old @pieces, @pieces, out[old out.size..])
   claim @has_text_of(old self) and @current is none
+  claim every at in old @pieces.size..@pieces.size { @pieces[at].content is :leave(_, _) }
 
   id = @current else return
   edit speaker = @speaker(id)
@@ -131,6 +149,7 @@ spec fn Screen.has_text_of(self, before: Screen) -> Bool {
     @has(job) == before.has(job)
       and @held(job) == before.held(job)
       and written_by(@pieces, job) == written_by(before.pieces, job)
+      and ending_of(@pieces, job) == ending_of(before.pieces, job)
   }
 }
 

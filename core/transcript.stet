@@ -62,3 +62,36 @@ pub spec fn text_of(pieces: [Piece], job: JobId) -> [u8] {
 pub spec fn adds(before: [Piece], after: [Piece], bytes: [u8]) -> Bool {
   before.is_prefix_of(after) and bytes_of(after) == bytes_of(before) + bytes
 }
+
+// What the job's status line says, if it has had one.
+pub spec fn ending_of(pieces: [Piece], job: JobId) -> Exit? {
+  last = pieces.last() else return none
+  if last.job == job and last.content is :status(_, exit) { return exit }
+  ending_of(pieces[..pieces.size - 1], job)
+}
+
+// The job whose label is in force.
+pub spec fn labeled(pieces: [Piece]) -> JobId? {
+  last = pieces.last() else return none
+  match last.content {
+    :label(_, _) => last.job
+    :leave(_, _) | :status(_, _) => none
+    :restore(_) | :text(_, _) => labeled(pieces[..pieces.size - 1])
+  }
+}
+
+// A job's text is always under its own label, and nothing of a job's follows its status line.
+pub spec fn is_labeled(pieces: [Piece]) -> Bool {
+  last = pieces.last() else return true
+  earlier = pieces[..pieces.size - 1]
+  is_labeled(earlier)
+    and ending_of(earlier, last.job) is none
+    and (last.content is :label(_, _) | :status(_, _) or labeled(earlier) == last.job)
+}
+
+// The pieces from `start` on are the job's, apart from any that ends another's turn.
+pub spec fn only_shows(pieces: [Piece], start: Int, job: JobId) -> Bool {
+  every at, piece in pieces {
+    at < start or piece.job == job or piece.content is :leave(_, _)
+  }
+}
