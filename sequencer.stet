@@ -10,7 +10,8 @@ must only panic explicitly
 import ./core/queue { Queue, is_failure }
 import ./core/screen { Screen }
 import ./core/spelling { is_shown_as }
-import ./core/transcript { Piece, adds, ending_of, only_shows, text_of }
+import ./core/transcript { Piece, adds, ending_of, only_shows, terminal_after, text_of }
+import ./core/tty { Tty }
 
 part proofs/sequencer
 
@@ -40,7 +41,7 @@ pub unique type Sequencer {
   claim every job: JobId {
     pushed_by(@pushes, job) == @screen.taken(job) + @queue.unshown(job)
   }
-  claim have_same_jobs(@queue, @screen)
+  claim have_same_jobs(@queue, @screen) and @screen.can_continue()
   // An exit that was reported is the one that the job's status line gives.
   claim every method {
     every job: JobId {
@@ -140,6 +141,8 @@ export fn Sequencer.is_done(self) -> Bool {
     }
   }
 
+  claim if result { terminal_after(@screen.pieces) == Tty {} }
+
   @queue.jobs.is_empty()
 }
 
@@ -199,8 +202,8 @@ spec fn have_same_jobs(jobs: Queue, display: Screen) -> Bool {
 // Shows all that's due. Only the last turn can be of a job whose pipe is open, since that job keeps
 // the floor, so there's at most one pipe to resume.
 fn show_turns(edit jobs: Queue, edit display: Screen) -> Update {
-  proved require have_same_jobs(jobs, display)
-  claim have_same_jobs(jobs, display)
+  proved require have_same_jobs(jobs, display) and display.can_continue()
+  claim have_same_jobs(jobs, display) and display.can_continue()
   claim has_failures_first(display.pieces, old display.pieces.size, old jobs)
   claim jobs.is_settled() and tells_pauses(result, old jobs, jobs) and result.stop_reading is none
   claim every job: JobId { jobs.is_open(job) == (old jobs).is_open(job) }
@@ -218,7 +221,7 @@ fn show_turns(edit jobs: Queue, edit display: Screen) -> Update {
     invariant if update.resume_reading is some(job) { jobs.live == job and jobs.is_settled() }
     invariant adds(old display.pieces, display.pieces, update.text)
     invariant moves_text(old jobs, old display, jobs, display)
-    invariant have_same_jobs(jobs, display)
+    invariant have_same_jobs(jobs, display) and display.can_continue()
     invariant has_failures_first(display.pieces, old display.pieces.size, old jobs)
     invariant jobs.is_settled() or is_left_of(jobs, old jobs)
     invariant if (old jobs).is_settled() {

@@ -5,11 +5,14 @@ import ./queue { Exit, JobId, Turn }
 import ./spelling { is_shown_as, shown_in_parts }
 import ./stream { Stream }
 import ./transcript {
-  Piece, adds, ending_of, is_labeled, labeled, only_shows, outcome, text_of, written_by,
+  Piece, adds, ending_of, is_labeled, is_separated, labeled, only_shows, outcome, sent_heading,
+  sent_piece, terminal_after, text_of, written_by,
 }
+import ./tty { Tty, is_plain, sent_in_parts }
 
 // What the screen remembers of a job that hasn't ended.
 type Speaker { name: Text, stream: Stream, has_spoken: Bool = false }
+  claim is_plain(@name)
 
 pub type Screen {
   speakers: Map<JobId, Speaker> = Map(),
@@ -22,6 +25,25 @@ pub type Screen {
   claim is_labeled(@pieces)
   claim @current == labeled(@pieces) and if @current is some(job) { @has(job) }
   claim every job, _ in @speakers { ending_of(@pieces, job) is none }
+  // **No shared lines, and no leaked colors.**
+  claim is_separated(@pieces) and not terminal_after(@pieces).is_upset
+  claim if @current is some(job) {
+    @pieces.last() is some(last) and last.job == job and last.content is :restore(_) | :text(_, _)
+  } else {
+    terminal_after(@pieces) == Tty {}
+  }
+  claim every job, speaker in @speakers {
+    if @current == job {
+      speaker.stream.terminal == terminal_after(@pieces)
+    } else {
+      speaker.stream.is_suspended() and speaker.stream.can_continue()
+    }
+  }
+
+// This is only false partway through a job's last turn.
+pub spec fn Screen.can_continue(self) -> Bool {
+  if @current is some(job) and @speakers.get(job) is some(speaker) { speaker.stream.can_continue() }
+}
 
 pub spec fn Screen.has(self, job: JobId) -> Bool { @speakers.has(job) }
 
@@ -36,10 +58,16 @@ pub spec fn Screen.taken(self, job: JobId) -> [u8] { written_by(@pieces, job) + 
 pub fn Screen.new() -> Screen { Screen {} }
 
 pub fn Screen.add_job(edit self, id: JobId, name: Str) {
-  proved require ending_of(@pieces, id) is none
+  proved require not @has(id) and ending_of(@pieces, id) is none
 
-  // A name is often a command line, and a line break or an escape in it would spoil its labels.
-  @speakers[id] = Speaker { name: printf.replace_control_chars(name), stream: Stream.new() }
+  @speakers[id] = Speaker { name: safe_name(name), stream: Stream.new() }
+}
+
+// A name is often a command line, and a line break or an escape in it would spoil its labels.
+fn safe_name(name: Str) -> Text {
+  claim is_plain(result)
+
+  printf.replace_control_chars(name)
 }
 
 fn Screen.speaker(self, id: JobId) -> edit Speaker {
@@ -48,7 +76,8 @@ fn Screen.speaker(self, id: JobId) -> edit Speaker {
 
 // Appends a turn to `out`.
 pub fn Screen.show(edit self, turn: Turn, edit out: List<u8>) {
-  proved require @has(turn.job)
+  proved require @has(turn.job) and @can_continue()
+  claim @can_continue()
   claim (old out).is_prefix_of(out) and adds(old @pieces, @pieces, out[old out.size..])
   claim only_shows(@pieces, old @pieces.size, turn.job)
   claim every job: JobId {
@@ -71,7 +100,8 @@ pub fn Screen.show(edit self, turn: Turn, edit out: List<u8>) {
 }
 
 fn Screen.write_text(edit self, turn: Turn, edit out: List<u8>) {
-  proved require @current == turn.job
+  proved require @current == turn.job and @can_continue()
+  claim if turn.ending is none { @can_continue() }
   claim (old out).is_prefix_of(out) and adds(old @pieces, @pieces, out[old out.size..])
   claim only_shows(@pieces, old @pieces.size, turn.job)
   claim every job: JobId {
@@ -95,7 +125,14 @@ fn Screen.write_text(edit self, turn: Turn, edit out: List<u8>) {
   }
 
   proof shown_in_parts(written_by(@pieces, turn.job), text_of(@pieces, turn.job), written, shown)
-  @pieces = proof_only(@pieces + [Piece { job: turn.job, content: :text(written, shown) }])
+  spec text = Piece { job: turn.job, content: :text(written, shown) }
+  proof {
+    prove shown == middle[start..] + out[middle.size..]
+    sent_in_parts(terminal_after(@pieces), middle[start..], out[middle.size..])
+    sent_piece(@pieces, text)
+  }
+
+  @pieces = proof_only(@pieces + [text])
 }
 
 fn Screen.write_status(edit self, id: JobId, exit: Exit, edit out: List<u8>) {
@@ -110,13 +147,20 @@ fn Screen.write_status(edit self, id: JobId, exit: Exit, edit out: List<u8>) {
 
   name = @speaker(id).name
   out.extend("<== {name}: {describe(exit)}\n")
-  @pieces = proof_only(@pieces + [Piece { job: id, content: :status(name.bytes, exit) }])
+  spec status = Piece { job: id, content: :status(name.bytes, exit) }
+  proof {
+    sent_heading(status.content)
+    sent_piece(@pieces, status)
+  }
+
+  @pieces = proof_only(@pieces + [status])
   @speakers.swap_remove(id)
 }
 
 fn Screen.switch_to(edit self, id: JobId, edit out: List<u8>) {
   claim (old out).is_prefix_of(out) and adds(old @pieces, @pieces, out[old out.size..])
   claim @has_text_of(old self) and only_shows(@pieces, old @pieces.size, id) and @current == id
+  claim if (old self).can_continue() { @can_continue() }
 
   if @current == id { return }
   @leave_current(edit out)
@@ -128,6 +172,12 @@ fn Screen.switch_to(edit self, id: JobId, edit out: List<u8>) {
   spec restore = Piece { job: id, content: speaker.stream.resuming() }
   speaker.has_spoken = true
   @current = id
+  proof {
+    sent_heading(label.content)
+    sent_piece(@pieces, label)
+    sent_piece(@pieces + [label], restore)
+  }
+
   @pieces = proof_only(@pieces + [label] + [restore])
 }
 
@@ -141,6 +191,7 @@ fn Screen.leave_current(edit self, edit out: List<u8>) {
   spec leave = Piece { job: id, content: speaker.stream.leaving() }
   speaker.stream.suspend(edit out)
   @current = none
+  proof sent_piece(@pieces, leave)
   @pieces = proof_only(@pieces + [leave])
 }
 

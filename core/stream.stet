@@ -2,8 +2,11 @@
 
 import ./spelling { is_shown_as, is_shown_or_held, shown_in_parts, shown_unchanged, spelled }
 import ./style { Style }
-import ./tokens { first_token, max_sequence, spell_out }
+import ./tokens { Kind, first_token, is_unfinished, max_sequence, spell_out }
 import ./transcript { Content }
+import ./tty { Tty, are_parameters, sent_in_parts, sent_plain, sent_sequence }
+
+part proofs/stream
 
 const reset = "\u{1b}[0m"
 const erase_line = "\u{1b}[K"
@@ -14,17 +17,37 @@ pub type Stream {
   is_mid_line: Bool = false,
   style: Style,
   has_used_styles: Bool = false,
+  // The terminal as the job's next text will find it.
+  pub readonly terminal: ProofOnly<Tty> = proof_only(Tty {}),
 }
+  claim is_unfinished(@held)
+  // The stream knows all that it would have to undo.
+  claim not @terminal.is_upset
+    and (@terminal.mode is :text or (@terminal.mode is :after_c2 and @is_mid_line))
+  claim @is_mid_line == @terminal.is_line_used
+  claim @has_used_styles
+    or (@style.replay().is_empty() and not @terminal.is_styled and not @terminal.is_line_painted)
 
-pub fn Stream.new() -> Stream { Stream { style: Style.new() } }
+// Whatever the job writes next can't join what it has written to make a control.
+pub spec fn Stream.can_continue(self) -> Bool { @terminal.is_ready_for(@held) }
+
+pub spec fn Stream.is_suspended(self) -> Bool { @terminal == Tty {}.after(@resuming().bytes()) }
+
+pub fn Stream.new() -> Stream {
+  claim result.is_suspended() and result.terminal == Tty {}
+
+  Stream { style: Style.new() }
+}
 
 pub fn Stream.is_holding(self) -> Bool { not @held.is_empty() }
 
 // Appends the job's next bytes to `out`, apart from an unfinished character or sequence.
 pub fn Stream.write(edit self, bytes: [u8], edit out: List<u8>) {
+  proved require @can_continue()
   claim @held.size < max_sequence
   claim (old out).is_prefix_of(out)
     and is_shown_or_held(old @held + bytes, out[old out.size..], @held)
+  claim @terminal == (old @terminal).after(out[old out.size..]) and @can_continue()
 
   if @held.is_empty() {
     @held = @write_tokens(bytes, edit out)
@@ -36,24 +59,26 @@ pub fn Stream.write(edit self, bytes: [u8], edit out: List<u8>) {
 
 // Returns the bytes that are left over.
 fn Stream.write_tokens(edit self, bytes: [u8], edit out: List<u8>) -> List<u8> {
+  proved require @terminal.is_ready_for(bytes)
   claim (old out).is_prefix_of(out) and is_shown_or_held(bytes, out[old out.size..], result)
+  claim @terminal == (old @terminal).after(out[old out.size..])
+  claim is_unfinished(result) and @terminal.is_ready_for(result)
 
   spec var written: List<u8> = [], shown: List<u8> = []
   var rest = bytes
   while first_token(rest) is some(token) {
     invariant bytes == written + rest and out == old out + shown and is_shown_as(written, shown)
+    invariant @terminal == (old @terminal).after(shown) and @terminal.is_ready_for(rest)
 
     part = rest[..token.size]
     rest = rest[token.size..]
     if token.kind is :unsafe_control { spell_out(part, edit out) } else { out.extend(part) }
-    spec added = if token.kind is :unsafe_control and spelled(part) is some((word, _)) {
-      word
-    } else {
-      part
-    }
-
+    spec added = token_text(token.kind, part)
     prove is_shown_as(part, added) by { shown_unchanged(part) }
     proof shown_in_parts(written, shown, part, added)
+    proof sent_token(@terminal, token.kind, part)
+    proof sent_in_parts(old @terminal, shown, added)
+    @terminal = proof_only(@terminal.after(added))
     spec written += part
     spec shown += added
 
@@ -75,6 +100,7 @@ fn Stream.write_tokens(edit self, bytes: [u8], edit out: List<u8>) -> List<u8> {
 pub fn Stream.flush(edit self, edit out: List<u8>) {
   claim (old out).is_prefix_of(out) and is_shown_as(old @held, out[old out.size..])
   claim @held.is_empty()
+  claim @terminal == (old @terminal).after(out[old out.size..])
 
   if @held.is_empty() { return }
   proof {
@@ -89,6 +115,8 @@ pub fn Stream.flush(edit self, edit out: List<u8>) {
     out.extend(@held)
   }
 
+  proof sent_plain(@terminal, out[old out.size..])
+  @terminal = proof_only(@terminal.after(out[old out.size..]))
   @held.clear()
   @is_mid_line = true
 }
@@ -100,6 +128,8 @@ pub spec fn Stream.resuming(self) -> Content { :restore(@style.replay()) }
 // Leaves the cursor at the start of an empty line, in the default style.
 pub fn Stream.suspend(edit self, edit out: List<u8>) {
   claim out == old out + (old self).leaving().bytes()
+  claim (old @terminal).after((old self).leaving().bytes()) == Tty {}
+  claim @is_suspended() and @can_continue()
 
   // This doesn't ask @style whether a reset is needed, since a terminal may read an odd sequence
   // differently.
@@ -109,6 +139,8 @@ pub fn Stream.suspend(edit self, edit out: List<u8>) {
   // A line that scrolls into view is painted in the background color of that moment.
   if @has_used_styles { out.extend(erase_line) }
   @is_mid_line = false
+  proof sent_settings(@style.replay())
+  @terminal = proof_only(Tty {}.after(Content.restore(@style.replay()).bytes()))
 }
 
 // Gives the job its style back, on a terminal that's in the default one.

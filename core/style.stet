@@ -4,6 +4,8 @@
 // state. So the last use of each code, replayed in order, has the same effect as the whole history,
 // and there's no need to know what the codes mean.
 
+import ./tty { are_parameters }
+
 // A terminal may ignore a code whose arguments aren't standard, as in 38;5;256 or 0:1. So that
 // counts as another code, which can't take the place of a standard use.
 data Code { number: u8, is_standard: Bool }
@@ -13,6 +15,7 @@ type Setting { code: Code, parameters: List<u8> }
 
 // The settings since the last reset, oldest first.
 pub type Style { settings: List<Setting> = [] }
+  claim every setting in @settings { are_parameters(setting.parameters) }
 
 pub fn Style.new() -> Style { Style {} }
 
@@ -20,8 +23,12 @@ pub spec fn Style.replay(self) -> List<List<u8>> { @settings.map(setting => sett
 
 // Takes the parameters of ESC [ … m, which are digits, colons and semicolons.
 pub fn Style.apply(edit self, parameters: [u8]) {
+  proved require are_parameters(parameters)
+
   var rest: [u8]? = parameters
   while rest is some(remaining) {
+    invariant if rest is some(left) { are_parameters(left) }
+
     // Terminals disagree on what follows a malformed color, so the rest isn't remembered.
     size = setting_size(remaining) else return
     rest = remaining[size..].strip_prefix(";")
@@ -30,6 +37,8 @@ pub fn Style.apply(edit self, parameters: [u8]) {
 }
 
 fn Style.remember(edit self, parameters: [u8]) {
+  proved require are_parameters(parameters)
+
   code = read_code(parameters) else return
   if code.number == 0 and code.is_standard {
     @settings.clear()

@@ -1,6 +1,7 @@
 // Splits a job's bytes into text and the controls that a terminal would act on.
 
 import ./spelling { spelled }
+import ./tty { are_parameters, is_plain }
 
 const escape = 0x1b
 const shift_out = 0x0e  // Switches the terminal to another character set.
@@ -26,6 +27,23 @@ pub type Kind =
 
 pub data Token { kind: Kind, size: Size }
 
+pub spec fn Kind.describes(self, part: [u8]) -> Bool {
+  match self {
+    :text => not part.is_empty() and is_plain(part)
+    :style => part is [0x1b, '[', .., 'm'] and are_parameters(part[2..part.size - 1])
+    :erase => part is [0x1b, '[', .., 'K'] and are_parameters(part[2..part.size - 1])
+    :ascii => part == "\u{1b}(B"
+    :unsafe_control => spelled(part) is some((_, size)) and size == part.size
+  }
+}
+
+// What may be held back. It's plain text within a line, apart from an ESC at its start.
+pub spec fn is_unfinished(bytes: [u8]) -> Bool {
+  bytes is not [0x80..=0x9f, ..]
+    and not bytes.has('\n')
+    and is_plain(if bytes is [0x1b, ..] { bytes[1..] } else { bytes })
+}
+
 // Returns the token that `bytes` begins with, or none if that depends on bytes still to come.
 pub fn first_token(bytes: [u8]) -> Token? {
   claim if result is some(token) {
@@ -35,8 +53,15 @@ pub fn first_token(bytes: [u8]) -> Token? {
   }
 
   claim if result is some(token) and token.kind is :style { token.size >= 3 }
-  claim if result is some(token) and token.kind is :unsafe_control {
-    spelled(bytes[..token.size]) is some((_, size)) and size == token.size
+  claim if result is some(token) {
+    token.kind.describes(bytes[..token.size])
+  } else {
+    is_unfinished(bytes)
+  }
+
+  // A C1 control is never cut in two.
+  claim if result is some(token) {
+    bytes[token.size - 1..] is not [0xc2] | [0xc2, 0x80..=0x9f, ..]
   }
 
   match bytes {

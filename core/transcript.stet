@@ -1,6 +1,7 @@
 // For proofs: the stream as a list of pieces, which says what each of its bytes is there for.
 
 import ./queue { Exit, JobId }
+import ./tty { Tty, is_plain, sent_in_parts, sent_plain }
 
 pub spec data Piece { job: JobId, content: Content }
 
@@ -94,4 +95,36 @@ pub spec fn only_shows(pieces: [Piece], start: Int, job: JobId) -> Bool {
   every at, piece in pieces {
     at < start or piece.job == job or piece.content is :leave(_, _)
   }
+}
+
+pub spec fn terminal_after(pieces: [Piece]) -> Tty { Tty {}.after(bytes_of(pieces)) }
+
+// Wherever the stream passes to another job, or to or from a label or a status line, the terminal
+// is as good as new: at the start of a blank line, in the default style, and outside any sequence.
+pub spec fn is_separated(pieces: [Piece]) -> Bool {
+  last = pieces.last() else return true
+  earlier = pieces[..pieces.size - 1]
+  is_same_turn = earlier.last() is some(previous)
+    and previous.job == last.job
+    and previous.content is not :label(_, _) | :status(_, _)
+    and last.content is not :label(_, _) | :status(_, _)
+
+  is_separated(earlier) and (is_same_turn or terminal_after(earlier) == Tty {})
+}
+
+pub proof fn sent_piece(pieces: [Piece], piece: Piece) {
+  claim terminal_after(pieces + [piece]) == terminal_after(pieces).after(piece.content.bytes())
+
+  sent_in_parts(Tty {}, bytes_of(pieces), piece.content.bytes())
+}
+
+pub proof fn sent_heading(heading: Content) {
+  require heading is :label(name, _) | :status(name, _) and is_plain(name)
+  claim Tty {}.after(heading.bytes()) == Tty {}
+
+  if heading is :status(_, exit) {
+    prove every byte in outcome(exit) { byte is ' '..='~' }
+  }
+
+  sent_plain(Tty {}, heading.bytes())
 }
