@@ -4,7 +4,10 @@
 // state. So the last use of each code, replayed in order, has the same effect as the whole history,
 // and there's no need to know what the codes mean.
 
+import ./pen { Pen, code_of, digit_count, fields_end, first_number, has_levels, setting_end }
 import ./tty { are_parameters }
+
+part proofs/style
 
 // A terminal may ignore a code whose arguments aren't standard, as in 38;5;256 or 0:1. So that
 // counts as another code, which can't take the place of a standard use.
@@ -12,6 +15,7 @@ data Code { number: u8, is_standard: Bool }
 
 // A code, and how the job wrote it with its arguments, as in 38;5;208 or 4:3.
 type Setting { code: Code, parameters: List<u8> }
+  claim code_of(@parameters) == (@code.number, @code.is_standard)
 
 // The settings since the last reset, oldest first.
 pub type Style { settings: List<Setting> = [] }
@@ -19,15 +23,20 @@ pub type Style { settings: List<Setting> = [] }
 
 pub fn Style.new() -> Style { Style {} }
 
+pub spec fn Style.pen(self) -> Pen { Pen { settings: @replay() } }
+
 pub spec fn Style.replay(self) -> List<List<u8>> { @settings.map(setting => setting.parameters) }
 
 // Takes the parameters of ESC [ … m, which are digits, colons and semicolons.
 pub fn Style.apply(edit self, parameters: [u8]) {
   proved require are_parameters(parameters)
+  claim @pen() == (old self).pen().after(parameters)
 
   var rest: [u8]? = parameters
   while rest is some(remaining) {
     invariant if rest is some(left) { are_parameters(left) }
+    invariant (old self).pen().after(parameters)
+      == if rest is some(left) { @pen().after(left) } else { @pen() }
 
     // Terminals disagree on what follows a malformed color, so the rest isn't remembered.
     size = setting_size(remaining) else return
@@ -38,11 +47,13 @@ pub fn Style.apply(edit self, parameters: [u8]) {
 
 fn Style.remember(edit self, parameters: [u8]) {
   proved require are_parameters(parameters)
+  claim @pen() == (old self).pen().set(parameters)
 
   code = read_code(parameters) else return
   if code.number == 0 and code.is_standard {
     @settings.clear()
   } else {
+    proof drops_same_settings(@settings, code)
     @settings.retain(setting => setting.code != code)
     @settings.push(Setting { code, parameters })
   }
@@ -62,6 +73,12 @@ pub fn Style.restore(self, edit out: List<u8>) {
 
 // No terminal gives a meaning to a code over 255.
 fn read_code(setting: [u8]) -> Code? {
+  claim if result is some(code) {
+    code_of(setting) == (code.number, code.is_standard)
+  } else {
+    code_of(setting) is none
+  }
+
   (number, arguments) = try cut_number(setting)
   is_standard = match number {
     4 => arguments is [] | [':', '0'..='5']
@@ -83,8 +100,12 @@ fn is_color(arguments: [u8]) -> Bool {
 
 // Returns true if there are just `count` numbers from 0 to 255, each after a separator.
 fn are_levels(arguments: [u8], separator: u8, count: Size) -> Bool {
+  claim result == has_levels(arguments, separator, count)
+
   var rest = arguments
-  for _ in 0..count {
+  for done in 0..count {
+    invariant has_levels(rest, separator, count - done) == has_levels(arguments, separator, count)
+
     if rest is not [_, '0'..='9', ..] or rest[0] != separator { return false }
     (_, after) = cut_number(rest[1..]) else return false
     rest = after
@@ -95,8 +116,17 @@ fn are_levels(arguments: [u8], separator: u8, count: Size) -> Bool {
 
 // Returns the first number and what follows it, unless it's over 255. An empty parameter means 0.
 fn cut_number(parameters: [u8]) -> (u8, [u8])? {
+  claim (result is none) == (first_number(parameters) > 255)
+  claim if result is some((value, rest)) {
+    value == first_number(parameters) and rest == parameters[digit_count(parameters)..]
+  }
+
   var number: u8 = 0, size = 0
   while size < parameters.size and parameters[size].is_digit() {
+    invariant 0 <= size <= digit_count(parameters)
+      and number == value_of_digits(parameters[..size], 10)
+
+    proof more_digits_are_more(parameters[..digit_count(parameters)], size + 1)
     number = try u8.of(Int(number) * 10 + (parameters[size] - '0'))
     size += 1
   }
@@ -107,6 +137,7 @@ fn cut_number(parameters: [u8]) -> (u8, [u8])? {
 // Returns the size of the first code with its arguments, or none if it's a malformed color.
 fn setting_size(parameters: [u8]) -> Size? {
   claim if result is some(size) { size <= parameters.size }
+  claim result == setting_end(parameters)
 
   var end = parameters.find_or_end(';')
 
@@ -120,7 +151,11 @@ fn setting_size(parameters: [u8]) -> Size? {
     else => return none
   }
 
-  for _ in 0..argument_count {
+  spec goal = fields_end(parameters, end, argument_count)
+  for done in 0..argument_count {
+    invariant 0 <= end <= parameters.size and parameters[end..] is [] | [';', ..]
+    invariant fields_end(parameters, end, argument_count - done) == goal
+
     if end == parameters.size { return none }
     end += 1 + parameters[end + 1..].find_or_end(';')
   }

@@ -1,0 +1,109 @@
+// For proofs: what a terminal is assumed to keep of the parameters of ESC [ … m. A setting is one
+// code with its arguments, as in 1, 4:3 or 38;5;208.
+
+// The last setting of each code since the last reset, oldest first.
+pub spec data Pen { settings: List<List<u8>> = [] }
+
+// The setting that decides an attribute, if these are the codes that set or clear it.
+spec fn Pen.decider(self, codes: [(Int, Bool)?]) -> List<u8>? {
+  @settings.filter(setting => codes.has(code_of(setting))).last()
+}
+
+// A pen forgets nothing that matters. Whichever codes a terminal uses for an attribute, the pen
+// knows which setting last decided it.
+pub proof fn follows_each_attribute(pen: Pen, setting: [u8], codes: [(Int, Bool)?]) {
+  require not codes.has(none)
+  claim pen.set(setting).decider(codes)
+    == if is_reset(setting) {
+      none
+    } else if codes.has(code_of(setting)) {
+      setting
+    } else {
+      pen.decider(codes)
+    }
+}
+
+// Takes the parameters of one sequence, up to any malformed color.
+pub spec fn Pen.after(self, parameters: [u8]) -> Pen {
+  decreases parameters.size
+
+  end = setting_end(parameters) else return self
+  next = @set(parameters[..end])
+  if end == parameters.size { next } else { next.after(parameters[end + 1..]) }
+}
+
+pub spec fn Pen.set(self, setting: [u8]) -> Pen {
+  if code_of(setting) is none { return self }
+  if is_reset(setting) { return Pen {} }
+  Pen { settings: @settings.filter(each => code_of(each) != code_of(setting)) + [setting] }
+}
+
+pub spec fn is_reset(setting: [u8]) -> Bool { code_of(setting) is some((0, true)) }
+
+// The setting's number, and whether its arguments are standard.
+pub spec fn code_of(setting: [u8]) -> (Int, Bool)? {
+  opaque
+
+  arguments = setting[digit_count(setting)..]
+  number = first_number(setting)
+  if number > 255 { return none }
+  (
+    number,
+    match (number, arguments) {
+      (38 | 48 | 58, [':', '2', ':', ':', ..]) => has_levels(arguments[3..], ':', 3)
+      (38 | 48 | 58, [';' | ':', '2', ..]) => has_levels(arguments[2..], arguments[0], 3)
+      (38 | 48 | 58, [';' | ':', '5', ..]) => has_levels(arguments[2..], arguments[0], 1)
+      (38 | 48 | 58, _) => false
+      (4, [':', '0'..='5']) | (_, []) => true
+      else => false
+    },
+  )
+}
+
+pub spec fn has_levels(bytes: [u8], separator: u8, count: Int) -> Bool {
+  decreases count
+
+  if count <= 0 { return bytes.is_empty() }
+  bytes.first() == separator
+    and digit_count(bytes[1..]) > 0
+    and first_number(bytes[1..]) <= 255
+    and has_levels(bytes[1 + digit_count(bytes[1..])..], separator, count - 1)
+}
+
+// Where the first setting ends, unless it's a color that's cut short or of an unknown kind.
+pub spec fn setting_end(parameters: [u8]) -> Int? {
+  opaque
+
+  claim if result is some(end) {
+    0 <= end <= parameters.size and parameters[end..] is [] | [';', ..]
+  }
+
+  end = parameters.find_or_end(';')
+  code = parameters[..end]
+  if digit_count(code) < end or first_number(code) is not 38 | 48 | 58 { return end }
+  if end == parameters.size { return none }
+  match first_number(parameters[end + 1..]) {
+    5 => fields_end(parameters, end, 2)
+    2 => fields_end(parameters, end, 4)
+    else => none
+  }
+}
+
+// Goes on by `count` fields from the one that stops at `end`.
+pub spec fn fields_end(bytes: [u8], end: Int, count: Int) -> Int? {
+  require 0 <= end <= bytes.size and bytes[end..] is [] | [';', ..]
+  decreases count
+  claim if result is some(last) {
+    end <= last <= bytes.size and bytes[last..] is [] | [';', ..]
+  }
+
+  if count <= 0 { return end }
+  if end == bytes.size { return none }
+  fields_end(bytes, end + 1 + bytes[end + 1..].find_or_end(';'), count - 1)
+}
+
+pub spec fn digit_count(bytes: [u8]) -> Int {
+  bytes.find_where(byte => byte is not '0'..='9') else bytes.size
+}
+
+pub spec fn first_number(bytes: [u8]) -> Int { value_of_digits(bytes[..digit_count(bytes)], 10) }
