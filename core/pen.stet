@@ -107,3 +107,43 @@ pub spec fn digit_count(bytes: [u8]) -> Int {
 }
 
 pub spec fn first_number(bytes: [u8]) -> Int { value_of_digits(bytes[..digit_count(bytes)], 10) }
+
+// Sending these settings one by one to a new pen gives this pen.
+pub spec fn Pen.can_be_replayed(self) -> Bool {
+  every at, setting in @settings {
+    setting_end(setting) == setting.size
+      and code_of(setting) is not none
+      and not is_reset(setting)
+      and every earlier in 0..at { code_of(@settings[earlier]) != code_of(setting) }
+  }
+}
+
+pub proof fn setting_stands_alone(parameters: [u8], end: Int) {
+  require setting_end(parameters) == end
+  claim setting_end(parameters[..end]) == end
+
+  first = parameters.find_or_end(';')
+  unfold setting_end(parameters)
+  unfold setting_end(parameters[..end])
+  prove parameters[..end].find_or_end(';') == first
+  prove parameters[..end][..first] == parameters[..first]
+  if end > first {
+    (rest, part) = (parameters[first + 1..], parameters[..end][first + 1..])
+    prove digit_count(part) == digit_count(rest)
+    prove part[..digit_count(part)] == rest[..digit_count(rest)]
+    fields_stand_alone(parameters, first, if first_number(rest) == 5 { 2 } else { 4 }, end)
+  }
+}
+
+proof fn fields_stand_alone(bytes: [u8], start: Int, count: Int, end: Int) {
+  require 0 <= start <= bytes.size and bytes[start..] is [] | [';', ..]
+  require fields_end(bytes, start, count) == end
+  decreases count
+  claim fields_end(bytes[..end], start, count) == end
+
+  if count > 0 {
+    size = bytes[start + 1..].find_or_end(';')
+    fields_stand_alone(bytes, start + 1 + size, count - 1, end)
+    prove bytes[..end][start + 1..].find_or_end(';') == size
+  }
+}

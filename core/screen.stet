@@ -5,10 +5,10 @@ import ./queue { Exit, JobId, Turn }
 import ./spelling { is_shown_as, shown_in_parts }
 import ./stream { Stream }
 import ./transcript {
-  Piece, adds, ending_of, is_labeled, is_separated, labeled, only_shows, outcome, sent_heading,
-  sent_piece, terminal_after, text_of, written_by,
+  Piece, adds, ending_of, has_own_styles, is_labeled, is_separated, labeled, only_shows, outcome,
+  sent_heading, sent_piece, terminal_after, terminal_of, text_of, written_by,
 }
-import ./tty { Tty, is_plain, sent_in_parts }
+import ./tty { Tty, is_plain, sent_in_parts, sent_to_both }
 
 // What the screen remembers of a job that hasn't ended.
 type Speaker { name: Text, stream: Stream, has_spoken: Bool = false }
@@ -38,6 +38,14 @@ pub type Screen {
     } else {
       speaker.stream.is_suspended() and speaker.stream.can_continue()
     }
+  }
+  // **Colors are restored.**
+  claim has_own_styles(@pieces)
+  claim every job, speaker in @speakers {
+    speaker.stream.terminal.reads_like(terminal_of(@pieces, job))
+  }
+  claim every job: JobId {
+    @has(job) or ending_of(@pieces, job) is not none or text_of(@pieces, job).is_empty()
   }
 
 // This is only false partway through a job's last turn.
@@ -130,6 +138,8 @@ fn Screen.write_text(edit self, turn: Turn, edit out: List<u8>) {
     prove shown == middle[start..] + out[middle.size..]
     sent_in_parts(terminal_after(@pieces), middle[start..], out[middle.size..])
     sent_piece(@pieces, text)
+    sent_in_parts(Tty {}, text_of(@pieces, turn.job), shown)
+    sent_to_both(terminal_after(@pieces), terminal_of(@pieces, turn.job), shown)
   }
 
   @pieces = proof_only(@pieces + [text])

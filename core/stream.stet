@@ -1,5 +1,6 @@
 // Passes one job's bytes to the terminal, so that another job can take over after any write.
 
+import ./pen { Pen }
 import ./spelling { is_shown_as, is_shown_or_held, shown_in_parts, shown_unchanged, spelled }
 import ./style { Style }
 import ./tokens { Kind, first_token, is_unfinished, max_sequence, spell_out }
@@ -24,7 +25,7 @@ pub type Stream {
   // The stream knows all that it would have to undo.
   claim not @terminal.is_upset
     and (@terminal.mode is :text or (@terminal.mode is :after_c2 and @is_mid_line))
-  claim @is_mid_line == @terminal.is_line_used
+  claim @is_mid_line == @terminal.is_line_used and @style.pen() == @terminal.pen
   claim @has_used_styles
     or (@style.replay().is_empty() and not @terminal.is_styled and not @terminal.is_line_painted)
 
@@ -130,6 +131,8 @@ pub fn Stream.suspend(edit self, edit out: List<u8>) {
   claim out == old out + (old self).leaving().bytes()
   claim (old @terminal).after((old self).leaving().bytes()) == Tty {}
   claim @is_suspended() and @can_continue()
+
+  proof sent_leaving(self)
 
   // This doesn't ask @style whether a reset is needed, since a terminal may read an odd sequence
   // differently.

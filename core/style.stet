@@ -20,6 +20,7 @@ type Setting { code: Code, parameters: List<u8> }
 // The settings since the last reset, oldest first.
 pub type Style { settings: List<Setting> = [] }
   claim every setting in @settings { are_parameters(setting.parameters) }
+  claim @pen().can_be_replayed()
 
 pub fn Style.new() -> Style { Style {} }
 
@@ -41,12 +42,13 @@ pub fn Style.apply(edit self, parameters: [u8]) {
     // Terminals disagree on what follows a malformed color, so the rest isn't remembered.
     size = setting_size(remaining) else return
     rest = remaining[size..].strip_prefix(";")
+    proof pen.setting_stands_alone(remaining, size)
     @remember(remaining[..size])
   }
 }
 
 fn Style.remember(edit self, parameters: [u8]) {
-  proved require are_parameters(parameters)
+  proved require are_parameters(parameters) and setting_end(parameters) == parameters.size
   claim @pen() == (old self).pen().set(parameters)
 
   code = read_code(parameters) else return

@@ -112,6 +112,18 @@ pub spec fn is_separated(pieces: [Piece]) -> Bool {
   is_separated(earlier) and (is_same_turn or terminal_after(earlier) == Tty {})
 }
 
+// A terminal that has had the job's text, and nothing else.
+pub spec fn terminal_of(pieces: [Piece], job: JobId) -> Tty { Tty {}.after(text_of(pieces, job)) }
+
+// Each piece of a job's text starts in the style that it would have on a terminal of the job's own.
+pub spec fn has_own_styles(pieces: [Piece]) -> Bool {
+  last = pieces.last() else return true
+  earlier = pieces[..pieces.size - 1]
+  has_own_styles(earlier)
+    and (last.content is not :text(_, _)
+      or terminal_after(earlier).pen == terminal_of(earlier, last.job).pen)
+}
+
 pub proof fn sent_piece(pieces: [Piece], piece: Piece) {
   claim terminal_after(pieces + [piece]) == terminal_after(pieces).after(piece.content.bytes())
 

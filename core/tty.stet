@@ -1,6 +1,8 @@
 // For proofs: what's assumed of a terminal, a byte at a time. It uses none of the library's code,
 // and where terminals differ it assumes the worst.
 
+import ./pen { Pen }
+
 pub spec type Mode =
   | text
   // The last byte was 0xc2, which may begin a C1 control.
@@ -19,6 +21,7 @@ pub spec data Tty {
   is_line_painted: Bool = false,
   // A color or an attribute may be set. Only ESC [ 0 m is trusted to clear them all.
   is_styled: Bool = false,
+  pen: Pen = Pen {},
   // It has had a control that could do anything, to any line. It never recovers.
   is_upset: Bool = false,
 }
@@ -54,7 +57,7 @@ spec fn Tty.receive(self, byte: u8) -> Tty {
 }
 
 pub spec fn Tty.styled(self, parameters: [u8]) -> Tty {
-  Tty { ..self, mode: :text, is_styled: parameters != "0" }
+  Tty { ..self, mode: :text, is_styled: parameters != "0", pen: @pen.after(parameters) }
 }
 
 pub spec fn Tty.erased(self, parameters: [u8]) -> Tty {
@@ -113,4 +116,17 @@ pub proof fn sent_sequence(tty: Tty, parameters: [u8]) {
   claim tty.after("\u{1b}[" + parameters + "K") == tty.erased(parameters)
 
   if not parameters.is_empty() { sent_sequence(tty, parameters[..parameters.size - 1]) }
+}
+
+pub spec fn Tty.reads_like(self, other: Tty) -> Bool {
+  @pen == other.pen
+    and (@mode == other.mode or (@mode is :text | :after_c2 and other.mode is :text | :after_c2))
+}
+
+pub proof fn sent_to_both(first: Tty, second: Tty, bytes: [u8]) {
+  require first.reads_like(second)
+  decreases bytes.size
+  claim first.after(bytes).reads_like(second.after(bytes))
+
+  if not bytes.is_empty() { sent_to_both(first, second, bytes[..bytes.size - 1]) }
 }

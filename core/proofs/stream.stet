@@ -24,15 +24,29 @@ proof fn sent_token(terminal: Tty, kind: Kind, part: [u8]) {
 
 proof fn sent_settings(settings: [List<u8>]) {
   require every setting in settings { are_parameters(setting) }
+  require Pen { settings }.can_be_replayed()
   decreases settings.size
 
   spec terminal = Tty {}.after(Content.restore(settings).bytes())
-  claim terminal == Tty { is_styled: terminal.is_styled }
+  claim terminal == Tty { is_styled: terminal.is_styled, pen: Pen { settings } }
 
   if settings.last() is some(last) {
     earlier = Content.restore(settings[..settings.size - 1]).bytes()
     sent_settings(settings[..settings.size - 1])
     sent_in_parts(Tty {}, earlier, "\u{1b}[" + last + "m")
     sent_sequence(Tty {}.after(earlier), last)
+  }
+}
+
+proof fn sent_leaving(stream: Stream) {
+  claim stream.terminal.after(stream.leaving().bytes()) == Tty {}
+
+  if stream.has_used_styles {
+    line_break = Content.leave(false, stream.is_mid_line).bytes()
+    prove stream.terminal.pen.after("0") == Pen {}
+    sent_sequence(stream.terminal, "0")
+    sent_in_parts(stream.terminal, reset, line_break)
+    sent_in_parts(stream.terminal, reset + line_break, erase_line)
+    sent_sequence(stream.terminal.after(reset + line_break), "")
   }
 }
