@@ -62,6 +62,7 @@ export fn Sequencer.new(buffering: Buffering) -> Sequencer {
 
 // Adds a job, whose labels will show `name`. A job can be added at any time.
 export fn Sequencer.add_job(edit self, name: Str) -> JobId {
+  claim not (old @queue).has_added(result) and @queue.is_open(result) and not @is_paused(result)
   claim @screen.pieces == old @screen.pieces
 
   id = @queue.add_job()
@@ -94,6 +95,7 @@ export fn Sequencer.push(edit self, job: JobId, bytes: [u8]) -> Update fails Ref
 
 // Says that a job's pipe has reached its end. The job ends once it has exited too.
 export fn Sequencer.close_output(edit self, job: JobId) -> Update fails Refusal {
+  claim succeeds == old @queue.is_open(job) and not @queue.is_open(job)
   claim if succeeds { tells_pauses(result, old @queue, @queue) } else { identical(self, old self) }
   claim if succeeds { @shows(result, old self) }
 
@@ -104,6 +106,7 @@ export fn Sequencer.close_output(edit self, job: JobId) -> Update fails Refusal 
 // Says how a job's process ended. Call this as soon as it's known, even if the pipe is paused or
 // has more to read, so that a failure is shown early. The job ends once its output is closed too.
 export fn Sequencer.report_exit(edit self, job: JobId, exit: Exit) -> Update fails Refusal {
+  claim succeeds == old (@queue.has_added(job) and @exit_of(job) is none)
   claim if succeeds { tells_pauses(result, old @queue, @queue) } else { identical(self, old self) }
   claim if succeeds { @shows(result, old self) }
   claim if succeeds { @exit_of(job) == exit }
@@ -134,6 +137,10 @@ export fn Sequencer.is_paused(self, job: JobId) -> Bool { @queue.is_paused(job) 
 
 // Returns true if every job has ended and been shown.
 export fn Sequencer.is_done(self) -> Bool {
+  claim result == every job: JobId {
+    if @queue.has_added(job) { ending_of(@screen.pieces, job) is not none }
+  }
+
   // **Exactly once.** By then, the updates have had all that each job pushed, in its order.
   claim if result {
     every job: JobId {

@@ -21,7 +21,7 @@ pub type Stream {
   // The terminal as the job's next text will find it.
   pub readonly terminal: ProofOnly<Tty> = proof_only(Tty {}),
 }
-  claim is_unfinished(@held)
+  claim is_unfinished(@held) and @held.size < max_sequence
   // The stream knows all that it would have to undo.
   claim not @terminal.is_upset
     and (@terminal.mode is :text or (@terminal.mode is :after_c2 and @is_mid_line))
@@ -129,7 +129,7 @@ pub spec fn Stream.resuming(self) -> Content { :restore(@style.replay()) }
 // Leaves the cursor at the start of an empty line, in the default style.
 pub fn Stream.suspend(edit self, edit out: List<u8>) {
   claim out == old out + (old self).leaving().bytes()
-  claim (old @terminal).after((old self).leaving().bytes()) == Tty {}
+  claim (old @terminal).after(out[old out.size..]) == Tty {}
   claim @is_suspended() and @can_continue()
 
   proof sent_leaving(self)
