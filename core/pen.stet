@@ -123,14 +123,8 @@ pub proof fn setting_stands_alone(parameters: [u8], end: Int) {
   claim setting_end(parameters[..end]) == end
 
   first = parameters.find_or_end(';')
-  unfold setting_end(parameters)
-  unfold setting_end(parameters[..end])
-  prove parameters[..end].find_or_end(';') == first
-  prove parameters[..end][..first] == parameters[..first]
   if end > first {
-    (rest, part) = (parameters[first + 1..], parameters[..end][first + 1..])
-    prove digit_count(part) == digit_count(rest)
-    prove part[..digit_count(part)] == rest[..digit_count(rest)]
+    rest = parameters[first + 1..]
     fields_stand_alone(parameters, first, if first_number(rest) == 5 { 2 } else { 4 }, end)
   }
 }
@@ -144,6 +138,5 @@ proof fn fields_stand_alone(bytes: [u8], start: Int, count: Int, end: Int) {
   if count > 0 {
     size = bytes[start + 1..].find_or_end(';')
     fields_stand_alone(bytes, start + 1 + size, count - 1, end)
-    prove bytes[..end][start + 1..].find_or_end(';') == size
   }
 }

@@ -47,8 +47,5 @@ pub proof fn shown_in_parts(first: [u8], first_shown: [u8], rest: [u8], rest_sho
     shown_in_parts(first[1..], first_shown[1..], rest, rest_shown)
   } else if spelled(first) is some((word, size)) {
     shown_in_parts(first[size..], first_shown[word.size..], rest, rest_shown)
-    prove spelled(first + rest) == spelled(first)
-    prove (first + rest)[size..] == first[size..] + rest
-    prove (first_shown + rest_shown)[word.size..] == first_shown[word.size..] + rest_shown
   }
 }

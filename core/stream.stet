@@ -104,10 +104,7 @@ pub fn Stream.flush(edit self, edit out: List<u8>) {
   claim @terminal == (old @terminal).after(out[old out.size..])
 
   if @held.is_empty() { return }
-  proof {
-    shown_unchanged(@held)
-    shown_unchanged(@held[1..])
-  }
+  proof shown_unchanged(@held)
 
   if @held.starts_with("\u{1b}") {
     spell_out(@held[..1], edit out)

@@ -155,7 +155,6 @@ fn setting_size(parameters: [u8]) -> Size? {
 
   spec goal = fields_end(parameters, end, argument_count)
   for done in 0..argument_count {
-    invariant 0 <= end <= parameters.size and parameters[end..] is [] | [';', ..]
     invariant fields_end(parameters, end, argument_count - done) == goal
 
     if end == parameters.size { return none }

@@ -134,9 +134,5 @@ pub proof fn sent_heading(heading: Content) {
   require heading is :label(name, _) | :status(name, _) and is_plain(name)
   claim Tty {}.after(heading.bytes()) == Tty {}
 
-  if heading is :status(_, exit) {
-    prove every byte in outcome(exit) { byte is ' '..='~' }
-  }
-
   sent_plain(Tty {}, heading.bytes())
 }

@@ -32,21 +32,4 @@ proof fn turn_keeps_failures_first(
   }
 
   claim has_failures_first(after, start, jobs)
-
-  prove every at in 0..=before.size { after[..at] == before[..at] }
-  prove every failed: JobId {
-    every at in before.size..after.size {
-      if ending_of(before, failed) is not none { ending_of(after[..at], failed) is not none }
-    }
-  } by {
-    stays_ended(before, after[..at], failed)
-  }
-}
-
-proof fn stays_ended(before: [Piece], after: [Piece], job: JobId) {
-  require before.is_prefix_of(after)
-  decreases after.size
-  claim if ending_of(before, job) is not none { ending_of(after, job) is not none }
-
-  if after.size > before.size { stays_ended(before, after[..after.size - 1], job) }
 }

@@ -16,10 +16,7 @@ proof fn sent_token(terminal: Tty, kind: Kind, part: [u8]) {
   }
 
   if kind is :text | :unsafe_control { sent_plain(terminal, token_text(kind, part)) }
-  if kind is :style | :erase {
-    sent_sequence(terminal, part[2..part.size - 1])
-    prove part == "\u{1b}[" + part[2..part.size - 1] + [part[part.size - 1]]
-  }
+  if kind is :style | :erase { sent_sequence(terminal, part[2..part.size - 1]) }
 }
 
 proof fn sent_settings(settings: [List<u8>]) {
