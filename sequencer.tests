@@ -60,6 +60,13 @@ test "passing the floor to nobody doesn't break a line" {
   expect jobs.push(a, "ok\n").shown() == "ok\n"
 }
 
+test "a name is shown whole, even if it's empty or a long command line" {
+  name = each("", " Lint 🦀 ", "cc -O2 -I Src/Include ".repeat(500)[..])
+  var jobs = Sequencer.new(roomy)
+  job = jobs.add_job(name)
+  expect jobs.push(job, "hi\n").shown() + jobs.end(job) == "==> {name}\nhi\n<== {name}: ok\n"
+}
+
 test "a name can't break its line or set a color" {
   var jobs = Sequencer.new(roomy)
   expect jobs.end(jobs.add_job("é\n\u{1b}[31m")) == "<== é\u{fffd}\u{fffd}[31m: ok\n"

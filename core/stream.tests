@@ -33,6 +33,22 @@ test "controls that could reach another job are spelled out" {
   expect shown("\u{1b}]0;never closed\ntext") == "^[]0;never closed\ntext"
 }
 
+test "no other character is spelled out" {
+  for code in 0..=0xff {
+    text = "a{Char(u8(code))}a"
+    expect (shown(text) == text) == (code is not 0x0e | 0x1b | 0x80..=0x9f)
+  }
+}
+
+test "only three kinds of sequence pass" {
+  start = each("", "(", ")", "[", "[2", "[?2", "[2 ")
+  for code in 0..0x80 {
+    sequence = "{start}{Char(u8(code))}"
+    expect shown("\u{1b}{sequence}").starts_with("\u{1b}")
+      == (sequence is "(B" | "[m" | "[2m" | "[K" | "[2K")
+  }
+}
+
 test "a sequence that the job never finishes is spelled out" {
   expect shown("a\u{1b}") == "a^[" and shown("a\u{1b}[3") == "a^[[3"
 }
