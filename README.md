@@ -76,24 +76,56 @@ four times as long.
 
 ## What's proved
 
-- The queue of buffers gives out each byte that it takes exactly once, in its job's order. It drops a
-  job only after that has closed, exited and given out all its text.
-- When the floor is free, it goes to a waiting failed job if there is one, and to the fullest buffer
-  among the failed jobs, or else among the rest. Any job with buffered text, or that has ended, is
-  waiting.
-- No buffer holds more than `capacity`, and a push of up to `read_size` to an open job that isn't
-  paused is never refused. A refused call changes nothing.
+These hold of the text that the updates return, after any calls with any bytes.
+
+- **Exactly once.** Each byte that a job pushed is in the stream once, in the job's order, or is still
+  buffered or held back. It's unchanged, except that an ESC, a shift-out or a C1 control may be spelled
+  out. The stream has nothing else but labels, status lines, and the line breaks, resets, erases and
+  restored styles around a turn.
+- A job's text is always under a label of its own. Its one status line follows all of its text, and
+  gives the exit that was reported. `is_done` is true just when every job has had that line.
+- **No shared lines, and no leaked colors.** Before and after each label and status line, and once all
+  is done, the terminal is at the start of a blank line, in the default style and outside any sequence.
+  It never gets a shift-out, a C1 control, or any sequence but `ESC [ … m`, `ESC [ … K` and `ESC ( B`.
+- **Colors are restored.** A job's text goes on in the style that it would have on a terminal of its own.
+- **Failures first.** A call shows nothing of a job that hasn't failed, unless it was already live, until
+  each failed job that was waiting has had its status line. Any job with buffered text, or that has
+  ended, is waiting.
+
+These hold of the buffers and the calls.
+
+- When the floor is free, it goes to the fullest buffer among the waiting failed jobs, or else among the
+  rest. A job is dropped only after it has closed, exited and given out all its text.
+- No buffer holds more than `capacity`, and under 256 more bytes are held back for each job.
+- A push of up to `read_size` to an open job that isn't paused is never refused, and nor is a job's
+  first `close_output` or `report_exit`. A refused call changes nothing.
 - Each update names exactly the pipes that have become paused, and the open ones that no longer are.
 - After every call, the live job has an empty buffer and isn't paused, and no job waits while the floor
   is free.
 - No index or sum goes out of range, short of a counter overflowing. Three internal assumptions, such
-  as that the screen knows every job in the queue, are checked at run time.
+  as that only an unsafe control is spelled out, are checked at run time.
+
+### Where the proofs stop
+
+The claims about lines and colors are about a model terminal, in core/tty.stet and core/pen.stet.
+
+- It starts on a blank line in the default style, and gets each update's text in order and nothing else.
+- It reads UTF-8, so a lone byte such as 0x9b isn't a control. A line feed starts a new line, and no
+  plain character goes back to an earlier one. It has no width, so wrapping is only tested.
+- Its style is decided by the last use of each code since a reset, where a use with odd arguments, such
+  as `38;5;256`, counts as a code of its own. It ignores codes over 255, and the rest of a sequence from
+  a malformed color such as `38;7;1`. On a terminal that differs, a job may resume in the wrong style.
+  That no color leaks only needs `ESC [ 0 m` to reset everything.
 
 ## What's only tested
 
-Feeding the queue, and turning what it gives out into the returned bytes: that the text is all there,
-that two jobs never share a line, that colors are reset and restored, and the labels. So is the
-breaking of ties.
+- That a label has the name that the job was given, and when it says `(continued)`.
+- That colors and erases pass, and aren't spelled out too.
+- That only an unfinished character or sequence is held back, and that a switch never splits a character.
+- That `pass_floor` ends a turn, that no needless label or line break is added, and the breaking of ties.
+- The Rust crate, and `together`, which is run on real processes.
 
-Random builds of up to twelve jobs are compared, character by character and color by color, with a
-plain model on a small simulated terminal. The Rust caller is tested on real processes.
+Random builds of up to twelve jobs are shown on a simulated terminal that has rows, a cursor, wrapping,
+erasing and fifteen attributes. The screen has to match a plain model that draws each turn on a new
+terminal. Every pair of the codes that it knows is also taken through a switch. That terminal shares no
+code with the library, or with the model in the proofs.
