@@ -108,3 +108,20 @@ test "a color is reset when its job leaves the floor, and set again when it retu
   expect jobs.end(b) == "<== b: ok\n==> a (continued)\n\u{1b}[1m\u{1b}[31mstill red\n"
   expect jobs.end(a) == "\u{1b}[0m\u{1b}[K<== a: ok\n"
 }
+
+test "two jobs that keep talking can't keep a paused one from the floor" {
+  var jobs = Sequencer.new(Buffering { capacity: 32, read_size: 32 })
+  (a, b, holder) = (jobs.add_job("a"), jobs.add_job("b"), jobs.add_job("holder"))
+  _ = jobs.push(a, "waiting for the lock\n")
+  expect jobs.push(holder, "locked\n").stop_reading == holder
+
+  for _ in 0..10 {
+    for waiter in [a, b] {
+      if not jobs.is_paused(waiter) { _ = jobs.push(waiter, "waiting for the lock\n") }
+    }
+
+    if jobs.pass_floor().resume_reading == holder { break }
+  }
+
+  expect not jobs.is_paused(holder)
+}
