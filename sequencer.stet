@@ -121,6 +121,14 @@ export fn Sequencer.pass_floor(edit self) -> Update {
   claim tells_pauses(result, old @queue, @queue)
   claim @shows(result, old self)
 
+  // **No endless pause.** Unless a failure is waiting, each pass resumes a paused job or one that's
+  // ahead of it in line.
+  claim every paused: JobId {
+    if (old self).is_paused(paused) and not (old @queue).has_waiting_failure() {
+      result.resume_reading is some(job) and (old @queue).has_waited_as_long(job, paused)
+    }
+  }
+
   @queue.pass_floor()
   show_turns(edit @queue, edit @screen)
 }

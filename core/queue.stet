@@ -88,6 +88,15 @@ pub type Queue {
   claim every method { @buffering == old @buffering }
   claim every id, _ in @jobs { @has_added(id) }
   claim if @live is some(id) { @jobs.has(id) }
+  // **No cutting in.** A job keeps its place until it's shown, and a newcomer goes to the back.
+  claim every id, _ in @jobs {
+    if @place_of(id) is some(place) { place < @next_ticket }
+  }
+  claim every method {
+    @next_ticket >= old @next_ticket and every id: JobId {
+      if @place_of(id) is some(place) { place == ((old self).place_of(id) else old @next_ticket) }
+    }
+  }
 
 // The text that a job has pushed and that no turn has taken yet.
 pub spec fn Queue.unshown(self, id: JobId) -> [u8] {
@@ -102,6 +111,17 @@ pub spec fn Queue.exit_of(self, id: JobId) -> Exit? { @jobs.get(id)?.exit }
 
 pub spec fn Queue.is_waiting(self, id: JobId) -> Bool {
   @jobs.get(id) is some(job) and job.ticket is not none
+}
+
+// The job's place in line. A lower one has waited longer.
+spec fn Queue.place_of(self, id: JobId) -> Int? { @jobs.get(id)?.ticket }
+
+pub spec fn Queue.has_waited_as_long(self, id: JobId, other: JobId) -> Bool {
+  @place_of(id) is some(place) and @place_of(other) is some(other_place) and place <= other_place
+}
+
+pub spec fn Queue.has_waiting_failure(self) -> Bool {
+  any id, _ in @jobs { @is_waiting(id) and is_failure(@exit_of(id)) }
 }
 
 pub spec fn is_failure(exit: Exit?) -> Bool { exit is not none | some(:code(0)) }
