@@ -94,8 +94,10 @@ These hold of the text that the updates return, after any calls with any bytes.
 
 These hold of the buffers and the calls.
 
-- When the floor is free, it goes to the fullest buffer among the waiting failed jobs, or else among the
-  rest. A job is dropped only after it has closed, exited and given out all its text.
+- **No endless pause.** Unless a failed job is waiting, `pass_floor` resumes the paused job that's first
+  in line, if there is one. A job keeps its place until it's shown, and a newcomer goes to the back.
+- Otherwise the floor goes to the fullest buffer among the waiting failed jobs, or else among the rest.
+- A job is dropped only after it has closed, exited and given out all its text.
 - No buffer holds more than `capacity`, and under 256 more bytes are held back for each job.
 - A push of up to `read_size` to an open job that isn't paused is never refused, and nor is a job's
   first `close_output` or `report_exit`. A refused call changes nothing.

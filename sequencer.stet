@@ -115,8 +115,9 @@ export fn Sequencer.report_exit(edit self, job: JobId, exit: Exit) -> Update fai
   show_turns(edit @queue, edit @screen)
 }
 
-// Ends the live job's turn early, as when it has gone quiet or may be waiting for a paused job. If
-// no job is waiting, the floor goes to the next one that has something to show.
+// Ends the live job's turn early, as when it has gone quiet or may be waiting for a paused job.
+// Unless a failure is waiting, the paused job that has waited longest goes next. If no job is
+// waiting, the floor goes to the next one that has something to show.
 export fn Sequencer.pass_floor(edit self) -> Update {
   claim tells_pauses(result, old @queue, @queue)
   claim @shows(result, old self)
@@ -224,6 +225,7 @@ fn show_turns(edit jobs: Queue, edit display: Screen) -> Update {
   claim every job: JobId { jobs.is_open(job) == (old jobs).is_open(job) }
   claim if (old jobs).keeps_floor() { jobs.live == old jobs.live }
   claim if result.resume_reading is some(job) { jobs.live == job }
+  claim if old jobs.live is some(job) and (old jobs).is_paused(job) { result.resume_reading == job }
   claim adds(old display.pieces, display.pieces, result.text)
   claim moves_text(old jobs, old display, jobs, display)
   claim if (old jobs).is_settled() { display.pieces == old display.pieces }

@@ -232,11 +232,43 @@ pub fn Queue.report_exit(edit self, id: JobId, exit: Exit) {
   if job.has_failed() or not job.is_open { job.wait(edit @next_ticket) }
 }
 
-// Frees the floor. The job that had it gets in line again when it has more to show.
+// Takes the floor from the live job, which gets in line again when it has more to show. Unless a
+// failure is waiting, the floor goes to the paused job that has waited longest. If it went to the
+// fullest, jobs that talk as they wait for a paused one could trade it forever.
 pub fn Queue.pass_floor(edit self) {
-  claim @live is none and identical(@jobs, old @jobs)
+  claim identical(@jobs, old @jobs)
+  claim if @live is some(id) { @is_paused(id) and not @has_waiting_failure() }
+  claim every id: JobId {
+    if @is_paused(id) and not @has_waiting_failure() {
+      @live is some(first) and @has_waited_as_long(first, id)
+    }
+  }
 
-  @live = none
+  has_failure = @jobs.any((_, job) => job.ticket is not none and job.has_failed())
+  @live = if has_failure { none } else { @first_paused() }
+}
+
+fn Queue.first_paused(self) -> JobId? {
+  claim if result is some(first) { @is_paused(first) }
+  claim every id, _ in @jobs {
+    if @is_paused(id) { result is some(first) and @has_waited_as_long(first, id) }
+  }
+
+  var best: (JobId, Size)? = none
+  for id, job in @jobs {
+    invariant if best is some((first, ticket)) { @is_paused(first) and @place_of(first) == ticket }
+    invariant every seen, _ in @jobs {
+      if @is_paused(seen) and not _rest.has(seen) {
+        best is some((first, _)) and @has_waited_as_long(first, seen)
+      }
+    }
+
+    ticket = job.ticket else continue
+    if best is some((_, earliest)) and earliest < ticket { continue }
+    if @is_paused(id) { best = (id, ticket) }
+  }
+
+  (try best).0
 }
 
 // Takes what's to be shown next, or returns none if everything has to wait.

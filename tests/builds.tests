@@ -135,6 +135,11 @@ fn Build.hand_out_floor(edit self) {
   }
 }
 
+fn Build.pass_floor(edit self) {
+  has_failure = @waiting.any(job => @processes[job].has_failed())
+  @live = if has_failure { none } else { @waiting.first_where(job => @processes[job].is_paused) }
+}
+
 // Makes one of the calls that the job could cause now, if there's any.
 fn Build.advance(edit self, edit jobs: Sequencer, job: Int, edit rng: random.Rng) -> Update {
   edit process = @processes[job]
@@ -211,7 +216,7 @@ test "every job looks as it would alone, on lines of its own, and is shown in it
       exit = [Exit.code(0), Exit.code(0), Exit.code(1), Exit.signal(9)][rng.below(4)]
       build.processes.push(Process { id: jobs.add_job("{build.processes.size}"), pieces, exit })
     } else if rng.below(100) < passes_in_100 {
-      build.live = none
+      build.pass_floor()
       build.obey(jobs.pass_floor(), jobs)
     } else {
       update = build.advance(edit jobs, job, edit rng)
