@@ -29,8 +29,11 @@ pub data Cell { char: Char, pen: Pen }
 const width = 8
 
 pub type Terminal {
-  // The cursor is always on the last row, so each new one scrolls into view.
+  // The last row is the bottom of the screen, so each new one scrolls into view.
   pub readonly rows: List<List<Cell>>,
+  // The rows that a long line has wrapped onto. As in tmux, a backspace can go back up from one.
+  continuations: Set<Int> = Set(),
+  pub readonly row: Int = 0,
   // This is `width` once the row is full, and then the next character wraps.
   column: Int = 0,
   pub readonly pen: Pen,
@@ -49,13 +52,17 @@ pub fn print(bytes: [u8]) -> Terminal {
   screen
 }
 
-// Panics at a broken character, and at any control that could reach another row or its font.
+// Panics at a broken character, and at any control that could reach an earlier line or the font.
 pub fn Terminal.write(edit self, bytes: [u8]) {
   chars = (bytes.utf8() else panic("a character was split")).char_list()
   var at = 0
   while at < chars.size {
     match chars[at..] {
       ['\u{1b}', '(', 'B', ..] => at += 3
+      ['\u{1b}', '[', 'J', ..] => {
+        @erase_below()
+        at += 3
+      }
       ['\u{1b}', '[', ..] => {
         at += 2
         var parameters = ""
@@ -88,21 +95,36 @@ fn Terminal.put(edit self, char: Char) {
   @printed.push(Cell { char, pen: @pen })
   match char {
     '\u{1b}' | '\u{e}' | '\u{80}'..='\u{9f}' => panic("an unsafe control got through")
-    '\n' => @scroll()
+    '\n' => @next_row()
     '\r' => @column = 0
+    '\u{8}' if @column == 0 and @continuations.has(@row) => {
+      @row -= 1
+      @column = width - 1
+    }
     '\u{8}' => @column = max(@column - 1, 0)
     '\t' => @column = max(@column, width - 1)
     else => {
-      if @column == width { @scroll() }
-      @rows[@rows.size - 1][@column] = Cell { char, pen: @pen }
+      if @column == width {
+        @next_row()
+        @continuations.add(@row)
+      }
+
+      @rows[@row][@column] = Cell { char, pen: @pen }
       @column += 1
     }
   }
 }
 
-fn Terminal.scroll(edit self) {
-  @rows.push(List.filled(width, @pen.blank()))
+fn Terminal.next_row(edit self) {
+  @row += 1
   @column = 0
+  if @row == @rows.size { @rows.push(List.filled(width, @pen.blank())) }
+}
+
+fn Terminal.erase_below(edit self) {
+  @erase(0)
+  @rows.truncate(@row + 1)
+  @continuations.retain(row => row < @row or (row == @row and @column > 0))
 }
 
 fn Terminal.erase(edit self, mode: Int) {
@@ -112,7 +134,7 @@ fn Terminal.erase(edit self, mode: Int) {
     else => (0, width)
   }
 
-  for column in from..to { @rows[@rows.size - 1][column] = @pen.blank() }
+  for column in from..to { @rows[@row][column] = @pen.blank() }
 }
 
 // Erasing and scrolling paint in the background color.
@@ -170,7 +192,7 @@ test "a style lasts until it's changed" {
 }
 
 // Returns what can be read on each row, with a bar between rows.
-fn visible(text: Str) -> Text {
+pub fn visible(text: Str) -> Text {
   print(text).rows.map(row => copy row.map(cell => "{cell.char}").join("").trim_end()).join("|")
 }
 
@@ -182,6 +204,12 @@ test visible {
   "abcd\u{8}\u{8}\u{1b}[K"     => "ab"
   "abcd\u{8}\u{8}\u{1b}[1K"    => "   d"
   "one\ntwo\u{1b}[2K\u{1b}(B!" => "one|   !"
+}
+
+test "a backspace goes back over a wrap, but not over a line feed" {
+  expect visible("123456789\u{8}\u{8}!") == "1234567!|9"
+  expect visible("123456789\u{8}\u{8}\u{1b}[J") == "1234567"
+  expect visible("12345678\n9\u{8}\u{8}!") == "12345678|!"
 }
 
 test "erasing and scrolling paint in the background color" {
