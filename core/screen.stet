@@ -8,11 +8,11 @@ import ./transcript {
   Piece, adds, ending_of, has_own_styles, is_labeled, is_separated, labeled, only_shows, outcome,
   sent_heading, sent_piece, terminal_after, terminal_of, text_of, written_by,
 }
-import ./tty { Tty, is_plain, sent_in_parts, sent_to_both }
+import ./tty { Tty, is_printable, sent_in_parts, sent_to_both }
 
 // What the screen remembers of a job that hasn't ended.
 type Speaker { name: Text, stream: Stream, has_spoken: Bool = false }
-  claim is_plain(@name)
+  claim is_printable(@name)
 
 pub type Screen {
   speakers: Map<JobId, Speaker> = Map(),
@@ -73,7 +73,7 @@ pub fn Screen.add_job(edit self, id: JobId, name: Str) {
 
 // A name is often a command line, and a line break or an escape in it would spoil its labels.
 fn safe_name(name: Str) -> Text {
-  claim is_plain(result)
+  claim is_printable(result)
 
   printf.replace_control_chars(name)
 }

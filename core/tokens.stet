@@ -41,6 +41,7 @@ pub spec fn Kind.describes(self, part: [u8]) -> Bool {
 pub spec fn is_unfinished(bytes: [u8]) -> Bool {
   bytes is not [0x80..=0x9f, ..]
     and not bytes.has('\n')
+    and not bytes.has(0x08)
     and is_plain(if bytes is [0x1b, ..] { bytes[1..] } else { bytes })
 }
 

@@ -1,7 +1,7 @@
 // For proofs: the stream as a list of pieces, which says what each of its bytes is there for.
 
 import ./queue { Exit, JobId }
-import ./tty { Tty, is_plain, sent_in_parts, sent_plain }
+import ./tty { Tty, is_printable, sent_in_parts, sent_plain }
 
 pub spec data Piece { job: JobId, content: Content }
 
@@ -100,7 +100,8 @@ pub spec fn only_shows(pieces: [Piece], start: Int, job: JobId) -> Bool {
 pub spec fn terminal_after(pieces: [Piece]) -> Tty { Tty {}.after(bytes_of(pieces)) }
 
 // Wherever the stream passes to another job, or to or from a label or a status line, the terminal
-// is as good as new: at the start of a blank line, in the default style, and outside any sequence.
+// is as good as new: at the start of a blank line with nothing below it, in the default style, and
+// outside any sequence.
 pub spec fn is_separated(pieces: [Piece]) -> Bool {
   last = pieces.last() else return true
   earlier = pieces[..pieces.size - 1]
@@ -131,7 +132,7 @@ pub proof fn sent_piece(pieces: [Piece], piece: Piece) {
 }
 
 pub proof fn sent_heading(heading: Content) {
-  require heading is :label(name, _) | :status(name, _) and is_plain(name)
+  require heading is :label(name, _) | :status(name, _) and is_printable(name)
   claim Tty {}.after(heading.bytes()) == Tty {}
 
   sent_plain(Tty {}, heading.bytes())

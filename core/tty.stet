@@ -19,6 +19,8 @@ pub spec data Tty {
   is_line_used: Bool = false,
   // Scrolling or erasing may have colored the cursor's line.
   is_line_painted: Bool = false,
+  // A backspace may have gone up a wrapped line, so there may be text below the cursor.
+  is_above_text: Bool = false,
   // A color or an attribute may be set. Only ESC [ 0 m is trusted to clear them all.
   is_styled: Bool = false,
   pen: Pen = Pen {},
@@ -42,6 +44,12 @@ spec fn Tty.receive(self, byte: u8) -> Tty {
       is_line_painted: @is_styled,
     }
     (:text | :after_c2, 0xc2) => Tty { ..self, mode: :after_c2, is_line_used: true }
+    (:text | :after_c2, 0x08) => Tty {
+      ..self,
+      mode: :text,
+      is_line_used: true,
+      is_above_text: true,
+    }
     (:text | :after_c2, _) => Tty { ..self, mode: :text, is_line_used: true }
     (:escape, '(') => Tty { ..self, mode: :charset }
     (:escape, '[') => Tty { ..self, mode: :sequence([]) }
@@ -52,6 +60,12 @@ spec fn Tty.receive(self, byte: u8) -> Tty {
     }
     (:sequence(parameters), 'm') => @styled(parameters)
     (:sequence(parameters), 'K') => @erased(parameters)
+    (:sequence([]), 'J') if not @is_line_used and not @is_styled => Tty {
+      ..self,
+      mode: :text,
+      is_line_painted: false,
+      is_above_text: false,
+    }
     else => Tty { ..self, mode: :text, is_upset: true }
   }
 }
@@ -76,6 +90,11 @@ pub spec fn is_plain(bytes: [u8]) -> Bool {
   }
 }
 
+// The bytes have no control at all, so they stay within their line.
+pub spec fn is_printable(bytes: [u8]) -> Bool {
+  is_plain(bytes) and every byte in bytes { byte >= ' ' }
+}
+
 pub spec fn are_parameters(bytes: [u8]) -> Bool {
   every byte in bytes { byte is '0'..='9' | ';' | ':' }
 }
@@ -97,6 +116,7 @@ pub spec fn Tty.printed(self, text: [u8]) -> Tty {
     mode: if text.last() == 0xc2 { :after_c2 } else { :text },
     is_line_used: text.last() != '\n',
     is_line_painted: if text.has('\n') { @is_styled } else { @is_line_painted },
+    is_above_text: @is_above_text or text.has(0x08),
   }
 }
 

@@ -43,6 +43,13 @@ fn random_piece(edit rng: random.Rng) -> Piece {
 
 fn random_output(edit rng: random.Rng) -> List<Piece> {
   var pieces = List.filled_by(rng.below(40), _ => random_piece(edit rng))
+
+  // A progress bar backs over itself, and may be wider than the terminal.
+  if rng.below(4) == 0 {
+    for text in ["#", "\u{8}"] { pieces.grow_by(rng.below(20), unchanged(text)) }
+    for _ in 0..rng.below(4) { pieces.push(random_piece(edit rng)) }
+  }
+
   if rng.below(5) == 0 { pieces.push(unfinished[rng.below(unfinished.size)]) }
   pieces
 }
@@ -185,12 +192,12 @@ fn Build.obey(edit self, update: Update, jobs: Sequencer) {
   }
 }
 
-// The screen has to be the panes, one below another.
+// The screen has to be the panes, one below another. Each ends at its cursor's row.
 fn Build.check_screen(self) {
   var rows = List<List<Cell>>(), printed = List<Cell>()
   for pane in @panes {
     is_mid_line = pane.printed.last() is some(cell) and cell.char != '\n'
-    rows.extend(pane.rows)
+    rows.extend(pane.rows[..=pane.row])
     printed.extend(pane.printed)
     if is_mid_line { printed.extend(print("\n").printed) } else { _ = rows.pop() }
   }
