@@ -14,6 +14,9 @@
 - **What about escape sequences other than colors?** Moving the cursor would let a job write on
   another's line, and dropping the sequence could lose text. So they're spelled out, as `less -R`
   does. That includes hyperlinks.
+- **Should a backspace be spelled out too?** It passes, since spinners use it. But in tmux it can go up
+  a wrapped line, so a turn that had one ends by erasing below the cursor. That clears rows that the job
+  had backed over from the screen, though not from a log. Showing `^H` would keep them, and spoil spinners.
 
 ## Rules that must always hold
 1. Every job's text appears exactly once, and in its own order.
@@ -34,7 +37,7 @@
 - A job that resumes after another's label is labeled `==> name (continued)`.
 - If a job leaves in the middle of a line, a line break is added. The rest follows on a new line.
 - A job that has ever set a color or an attribute gets a reset whenever it leaves. Labels have no
-  color, so jobs that write plain text make a plain stream.
+  color, so jobs that write plain text with no backspace make a plain stream.
 - A job that resumes gets the last use of each code since its last reset, in order. A use whose
   arguments aren't standard, as in `38;5;256`, `4:9` or `0:1`, is sent again too, but never in place of
   a standard one, since a terminal may ignore it.

@@ -85,8 +85,9 @@ These hold of the text that the updates return, after any calls with any bytes.
 - A job's text is always under a label of its own. Its one status line follows all of its text, and
   gives the exit that was reported. `is_done` is true just when every job has had that line.
 - **No shared lines, and no leaked colors.** Before and after each label and status line, and once all
-  is done, the terminal is at the start of a blank line, in the default style and outside any sequence.
-  It never gets a shift-out, a C1 control, or any sequence but `ESC [ … m`, `ESC [ … K` and `ESC ( B`.
+  is done, the terminal is at the start of a blank line with nothing below it, in the default style and
+  outside any sequence. It never gets a shift-out, a C1 control, or any sequence but `ESC [ … m`,
+  `ESC [ … K`, `ESC ( B`, and `ESC [ J` at the start of a line.
 - **Colors are restored.** A job's text goes on in the style that it would have on a terminal of its own.
 - **Failures first.** A call shows nothing of a job that hasn't failed, unless it was already live, until
   each failed job that was waiting has had its status line. Any job with buffered text, or that has
@@ -113,7 +114,8 @@ The claims about lines and colors are about a model terminal, in core/tty.stet a
 
 - It starts on a blank line in the default style, and gets each update's text in order and nothing else.
 - It reads UTF-8, so a lone byte such as 0x9b isn't a control. A line feed starts a new line, and no
-  plain character goes back to an earlier one. It has no width, so wrapping is only tested.
+  plain character goes back to an earlier one. A backspace may go up within a wrapped line. It has no
+  width, so the rest of wrapping is only tested.
 - Its style is decided by the last use of each code since a reset, where a use with odd arguments, such
   as `38;5;256`, counts as a code of its own. It ignores codes over 255, and the rest of a sequence from
   a malformed color such as `38;7;1`. On a terminal that differs, a job may resume in the wrong style.

@@ -182,7 +182,7 @@ spec fn has_failures_first(pieces: [Piece], start: Int, jobs: Queue) -> Bool {
       if jobs.is_waiting(failed)
           and is_failure(jobs.exit_of(failed))
           and at >= start
-          and piece.content is not :leave(_, _)
+          and piece.content is not :leave(_, _, _)
           and piece.job != jobs.live
           and not is_failure(jobs.exit_of(piece.job)) {
         ending_of(pieces[..at], failed) is not none

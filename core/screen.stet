@@ -194,7 +194,7 @@ fn Screen.switch_to(edit self, id: JobId, edit out: List<u8>) {
 fn Screen.leave_current(edit self, edit out: List<u8>) {
   claim (old out).is_prefix_of(out) and adds(old @pieces, @pieces, out[old out.size..])
   claim @has_text_of(old self) and @current is none
-  claim every at in old @pieces.size..@pieces.size { @pieces[at].content is :leave(_, _) }
+  claim every at in old @pieces.size..@pieces.size { @pieces[at].content is :leave(_, _, _) }
 
   id = @current else return
   edit speaker = @speaker(id)

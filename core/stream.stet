@@ -11,11 +11,14 @@ part proofs/stream
 
 const reset = "\u{1b}[0m"
 const erase_line = "\u{1b}[K"
+const erase_below = "\u{1b}[J"
+const backspace = 0x08
 
 pub type Stream {
   // The start of a character or an escape sequence whose end hasn't come yet.
   pub readonly held: List<u8> = [],
   is_mid_line: Bool = false,
+  has_backspaced: Bool = false,  // In this turn.
   style: Style,
   has_used_styles: Bool = false,
   // The terminal as the job's next text will find it.
@@ -26,6 +29,7 @@ pub type Stream {
   claim not @terminal.is_upset
     and (@terminal.mode is :text or (@terminal.mode is :after_c2 and @is_mid_line))
   claim @is_mid_line == @terminal.is_line_used and @style.pen() == @terminal.pen
+  claim @has_backspaced == @terminal.is_above_text
   claim @has_used_styles
     or (@style.replay().is_empty() and not @terminal.is_styled and not @terminal.is_line_painted)
 
@@ -84,7 +88,10 @@ fn Stream.write_tokens(edit self, bytes: [u8], edit out: List<u8>) -> List<u8> {
     spec shown += added
 
     match token.kind {
-      :text => @is_mid_line = not part.ends_with("\n")
+      :text => {
+        @is_mid_line = not part.ends_with("\n")
+        if part.has(backspace) { @has_backspaced = true }
+      }
       :unsafe_control => @is_mid_line = true
       :erase | :ascii => {}
       :style => {
@@ -119,7 +126,9 @@ pub fn Stream.flush(edit self, edit out: List<u8>) {
   @is_mid_line = true
 }
 
-pub spec fn Stream.leaving(self) -> Content { :leave(@has_used_styles, @is_mid_line) }
+pub spec fn Stream.leaving(self) -> Content {
+  :leave(@has_used_styles, @is_mid_line, @has_backspaced)
+}
 
 pub spec fn Stream.resuming(self) -> Content { :restore(@style.replay()) }
 
@@ -138,7 +147,11 @@ pub fn Stream.suspend(edit self, edit out: List<u8>) {
 
   // A line that scrolls into view is painted in the background color of that moment.
   if @has_used_styles { out.extend(erase_line) }
+
+  // A backspace can go up a wrapped line, and the next job would then write among its lower rows.
+  if @has_backspaced { out.extend(erase_below) }
   @is_mid_line = false
+  @has_backspaced = false
   proof sent_settings(@style.replay())
   @terminal = proof_only(Tty {}.after(Content.restore(@style.replay()).bytes()))
 }

@@ -12,8 +12,8 @@ pub spec type Content =
   | restore(List<List<u8>>)
   // Some bytes that the job wrote, and how they're shown.
   | text(List<u8>, List<u8>)
-  // Ends the job's turn. It may reset the style, and it may end the line.
-  | leave(Bool, Bool)
+  // Ends the job's turn. It may reset the style, end the line, and erase what's below the cursor.
+  | leave(Bool, Bool, Bool)
   // The job's name, and how it ended.
   | status(List<u8>, Exit)
 
@@ -22,8 +22,10 @@ pub spec fn Content.bytes(self) -> [u8] {
     :label(name, is_continued) => "==> " + name + only_if(is_continued, " (continued)") + "\n"
     :restore(settings) => settings.flat_map(setting => "\u{1b}[" + setting + "m")
     :text(_, shown) => shown
-    :leave(resets, ends_line) =>
-      only_if(resets, "\u{1b}[0m") + only_if(ends_line, "\n") + only_if(resets, "\u{1b}[K")
+    :leave(resets, ends_line, erases_below) => only_if(resets, "\u{1b}[0m")
+      + only_if(ends_line, "\n")
+      + only_if(resets, "\u{1b}[K")
+      + only_if(erases_below, "\u{1b}[J")
     :status(name, exit) => "<== " + name + ": " + outcome(exit) + "\n"
   }
 }
@@ -76,7 +78,7 @@ pub spec fn labeled(pieces: [Piece]) -> JobId? {
   last = pieces.last() else return none
   match last.content {
     :label(_, _) => last.job
-    :leave(_, _) | :status(_, _) => none
+    :leave(_, _, _) | :status(_, _) => none
     :restore(_) | :text(_, _) => labeled(pieces[..pieces.size - 1])
   }
 }
@@ -93,7 +95,7 @@ pub spec fn is_labeled(pieces: [Piece]) -> Bool {
 // The pieces from `start` on are the job's, apart from any that ends another's turn.
 pub spec fn only_shows(pieces: [Piece], start: Int, job: JobId) -> Bool {
   every at, piece in pieces {
-    at < start or piece.job == job or piece.content is :leave(_, _)
+    at < start or piece.job == job or piece.content is :leave(_, _, _)
   }
 }
 

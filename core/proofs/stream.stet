@@ -38,8 +38,11 @@ proof fn sent_settings(settings: [List<u8>]) {
 proof fn sent_leaving(stream: Stream) {
   claim stream.terminal.after(stream.leaving().bytes()) == Tty {}
 
+  line_end = Content.leave(stream.has_used_styles, stream.is_mid_line, false).bytes()
+  sent_in_parts(stream.terminal, line_end, erase_below)
+  sent_sequence(stream.terminal.after(line_end), "")
   if stream.has_used_styles {
-    line_break = Content.leave(false, stream.is_mid_line).bytes()
+    line_break = Content.leave(false, stream.is_mid_line, false).bytes()
     prove stream.terminal.pen.after("0") == Pen {}
     sent_sequence(stream.terminal, "0")
     sent_in_parts(stream.terminal, reset, line_break)
