@@ -1,7 +1,8 @@
 //! Runs the caller on real processes.
 
 use std::collections::HashMap;
-use std::{fs, path::Path, process::Command};
+use std::os::{fd::OwnedFd, unix::net::UnixStream};
+use std::{fs, net::Shutdown, path::Path, process::Command};
 
 /// Runs the jobs in an empty folder, and returns the exit code and the output.
 fn together(folder: &str, jobs: &[(&str, &str)]) -> (i32, String) {
@@ -101,4 +102,21 @@ fn a_live_job_that_waits_for_a_paused_one_does_not_hang() {
 #[test]
 fn no_jobs_is_a_usage_error() {
     assert_eq!(together("usage", &[]), (2, String::new()));
+}
+
+#[test]
+fn a_closed_pipe_exits_with_2_even_if_the_error_cannot_be_printed() {
+    for args in [&["a", "echo hi"][..], &[]] {
+        // A socket that's shut down refuses writes even while another test's child has a copy.
+        let (closed, _peer) = UnixStream::pair().unwrap();
+        closed.shutdown(Shutdown::Write).unwrap();
+        let closed = OwnedFd::from(closed);
+        let status = Command::new(env!("CARGO_BIN_EXE_together"))
+            .args(args)
+            .stdout(closed.try_clone().unwrap())
+            .stderr(closed)
+            .status()
+            .unwrap();
+        assert_eq!(status.code(), Some(2));
+    }
 }
