@@ -28,17 +28,16 @@ fn main() -> ExitCode {
         .ok()
         .filter(|args| !args.is_empty() && args.len() % 2 == 0)
     else {
-        eprintln!("usage: together NAME COMMAND [NAME COMMAND]...");
-        return ExitCode::from(2);
+        return give_up("usage: together NAME COMMAND [NAME COMMAND]...");
     };
 
-    match run(&args) {
-        Ok(code) => code,
-        Err(error) => {
-            eprintln!("together: {error}");
-            ExitCode::from(2)
-        }
-    }
+    run(&args).unwrap_or_else(|error| give_up(&format!("together: {error}")))
+}
+
+fn give_up(message: &str) -> ExitCode {
+    // Standard error may be the pipe that just broke, and then the exit code has to do.
+    let _ = writeln!(io::stderr(), "{message}");
+    ExitCode::from(2)
 }
 
 fn run(args: &[String]) -> Result<ExitCode, Box<dyn Error>> {
