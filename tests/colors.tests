@@ -45,3 +45,15 @@ test "a setting that the terminal ignores doesn't cost the job an earlier one" {
 
   check_switch("\u{1b}[{first}m\u{1b}[{ignored}m")
 }
+
+// tmux obeys each first setting. Many themes for ls write their colors as 38;05;n.
+test "nor does it if the earlier one has a leading zero or names a color space" {
+  (first, ignored) = each(
+    ("38;05;196", "38;2;256;256;256"),
+    ("48;02;1;2;3", "48:5"),
+    ("38:2:0:1:2:3", "38;2;256;256;256"),
+    ("4:03", "4:9"),
+  )
+
+  check_switch("\u{1b}[{first}m\u{1b}[{ignored}m")
+}
