@@ -3,17 +3,24 @@
 import sequencer { Buffering, Sequencer }
 import ./terminal { Pen, known_settings, print }
 
-fn check_switch(styles: Str) {
+// The terminal ignores each sequence that's `unknown` to it.
+fn check_switch(styles: Str, unknown: [Text] = []) {
   var jobs = Sequencer.new(Buffering { capacity: styles.size + 1, read_size: 1 })
   (styled, plain) = (jobs.add_job("a"), jobs.add_job("b"))
-  var screen = print(jobs.push(styled, "w{styles}").text)
+  var screen = print(without(unknown, jobs.push(styled, "w{styles}").text))
   _ = jobs.push(plain, "x")
   screen.write(jobs.pass_floor().text)
   expect screen.printed.all(cell => cell.pen == Pen {})
 
   _ = jobs.push(styled, "y")
-  screen.write(jobs.pass_floor().text)
-  expect screen.printed.last() == print("{styles}y").printed.last()
+  screen.write(without(unknown, jobs.pass_floor().text))
+  expect screen.printed.last() == print(without(unknown, "{styles}y")).printed.last()
+}
+
+fn without(sequences: [Text], stream: [u8]) -> List<u8> {
+  var rest = copy stream
+  for sequence in sequences { rest = rest.replace(sequence, "") }
+  rest
 }
 
 test "any two settings are kept from the next job, and restored" {
@@ -56,4 +63,26 @@ test "nor does it if the earlier one has a leading zero or names a color space" 
   )
 
   check_switch("\u{1b}[{first}m\u{1b}[{ignored}m")
+}
+
+const color_arguments =
+  ";5;9 ;05;196 ;2;1;0;4 ;02;1;2;3 :5:255 :2:1:0:4 :2::4:0:255 :2:0:1:3:4 ;5;256 :5"
+
+// A terminal may know none of the settings that contain one of these marks.
+const blind_spots: List<List<Text>> = [[], [":"], [";2;", ";02;", ":2:"], [":2::"], [":2:0:"]]
+
+test "a job gets its style back however it's spelled, and whichever forms the terminal knows" (
+  picks: List<u8>,
+) {
+  rivals = each(
+    "4 24 4:0 4:3 4:03 04 4:9".words().map(setting => "{setting}"),
+    color_arguments.words().map(arguments => "38{arguments}"),
+    color_arguments.words().map(arguments => "048{arguments}"),
+  )
+
+  history = picks.map(pick => "\u{1b}[{rivals[pick % rivals.size]}m")
+  for marks in blind_spots {
+    unknown = history.filter(sequence => marks.any(mark => sequence.contains(mark)))
+    check_switch(history.join(""), unknown)
+  }
 }
