@@ -38,9 +38,9 @@
 - If a job leaves in the middle of a line, a line break is added. The rest follows on a new line.
 - A job that has ever set a color or an attribute gets a reset whenever it leaves. Labels have no
   color, so jobs that write plain text with no backspace make a plain stream.
-- A job that resumes gets the last use of each code since its last reset, in order. A use whose
-  arguments aren't standard, as in `38;5;256`, `4:9` or `0:1`, is sent again too, but never in place of
-  a standard one, since a terminal may ignore it.
+- A job that resumes gets the last use of each code in each form since its last reset, in order. So
+  `4:3` doesn't take the place of `4`, nor `38;2;…` of `38;5;…`, since a terminal may know only one.
+  Leading zeros don't matter. Odd arguments, as in `38;5;256`, `4:9` or `0:1`, are one more form.
 - A code over 255 isn't restored. Nor is a color that's cut short or of an unknown kind, as in `38;5`
   or `38;7;1`, or what follows that in the same sequence.
 - The sequences that pass are `ESC [ … m`, `ESC [ … K` and `ESC ( B`, of up to 256 bytes. Any other

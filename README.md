@@ -116,8 +116,8 @@ The claims about lines and colors are about a model terminal, in core/tty.stet a
 - It reads UTF-8, so a lone byte such as 0x9b isn't a control. A line feed starts a new line, and no
   plain character goes back to an earlier one. A backspace may go up within a wrapped line. It has no
   width, so the rest of wrapping is only tested.
-- Its style is decided by the last use of each code since a reset, where a use with odd arguments, such
-  as `38;5;256`, counts as a code of its own. It ignores codes over 255, and the rest of a sequence from
+- Its style is decided by the last use of each code in each form since a reset, where all odd arguments,
+  such as `38;5;256`, count as one form. It ignores codes over 255, and the rest of a sequence from
   a malformed color such as `38;7;1`. On a terminal that differs, a job may resume in the wrong style.
   That no color leaks only needs `ESC [ 0 m` to reset everything.
 
@@ -131,5 +131,6 @@ The claims about lines and colors are about a model terminal, in core/tty.stet a
 
 Random builds of up to twelve jobs are shown on a simulated terminal that has rows, a cursor, wrapping,
 erasing and fifteen attributes. The screen has to match a plain model that draws each turn on a new
-terminal. Every pair of the codes that it knows is also taken through a switch. That terminal shares no
-code with the library, or with the model in the proofs.
+terminal. Every pair of the codes that it knows is also taken through a switch, and so are histories of
+settings in forms that it's made to ignore. That terminal shares no code with the library, or with
+the model in the proofs.

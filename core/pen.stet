@@ -1,17 +1,19 @@
 // For proofs: what a terminal is assumed to keep of the parameters of ESC [ … m. A setting is one
 // code with its arguments, as in 1, 4:3 or 38;5;208.
 
+import ./style { Form }
+
 // The last setting of each code since the last reset, oldest first.
 pub spec data Pen { settings: List<List<u8>> = [] }
 
 // The setting that decides an attribute, if these are the codes that set or clear it.
-spec fn Pen.decider(self, codes: [(Int, Bool)?]) -> List<u8>? {
+spec fn Pen.decider(self, codes: [(Int, Form)?]) -> List<u8>? {
   @settings.filter(setting => codes.has(code_of(setting))).last()
 }
 
 // A pen forgets nothing that matters. Whichever codes a terminal uses for an attribute, the pen
 // knows which setting last decided it.
-pub proof fn follows_each_attribute(pen: Pen, setting: [u8], codes: [(Int, Bool)?]) {
+pub proof fn follows_each_attribute(pen: Pen, setting: [u8], codes: [(Int, Form)?]) {
   require not codes.has(none)
   claim pen.set(setting).decider(codes)
     == if is_reset(setting) {
@@ -38,10 +40,10 @@ pub spec fn Pen.set(self, setting: [u8]) -> Pen {
   Pen { settings: @settings.filter(each => code_of(each) != code_of(setting)) + [setting] }
 }
 
-pub spec fn is_reset(setting: [u8]) -> Bool { code_of(setting) is some((0, true)) }
+pub spec fn is_reset(setting: [u8]) -> Bool { code_of(setting) is some((0, :bare)) }
 
-// The setting's number, and whether its arguments are standard.
-pub spec fn code_of(setting: [u8]) -> (Int, Bool)? {
+// The setting's number, and the form of its arguments.
+pub spec fn code_of(setting: [u8]) -> (Int, Form)? {
   opaque
 
   arguments = setting[digit_count(setting)..]
@@ -50,14 +52,24 @@ pub spec fn code_of(setting: [u8]) -> (Int, Bool)? {
   (
     number,
     match (number, arguments) {
-      (38 | 48 | 58, [':', '2', ':', ':', ..]) => has_levels(arguments[3..], ':', 3)
-      (38 | 48 | 58, [';' | ':', '2', ..]) => has_levels(arguments[2..], arguments[0], 3)
-      (38 | 48 | 58, [';' | ':', '5', ..]) => has_levels(arguments[2..], arguments[0], 1)
-      (38 | 48 | 58, _) => false
-      (4, [':', '0'..='5']) | (_, []) => true
-      else => false
+      (38 | 48 | 58, _) => form_of_color(arguments)
+      (_, []) => :bare
+      (4, [':', ..]) if has_levels(arguments, ':', 1) and first_number(arguments[1..]) <= 5 =>
+        :underline
+      else => :odd
     },
   )
+}
+
+pub spec fn form_of_color(arguments: [u8]) -> Form {
+  separator = arguments.first() else return :odd
+  kind = first_number(arguments[1..])
+  levels = arguments[1 + digit_count(arguments[1..])..]
+  if kind == 5 and has_levels(levels, separator, 1) { return :indexed(separator) }
+  if kind == 2 and has_levels(levels, separator, 3) { return :rgb(separator) }
+  if kind != 2 or separator != ':' or levels.first() != ':' { return :odd }
+  if has_levels(levels[1..], ':', 3) { return :rgb_in_default_space }
+  if has_levels(levels, ':', 4) { :rgb_in_named_space } else { :odd }
 }
 
 pub spec fn has_levels(bytes: [u8], separator: u8, count: Int) -> Bool {

@@ -4,18 +4,29 @@
 // state. So the last use of each code, replayed in order, has the same effect as the whole history,
 // and there's no need to know what the codes mean.
 
-import ./pen { Pen, code_of, digit_count, fields_end, first_number, has_levels, setting_end }
+import ./pen {
+  Pen, code_of, digit_count, fields_end, first_number, form_of_color, has_levels, setting_end,
+}
 import ./tty { are_parameters }
 
 part proofs/style
 
-// A terminal may ignore a code whose arguments aren't standard, as in 38;5;256 or 0:1. So that
-// counts as another code, which can't take the place of a standard use.
-data Code { number: u8, is_standard: Bool }
+// The form of a code's arguments. A terminal may know one form of a code, and ignore another.
+pub type Form =
+  | bare                  // 1
+  | underline             // 4:3
+  | indexed(u8)           // 38;5;208, with this separator
+  | rgb(u8)               // 38;2;255;135;0, with this separator
+  | rgb_in_default_space  // 38:2::255:135:0
+  | rgb_in_named_space    // 38:2:0:255:135:0
+  | odd                   // 38;5;256 or 0:1
+
+// Each form counts as a code of its own, so that a job keeps the fallback in 4 and then 4:3.
+data Code { number: u8, form: Form }
 
 // A code, and how the job wrote it with its arguments, as in 38;5;208 or 4:3.
 type Setting { code: Code, parameters: List<u8> }
-  claim code_of(@parameters) == (@code.number, @code.is_standard)
+  claim code_of(@parameters) == (@code.number, @code.form)
 
 // The settings since the last reset, oldest first.
 pub type Style { settings: List<Setting> = [] }
@@ -52,7 +63,7 @@ fn Style.remember(edit self, parameters: [u8]) {
   claim @pen() == (old self).pen().set(parameters)
 
   code = read_code(parameters) else return
-  if code.number == 0 and code.is_standard {
+  if code.number == 0 and code.form is :bare {
     @settings.clear()
   } else {
     proof drops_same_settings(@settings, code)
@@ -76,27 +87,33 @@ pub fn Style.restore(self, edit out: List<u8>) {
 // No terminal gives a meaning to a code over 255.
 fn read_code(setting: [u8]) -> Code? {
   claim if result is some(code) {
-    code_of(setting) == (code.number, code.is_standard)
+    code_of(setting) == (code.number, code.form)
   } else {
     code_of(setting) is none
   }
 
   (number, arguments) = try cut_number(setting)
-  is_standard = match number {
-    4 => arguments is [] | [':', '0'..='5']
-    38 | 48 | 58 => is_color(arguments)
-    else => arguments.is_empty()
+  form: Form = match (number, arguments) {
+    (38 | 48 | 58, _) => color_form(arguments)
+    (_, []) => :bare
+    (4, [':', _, ..]) if cut_number(arguments[1..]) is some((0..=5, [])) => :underline
+    else => :odd
   }
 
-  Code { number, is_standard }
+  Code { number, form }
 }
 
-fn is_color(arguments: [u8]) -> Bool {
-  match arguments {
-    [':', '2', ':', ':', ..] => are_levels(arguments[3..], ':', 3)
-    [';' | ':', '2', ..] => are_levels(arguments[2..], arguments[0], 3)
-    [';' | ':', '5', ..] => are_levels(arguments[2..], arguments[0], 1)
-    else => false
+fn color_form(arguments: [u8]) -> Form {
+  claim result == form_of_color(arguments)
+
+  separator = arguments.first() else return :odd
+  (kind, levels) = cut_number(arguments[1..]) else return :odd
+  match (separator, kind) {
+    (_, 5) if are_levels(levels, separator, 1) => :indexed(separator)
+    (_, 2) if are_levels(levels, separator, 3) => :rgb(separator)
+    (':', 2) if levels is [':', ..] and are_levels(levels[1..], ':', 3) => :rgb_in_default_space
+    (':', 2) if are_levels(levels, ':', 4) => :rgb_in_named_space
+    else => :odd
   }
 }
 

@@ -18,7 +18,7 @@ test "a reset forgets what came before it" {
 
 test "a color's arguments aren't taken for codes" {
   expect restored(["1;38;5;0;48;2;0;;0;4"]) == "1 38;5;0 48;2;0;;0 4 "
-  expect restored(["58;5;1", "58;2;1;2;3"]) == "58;2;1;2;3 "
+  expect restored(["58;5;1", "58;2;1;2;3"]) == "58;5;1 58;2;1;2;3 "
 }
 
 test "a malformed color or a meaningless code leaves the style alone" {
@@ -32,9 +32,11 @@ test "a job that never resets doesn't grow its style" {
   expect style.settings.size == 3
 }
 
-test "only a standard use of a code takes the place of another" {
+test "only a use in the same form takes the place of another" {
   standard = each("38;5;255", "38:5:0", "38;2;0;9;255", "38:2:0:9:255", "38:2::0:9:255")
-  expect restored(["38;5;9", standard]) == "{standard} "
+  fallback = if standard == "38;5;255" { "" } else { "38;5;9 " }
+  expect restored(["38;5;9", standard]) == "{fallback}{standard} "
+  expect restored([standard.replace("0", "7"), standard]) == "{standard} "
 
   odd = each("38;5;256", "38;5;", "38;2;0;;0", "38:2:0:9", "38:5:1:2", "38:3:0:9:255")
   expect restored(["38:7", standard, odd]) == "{standard} {odd} "

@@ -13,7 +13,7 @@ proof fn drops_same_settings(settings: [Setting], code: Code) {
   claim settings.filter(each => each.code != code).map(each => each.parameters)
     == settings
       .map(each => each.parameters)
-      .filter(each => code_of(each) != (code.number, code.is_standard))
+      .filter(each => code_of(each) != (code.number, code.form))
 
   if not settings.is_empty() { drops_same_settings(settings[..settings.size - 1], code) }
 }
