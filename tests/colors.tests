@@ -86,3 +86,7 @@ test "a job gets its style back however it's spelled, and whichever forms the te
     check_switch(history.join(""), unknown)
   }
 }
+
+test "what follows a malformed color is restored too" {
+  check_switch("\u{1b}[31m\u{1b}[{each("38;7;1", "38;7;0", "38;2;1;4")}m")
+}

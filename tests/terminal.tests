@@ -146,7 +146,13 @@ fn Pen.apply(edit self, parameters: Str) {
   fields = parameters.split(';').map(field => field.split(':').map(number))
   var at = 0
   while at < fields.size {
-    size = if fields[at] is not [38 | 48 | 58] { 1 } else if fields[at + 1] == [5] { 3 } else { 5 }
+    size = match fields[at..] {
+      [[38 | 48 | 58], [5], _, ..] => 3
+      [[38 | 48 | 58], [2], _, _, _, ..] => 5
+      [[38 | 48 | 58], _, ..] => 2  // As in tmux, what follows a malformed color is read as codes.
+      else => 1
+    }
+
     @set(fields[at..at + size].flat_map(field => field))
     at += size
   }
