@@ -90,3 +90,12 @@ test "a job gets its style back however it's spelled, and whichever forms the te
 test "what follows a malformed color is restored too" {
   check_switch("\u{1b}[31m\u{1b}[{each("38;7;1", "38;7;0", "38;2;1;4")}m")
 }
+
+test "a style is restored whatever follows a color's code" (picks: List<u8>) {
+  (code, kind) = (each(38, 48, 58), each("", ";0", ";2", ";5", ";7", ";256"))
+  fields = ["", "0", "1", "2", "4", "5", "22", "31", "44", "256"]
+  rest = picks.first_items(8).map(pick => ";{fields[pick % fields.size]}").join("")
+  for earlier in ["3;{code};5;9", "{code};2;1;;3"] {
+    check_switch("\u{1b}[{earlier}m\u{1b}[{code}{kind}{rest}m\u{1b}[9m")
+  }
+}

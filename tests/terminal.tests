@@ -160,7 +160,7 @@ fn Pen.apply(edit self, parameters: Str) {
 
 // Takes one code and its arguments. Like a real terminal, it ignores what it doesn't understand.
 fn Pen.set(edit self, setting: [Int]) {
-  if setting.any(n => n > 255) { return }
+  if setting is [38 | 48 | 58] or setting.any(n => n > 255) { return }
   match setting {
     [0] => @attributes.clear()
     [4, 0] => _ = @attributes.swap_remove(:underline)
