@@ -41,8 +41,9 @@
 - A job that resumes gets the last use of each code in each form since its last reset, in order. So
   `4:3` doesn't take the place of `4`, nor `38;2;…` of `38;5;…`, since a terminal may know only one.
   Leading zeros don't matter. Odd arguments, as in `38;5;256`, `4:9` or `0:1`, are one more form.
-- A code over 255 isn't restored. Nor is a color that's cut short or of an unknown kind, as in `38;5`
-  or `38;7;1`, or what follows that in the same sequence.
+- A color with a blank level, as in `38;2;1;;3`, is a form too. So is one that's cut short or of an
+  unknown kind, as in `38;5` or `38;7;1`, which is sent again with the rest of its sequence.
+- A code over 255 isn't restored.
 - The sequences that pass are `ESC [ … m`, `ESC [ … K` and `ESC ( B`, of up to 256 bytes. Any other
   ESC is shown as `^[`, shift-out as `^N`, and a C1 control as in `<U+009B>`.
 - The terminal is taken to use UTF-8. Bytes that aren't valid UTF-8 pass unchanged.

@@ -117,9 +117,9 @@ The claims about lines and colors are about a model terminal, in core/tty.stet a
   plain character goes back to an earlier one. A backspace may go up within a wrapped line. It has no
   width, so the rest of wrapping is only tested.
 - Its style is decided by the last use of each code in each form since a reset, where all odd arguments,
-  such as `38;5;256`, count as one form. It ignores codes over 255, and the rest of a sequence from
-  a malformed color such as `38;7;1`. On a terminal that differs, a job may resume in the wrong style.
-  That no color leaks only needs `ESC [ 0 m` to reset everything.
+  such as `38;5;256`, count as one form, and all malformed colors, such as `38;7;1`, as another. It
+  ignores codes over 255, and takes any number of codes in a sequence. On a terminal that differs, a job
+  may resume in the wrong style. That no color leaks only needs `ESC [ 0 m` to reset everything.
 
 ## What's only tested
 

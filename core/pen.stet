@@ -25,11 +25,11 @@ pub proof fn follows_each_attribute(pen: Pen, setting: [u8], codes: [(Int, Form)
     }
 }
 
-// Takes the parameters of one sequence, up to any malformed color.
+// Takes the parameters of one sequence. A malformed color and all that follows it are one setting.
 pub spec fn Pen.after(self, parameters: [u8]) -> Pen {
   decreases parameters.size
 
-  end = setting_end(parameters) else return self
+  end = setting_end(parameters) else parameters.size
   next = @set(parameters[..end])
   if end == parameters.size { next } else { next.after(parameters[end + 1..]) }
 }
@@ -52,10 +52,11 @@ pub spec fn code_of(setting: [u8]) -> (Int, Form)? {
   (
     number,
     match (number, arguments) {
+      (38 | 48 | 58, _) if setting_end(setting) is none => :malformed
       (38 | 48 | 58, _) => form_of_color(arguments)
       (_, []) => :bare
-      (4, [':', ..]) if has_levels(arguments, ':', 1) and first_number(arguments[1..]) <= 5 =>
-        :underline
+      (4, [':', ..])
+        if has_levels(arguments, ':', 1, false) and first_number(arguments[1..]) <= 5 => :underline
       else => :odd
     },
   )
@@ -65,21 +66,25 @@ pub spec fn form_of_color(arguments: [u8]) -> Form {
   separator = arguments.first() else return :odd
   kind = first_number(arguments[1..])
   levels = arguments[1 + digit_count(arguments[1..])..]
-  if kind == 5 and has_levels(levels, separator, 1) { return :indexed(separator) }
-  if kind == 2 and has_levels(levels, separator, 3) { return :rgb(separator) }
-  if kind != 2 or separator != ':' or levels.first() != ':' { return :odd }
-  if has_levels(levels[1..], ':', 3) { return :rgb_in_default_space }
-  if has_levels(levels, ':', 4) { :rgb_in_named_space } else { :odd }
+  if kind == 5 and has_levels(levels, separator, 1, false) { return :indexed(separator) }
+  if kind == 2 and has_levels(levels, separator, 3, false) { return :rgb(separator) }
+  if kind == 2 and separator == ':' and levels.first() == ':' {
+    if has_levels(levels[1..], ':', 3, false) { return :rgb_in_default_space }
+    if has_levels(levels, ':', 4, false) { return :rgb_in_named_space }
+  }
+
+  count = if kind == 5 { 1 } else { 3 }
+  if kind is 2 | 5 and has_levels(levels, separator, count, true) { :blank_level } else { :odd }
 }
 
-pub spec fn has_levels(bytes: [u8], separator: u8, count: Int) -> Bool {
+pub spec fn has_levels(bytes: [u8], separator: u8, count: Int, may_be_blank: Bool) -> Bool {
   decreases count
 
   if count <= 0 { return bytes.is_empty() }
   bytes.first() == separator
-    and digit_count(bytes[1..]) > 0
+    and (may_be_blank or digit_count(bytes[1..]) > 0)
     and first_number(bytes[1..]) <= 255
-    and has_levels(bytes[1 + digit_count(bytes[1..])..], separator, count - 1)
+    and has_levels(bytes[1 + digit_count(bytes[1..])..], separator, count - 1, may_be_blank)
 }
 
 // Where the first setting ends, unless it's a color that's cut short or of an unknown kind.
@@ -99,6 +104,10 @@ pub spec fn setting_end(parameters: [u8]) -> Int? {
     2 => fields_end(parameters, end, 4)
     else => none
   }
+}
+
+pub spec fn is_one_setting(parameters: [u8]) -> Bool {
+  (setting_end(parameters) else parameters.size) == parameters.size
 }
 
 // Goes on by `count` fields from the one that stops at `end`.
@@ -123,7 +132,7 @@ pub spec fn first_number(bytes: [u8]) -> Int { value_of_digits(bytes[..digit_cou
 // Sending these settings one by one to a new pen gives this pen.
 pub spec fn Pen.can_be_replayed(self) -> Bool {
   every at, setting in @settings {
-    setting_end(setting) == setting.size
+    is_one_setting(setting)
       and code_of(setting) is not none
       and not is_reset(setting)
       and every earlier in 0..at { code_of(@settings[earlier]) != code_of(setting) }

@@ -5,7 +5,8 @@
 // and there's no need to know what the codes mean.
 
 import ./pen {
-  Pen, code_of, digit_count, fields_end, first_number, form_of_color, has_levels, setting_end,
+  Pen, code_of, digit_count, fields_end, first_number, form_of_color, has_levels, is_one_setting,
+  setting_end,
 }
 import ./tty { are_parameters }
 
@@ -19,6 +20,8 @@ pub type Form =
   | rgb(u8)               // 38;2;255;135;0, with this separator
   | rgb_in_default_space  // 38:2::255:135:0
   | rgb_in_named_space    // 38:2:0:255:135:0
+  | blank_level           // 38;2;255;135;, where some terminals read a 0
+  | malformed             // 38;5 or 38;7;1, with the rest of its sequence
   | odd                   // 38;5;256 or 0:1
 
 // Each form counts as a code of its own, so that a job keeps the fallback in 4 and then 4:3.
@@ -50,16 +53,19 @@ pub fn Style.apply(edit self, parameters: [u8]) {
     invariant (old self).pen().after(parameters)
       == if rest is some(left) { @pen().after(left) } else { @pen() }
 
-    // Terminals disagree on what follows a malformed color, so the rest isn't remembered.
-    size = setting_size(remaining) else return
+    // Terminals disagree on what follows a malformed color, so the rest is kept in one piece.
+    size = setting_size(remaining) else remaining.size
     rest = remaining[size..].strip_prefix(";")
-    proof pen.setting_stands_alone(remaining, size)
+    proof {
+      if size < remaining.size { pen.setting_stands_alone(remaining, size) }
+    }
+
     @remember(remaining[..size])
   }
 }
 
 fn Style.remember(edit self, parameters: [u8]) {
-  proved require are_parameters(parameters) and setting_end(parameters) == parameters.size
+  proved require are_parameters(parameters) and is_one_setting(parameters)
   claim @pen() == (old self).pen().set(parameters)
 
   code = read_code(parameters) else return
@@ -94,6 +100,7 @@ fn read_code(setting: [u8]) -> Code? {
 
   (number, arguments) = try cut_number(setting)
   form: Form = match (number, arguments) {
+    (38 | 48 | 58, _) if setting_size(setting) is none => :malformed
     (38 | 48 | 58, _) => color_form(arguments)
     (_, []) => :bare
     (4, [':', _, ..]) if cut_number(arguments[1..]) is some((0..=5, [])) => :underline
@@ -113,19 +120,23 @@ fn color_form(arguments: [u8]) -> Form {
     (_, 2) if are_levels(levels, separator, 3) => :rgb(separator)
     (':', 2) if levels is [':', ..] and are_levels(levels[1..], ':', 3) => :rgb_in_default_space
     (':', 2) if are_levels(levels, ':', 4) => :rgb_in_named_space
+    (_, 5) if are_levels(levels, separator, 1, may_be_blank: true) => :blank_level
+    (_, 2) if are_levels(levels, separator, 3, may_be_blank: true) => :blank_level
     else => :odd
   }
 }
 
 // Returns true if there are just `count` numbers from 0 to 255, each after a separator.
-fn are_levels(arguments: [u8], separator: u8, count: Size) -> Bool {
-  claim result == has_levels(arguments, separator, count)
+fn are_levels(arguments: [u8], separator: u8, count: Size, may_be_blank: Bool = false) -> Bool {
+  claim result == has_levels(arguments, separator, count, may_be_blank)
 
   var rest = arguments
   for done in 0..count {
-    invariant has_levels(rest, separator, count - done) == has_levels(arguments, separator, count)
+    invariant has_levels(rest, separator, count - done, may_be_blank)
+      == has_levels(arguments, separator, count, may_be_blank)
 
-    if rest is not [_, '0'..='9', ..] or rest[0] != separator { return false }
+    if rest.first() != separator { return false }
+    if not may_be_blank and rest is not [_, '0'..='9', ..] { return false }
     (_, after) = cut_number(rest[1..]) else return false
     rest = after
   }

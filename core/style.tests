@@ -21,8 +21,12 @@ test "a color's arguments aren't taken for codes" {
   expect restored(["58;5;1", "58;2;1;2;3"]) == "58;5;1 58;2;1;2;3 "
 }
 
-test "a malformed color or a meaningless code leaves the style alone" {
-  expect restored(["38;5;9", each("38", "38;", "38;5", "38;2;1;2", "38;7;1")]) == "38;5;9 "
+test "a malformed color is sent again as it was, and displaces no other form" {
+  malformed = each("38", "38;", "38;5", "38;2;1;2", "38;7;1")
+  expect restored(["38;5;9", "38;7", "4;{malformed}"]) == "38;5;9 4 {malformed} "
+}
+
+test "a meaningless code leaves the style alone" {
   expect restored(["1", each("256", "99999999999999999999999")]) == "1 "
 }
 
@@ -38,6 +42,9 @@ test "only a use in the same form takes the place of another" {
   expect restored(["38;5;9", standard]) == "{fallback}{standard} "
   expect restored([standard.replace("0", "7"), standard]) == "{standard} "
 
-  odd = each("38;5;256", "38;5;", "38;2;0;;0", "38:2:0:9", "38:5:1:2", "38:3:0:9:255")
+  odd = each("38;5;256", "38:2:0:9", "38:5:1:2", "38:3:0:9:255")
   expect restored(["38:7", standard, odd]) == "{standard} {odd} "
+
+  blank = each("38;5;", "38;2;0;;0")
+  expect restored(["38:5:", standard, blank, odd]) == "{standard} {blank} {odd} "
 }

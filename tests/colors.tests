@@ -91,6 +91,10 @@ test "what follows a malformed color is restored too" {
   check_switch("\u{1b}[31m\u{1b}[{each("38;7;1", "38;7;0", "38;2;1;4")}m")
 }
 
+test "a color with a blank level outlives one that's out of range" {
+  check_switch("\u{1b}[38;2;1;;3m\u{1b}[38;5;256m")
+}
+
 test "a style is restored whatever follows a color's code" (picks: List<u8>) {
   (code, kind) = (each(38, 48, 58), each("", ";0", ";2", ";5", ";7", ";256"))
   fields = ["", "0", "1", "2", "4", "5", "22", "31", "44", "256"]
