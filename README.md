@@ -97,7 +97,9 @@ These hold of the buffers and the calls.
 
 - **No endless pause.** Unless a failed job is waiting, `pass_floor` resumes the paused job that's first
   in line, if there is one. A job keeps its place until it's shown, and a newcomer goes to the back.
-- Otherwise the floor goes to the fullest buffer among the waiting failed jobs, or else among the rest.
+- Otherwise the queue picks the fullest buffer among the waiting failed jobs, or else among the rest.
+  No call but `pass_floor` takes the floor from a job that hasn't ended, or shows a waiting job while it
+  leaves one that outranks it in line.
 - A job is dropped only after it has closed, exited and given out all its text.
 - No buffer holds more than `capacity`, and under 256 more bytes are held back for each job.
 - A push of up to `read_size` to an open job that isn't paused is never refused, and nor is a job's
@@ -126,7 +128,8 @@ The claims about lines and colors are about a model terminal, in core/tty.stet a
 - That a label has the name that the job was given, and when it says `(continued)`.
 - That colors and erases pass, and aren't spelled out too.
 - That only an unfinished character or sequence is held back, and that a switch never splits a character.
-- That `pass_floor` ends a turn, that no needless label or line break is added, and the breaking of ties.
+- That `pass_floor` ends a turn, and that jobs which come out in one update are in the order picked.
+- That no needless label or line break is added, and the breaking of ties.
 - The Rust crate, and `together`, which is run on real processes.
 
 Random builds of up to twelve jobs are shown on a simulated terminal that has rows, a cursor, wrapping,

@@ -49,6 +49,8 @@ pub unique type Sequencer {
     }
   }
   claim every method except [push] { @pushes == old @pushes }
+  // **Then the fullest.** Only `pass_floor` can cut a turn short, or pass over a fuller buffer.
+  claim every method except [pass_floor] { @queue.follows_in_order(old @queue) }
   // **No stall.** Between calls, no job waits for a free floor, and the live job has no backlog.
   claim @queue.is_settled()
   claim every method { @queue.buffering == old @queue.buffering }
@@ -224,6 +226,7 @@ fn show_turns(edit jobs: Queue, edit display: Screen) -> Update {
   claim jobs.is_settled() and tells_pauses(result, old jobs, jobs) and result.stop_reading is none
   claim every job: JobId { jobs.is_open(job) == (old jobs).is_open(job) }
   claim if (old jobs).keeps_floor() { jobs.live == old jobs.live }
+  claim jobs.follows_in_order(old jobs)
   claim if result.resume_reading is some(job) { jobs.live == job }
   claim if old jobs.live is some(job) and (old jobs).is_paused(job) { result.resume_reading == job }
   claim adds(old display.pieces, display.pieces, result.text)
@@ -235,6 +238,7 @@ fn show_turns(edit jobs: Queue, edit display: Screen) -> Update {
     invariant tells_pauses(update, old jobs, jobs)
     invariant every job: JobId { jobs.is_open(job) == (old jobs).is_open(job) }
     invariant if (old jobs).keeps_floor() { jobs.keeps_floor() and jobs.live == old jobs.live }
+    invariant jobs.follows_in_order(old jobs)
     invariant if update.resume_reading is some(job) { jobs.live == job and jobs.is_settled() }
     invariant adds(old display.pieces, display.pieces, update.text)
     invariant moves_text(old jobs, old display, jobs, display)

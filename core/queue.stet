@@ -135,6 +135,20 @@ spec fn Queue.may_precede(self, first: JobId, other: JobId) -> Bool {
   @unshown(first).size >= @unshown(other).size
 }
 
+// The job that was live keeps the floor until it ends. Only then may another leave the line, and it
+// has to rank no lower than those that stay in it.
+pub spec fn Queue.follows_in_order(self, before: Queue) -> Bool {
+  is_same_turn = before.live is some(id) and @jobs.has(id)
+  if is_same_turn and @live != before.live { return false }
+  every shown: JobId {
+    if before.live != shown and before.is_waiting(shown) and not @is_waiting(shown) {
+      not is_same_turn and every other: JobId {
+        if @is_waiting(other) { before.may_precede(shown, other) }
+      }
+    }
+  }
+}
+
 // The live job has nothing left to show, or else the floor is free and no job has.
 pub spec fn Queue.is_settled(self) -> Bool {
   if @live is some(id) {
