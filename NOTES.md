@@ -7,10 +7,19 @@
 - **Should a long wait ever beat a fuller buffer?** The spec says the fullest, so when a job ends, the
   wait only breaks ties, and a successful job that said little may be left to the end of the build.
   But `pass_floor` counts all paused jobs as full, and picks the one that has waited longest. Otherwise
-  two jobs that talk as they wait for a paused one could trade the floor forever. Failures still go
-  first, so two failed jobs whose background processes do that can hang a build.
+  two jobs that talk as they wait for a paused one could trade the floor forever.
+- **Should a failure that has had a turn still beat a paused job?** It does, since the spec favors
+  failures. So two failed jobs whose background processes talk as they wait for a paused job hang the
+  build, even with `pass_floor`. Letting the paused job in would end that, and weaken rule 4.
+- **Should there be a limit for all jobs together?** There's only one for each job, and ended jobs keep
+  their buffers until they're shown. Behind one slow job, 2,000 jobs of 200 KB take 800 MB, and 100,000
+  short ones take 25 s to put in order. A total limit would have to interrupt the live job.
+- **Should every distinct odd color be restored?** To bound memory, only the last odd and the last
+  malformed use of each code are. tmux acts on `38;5;256` and ignores `38:5`, so a job that sends both
+  resumes in the color that it had before them. No color can leak that way.
 - **Is a label for each line, or for each turn?** It's for each turn, on a line of its own, so that
-  compiler messages and progress bars keep their columns.
+  compiler messages and progress bars keep their columns. A job's own line can look like a label, as
+  those of `tail` do, and passes unchanged.
 - **What about escape sequences other than colors?** Moving the cursor would let a job write on
   another's line, and dropping the sequence could lose text. So they're spelled out, as `less -R`
   does. That includes hyperlinks.
@@ -33,7 +42,8 @@
 - Any exit but code 0 is a failure. A failed job gets in line as soon as its exit is reported, even
   with an empty buffer, and then keeps the floor until its pipe is closed. If the tool passes the floor
   before that, the job isn't waiting again until it has more text or is closed.
-- A job with nothing to show doesn't take the floor, and a silent job has only its status line.
+- A running job takes the floor only once it has written something, even an unfinished sequence. A silent
+  job has only its status line.
 - A job that resumes after another's label is labeled `==> name (continued)`.
 - If a job leaves in the middle of a line, a line break is added. The rest follows on a new line.
 - A job that has ever set a color or an attribute gets a reset whenever it leaves. Labels have no
@@ -51,6 +61,5 @@
   job ends. That's under 256 bytes for each job.
 - A control character in a job's name is shown as U+FFFD.
 - Closing a paused job's output ends its pause, and no update resumes it.
-- The limit is for each job. Ended jobs keep their buffers until they're shown, however many there are.
 - `together` gives its jobs no standard input, and waits for a pipe that a job's background process
-  still holds open.
+  still holds open. If it gives up, as when its output is closed, it doesn't kill its jobs.

@@ -65,7 +65,7 @@ and changes nothing.
 
 **Call `pass_floor` on a timer if your jobs can wait for each other,** as for a lock. Otherwise a live
 job that waits for a paused one waits forever. `together` allows 2 seconds. To print a message of your
-own, make it a job too.
+own, make it a job too. Failed jobs that keep writing can still hold up a paused one (see NOTES.md).
 
 Text, colors and erasing within a line pass unchanged. Other escape sequences could reach another
 job's lines, so they're spelled out, as in `^[[2J`. NOTES.md has the details.
