@@ -1,31 +1,9 @@
 # Notes
 
 ## Open questions about the spec
-- **Can a job lose the floor before it ends?** The spec only speaks of picking a successor, so
-  neither a failure nor a full buffer interrupts the live job. But a live job that waits for a paused
-  one, as for a file lock, would hang the build. So the tool can end a turn with `pass_floor`.
-- **Should a long wait ever beat a fuller buffer?** The spec says the fullest, so when a job ends, the
-  wait only breaks ties, and a successful job that said little may be left to the end of the build.
-  But `pass_floor` counts all paused jobs as full, and picks the one that has waited longest. Otherwise
-  two jobs that talk as they wait for a paused one could trade the floor forever.
 - **Should a failure that has had a turn still beat a paused job?** It does, since the spec favors
   failures. So two failed jobs whose background processes talk as they wait for a paused job hang the
   build, even with `pass_floor`. Letting the paused job in would end that, and weaken rule 4.
-- **Should there be a limit for all jobs together?** There's only one for each job, and ended jobs keep
-  their buffers until they're shown. Behind one slow job, 2,000 jobs of 200 KB take 800 MB, and 100,000
-  short ones take 25 s to put in order. A total limit would have to interrupt the live job.
-- **Should every distinct odd color be restored?** To bound memory, only the last odd and the last
-  malformed use of each code are. tmux acts on `38;5;256` and ignores `38:5`, so a job that sends both
-  resumes in the color that it had before them. No color can leak that way.
-- **Is a label for each line, or for each turn?** It's for each turn, on a line of its own, so that
-  compiler messages and progress bars keep their columns. A job's own line can look like a label, as
-  those of `tail` do, and passes unchanged.
-- **What about escape sequences other than colors?** Moving the cursor would let a job write on
-  another's line, and dropping the sequence could lose text. So they're spelled out, as `less -R`
-  does. That includes hyperlinks.
-- **Should a backspace be spelled out too?** It passes, since spinners use it. But in tmux it can go up
-  a wrapped line, so a turn that had one ends by erasing below the cursor. That clears rows that the job
-  had backed over from the screen, though not from a log. Showing `^H` would keep them, and spoil spinners.
 
 ## Rules that must always hold
 1. Every job's text appears exactly once, and in its own order.
@@ -38,12 +16,16 @@
    floor.
 
 ## Other rules
-- Of two waiting jobs that are otherwise equal, the one that has waited longer goes first.
+- Only `pass_floor` ends a turn early. Neither a failure nor a full buffer interrupts the live job.
+- When a job ends, a long wait only breaks ties, so a successful job that said little may be left to the
+  end of the build.
+- There's one limit for each job, and none for all jobs together.
 - Any exit but code 0 is a failure. A failed job gets in line as soon as its exit is reported, even
   with an empty buffer, and then keeps the floor until its pipe is closed. If the tool passes the floor
   before that, the job isn't waiting again until it has more text or is closed.
 - A running job takes the floor only once it has written something, even an unfinished sequence. A silent
   job has only its status line.
+- A label is for a turn, and has a line of its own. A job's own line may look like one, and passes unchanged.
 - A job that resumes after another's label is labeled `==> name (continued)`.
 - If a job leaves in the middle of a line, a line break is added. The rest follows on a new line.
 - A job that has ever set a color or an attribute gets a reset whenever it leaves. Labels have no
@@ -53,9 +35,13 @@
   Leading zeros don't matter. Odd arguments, as in `38;5;256`, `4:9` or `0:1`, are one more form.
 - A color with a blank level, as in `38;2;1;;3`, is a form too. So is one that's cut short or of an
   unknown kind, as in `38;5` or `38;7;1`, which is sent again with the rest of its sequence.
+- Only the last odd and the last malformed use of each code are restored. tmux acts on `38;5;256` and
+  ignores `38:5`, so a job that sends both resumes in the color that it had before them.
 - A code over 255 isn't restored.
 - The sequences that pass are `ESC [ … m`, `ESC [ … K` and `ESC ( B`, of up to 256 bytes. Any other
-  ESC is shown as `^[`, shift-out as `^N`, and a C1 control as in `<U+009B>`.
+  ESC is shown as `^[`, shift-out as `^N`, and a C1 control as in `<U+009B>`. That includes hyperlinks.
+- A backspace passes. In tmux it can go up a wrapped line, so a turn that had one ends by erasing below
+  the cursor. That clears rows that the job had backed over from the screen, though not from a log.
 - The terminal is taken to use UTF-8. Bytes that aren't valid UTF-8 pass unchanged.
 - An unfinished character or sequence is held back, outside the buffer's limit, until it's whole or the
   job ends. That's under 256 bytes for each job.

@@ -70,6 +70,10 @@ own, make it a job too. Failed jobs that keep writing can still hold up a paused
 Text, colors and erasing within a line pass unchanged. Other escape sequences could reach another
 job's lines, so they're spelled out, as in `^[[2J`. NOTES.md has the details.
 
+**The limit is for each job, and not for all of them.** A job that has ended keeps its buffer until it's
+shown, so behind one slow job, memory grows with the number of jobs. 2,000 jobs of 200 KB take 800 MB
+by the time that they're shown.
+
 On one core, heavily colored text passes at about 200 MB/s. Picking a successor looks at every job
 that hasn't been shown to its end, so 10,000 waiting jobs take 0.2 s in all, and twice as many take
 four times as long.
