@@ -1,5 +1,7 @@
 //! Calls the crate directly: its errors as Rust sees them, and loads of a real size.
 
+use std::cmp::Reverse;
+use std::time::{Duration, Instant};
 use stet_sequencer::{stet, Buffering, Exit, JobId, Refusal, Sequencer};
 
 fn sequencer(capacity: usize, read_size: usize) -> Sequencer {
@@ -72,4 +74,38 @@ fn ten_thousand_jobs_can_wait_behind_one() {
     expected.extend((0..9_999).map(|n| format!("==> {n}\nhello\n<== {n}: ok\n")));
     assert!(end(&mut jobs, slow, 0) == expected.as_bytes());
     assert!(jobs.is_done().unwrap());
+}
+
+#[test]
+fn the_call_that_shows_a_hundred_thousand_jobs_takes_under_a_second() {
+    let mut jobs = sequencer(262_144, 16_384);
+    let slow = jobs.add_job("slow").unwrap();
+    jobs.push(slow, b"working\n").unwrap();
+    let line = |n: usize| ".".repeat(n % 7) + "\n";
+    let fails = |n: usize| n % 1_000 == 0;
+    for n in 1..=100_000 {
+        let job = jobs.add_job(&format!("t{n}")).unwrap();
+        jobs.push(job, line(n).as_bytes()).unwrap();
+        assert!(end(&mut jobs, job, fails(n).into()).is_empty());
+    }
+
+    let start = Instant::now();
+    let text = end(&mut jobs, slow, 0);
+    let time = start.elapsed();
+
+    let mut order: Vec<_> = (1..=100_000).collect();
+    order.sort_by_key(|&n| Reverse((fails(n), n % 7)));
+    assert_eq!(order[..3], [1_000, 8_000, 15_000]);
+    assert_eq!((order[100], order[99_999]), (6, 99_995));
+    let mut expected = "<== slow: ok\n".to_string();
+    expected.extend(order.into_iter().map(|n| {
+        let outcome = if fails(n) {
+            "failed with exit code 1"
+        } else {
+            "ok"
+        };
+        format!("==> t{n}\n{}<== t{n}: {outcome}\n", line(n))
+    }));
+    assert!(text == expected.as_bytes());
+    assert!(time < Duration::from_secs(1), "it took {time:?}");
 }
