@@ -109,3 +109,68 @@ fn the_call_that_shows_a_hundred_thousand_jobs_takes_under_a_second() {
     assert!(text == expected.as_bytes());
     assert!(time < Duration::from_secs(1), "it took {time:?}");
 }
+
+/// How far a job has got when the slow one ends.
+#[derive(Clone, Copy, Debug)]
+struct Progress {
+    has_spoken: bool,
+    is_closed: bool,
+    code: Option<i32>,
+}
+
+/// Runs a build in which `count` jobs get that far behind a slow one. The rest of each job's calls
+/// come when it has the floor, or when the floor is free.
+fn run_backlog(count: usize, progress: Progress) {
+    let mut jobs = sequencer(1 << 16, 1 << 12);
+    let slow = jobs.add_job("slow").unwrap();
+    jobs.push(slow, b"working\n").unwrap();
+    let ids: Vec<_> = (0..count).map(|_| jobs.add_job("a").unwrap()).collect();
+    for (n, &job) in ids.iter().enumerate() {
+        if progress.has_spoken {
+            jobs.push(job, &b"......\n"[n % 7..]).unwrap();
+        }
+        if progress.is_closed {
+            jobs.close_output(job).unwrap();
+        }
+        if let Some(code) = progress.code {
+            jobs.report_exit(job, &Exit::Code(code)).unwrap();
+        }
+    }
+
+    end(&mut jobs, slow, 0);
+    let mut in_order = ids.into_iter();
+    while !jobs.is_done().unwrap() {
+        let job = jobs.live_job().unwrap().or_else(|| in_order.next());
+        if !progress.is_closed {
+            jobs.close_output(job.unwrap()).unwrap();
+        }
+        if progress.code.is_none() {
+            jobs.report_exit(job.unwrap(), &Exit::Code(0)).unwrap();
+        }
+    }
+}
+
+#[test]
+fn a_job_costs_about_as_much_in_a_huge_build_as_in_one_of_twelve() {
+    let mut too_slow = Vec::new();
+    for (has_spoken, is_closed) in [(false, false), (false, true), (true, false), (true, true)] {
+        for code in [None, Some(0), Some(1)] {
+            let progress = Progress {
+                has_spoken,
+                is_closed,
+                code,
+            };
+            let [small, huge] = [12, 60_000].map(|count| {
+                let start = Instant::now();
+                (0..60_000 / count).for_each(|_| run_backlog(count, progress));
+                start.elapsed()
+            });
+
+            // The margin is for caches and a busy machine. A search of all jobs is far outside it.
+            if huge > 10 * small {
+                too_slow.push(format!("{progress:?}: {huge:?} against {small:?}"));
+            }
+        }
+    }
+    assert!(too_slow.is_empty(), "{too_slow:#?}");
+}
