@@ -74,9 +74,9 @@ job's lines, so they're spelled out, as in `^[[2J`. NOTES.md has the details.
 shown, so behind one slow job, memory grows with the number of jobs. 2,000 jobs of 200 KB take 800 MB
 by the time that they're shown.
 
-On one core, heavily colored text passes at about 200 MB/s. Picking a successor looks at every job
-that hasn't been shown to its end, so 10,000 waiting jobs take 0.2 s in all, and twice as many take
-four times as long.
+On one core, heavily colored text passes at about 200 MB/s. The call that shows 100,000 short jobs
+takes about 0.1 s, and twice as many take about twice as long. `pass_floor` looks at every job that
+hasn't been shown to its end, which takes under a millisecond for 100,000.
 
 ## What's proved
 
@@ -101,9 +101,9 @@ These hold of the buffers and the calls.
 
 - **No endless pause.** Unless a failed job is waiting, `pass_floor` resumes the paused job that's first
   in line, if there is one. A job keeps its place until it's shown, and a newcomer goes to the back.
-- Otherwise the queue picks the fullest buffer among the waiting failed jobs, or else among the rest.
-  No call but `pass_floor` takes the floor from a job that hasn't ended, or shows a waiting job while it
-  leaves one that outranks it in line.
+- Otherwise the queue picks the fullest buffer among the waiting failed jobs, or else among the rest,
+  and on a tie the longest wait. No call but `pass_floor` takes the floor from a job that hasn't ended,
+  or shows a waiting job while it leaves one that outranks it in line.
 - A job is dropped only after it has closed, exited and given out all its text.
 - No buffer holds more than `capacity`, and under 256 more bytes are held back for each job.
 - A push of up to `read_size` to an open job that isn't paused is never refused, and nor is a job's
@@ -133,7 +133,8 @@ The claims about lines and colors are about a model terminal, in core/tty.stet a
 - That colors and erases pass, and aren't spelled out too.
 - That only an unfinished character or sequence is held back, and that a switch never splits a character.
 - That `pass_floor` ends a turn, and that jobs which come out in one update are in the order picked.
-- That no needless label or line break is added, and the breaking of ties.
+- That no needless label or line break is added.
+- That a job takes about as long in a huge build as in a small one.
 - The Rust crate, and `together`, which is run on real processes.
 
 Random builds of up to twelve jobs are shown on a simulated terminal that has rows, a cursor, wrapping,

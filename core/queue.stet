@@ -1,6 +1,8 @@
 // Decides whose output is shown next. It treats that output as plain bytes, and leaves how it looks
 // to the screen.
 
+import sorted { SortedMap }
+
 // Names a job. A sequencer never gives out the same id twice.
 pub type JobId = distinct Int
 
@@ -60,13 +62,58 @@ fn Job.wait(edit self, edit next_ticket: Size) {
   next_ticket += 1
 }
 
-// What a waiting job is judged by when the floor is free.
-type Rank { has_failed: Bool, buffered: Size, ticket: Size }
+// What a waiting job is judged by when the floor is free. The fields are compared in order, and the
+// highest rank goes first. An earlier ticket has more seniority.
+type Rank { has_failed: Bool, buffered: Size, seniority: Int, job: JobId }
 
-fn Rank.beats(self, other: Rank) -> Bool {
-  if @has_failed != other.has_failed { return @has_failed }
-  if @buffered != other.buffered { return @buffered > other.buffered }
-  @ticket < other.ticket
+Rank is Ordered
+
+// Returns none if the job isn't waiting.
+fn Job.rank(self, id: JobId) -> Rank? {
+  Rank { has_failed: @has_failed(), buffered: @buffer.size, seniority: -(try @ticket), job: id }
+}
+
+// Keeps the waiting jobs in order, so that picking a successor doesn't have to look at them all. A
+// job that changes is set aside until the next pick, since moving it at every push would slow those
+// down.
+type Ranking { sorted: SortedMap<Rank, ()> = SortedMap.new(), unsorted: Set<JobId> = Set() }
+
+// Call this before a job changes.
+fn Ranking.set_aside(edit self, id: JobId, job: Job) {
+  if @unsorted.add(id) and job.rank(id) is some(rank) { _ = @sorted.remove(rank) }
+}
+
+// Sorts the jobs that were set aside.
+fn Ranking.refresh(edit self, jobs: Map<JobId, Job>) {
+  proved require @agrees_with(jobs)
+  claim @agrees_with(jobs) and @unsorted.is_empty()
+
+  for id in @unsorted {
+    invariant @sorted.is_valid()
+    invariant every each, job in jobs {
+      if job.rank(each) is some(rank) { @sorted.has(rank) or _rest.has(each) }
+    }
+
+    invariant every entry in @sorted.entries() {
+      jobs.get(entry.key.job) is some(job) and job.rank(entry.key.job) == entry.key
+    }
+
+    if jobs.get(id) is some(job) and job.rank(id) is some(rank) { _ = @sorted.put(rank, ()) }
+  }
+
+  @unsorted.clear()
+}
+
+// The sorted ranks are just those of the waiting jobs that aren't set aside.
+spec fn Ranking.agrees_with(self, jobs: Map<JobId, Job>) -> Bool {
+  @sorted.is_valid()
+    and (every id, job in jobs {
+      if job.rank(id) is some(rank) { @sorted.has(rank) or @unsorted.has(id) }
+    })
+    and every entry in @sorted.entries() {
+      id = entry.key.job
+      jobs.get(id) is some(job) and job.rank(id) == entry.key and not @unsorted.has(id)
+    }
 }
 
 pub type Queue {
@@ -74,6 +121,7 @@ pub type Queue {
   pub readonly jobs: Map<JobId, Job> = Map(),
   // The job that has the floor.
   pub readonly live: JobId? = none,
+  ranking: Ranking = Ranking {},
   next_id: Size = 0,
   next_ticket: Size = 0,
 }
@@ -85,6 +133,7 @@ pub type Queue {
       job.ticket is not none
     }
   }
+  claim @ranking.agrees_with(@jobs)
   claim every method { @buffering == old @buffering }
   claim every id, _ in @jobs { @has_added(id) }
   claim if @live is some(id) { @jobs.has(id) }
@@ -132,7 +181,11 @@ spec fn Queue.may_precede(self, first: JobId, other: JobId) -> Bool {
     return is_failure(@exit_of(first))
   }
 
-  @unshown(first).size >= @unshown(other).size
+  if @unshown(first).size != @unshown(other).size {
+    return @unshown(first).size > @unshown(other).size
+  }
+
+  @has_waited_as_long(first, other)
 }
 
 // The job that was live keeps the floor until it ends. Only then may another leave the line, and it
@@ -204,6 +257,7 @@ pub fn Queue.push(edit self, id: JobId, bytes: [u8]) {
   if bytes.size > room { fail Refusal.no_room(room) }
   if bytes.is_empty() { return }
 
+  @ranking.set_aside(id, job)
   job.buffer.extend(bytes)
   job.wait(edit @next_ticket)
 }
@@ -226,6 +280,7 @@ pub fn Queue.close_output(edit self, id: JobId) {
   edit job = @jobs.get(id) else fail Refusal.unknown_job
   if not job.is_open { fail Refusal.already_closed }
 
+  @ranking.set_aside(id, job)
   job.is_open = false
   if job.exit is not none { job.wait(edit @next_ticket) }
 }
@@ -240,6 +295,7 @@ pub fn Queue.report_exit(edit self, id: JobId, exit: Exit) {
   edit job = @jobs.get(id) else fail Refusal.unknown_job
   if job.exit is not none { fail Refusal.already_exited }
 
+  @ranking.set_aside(id, job)
   job.exit = exit
 
   // A failure gets in line at once, though its explanation may still be in the pipe.
@@ -290,7 +346,7 @@ pub fn Queue.next_turn(edit self) -> Turn? {
   spec before = old self
 
   claim (result is none) == before.is_settled()
-  claim if result is none { identical(self, before) }
+  claim if result is none { identical(self, Queue { ..before, ranking: @ranking }) }
 
   // **Exactly once.** A turn has all that its job had buffered, and a job only leaves with its
   // last.
@@ -316,7 +372,7 @@ pub fn Queue.next_turn(edit self) -> Turn? {
     }
   }
 
-  // **Failures first,** and then the fullest buffer.
+  // **Failures first,** then the fullest buffer, and then the longest wait.
   claim if before.live is none and result is some(turn) {
     every other: JobId { before.may_precede(turn.job, other) }
   }
@@ -326,6 +382,7 @@ pub fn Queue.next_turn(edit self) -> Turn? {
   edit job = @jobs.get(id) else panic("the floor only goes to a job that's in the queue")
   if job.ticket is none { return none }
 
+  @ranking.set_aside(id, job)
   job.ticket = none
   turn = Turn { job: id, text: replace(edit job.buffer, []), ending: job.ending(), was_paused }
   if turn.ending is none {
@@ -338,29 +395,13 @@ pub fn Queue.next_turn(edit self) -> Turn? {
   turn
 }
 
-fn Queue.successor(self) -> JobId? {
+fn Queue.successor(edit self) -> JobId? {
   claim if result is some(chosen) {
     @is_waiting(chosen) and every id, _ in @jobs { @may_precede(chosen, id) }
   } else {
     every _, job in @jobs { job.ticket is none }
   }
 
-  var best: (JobId, Rank)? = none
-  for id, job in @jobs {
-    invariant if best is some((chosen, leader)) {
-      @is_waiting(chosen)
-        and leader.has_failed == is_failure(@exit_of(chosen))
-        and leader.buffered == @unshown(chosen).size
-        and every seen, _ in @jobs { _rest.has(seen) or @may_precede(chosen, seen) }
-    } else {
-      every seen, each in @jobs { _rest.has(seen) or each.ticket is none }
-    }
-
-    ticket = job.ticket else continue
-    rank = Rank { has_failed: job.has_failed(), buffered: job.buffer.size, ticket }
-    if best is some((_, leader)) and not rank.beats(leader) { continue }
-    best = (id, rank)
-  }
-
-  (try best).0
+  @ranking.refresh(@jobs)
+  (try @ranking.sorted.last()).key.job
 }
