@@ -100,6 +100,19 @@ fn a_live_job_that_waits_for_a_paused_one_does_not_hang() {
 }
 
 #[test]
+fn two_failed_jobs_that_wait_for_a_paused_one_do_not_hang() {
+    let waiter = "(until [ -e done ]; do echo waiting for the lock; sleep 0.1; done) & \
+        touch started; exit 1";
+    let holder = "until [ -e started ]; do sleep 0.1; done; sleep 0.3; seq 200000; touch done";
+    let (code, stream) = together(
+        "lingering",
+        &[("a", waiter), ("b", waiter), ("holder", holder)],
+    );
+    assert_eq!(code, 1);
+    assert!(text_by_job(&stream)["holder"] == numbers("", 200_000));
+}
+
+#[test]
 fn no_jobs_is_a_usage_error() {
     assert_eq!(together("usage", &[]), (2, String::new()));
 }
