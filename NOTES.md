@@ -1,19 +1,20 @@
 # Notes
 
 ## Open questions about the spec
-- **Should a failure that has had a turn still beat a paused job?** It does, since the spec favors
-  failures. So two failed jobs whose background processes talk as they wait for a paused job hang the
-  build, even with `pass_floor`. Letting the paused job in would end that, and weaken rule 4.
+None.
 
 ## Rules that must always hold
 1. Every job's text appears exactly once, and in its own order.
 2. Two jobs never share a line.
 3. One job's color never leaks into another's, and a job that resumes has its own colors back.
-4. A waiting failed job is shown before any waiting successful one. After that, the fullest buffer
-   goes first, except that `pass_floor` takes paused jobs in the order that they got in line.
+4. A waiting failed job is shown before any waiting job that has exited with code 0. Unless it's
+   lingering, it's shown before any waiting job that's still running, too. After that, the fullest
+   buffer goes first, except where `pass_floor` finds an eligible job. README.md defines both terms.
 5. No buffer grows past its limit, and a tool that stops reading when it's told to is never refused.
 6. Nothing waits while the floor is free, and a pipe that was paused is resumed when its job gets the
    floor.
+7. However failed jobs go on writing, passing the floor again and again resumes every paused job that
+   hasn't exited with code 0, so long as no more jobs are added.
 
 ## Other rules
 - Only `pass_floor` ends a turn early. Neither a failure nor a full buffer interrupts the live job.

@@ -65,7 +65,19 @@ and changes nothing.
 
 **Call `pass_floor` on a timer if your jobs can wait for each other,** as for a lock. Otherwise a live
 job that waits for a paused one waits forever. `together` allows 2 seconds. To print a message of your
-own, make it a job too. Failed jobs that keep writing can still hold up a paused one (see NOTES.md).
+own, make it a job too.
+
+A failed job is *lingering* if its output is still open, and it has had the floor at or since the report
+of its exit, even with nothing to show. A paused job is *eligible* unless it has exited with code 0 and
+a failed job is waiting. `pass_floor` gives the floor to the first of these that applies:
+
+1. With no eligible job, the usual successor: the fullest failure, or else the fullest buffer.
+2. The fullest waiting failure that isn't lingering, and on a tie the one that has waited longest.
+3. The eligible job that has waited longest, which may itself have failed.
+
+The last is the one exception to failures first. **A paused job that has exited with code 0 can still be
+held up,** for as long as failed jobs keep writing. If they're waiting for a process that it left
+behind, and that process is stuck on the paused pipe, the build hangs.
 
 Text, colors and erasing within a line pass unchanged. Other escape sequences could reach another
 job's lines, so they're spelled out, as in `^[[2J`. NOTES.md has the details.
@@ -76,7 +88,7 @@ by the time that they're shown.
 
 On one core, heavily colored text passes at about 200 MB/s. The call that shows 100,000 short jobs
 takes about 0.1 s, and twice as many take about twice as long. `pass_floor` looks at every job that
-hasn't been shown to its end, which takes under a millisecond for 100,000.
+hasn't been shown to its end, which takes about a millisecond for 100,000.
 
 ## What's proved
 
@@ -95,12 +107,16 @@ These hold of the text that the updates return, after any calls with any bytes.
 - **Colors are restored.** A job's text goes on in the style that it would have on a terminal of its own.
 - **Failures first.** A call shows nothing of a job that hasn't failed, unless it was already live, until
   each failed job that was waiting has had its status line. Any job with buffered text, or that has
-  ended, is waiting.
+  ended, is waiting, and so is a failed job that isn't lingering. The one exception is that `pass_floor`
+  may show a paused job that's still running ahead of a lingering failure.
 
 These hold of the buffers and the calls.
 
-- **No endless pause.** Unless a failed job is waiting, `pass_floor` resumes the paused job that's first
-  in line, if there is one. A job keeps its place until it's shown, and a newcomer goes to the back.
+- **No endless pause.** While a job is eligible, each `pass_floor` resumes it or a job that's ahead of it
+  in line, or else gives a turn to a failure that wasn't lingering, which then lingers or is gone. A job
+  lingers until its output is closed. It keeps its place until it's shown, and a newcomer goes to the back.
+- If a job is eligible, the one that rule 2 or 3 above names has the floor after the pass, or has ended
+  and been shown.
 - Otherwise the queue picks the fullest buffer among the waiting failed jobs, or else among the rest,
   and on a tie the longest wait. No call but `pass_floor` takes the floor from a job that hasn't ended,
   or shows a waiting job while it leaves one that outranks it in line.
@@ -133,6 +149,8 @@ The claims about lines and colors are about a model terminal, in core/tty.stet a
 - That colors and erases pass, and aren't spelled out too.
 - That only an unfinished character or sequence is held back, and that a switch never splits a character.
 - That `pass_floor` ends a turn, and that jobs which come out in one update are in the order picked.
+- That those passes add up: a paused job that hasn't exited with code 0 sits through at most three for
+  each other job.
 - That no needless label or line break is added.
 - That a job takes about as long in a huge build as in a small one.
 - The Rust crate, and `together`, which is run on real processes.

@@ -51,6 +51,7 @@ pub unique type Sequencer {
   claim every method except [push] { @pushes == old @pushes }
   // **Then the fullest.** Only `pass_floor` can cut a turn short, or pass over a fuller buffer.
   claim every method except [pass_floor] { @queue.follows_in_order(old @queue) }
+  claim every method { @queue.tracks_lingering(old @queue) }
   // **No stall.** Between calls, no job waits for a free floor, and the live job has no backlog.
   claim @queue.is_settled()
   claim every method { @queue.buffering == old @queue.buffering }
@@ -118,22 +119,45 @@ export fn Sequencer.report_exit(edit self, job: JobId, exit: Exit) -> Update fai
 }
 
 // Ends the live job's turn early, as when it has gone quiet or may be waiting for a paused job.
-// Unless a failure is waiting, the paused job that has waited longest goes next. If no job is
-// waiting, the floor goes to the next one that has something to show.
+// Calling this again and again resumes every paused job that hasn't exited with code 0, so long as
+// no more jobs are added. If no job is waiting, the next one that has something to show goes next.
 export fn Sequencer.pass_floor(edit self) -> Update {
   claim tells_pauses(result, old @queue, @queue)
-  claim @shows(result, old self)
+  claim adds(old @screen.pieces, @screen.pieces, result.text)
+  claim has_failures_first_on_pass(@screen.pieces, old @screen.pieces.size, old @queue)
 
-  // **No endless pause.** Unless a failure is waiting, each pass resumes a paused job or one that's
-  // ahead of it in line.
+  // **No endless pause.** Each pass resumes an eligible job or one that's ahead of it in line, or
+  // else it shows an urgent failure, which then lingers or is gone.
   claim every paused: JobId {
-    if (old self).is_paused(paused) and not (old @queue).has_waiting_failure() {
-      result.resume_reading is some(job) and (old @queue).has_waited_as_long(job, paused)
+    if (old @queue).is_eligible(paused) {
+      (result.resume_reading is some(job) and (old @queue).has_waited_as_long(job, paused))
+        or any failed: JobId {
+          (old @queue).is_urgent(failed)
+            and (@queue.is_lingering(failed) or not @queue.jobs.has(failed))
+        }
+    }
+  }
+
+  // Urgent failures go first, and then the eligible job that has waited longest.
+  claim every paused: JobId {
+    if (old @queue).is_eligible(paused) {
+      any next: JobId {
+        (old @queue).is_next_on_pass(next) and (@queue.live == next or not @queue.jobs.has(next))
+      }
     }
   }
 
   @queue.pass_floor()
-  show_turns(edit @queue, edit @screen)
+  spec chosen = @queue.live
+  prove if chosen is some(next) { (old @queue).is_next_on_pass(next) }
+  update = show_turns(edit @queue, edit @screen)
+  prove if chosen is some(next) { @queue.live == next or not @queue.jobs.has(next) }
+  prove if chosen is some(next) and (old @queue).is_urgent(next) {
+    @queue.is_lingering(next) or not @queue.jobs.has(next)
+  }
+
+  prove if chosen is some(next) and (old @queue).is_paused(next) { update.resume_reading == next }
+  update
 }
 
 // Returns the job that has the floor.
@@ -193,6 +217,26 @@ spec fn has_failures_first(pieces: [Piece], start: Int, jobs: Queue) -> Bool {
   }
 }
 
+// The same holds of a pass, with one exception: a paused job that's still running may go ahead of a
+// lingering failure.
+spec fn has_failures_first_on_pass(pieces: [Piece], start: Int, jobs: Queue) -> Bool {
+  every failed: JobId {
+    every at, piece in pieces {
+      if jobs.is_waiting(failed)
+          and is_failure(jobs.exit_of(failed))
+          and at >= start
+          and piece.content is not :leave(_, _, _)
+          and piece.job != jobs.live
+          and not is_failure(jobs.exit_of(piece.job)) {
+        ending_of(pieces[..at], failed) is not none
+          or (jobs.is_lingering(failed)
+            and jobs.is_paused(piece.job)
+            and jobs.exit_of(piece.job) is none)
+      }
+    }
+  }
+}
+
 spec data Push { job: JobId, bytes: List<u8> }
 
 spec fn pushed_by(pushes: [Push], job: JobId) -> [u8] {
@@ -226,7 +270,7 @@ fn show_turns(edit jobs: Queue, edit display: Screen) -> Update {
   claim jobs.is_settled() and tells_pauses(result, old jobs, jobs) and result.stop_reading is none
   claim every job: JobId { jobs.is_open(job) == (old jobs).is_open(job) }
   claim if (old jobs).keeps_floor() { jobs.live == old jobs.live }
-  claim jobs.follows_in_order(old jobs)
+  claim jobs.follows_in_order(old jobs) and jobs.tracks_lingering(old jobs)
   claim if result.resume_reading is some(job) { jobs.live == job }
   claim if old jobs.live is some(job) and (old jobs).is_paused(job) { result.resume_reading == job }
   claim adds(old display.pieces, display.pieces, result.text)
@@ -239,6 +283,7 @@ fn show_turns(edit jobs: Queue, edit display: Screen) -> Update {
     invariant every job: JobId { jobs.is_open(job) == (old jobs).is_open(job) }
     invariant if (old jobs).keeps_floor() { jobs.keeps_floor() and jobs.live == old jobs.live }
     invariant jobs.follows_in_order(old jobs)
+    invariant if jobs.is_settled() { jobs.tracks_lingering(old jobs) }
     invariant if update.resume_reading is some(job) { jobs.live == job and jobs.is_settled() }
     invariant adds(old display.pieces, display.pieces, update.text)
     invariant moves_text(old jobs, old display, jobs, display)

@@ -46,13 +46,21 @@ pub data Job {
   exit: Exit? = none,
   // A job has a ticket while it has something to show. An earlier ticket has waited longer.
   ticket: Size? = none,
+  has_had_floor_since_exit: Bool = false,
 }
 
 fn Job.has_failed(self) -> Bool { @exit is some(exit) and exit != :code(0) }
 
+// A failed job lingers once it has had the floor, for as long as something holds its pipe open.
+fn Job.is_lingering(self) -> Bool { @has_failed() and @is_open and @has_had_floor_since_exit }
+
 // A process can exit while its pipe still holds text, so a job ends only when both are done.
 fn Job.ending(self) -> Exit? {
   if @is_open { none } else { @exit }
+}
+
+fn Job.is_paused(self, buffering: Buffering) -> Bool {
+  @is_open and buffering.capacity - @buffer.size < buffering.read_size
 }
 
 // Puts the job in line, unless it already has a place.
@@ -133,6 +141,13 @@ pub type Queue {
       job.ticket is not none
     }
   }
+  // A failed job stays in line until it has had the floor.
+  claim every _, job in @jobs {
+    if job.has_failed() { job.ticket is not none or job.is_lingering() }
+  }
+  claim every _, job in @jobs {
+    if job.has_had_floor_since_exit { job.exit is not none }
+  }
   claim @ranking.agrees_with(@jobs)
   claim every method { @buffering == old @buffering }
   claim every id, _ in @jobs { @has_added(id) }
@@ -169,8 +184,43 @@ pub spec fn Queue.has_waited_as_long(self, id: JobId, other: JobId) -> Bool {
   @place_of(id) is some(place) and @place_of(other) is some(other_place) and place <= other_place
 }
 
-pub spec fn Queue.has_waiting_failure(self) -> Bool {
+spec fn Queue.has_waiting_failure(self) -> Bool {
   any id, _ in @jobs { @is_waiting(id) and is_failure(@exit_of(id)) }
+}
+
+pub spec fn Queue.is_lingering(self, id: JobId) -> Bool {
+  @jobs.get(id) is some(job) and job.is_lingering()
+}
+
+// A failed job lingers from when it has the floor until its output is closed.
+pub spec fn Queue.tracks_lingering(self, before: Queue) -> Bool {
+  every id: JobId {
+    @is_lingering(id)
+      == (is_failure(@exit_of(id)) and @is_open(id) and (@live == id or before.is_lingering(id)))
+  }
+}
+
+// The job is a waiting failure that isn't lingering.
+pub spec fn Queue.is_urgent(self, id: JobId) -> Bool {
+  @is_waiting(id) and is_failure(@exit_of(id)) and not @is_lingering(id)
+}
+
+// The job is paused, and isn't a success that has to wait for a failure.
+pub spec fn Queue.is_eligible(self, id: JobId) -> Bool {
+  @is_paused(id) and not (@exit_of(id) == :code(0) and @has_waiting_failure())
+}
+
+// The job that a pass has to pick, if any job is eligible.
+pub spec fn Queue.is_next_on_pass(self, next: JobId) -> Bool {
+  if any id, _ in @jobs { @is_urgent(id) } {
+    @is_urgent(next) and every id: JobId {
+      if @is_urgent(id) { @may_precede(next, id) }
+    }
+  } else {
+    @is_eligible(next) and every id: JobId {
+      if @is_eligible(id) { @has_waited_as_long(next, id) }
+    }
+  }
 }
 
 pub spec fn is_failure(exit: Exit?) -> Bool { exit is not none | some(:code(0)) }
@@ -267,7 +317,7 @@ pub fn Queue.is_paused(self, id: JobId) -> Bool {
   claim result == (@is_open(id) and @unshown(id).size + @buffering.read_size > @buffering.capacity)
 
   job = @jobs.get(id) else return false
-  job.is_open and @buffering.capacity - job.buffer.size < @buffering.read_size
+  job.is_paused(@buffering)
 }
 
 pub fn Queue.close_output(edit self, id: JobId) {
@@ -290,6 +340,7 @@ pub fn Queue.report_exit(edit self, id: JobId, exit: Exit) {
   claim if succeeds { @exit_of(id) == exit } else { identical(self, old self) }
   claim @unshown(id) == old @unshown(id) and @is_open(id) == old @is_open(id)
   claim if old @is_waiting(id) or (succeeds and is_failure(exit)) { @is_waiting(id) }
+  claim @is_lingering(id) == old @is_lingering(id)
   claim @differs_only_in(old self, id)
 
   edit job = @jobs.get(id) else fail Refusal.unknown_job
@@ -302,40 +353,55 @@ pub fn Queue.report_exit(edit self, id: JobId, exit: Exit) {
   if job.has_failed() or not job.is_open { job.wait(edit @next_ticket) }
 }
 
-// Takes the floor from the live job, which gets in line again when it has more to show. Unless a
-// failure is waiting, the floor goes to the paused job that has waited longest. If it went to the
-// fullest, jobs that talk as they wait for a paused one could trade it forever.
+// Takes the floor from the live job, which gets in line again when it has more to show. If a paused
+// job is eligible, urgent failures go first, and then the eligible job that has waited longest. If
+// the fullest or a lingering failure did, jobs that talk as they wait for a paused one could trade
+// the floor forever.
 pub fn Queue.pass_floor(edit self) {
   claim identical(@jobs, old @jobs)
-  claim if @live is some(id) { @is_paused(id) and not @has_waiting_failure() }
-  claim every id: JobId {
-    if @is_paused(id) and not @has_waiting_failure() {
-      @live is some(first) and @has_waited_as_long(first, id)
-    }
+  claim (@live is not none) == any id, _ in @jobs { @is_eligible(id) }
+  claim if @live is some(id) { @is_next_on_pass(id) }
+
+  @live = if @first_eligible() is some(paused) { @fullest_urgent() else paused } else { none }
+}
+
+fn Queue.fullest_urgent(self) -> JobId? {
+  claim if result is some(fullest) { @is_urgent(fullest) }
+  claim every id, _ in @jobs {
+    if @is_urgent(id) { result is some(fullest) and @may_precede(fullest, id) }
+  }
+
+  ranks = @jobs.filter_map((id, job) => {
+    if job.has_failed() and not job.is_lingering() { job.rank(id) } else { none }
+  })
+
+  ranks.max()?.job
+}
+
+fn Queue.first_eligible(self) -> JobId? {
+  claim if result is some(first) { @is_eligible(first) }
+  claim every id, _ in @jobs {
+    if @is_eligible(id) { result is some(first) and @has_waited_as_long(first, id) }
   }
 
   has_failure = @jobs.any((_, job) => job.ticket is not none and job.has_failed())
-  @live = if has_failure { none } else { @first_paused() }
-}
-
-fn Queue.first_paused(self) -> JobId? {
-  claim if result is some(first) { @is_paused(first) }
-  claim every id, _ in @jobs {
-    if @is_paused(id) { result is some(first) and @has_waited_as_long(first, id) }
-  }
-
   var best: (JobId, Size)? = none
   for id, job in @jobs {
-    invariant if best is some((first, ticket)) { @is_paused(first) and @place_of(first) == ticket }
+    invariant if best is some((first, ticket)) {
+      @is_eligible(first) and @place_of(first) == ticket
+    }
+
     invariant every seen, _ in @jobs {
-      if @is_paused(seen) and not _rest.has(seen) {
+      if @is_eligible(seen) and not _rest.has(seen) {
         best is some((first, _)) and @has_waited_as_long(first, seen)
       }
     }
 
     ticket = job.ticket else continue
     if best is some((_, earliest)) and earliest < ticket { continue }
-    if @is_paused(id) { best = (id, ticket) }
+    if job.is_paused(@buffering) and not (has_failure and job.exit == :code(0)) {
+      best = (id, ticket)
+    }
   }
 
   (try best).0
@@ -384,6 +450,7 @@ pub fn Queue.next_turn(edit self) -> Turn? {
 
   @ranking.set_aside(id, job)
   job.ticket = none
+  job.has_had_floor_since_exit = job.exit is not none
   turn = Turn { job: id, text: replace(edit job.buffer, []), ending: job.ending(), was_paused }
   if turn.ending is none {
     @live = id

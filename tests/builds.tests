@@ -64,10 +64,13 @@ type Process {
   is_closed: Bool = false,
   has_exited: Bool = false,
   is_paused: Bool = false,
+  // It has had the floor at or since the report of its exit.
+  had_floor_after_exit: Bool = false,
 }
 
 fn Process.buffered(self) -> Int { @bytes_read - @bytes_shown }
 fn Process.has_failed(self) -> Bool { @has_exited and @exit != :code(0) }
+fn Process.is_lingering(self) -> Bool { @has_failed() and not @is_closed and @had_floor_after_exit }
 fn Process.has_ended(self) -> Bool { @has_exited and @is_closed }
 
 // Returns the whole pieces that have been read, as they should reach the terminal.
@@ -132,6 +135,7 @@ fn Build.hand_out_floor(edit self) {
     candidates = if failed.is_empty() { @waiting } else { failed }
     job = @live else (candidates.min_by(each => -@processes[each].buffered()) else return)
     @waiting.retain(each => each != job)
+    if @processes[job].has_exited { @processes[job].had_floor_after_exit = true }
     @show(job)
     if not @processes[job].has_ended() {
       @live = job
@@ -143,8 +147,20 @@ fn Build.hand_out_floor(edit self) {
 }
 
 fn Build.pass_floor(edit self) {
-  has_failure = @waiting.any(job => @processes[job].has_failed())
-  @live = if has_failure { none } else { @waiting.first_where(job => @processes[job].is_paused) }
+  failed = @waiting.filter(job => @processes[job].has_failed())
+  eligible = @waiting.filter(job => {
+    process = @processes[job]
+    process.is_paused and not (process.has_exited and process.exit == :code(0) and failed.size > 0)
+  })
+
+  urgent = failed.filter(job => not @processes[job].is_lingering())
+  @live = if eligible.is_empty() {
+    none
+  } else if urgent.is_empty() {
+    eligible[0]
+  } else {
+    urgent.min_by(job => -@processes[job].buffered())
+  }
 }
 
 // Makes one of the calls that the job could cause now, if there's any.
