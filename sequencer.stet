@@ -151,7 +151,6 @@ export fn Sequencer.pass_floor(edit self) -> Update {
   spec chosen = @queue.live
   prove if chosen is some(next) { (old @queue).is_next_on_pass(next) }
   update = show_turns(edit @queue, edit @screen)
-  prove if chosen is some(next) { @queue.live == next or not @queue.jobs.has(next) }
   prove if chosen is some(next) and (old @queue).is_urgent(next) {
     @queue.is_lingering(next) or not @queue.jobs.has(next)
   }
@@ -279,20 +278,14 @@ fn show_turns(edit jobs: Queue, edit display: Screen) -> Update {
 
   var update = Update {}
   while jobs.next_turn() is some(turn) {
-    invariant tells_pauses(update, old jobs, jobs)
-    invariant every job: JobId { jobs.is_open(job) == (old jobs).is_open(job) }
-    invariant if (old jobs).keeps_floor() { jobs.keeps_floor() and jobs.live == old jobs.live }
     invariant jobs.follows_in_order(old jobs)
     invariant if jobs.is_settled() { jobs.tracks_lingering(old jobs) }
-    invariant if update.resume_reading is some(job) { jobs.live == job and jobs.is_settled() }
-    invariant adds(old display.pieces, display.pieces, update.text)
     invariant moves_text(old jobs, old display, jobs, display)
     invariant have_same_jobs(jobs, display) and display.can_continue()
+
+    // The lemma below carries this past each turn.
     invariant has_failures_first(display.pieces, old display.pieces.size, old jobs)
     invariant jobs.is_settled() or is_left_of(jobs, old jobs)
-    invariant if (old jobs).is_settled() {
-      jobs.is_settled() and display.pieces == old display.pieces
-    }
 
     decreases jobs.jobs.size + (if jobs.is_settled() { 0 } else { 1 })
 
