@@ -113,8 +113,8 @@ These hold of the text that the updates return, after any calls with any bytes.
 These hold of the buffers and the calls.
 
 - **No endless pause.** While a job is eligible, each `pass_floor` resumes it or a job that's ahead of it
-  in line, or else gives a turn to a failure that wasn't lingering, which then lingers or is gone. A job
-  lingers until its output is closed. It keeps its place until it's shown, and a newcomer goes to the back.
+  in line, or else gives a turn to a failure that wasn't lingering, which then lingers until its output
+  is closed, or has ended. A waiting job keeps its place until it's shown, and a newcomer goes to the back.
 - If a job is eligible, the one that rule 2 or 3 above names has the floor after the pass, or has ended
   and been shown.
 - Otherwise the queue picks the fullest buffer among the waiting failed jobs, or else among the rest,
