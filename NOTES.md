@@ -9,20 +9,32 @@ None.
 3. One job's color never leaks into another's, and a job that resumes has its own colors back.
 4. A waiting failed job is shown before any waiting job that has exited with code 0. Unless it's
    lingering, it's shown before any waiting job that's still running, too. After that, the fullest
-   buffer goes first, except where `pass_floor` finds an eligible job. README.md defines both terms.
+   buffer goes first, except where a pass finds an eligible job. README.md defines both terms.
 5. No buffer grows past its limit, and a tool that stops reading when it's told to is never refused.
 6. Nothing waits while the floor is free, and a pipe that was paused is resumed when its job gets the
    floor.
 7. However failed jobs go on writing, passing the floor again and again resumes every paused job that
    hasn't exited with code 0, so long as no more jobs are added.
+8. Pacing cuts a job's line in two only when its turn has been wanted for the whole grace.
+9. If a paced tool tells the time at each deadline, no turn stays wanted for longer than the grace, and
+   every paused job that hasn't exited with code 0 is resumed, so long as no more jobs are added.
+10. A turn never ends early in the call that began it, so an update names at most one pipe to stop and
+    one to resume.
+
+All of these hold with pacing too, whose passes count as passes.
 
 ## Other rules
-- Only `pass_floor` ends a turn early. Neither a failure nor a full buffer interrupts the live job.
+- Without pacing, only `pass_floor` ends a turn early. With it, so does a push, a close, an exit or a
+  telling of the time that leaves the turn due. README.md says when a turn is wanted, and when it's due.
+- A push that doesn't fit is refused whole, even if pacing would have split it into parts that do.
+- Any bytes renew the live job's patience, even colors or those that are held back. An empty push doesn't.
+- Bytes that are held back don't begin a line, and don't count toward the backlog.
+- A grace or a patience that would end after the largest time never ends, and gives no deadline.
 - When a job ends, a long wait only breaks ties, so a successful job that said little may be left to the
   end of the build.
-- There's one limit for each job, and none for all jobs together.
+- There's one limit for each job, and none for all jobs together. The backlog only prompts a pass.
 - Any exit but code 0 is a failure. A failed job gets in line as soon as its exit is reported, even
-  with an empty buffer, and then keeps the floor until its pipe is closed. If the tool passes the floor
+  with an empty buffer, and then keeps the floor until its pipe is closed. If the floor is passed
   before that, the job isn't waiting again until it has more text or is closed.
 - A running job takes the floor only once it has written something, even an unfinished sequence. A silent
   job has only its status line.
@@ -50,3 +62,4 @@ None.
 - Closing a paused job's output ends its pause, and no update resumes it.
 - `together` gives its jobs no standard input, and waits for a pipe that a job's background process
   still holds open. If it gives up, as when its output is closed, it doesn't kill its jobs.
+- `together` tells the real time, so a grace can run out while its own output is blocked.
