@@ -54,6 +54,10 @@ fn Job.has_failed(self) -> Bool { @exit is some(exit) and exit != :code(0) }
 // A failed job lingers once it has had the floor, for as long as something holds its pipe open.
 fn Job.is_lingering(self) -> Bool { @has_failed() and @is_open and @has_had_floor_since_exit }
 
+fn Job.is_urgent(self) -> Bool {
+  @ticket is not none and @has_failed() and not @is_lingering()
+}
+
 // A process can exit while its pipe still holds text, so a job ends only when both are done.
 fn Job.ending(self) -> Exit? {
   if @is_open { none } else { @exit }
@@ -124,11 +128,39 @@ spec fn Ranking.agrees_with(self, jobs: Map<JobId, Job>) -> Bool {
     }
 }
 
+// Running totals over all jobs, so that pacing doesn't have to look at them.
+pub data Tally {
+  // A tool without pacing has no use for these, and doesn't pay for them.
+  is_kept: Bool,
+  waiting: Int = 0,
+  urgent: Int = 0,
+  paused: Int = 0,
+  buffered: i128 = 0,
+}
+
+// Call this before a job changes, and `add` afterward. A job that isn't waiting counts for nothing.
+fn Tally.remove(edit self, job: Job, buffering: Buffering) {
+  if not @is_kept or job.ticket is none { return }
+  @waiting -= 1
+  if job.is_urgent() { @urgent -= 1 }
+  if job.is_paused(buffering) { @paused -= 1 }
+  @buffered -= job.buffer.size
+}
+
+fn Tally.add(edit self, job: Job, buffering: Buffering) {
+  if not @is_kept or job.ticket is none { return }
+  @waiting += 1
+  if job.is_urgent() { @urgent += 1 }
+  if job.is_paused(buffering) { @paused += 1 }
+  @buffered += job.buffer.size
+}
+
 pub type Queue {
   pub readonly buffering: Buffering,
   pub readonly jobs: Map<JobId, Job> = Map(),
   // The job that has the floor.
   pub readonly live: JobId? = none,
+  pub readonly tally: Tally,
   ranking: Ranking = Ranking {},
   next_id: Size = 0,
   next_ticket: Size = 0,
@@ -149,7 +181,15 @@ pub type Queue {
     if job.has_had_floor_since_exit { job.exit is not none }
   }
   claim @ranking.agrees_with(@jobs)
-  claim every method { @buffering == old @buffering }
+  claim if @tally.is_kept {
+    @tally.waiting == @jobs.values().count(job => job.ticket is not none)
+      and @tally.urgent == @jobs.values().count(job => job.is_urgent())
+      and @tally.paused == @jobs.values().count(job => job.is_paused(@buffering))
+      and @tally.buffered == @jobs.values().sum(job => job.buffer.size)
+  }
+  claim every method {
+    @buffering == old @buffering and @tally.is_kept == old @tally.is_kept
+  }
   claim every id, _ in @jobs { @has_added(id) }
   claim if @live is some(id) { @jobs.has(id) }
   // **No cutting in.** A job keeps its place until it's shown, and a newcomer goes to the back.
@@ -272,10 +312,10 @@ spec fn Queue.differs_only_in(self, before: Queue, id: JobId) -> Bool {
   }
 }
 
-pub fn Queue.new(buffering: Buffering) -> Queue {
+pub fn Queue.new(buffering: Buffering, keeps_tally: Bool = false) -> Queue {
   claim result.buffering == buffering and result.jobs.is_empty()
 
-  Queue { buffering }
+  Queue { buffering, tally: Tally { is_kept: keeps_tally } }
 }
 
 pub fn Queue.add_job(edit self) -> JobId {
@@ -308,8 +348,10 @@ pub fn Queue.push(edit self, id: JobId, bytes: [u8]) {
   if bytes.is_empty() { return }
 
   @ranking.set_aside(id, job)
+  @tally.remove(job, @buffering)
   job.buffer.extend(bytes)
   job.wait(edit @next_ticket)
+  @tally.add(job, @buffering)
 }
 
 // Returns true if the job's pipe is open, and one more read of it might not fit.
@@ -331,8 +373,10 @@ pub fn Queue.close_output(edit self, id: JobId) {
   if not job.is_open { fail Refusal.already_closed }
 
   @ranking.set_aside(id, job)
+  @tally.remove(job, @buffering)
   job.is_open = false
   if job.exit is not none { job.wait(edit @next_ticket) }
+  @tally.add(job, @buffering)
 }
 
 pub fn Queue.report_exit(edit self, id: JobId, exit: Exit) {
@@ -347,10 +391,12 @@ pub fn Queue.report_exit(edit self, id: JobId, exit: Exit) {
   if job.exit is not none { fail Refusal.already_exited }
 
   @ranking.set_aside(id, job)
+  @tally.remove(job, @buffering)
   job.exit = exit
 
   // A failure gets in line at once, though its explanation may still be in the pipe.
   if job.has_failed() or not job.is_open { job.wait(edit @next_ticket) }
+  @tally.add(job, @buffering)
 }
 
 // Takes the floor from the live job, which gets in line again when it has more to show. If a paused
@@ -384,6 +430,7 @@ fn Queue.first_eligible(self) -> JobId? {
     if @is_eligible(id) { result is some(first) and @has_waited_as_long(first, id) }
   }
 
+  if @tally.is_kept and @tally.paused == 0 { return none }
   has_failure = @jobs.any((_, job) => job.ticket is not none and job.has_failed())
   var best: (JobId, Size)? = none
   for id, job in @jobs {
@@ -449,6 +496,7 @@ pub fn Queue.next_turn(edit self) -> Turn? {
   if job.ticket is none { return none }
 
   @ranking.set_aside(id, job)
+  @tally.remove(job, @buffering)
   job.ticket = none
   job.has_had_floor_since_exit = job.exit is not none
   turn = Turn { job: id, text: replace(edit job.buffer, []), ending: job.ending(), was_paused }

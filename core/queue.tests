@@ -2,7 +2,7 @@ const small = Buffering { capacity: 16, read_size: 4 }
 
 // Returns a queue in which the first of `count` jobs has the floor.
 fn busy_queue(count: Size) -> (Queue, List<JobId>) {
-  var queue = Queue.new(small), ids = List<JobId>()
+  var queue = Queue.new(small, keeps_tally: true), ids = List<JobId>()
   for _ in 0..count { ids.push(queue.add_job()) }
   queue.push(ids[0], "live")
   _ = queue.next_turn()
@@ -123,4 +123,24 @@ test "a push that doesn't fit is refused whole" {
   expect queue.push(ids[1], "four") fails :no_room(3)
   queue.push(ids[1], "end")
   expect queue.jobs[ids[1]].buffer == "xxxxxxxxxxxxxend".bytes
+}
+
+test "the tally follows the jobs into the line and out of it" {
+  var (queue, ids) = busy_queue(3)
+  expect queue.tally == Tally { is_kept: true }
+  queue.push(ids[1], "x".repeat(13))
+  queue.push(ids[2], "why")
+  queue.report_exit(ids[2], :code(1))
+  expect queue.tally == Tally { is_kept: true, waiting: 2, urgent: 1, paused: 1, buffered: 16 }
+
+  queue.pass_floor()
+  expect queue.speakers() == [ids[2]]
+  queue.pass_floor()
+  queue.push(ids[2], "more")
+  expect queue.tally == Tally { is_kept: true, waiting: 2, urgent: 0, paused: 1, buffered: 17 }
+
+  queue.close_output(ids[2])
+  queue.end(ids[1], :code(0))
+  expect queue.tally == Tally { is_kept: true, waiting: 2, urgent: 1, paused: 0, buffered: 17 }
+  expect queue.speakers() == [ids[1], ids[2]] and queue.tally == Tally { is_kept: true }
 }
