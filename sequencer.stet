@@ -7,6 +7,7 @@ pub module
 // A panic would lose every job's buffered text, so a release has to prove each index and sum.
 must only panic explicitly
 
+import ./core/pacer { Pacer }
 import ./core/queue { Queue, is_failure }
 import ./core/screen { Screen }
 import ./core/spelling { is_shown_as }
@@ -19,6 +20,7 @@ pub type JobId = queue.JobId
 pub type Exit = queue.Exit
 pub type Refusal = queue.Refusal
 pub type Buffering = queue.Buffering
+pub type Pacing = pacer.Pacing
 
 // What the tool has to do after a call.
 pub data Update {
@@ -34,6 +36,7 @@ pub data Update {
 pub unique type Sequencer {
   queue: Queue,
   screen: Screen,
+  pacer: Pacer,
   pushes: ProofOnly<List<Push>> = proof_only([]),
 }
   // **Exactly once.** The screen has taken the start of what a job pushed, and the queue has the
@@ -56,11 +59,25 @@ pub unique type Sequencer {
   claim @queue.is_settled()
   claim every method { @queue.buffering == old @queue.buffering }
 
+// Makes a sequencer in which only `pass_floor` ends a turn early.
 export fn Sequencer.new(buffering: Buffering) -> Sequencer {
   claim result.queue.buffering == buffering
   claim result.pushes.is_empty() and result.screen.pieces.is_empty()
 
-  Sequencer { queue: Queue.new(buffering), screen: Screen.new() }
+  Sequencer { queue: Queue.new(buffering), screen: Screen.new(), pacer: Pacer.new(none) }
+}
+
+// Makes a sequencer that also ends turns by itself. Tell it the time before each event, and at each
+// deadline.
+export fn Sequencer.with_pacing(buffering: Buffering, pacing: Pacing) -> Sequencer {
+  claim result.queue.buffering == buffering
+  claim result.pushes.is_empty() and result.screen.pieces.is_empty()
+
+  Sequencer {
+    queue: Queue.new(buffering, keeps_tally: true),
+    screen: Screen.new(),
+    pacer: Pacer.new(pacing),
+  }
 }
 
 // Adds a job, whose labels will show `name`. A job can be added at any time.
@@ -87,13 +104,27 @@ export fn Sequencer.push(edit self, job: JobId, bytes: [u8]) -> Update fails Ref
   claim if succeeds { @shows(result, old self) }
   claim if succeeds { @pushes == old @pushes + [Push { job, bytes }] }
 
-  was_paused = @queue.is_paused(job)
+  (live, was_paused) = (@queue.live, @queue.is_paused(job))
+  var update = Update { text: @take_bytes(job, bytes) }
+  @pass_if_due(live, edit update)
+
+  // The tool isn't told of a pause that began and ended within this call.
+  if not was_paused {
+    if update.resume_reading == job { update.resume_reading = none }
+    if @queue.is_paused(job) { update.stop_reading = job }
+  }
+
+  update
+}
+
+// Does a push's usual work. That never takes the floor from another job, so it resumes no pipe.
+fn Sequencer.take_bytes(edit self, job: JobId, bytes: [u8]) -> List<u8> {
   @queue.push(job, bytes)
   @pushes = proof_only(@pushes + [Push { job, bytes }])
-
-  // A push never takes the floor from another job, so it has no pipe to resume.
   text = show_turns(edit @queue, edit @screen).text
-  Update { text, stop_reading: if @queue.is_paused(job) and not was_paused { job } else { none } }
+  if not bytes.is_empty() { @pacer.hear(job) }
+  @pacer.observe(@queue)
+  text
 }
 
 // Says that a job's pipe has reached its end. The job ends once it has exited too.
@@ -102,8 +133,12 @@ export fn Sequencer.close_output(edit self, job: JobId) -> Update fails Refusal 
   claim if succeeds { tells_pauses(result, old @queue, @queue) } else { identical(self, old self) }
   claim if succeeds { @shows(result, old self) }
 
+  live = @queue.live
   @queue.close_output(job)
-  show_turns(edit @queue, edit @screen)
+  var update = show_turns(edit @queue, edit @screen)
+  @pacer.observe(@queue)
+  @pass_if_due(live, edit update)
+  update
 }
 
 // Says how a job's process ended. Call this as soon as it's known, even if the pipe is paused or
@@ -114,8 +149,37 @@ export fn Sequencer.report_exit(edit self, job: JobId, exit: Exit) -> Update fai
   claim if succeeds { @shows(result, old self) }
   claim if succeeds { @exit_of(job) == exit }
 
+  live = @queue.live
   @queue.report_exit(job, exit)
-  show_turns(edit @queue, edit @screen)
+  var update = show_turns(edit @queue, edit @screen)
+  @pacer.observe(@queue)
+  @pass_if_due(live, edit update)
+  update
+}
+
+// Tells the time, in milliseconds from 0. An earlier time counts as the latest so far, and that's
+// when every other call happens.
+export fn Sequencer.tell_time(edit self, time: u64) -> Update {
+  @pacer.tell_time(time)
+  var update = Update {}
+  @pass_if_due(@queue.live, edit update)
+  update
+}
+
+// Returns the earliest time, not before now, at which `tell_time` would end the turn if no other
+// call came first. Any call that returns an update may change it.
+export fn Sequencer.deadline(self) -> u64? {
+  live = try @pacer.live
+  @pacer.deadline(@queue, @screen.is_mid_line(live))
+}
+
+// Ends a call that began with `live` on the floor, and whose usual work gave `update`. A turn never
+// ends early in the call that began it, so there's still at most one pipe to resume.
+fn Sequencer.pass_if_due(edit self, live: JobId?, edit update: Update) {
+  if @queue.live != live or @deadline() != @pacer.now { return }
+  passed = @pass_floor()
+  update.text.extend(passed.text)
+  update.resume_reading = passed.resume_reading
 }
 
 // Ends the live job's turn early, as when it has gone quiet or may be waiting for a paused job.
@@ -151,6 +215,7 @@ export fn Sequencer.pass_floor(edit self) -> Update {
   spec chosen = @queue.live
   prove if chosen is some(next) { (old @queue).is_next_on_pass(next) }
   update = show_turns(edit @queue, edit @screen)
+  @pacer.observe(@queue)
   prove if chosen is some(next) and (old @queue).is_urgent(next) {
     @queue.is_lingering(next) or not @queue.jobs.has(next)
   }

@@ -362,6 +362,8 @@ pub fn Queue.is_paused(self, id: JobId) -> Bool {
   job.is_paused(@buffering)
 }
 
+pub fn Queue.has_failed(self, id: JobId) -> Bool { @jobs.get(id) is some(job) and job.has_failed() }
+
 pub fn Queue.close_output(edit self, id: JobId) {
   claim succeeds == old @is_open(id)
   claim if succeeds { @jobs.has(id) and not @is_open(id) } else { identical(self, old self) }

@@ -82,6 +82,11 @@ fn Screen.speaker(self, id: JobId) -> edit Speaker {
   @speakers.get(id) else panic("the screen has every job that's in the queue")
 }
 
+// Returns true if the stream's last line is unfinished, and is the job's.
+pub fn Screen.is_mid_line(self, id: JobId) -> Bool {
+  @current == id and @speaker(id).stream.is_mid_line
+}
+
 // Appends a turn to `out`.
 pub fn Screen.show(edit self, turn: Turn, edit out: List<u8>) {
   proved require @has(turn.job) and @can_continue()

@@ -17,7 +17,7 @@ const backspace = 0x08
 pub type Stream {
   // The start of a character or an escape sequence whose end hasn't come yet.
   pub readonly held: List<u8> = [],
-  is_mid_line: Bool = false,
+  pub readonly is_mid_line: Bool = false,
   has_backspaced: Bool = false,  // In this turn.
   style: Style,
   has_used_styles: Bool = false,
