@@ -105,8 +105,10 @@ export fn Sequencer.push(edit self, job: JobId, bytes: [u8]) -> Update fails Ref
   claim if succeeds { @pushes == old @pushes + [Push { job, bytes }] }
 
   (live, was_paused) = (@queue.live, @queue.is_paused(job))
-  var update = Update { text: @take_bytes(job, bytes) }
+  split = @split_point(job, bytes)
+  var update = Update { text: @take_bytes(job, bytes[..split]) }
   @pass_if_due(live, edit update)
+  if split < bytes.size { update.text.extend(@take_bytes(job, bytes[split..])) }
 
   // The tool isn't told of a pause that began and ended within this call.
   if not was_paused {
@@ -115,6 +117,19 @@ export fn Sequencer.push(edit self, job: JobId, bytes: [u8]) -> Update fails Ref
   }
 
   update
+}
+
+// Returns how many of the bytes to take before the floor may pass. Reads seldom stop at a line's
+// end, so a wanted turn ends at the last one that they have. A push that's refused is never split.
+fn Sequencer.split_point(self, job: JobId, bytes: [u8]) -> Size {
+  if @pacer.live == job
+      and @pacer.awaits_line_end(@queue)
+      and bytes.size <= @queue.buffering.capacity
+      and bytes.find_last('\n') is some(at) {
+    return at + 1
+  }
+
+  bytes.size
 }
 
 // Does a push's usual work. That never takes the floor from another job, so it resumes no pipe.

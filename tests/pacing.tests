@@ -28,6 +28,17 @@ test "a failure comes out at once" {
   expect jobs.push(a, "two\n") == showing("==> a (continued)\ntwo\n")
 }
 
+test "a push is split at its last line feed" {
+  var (jobs, [a, b, _, _]) = paced()
+  expect jobs.push(a, "one") == showing("==> a\none")
+  expect jobs.tell_time(10) == nothing
+  expect jobs.push(b, "1234") == nothing and jobs.push(b, "567") == Update { stop_reading: b }
+  expect jobs.deadline() == 40
+  expect jobs.push(a, "\n2\nth") == showing("\n2\n==> b\n1234567", b) and jobs.deadline() is none
+  expect jobs.push(b, "\n") == showing("\n") and jobs.deadline() == 110
+  expect jobs.tell_time(110) == showing("==> a (continued)\nth")
+}
+
 test "the grace runs out, and a failure may finish" {
   var (jobs, [a, b, c, _]) = paced()
   expect jobs.push(a, "one") == showing("==> a\none")
@@ -94,6 +105,40 @@ test "a pause that begins and ends in one call isn't named" {
   _ = jobs.push(a, "one\n")
   expect jobs.push(b, "1234") == nothing
   expect jobs.push(b, "567") == showing("==> b\n1234567")
+}
+
+test "the rest of a split push may pause its job" {
+  var (jobs, [a, b, _, _]) = paced()
+  _ = jobs.push(a, "one")
+  _ = jobs.push(b, "1234567")
+  expect jobs.push(a, "\nabcdefg") == Update { ..showing("\n==> b\n1234567", b), stop_reading: a }
+  expect jobs.deadline() == 30
+}
+
+test "the rest of a split push begins a new turn if the floor is free again" {
+  var (jobs, [a, b, _, _]) = paced()
+  _ = jobs.push(a, "one")
+  _ = jobs.close_output(b)
+  _ = jobs.report_exit(b, :code(1))
+  expect jobs.push(a, "\ntwo")
+    == showing("\n<== b: failed with exit code 1\n==> a (continued)\ntwo")
+  expect jobs.live_job() == a and jobs.deadline() is none
+}
+
+test "a push that doesn't fit is refused whole, even if its parts would" {
+  var (jobs, [a, b, _, _]) = paced()
+  _ = jobs.push(a, "one")
+  _ = jobs.push(b, "1234567")
+  expect jobs.push(a, "123456\n123456") fails :no_room(12)
+  expect jobs.push(a, "12345\n123456") == showing("12345\n==> b\n1234567", b)
+}
+
+test "a failed job's push isn't split" {
+  var (jobs, [a, b, _, _]) = paced()
+  _ = jobs.push(a, "one")
+  _ = jobs.report_exit(a, :code(1))
+  _ = jobs.push(b, "1234567")
+  expect jobs.push(a, "\ntwo") == showing("\ntwo") and jobs.deadline() == 30
 }
 
 test "colors, erases and held bytes don't begin a line, but they renew the patience" {
