@@ -1,8 +1,9 @@
 // Runs random builds, in which jobs' reads, exits and switches interleave. Each call is compared
 // with a plain model, and so is what a terminal makes of the whole stream.
 
+import arrays
 import random
-import sequencer { Buffering, Exit, JobId, Sequencer, Update }
+import sequencer { Buffering, Exit, JobId, Pacing, Sequencer, Update }
 import ./terminal { Cell, Terminal, known_settings, print }
 
 // A character or a sequence as a job writes it, and as it should reach the terminal.
@@ -63,7 +64,9 @@ type Process {
   text_shown: Text = "",
   is_closed: Bool = false,
   has_exited: Bool = false,
+  // As the updates have told it.
   is_paused: Bool = false,
+  last_push: Int = 0,
   // It has had the floor at or since the report of its exit.
   had_floor_after_exit: Bool = false,
 }
@@ -72,6 +75,10 @@ fn Process.buffered(self) -> Int { @bytes_read - @bytes_shown }
 fn Process.has_failed(self) -> Bool { @has_exited and @exit != :code(0) }
 fn Process.is_lingering(self) -> Bool { @has_failed() and not @is_closed and @had_floor_after_exit }
 fn Process.has_ended(self) -> Bool { @has_exited and @is_closed }
+
+fn Process.is_full(self, buffering: Buffering) -> Bool {
+  not @is_closed and @buffered() + buffering.read_size > buffering.capacity
+}
 
 // Returns the whole pieces that have been read, as they should reach the terminal.
 fn Process.text_read(self) -> Text {
@@ -88,8 +95,13 @@ fn Process.text_read(self) -> Text {
 // A job is known here by its position in `processes`, which is also its name.
 type Build {
   buffering: Buffering,
+  pacing: Pacing?,
   processes: List<Process> = [],
   live: Int? = none,
+  now: Int = 0,
+  turn_start: Int = 0,
+  is_turn_new: Bool = false,  // It began in this call.
+  wanted_since: Int? = none,
   // The longest wait is first.
   waiting: List<Int> = [],
   // The job of each label that has begun a turn, and the one that's still in force.
@@ -129,16 +141,24 @@ fn Build.show(edit self, job: Int) {
   }
 }
 
+fn Build.begin_turn(edit self) {
+  @turn_start = @now
+  @is_turn_new = true
+  @wanted_since = none
+}
+
 fn Build.hand_out_floor(edit self) {
   loop {
     failed = @waiting.filter(job => @processes[job].has_failed())
     candidates = if failed.is_empty() { @waiting } else { failed }
     job = @live else (candidates.min_by(each => -@processes[each].buffered()) else return)
+    if @live is none { @begin_turn() }
     @waiting.retain(each => each != job)
     if @processes[job].has_exited { @processes[job].had_floor_after_exit = true }
     @show(job)
     if not @processes[job].has_ended() {
       @live = job
+      @wanted_since = if @is_wanted() { @wanted_since else @now } else { none }
       return
     }
 
@@ -150,7 +170,8 @@ fn Build.pass_floor(edit self) {
   failed = @waiting.filter(job => @processes[job].has_failed())
   eligible = @waiting.filter(job => {
     process = @processes[job]
-    process.is_paused and not (process.has_exited and process.exit == :code(0) and failed.size > 0)
+    process.is_full(@buffering)
+      and not (process.has_exited and process.exit == :code(0) and failed.size > 0)
   })
 
   urgent = failed.filter(job => not @processes[job].is_lingering())
@@ -161,6 +182,71 @@ fn Build.pass_floor(edit self) {
   } else {
     urgent.min_by(job => -@processes[job].buffered())
   }
+
+  @begin_turn()
+  @hand_out_floor()
+}
+
+fn Build.is_mid_line(self) -> Bool {
+  @on_screen == @live and @panes.last() is some(pane) and is_unfinished(pane)
+}
+
+fn is_unfinished(pane: Terminal) -> Bool { pane.printed.last() is some(cell) and cell.char != '\n' }
+
+fn Build.is_wanted(self) -> Bool {
+  pacing = @pacing else return false
+  @waiting.any(job => @processes[job].has_failed() and not @processes[job].is_lingering())
+    or @processes.any(process => process.is_full(@buffering))
+    or @processes.sum(process => process.buffered()) > Int(pacing.backlog)
+}
+
+fn Build.is_due(self, time: Int) -> Bool {
+  pacing = @pacing else return false
+  process = @processes[@live else return false]
+  (@is_wanted() and not process.has_failed() and not @is_mid_line())
+    or (@wanted_since is some(since) and time - since >= Int(pacing.grace))
+    or (not @waiting.is_empty()
+      and not @is_mid_line()
+      and time - max(process.last_push, @turn_start) >= Int(pacing.patience))
+}
+
+// No patience or grace here is any longer.
+const longest_wait = 40
+
+fn Build.deadline(self) -> u64? {
+  for time in @now..=@now + longest_wait {
+    if @is_due(time) { return u64(time) }
+  }
+
+  none
+}
+
+fn Build.finish_call(edit self) {
+  @hand_out_floor()
+  if not @is_turn_new and @is_due(@now) { @pass_floor() }
+}
+
+fn Build.read(edit self, job: Int, size: Int) {
+  if size == 0 { return }
+  @processes[job].bytes_read += size
+  @processes[job].last_push = @now
+  @waiting.push_unique(job)
+  @hand_out_floor()
+}
+
+fn Build.push(edit self, job: Int, chunk: [u8]) {
+  if @live == job
+      and not @processes[job].has_failed()
+      and @is_wanted()
+      and chunk.cut_last('\n') is (_, some(rest)) {
+    @read(job, chunk.size - rest.size)
+    @pass_floor()
+    @read(job, rest.size)
+  } else {
+    @read(job, chunk.size)
+  }
+
+  @finish_call()
 }
 
 // Makes one of the calls that the job could cause now, if there's any.
@@ -171,30 +257,33 @@ fn Build.advance(edit self, edit jobs: Sequencer, job: Int, edit rng: random.Rng
   if not process.has_exited and unread.size < 40 and rng.below(4) == 0 {
     process.has_exited = true
     if process.has_failed() or process.has_ended() { @waiting.push_unique(job) }
-    return jobs.report_exit(process.id, process.exit)
+    @finish_call()
+    return jobs.report_exit(@processes[job].id, @processes[job].exit)
   }
 
   if process.is_closed or process.is_paused { return Update {} }
   if unread.is_empty() {
     process.is_closed = true
     if process.has_ended() { @waiting.push_unique(job) }
-    return jobs.close_output(process.id)
+    @finish_call()
+    return jobs.close_output(@processes[job].id)
   }
 
   chunk = copy unread.first_items(1 + rng.below(@buffering.read_size))
-  process.bytes_read += chunk.size
-  @waiting.push_unique(job)
-  jobs.push(process.id, chunk)
+  @push(job, chunk)
+  jobs.push(@processes[job].id, chunk)
 }
 
 // Does what an update says, and checks the sequencer against the model.
 fn Build.obey(edit self, update: Update, jobs: Sequencer) {
   @screen.write(update.text)
-  @hand_out_floor()
+  @is_turn_new = false
 
   // The live job is shown at once, and not just by the end of the build.
   if @panes.last() is some(pane) { expect @screen.rows.last_items(pane.rows.size) == pane.rows }
   expect jobs.live_job() == @live.map(job => @processes[job].id)
+  expect jobs.deadline() == @deadline()
+  expect update.stop_reading is none or update.stop_reading != update.resume_reading
   for edit process in @processes {
     if update.stop_reading == process.id or update.resume_reading == process.id {
       expect process.is_paused == (update.resume_reading == process.id)
@@ -202,8 +291,7 @@ fn Build.obey(edit self, update: Update, jobs: Sequencer) {
     }
 
     expect process.buffered() <= @buffering.capacity
-    expect process.is_paused
-      == (not process.is_closed and process.buffered() + @buffering.read_size > @buffering.capacity)
+    expect process.is_paused == process.is_full(@buffering)
     expect process.is_paused == jobs.is_paused(process.id)
   }
 }
@@ -212,26 +300,28 @@ fn Build.obey(edit self, update: Update, jobs: Sequencer) {
 fn Build.check_screen(self) {
   var rows = List<List<Cell>>(), printed = List<Cell>()
   for pane in @panes {
-    is_mid_line = pane.printed.last() is some(cell) and cell.char != '\n'
     rows.extend(pane.rows[..=pane.row])
     printed.extend(pane.printed)
-    if is_mid_line { printed.extend(print("\n").printed) } else { _ = rows.pop() }
+    if is_unfinished(pane) { printed.extend(print("\n").printed) } else { _ = rows.pop() }
   }
 
   expect @screen.printed == printed
   expect @screen.rows == rows + Terminal.new().rows
 }
 
-test "every job looks as it would alone, on lines of its own, and is shown in its turn" (
-  seed: u32,
-) {
-  var rng = random.new(seed)
+fn run_build(pacing: Pacing?, edit rng: random.Rng) {
   capacity = 1 + rng.below(30)
   buffering = Buffering { capacity, read_size: 1 + rng.below(capacity) }
   job_count = 1 + rng.below(12)
   passes_in_100 = [0, 3, 30][rng.below(3)]
 
-  var jobs = Sequencer.new(buffering), build = Build { buffering }
+  var jobs = if pacing is some(rules) {
+    Sequencer.with_pacing(buffering, rules)
+  } else {
+    Sequencer.new(buffering)
+  }
+
+  var build = Build { buffering, pacing }
   while build.processes.count(process => process.has_ended()) < job_count {
     job = rng.below(job_count)
     if job >= build.processes.size {
@@ -241,6 +331,13 @@ test "every job looks as it would alone, on lines of its own, and is shown in it
     } else if rng.below(100) < passes_in_100 {
       build.pass_floor()
       build.obey(jobs.pass_floor(), jobs)
+    } else if rng.below(5) == 0 {
+      // The tool may be early, on time or late, and its clock may go back.
+      near = if rng.below(3) == 0 and build.deadline() is some(due) { Int(due) } else { build.now }
+      time = max(0, near + rng.below(6) - 2)
+      build.now = max(build.now, time)
+      build.finish_call()
+      build.obey(jobs.tell_time(u64(time)), jobs)
     } else {
       update = build.advance(edit jobs, job, edit rng)
       build.obey(update, jobs)
@@ -249,4 +346,20 @@ test "every job looks as it would alone, on lines of its own, and is shown in it
 
   expect jobs.is_done()
   build.check_screen()
+}
+
+test "every job looks as it would alone, on lines of its own, and is shown in its turn" (
+  seed: u32,
+) {
+  var rng = random.new(seed)
+  run_build(none, edit rng)
+}
+
+test "the same holds with pacing, and each turn ends just when it's due" (seed: u32) {
+  var rng = random.new(seed)
+  [patience, grace, backlog] = arrays.map([longest_wait, longest_wait, 200], most => {
+    u64(rng.below(1 + [0, most / 8, most][rng.below(3)]))
+  })
+
+  run_build(Pacing { patience, grace, backlog }, edit rng)
 }
