@@ -1,6 +1,7 @@
-// Takes the floor from a job whose cursor isn't where its text ends.
+// Checks what becomes of a job's lines when the floor is taken from it.
 
-import sequencer { Buffering, Sequencer }
+import random
+import sequencer { Buffering, Exit, Pacing, Sequencer }
 import ./terminal { visible }
 
 test "a job that backspaces over a wrap doesn't share its rows with the next" {
@@ -10,4 +11,32 @@ test "a job that backspaces over a wrap doesn't share its rows with the next" {
   _ = jobs.push(b, "b\n")
   stream.extend(jobs.pass_floor().text)
   expect visible(stream.utf8_lossy()) == "==> a|aaaaaaaa|==> b|b|"
+}
+
+test "pacing cuts no line in two until a grace has gone by" (seed: u32) {
+  var rng = random.new(seed)
+  capacity = 1 + rng.below(30)
+  read_size = 1 + rng.below(capacity)
+  pacing = Pacing { patience: u64(rng.below(3)), grace: 300, backlog: u64(rng.below(40)) }
+  var jobs = Sequencer.with_pacing(Buffering { capacity, read_size }, pacing)
+  ids = List.filled_by(2 + rng.below(11), n => jobs.add_job("{n}"))
+  outputs = ids.map(_ => "[{".".repeat(rng.below(9))}]\n".repeat(1000))
+
+  var stream = List<u8>(), bytes_read = List.filled(ids.size, 0)
+  for time in 0..pacing.grace {
+    stream.extend(jobs.tell_time(time).text)
+    at = rng.below(ids.size)
+    if rng.below(30) == 0 {
+      exit = Exit.code(i32(rng.below(2)))
+      stream.extend(jobs.report_exit(ids[at], exit).text catch :already_exited { [] })
+    } else if not jobs.is_paused(ids[at]) {
+      chunk = outputs[at].bytes[bytes_read[at]..].first_items(1 + rng.below(read_size))
+      bytes_read[at] += chunk.size
+      stream.extend(jobs.push(ids[at], chunk).text)
+    }
+  }
+
+  for line in stream.cut_last('\n').0.split('\n') {
+    expect line.starts_with("==> ") or line is ['[', .., ']']
+  }
 }

@@ -1,7 +1,7 @@
 // Runs builds in which some jobs never stop talking, as when they wait for a paused job's lock.
 
 import random
-import sequencer { Buffering, Exit, Sequencer }
+import sequencer { Buffering, Exit, Pacing, Sequencer }
 
 test "a pause lasts for fewer passes of the floor than there are jobs" (seed: u32) {
   var rng = random.new(seed)
@@ -64,5 +64,52 @@ test "however jobs fail and go on writing, only a job that has succeeded can sta
     }
 
     expect passes_waited.all(passes => passes <= 3 * (ids.size - 1))
+  }
+}
+
+// The tool never passes the floor, and only tells the time at each deadline and each tick.
+test "with pacing, a pause lasts for no more than a grace for each of those passes" (seed: u32) {
+  var rng = random.new(seed)
+  capacity = 1 + rng.below(30)
+  read_size = 1 + rng.below(capacity)
+  grace = rng.below(4)
+  endless = u64.max_value()
+  pacing = Pacing {
+    patience: [0, 2, endless][rng.below(3)],
+    grace: u64(grace),
+    backlog: [0, 20, endless][rng.below(3)],
+  }
+
+  var jobs = Sequencer.with_pacing(Buffering { capacity, read_size }, pacing)
+  ids = List.filled_by(2 + rng.below(11), n => jobs.add_job("{n}"))
+  outputs = ids.map(_ => [".", "\n", ".\n.."][rng.below(3)].repeat(read_size))
+  exits = ids.map(_ => [none, some(Exit.code(0)), Exit.code(1), Exit.signal(9)][rng.below(4)])
+  exit_times = ids.map(_ => rng.below(6 * ids.size))
+  close_times = ids.map(_ => rng.below(72 * ids.size))
+
+  var paused_at = List.filled(ids.size, 0)
+  for time in 0..24 * ids.size {
+    _ = jobs.tell_time(u64(time))
+    for at, id in ids {
+      if time == exit_times[at] and exits[at] is some(exit) { _ = jobs.report_exit(id, exit) }
+      if time == close_times[at] { _ = jobs.close_output(id) }
+      if time < close_times[at] and not jobs.is_paused(id) {
+        _ = jobs.push(id, outputs[at][..1 + rng.below(read_size)])
+        paused_at[at] = time
+      }
+    }
+
+    // Each of these shows a waiting job, and nothing new gets in line.
+    for _ in ids {
+      if jobs.deadline() == u64(time) { _ = jobs.tell_time(u64(time)) }
+    }
+
+    expect jobs.deadline() != u64(time)
+    for at, id in ids {
+      if not jobs.is_paused(id) { continue }
+      expect jobs.deadline() is some(deadline) and deadline <= u64(time + grace)
+      has_succeeded = time >= exit_times[at] and exits[at] == :code(0)
+      expect has_succeeded or time - paused_at[at] < (3 * (ids.size - 1) + 1) * grace
+    }
   }
 }
