@@ -3,21 +3,24 @@
 mod process;
 
 use process::Event;
-use std::collections::{HashMap, HashSet};
+use std::collections::HashMap;
 use std::error::Error;
 use std::io::{self, Write};
 use std::process::ExitCode;
 use std::sync::mpsc::{self, Receiver, RecvTimeoutError};
 use std::time::{Duration, Instant};
-use stet_sequencer::{Buffering, Exit, Sequencer};
+use stet_sequencer::{Buffering, Exit, Pacing, Sequencer, Update};
 
 const BUFFERING: Buffering = Buffering {
     capacity: 256 << 10,
     read_size: 16 << 10,
 };
 
-/// How long the live job may stay quiet, or keep another job paused, before it loses the floor.
-const PATIENCE: Duration = Duration::from_secs(2);
+const PACING: Pacing = Pacing {
+    patience: 2_000,
+    grace: 1_000,
+    backlog: 16 << 20,
+};
 
 fn main() -> ExitCode {
     let args: Result<Vec<String>, _> = std::env::args_os()
@@ -41,7 +44,7 @@ fn give_up(message: &str) -> ExitCode {
 }
 
 fn run(args: &[String]) -> Result<ExitCode, Box<dyn Error>> {
-    let mut sequencer = Sequencer::new(&BUFFERING)?;
+    let mut sequencer = Sequencer::with_pacing(&BUFFERING, &PACING)?;
     let (sender, events) = mpsc::channel();
     let mut pipes = HashMap::new();
     for pair in args.chunks(2) {
@@ -53,20 +56,27 @@ fn run(args: &[String]) -> Result<ExitCode, Box<dyn Error>> {
     }
 
     let mut out = io::stdout().lock();
+    let mut obey = |update: Update| {
+        if let Some(job) = update.resume_reading {
+            pipes[&job].read_once();
+        }
+        out.write_all(&update.text)?;
+        out.flush()
+    };
+
     let mut code = ExitCode::SUCCESS;
-    let mut paused = HashSet::new();
-    let mut deadline = Instant::now() + PATIENCE;
+    let start = Instant::now();
     while !sequencer.is_done()? {
-        let live = sequencer.live_job()?;
-        let event = next_event(&events, deadline)?;
-        let is_late = event.is_none();
+        let deadline = sequencer.deadline()?.map(Duration::from_millis);
+        let event = next_event(&events, deadline.map(|time| start + time))?;
+
+        // The time comes first, or the event would seem to have happened before the wait for it.
+        obey(sequencer.tell_time(start.elapsed().as_millis().try_into()?)?)?;
         let update = match event {
-            None => sequencer.pass_floor()?,
+            None => continue,
             Some(Event::Output(job, bytes)) => {
                 let update = sequencer.push(job, &bytes)?;
-                if update.stop_reading == Some(job) {
-                    paused.insert(job);
-                } else {
+                if update.stop_reading != Some(job) {
                     pipes[&job].read_once();
                 }
                 update
@@ -80,32 +90,20 @@ fn run(args: &[String]) -> Result<ExitCode, Box<dyn Error>> {
             }
             Some(Event::Broken(error)) => return Err(error.into()),
         };
-
-        if let Some(job) = update.resume_reading {
-            paused.remove(&job);
-            pipes[&job].read_once();
-        }
-        out.write_all(&update.text)?;
-        out.flush()?;
-
-        // Talking earns no more time while a job is paused, since the talker may be waiting for it.
-        let earned_time = !update.text.is_empty() && paused.is_empty();
-        if is_late || earned_time || sequencer.live_job()? != live {
-            deadline = Instant::now() + PATIENCE;
-        }
+        obey(update)?;
     }
     Ok(code)
 }
 
-/// Returns none once the deadline has passed, even if events keep coming.
+/// Returns none if the deadline comes first.
 fn next_event(
     events: &Receiver<Event>,
-    deadline: Instant,
+    deadline: Option<Instant>,
 ) -> Result<Option<Event>, RecvTimeoutError> {
-    let Some(left) = deadline.checked_duration_since(Instant::now()) else {
-        return Ok(None);
+    let Some(deadline) = deadline else {
+        return Ok(Some(events.recv()?));
     };
-    match events.recv_timeout(left) {
+    match events.recv_timeout(deadline.saturating_duration_since(Instant::now())) {
         Err(RecvTimeoutError::Timeout) => Ok(None),
         other => other.map(Some),
     }

@@ -2,7 +2,9 @@
 
 use std::collections::HashMap;
 use std::os::{fd::OwnedFd, unix::net::UnixStream};
-use std::{fs, net::Shutdown, path::Path, process::Command};
+use std::process::{Command, Stdio};
+use std::time::{Duration, Instant};
+use std::{fs, net::Shutdown, path::Path, thread};
 
 /// Runs the jobs in an empty folder, and returns the exit code and the output.
 fn together(folder: &str, jobs: &[(&str, &str)]) -> (i32, String) {
@@ -25,9 +27,9 @@ fn together(folder: &str, jobs: &[(&str, &str)]) -> (i32, String) {
     )
 }
 
-/// Sorts the stream back into each job's text. It leaves out line breaks, which a switch may add.
-fn text_by_job(stream: &str) -> HashMap<&str, String> {
-    let mut texts: HashMap<&str, String> = HashMap::new();
+/// Sorts the stream back into each job's lines.
+fn lines_by_job(stream: &str) -> HashMap<&str, Vec<&str>> {
+    let mut lines: HashMap<&str, Vec<&str>> = HashMap::new();
     let mut current = None;
     for line in stream.lines() {
         if let Some(label) = line.strip_prefix("==> ") {
@@ -35,13 +37,21 @@ fn text_by_job(stream: &str) -> HashMap<&str, String> {
         } else if line.starts_with("<== ") {
             current = None;
         } else {
-            texts
+            lines
                 .entry(current.expect("text follows a label"))
                 .or_default()
-                .push_str(line);
+                .push(line);
         }
     }
-    texts
+    lines
+}
+
+/// Leaves out line breaks, which a switch may add.
+fn text_by_job(stream: &str) -> HashMap<&str, String> {
+    lines_by_job(stream)
+        .into_iter()
+        .map(|(name, lines)| (name, lines.concat()))
+        .collect()
 }
 
 fn numbers(prefix: &str, last: u32) -> String {
@@ -110,6 +120,62 @@ fn two_failed_jobs_that_wait_for_a_paused_one_do_not_hang() {
     );
     assert_eq!(code, 1);
     assert!(text_by_job(&stream)["holder"] == numbers("", 200_000));
+}
+
+/// Returns how long the jobs take when nothing holds up their output.
+fn time_needed(jobs: &[(&str, &str)]) -> Duration {
+    let start = Instant::now();
+    thread::scope(|scope| {
+        for &(_, command) in jobs {
+            scope.spawn(move || {
+                let mut shell = Command::new("sh");
+                shell.args(["-c", command]).stdout(Stdio::null());
+                assert!(shell.status().unwrap().success());
+            });
+        }
+    });
+    start.elapsed()
+}
+
+#[test]
+fn a_chatty_job_does_not_hold_up_eleven_others() {
+    let talker = "for i in $(seq 30); do echo step $i; sleep 0.1; done";
+    let worker = "for i in $(seq 10); do seq 30000; sleep 0.3; done";
+    let workers = ["a", "b", "c", "d", "e", "f", "g", "h", "i", "j", "k"];
+    let mut jobs = vec![("talker", talker)];
+    jobs.extend(workers.map(|name| (name, worker)));
+
+    // The same jobs run beside these, so a busy machine slows both. An idle one needs 3 seconds.
+    let ((code, stream), taken, needed) = thread::scope(|scope| {
+        let needed = scope.spawn(|| time_needed(&jobs));
+        let start = Instant::now();
+        let result = together("chatty", &jobs);
+        (result, start.elapsed(), needed.join().unwrap())
+    });
+    assert_eq!(code, 0);
+    assert!(taken < needed * 8 / 5, "{taken:?} against {needed:?}");
+
+    let lines = lines_by_job(&stream);
+    let steps: Vec<_> = (1..=30).map(|n| format!("step {n}")).collect();
+    assert_eq!(lines["talker"], steps);
+    let counts: Vec<_> = (0..300_000).map(|n| (n % 30_000 + 1).to_string()).collect();
+    for name in workers {
+        assert!(lines[name] == counts, "the lines of {name} differ");
+    }
+}
+
+#[test]
+fn a_slow_line_is_not_cut_for_a_job_that_can_wait() {
+    let test = "printf 'test slow ... '; sleep 3; echo ok";
+    let (code, stream) = together(
+        "slow_line",
+        &[("test", test), ("cc", "sleep 0.3; echo compiling")],
+    );
+    assert_eq!(code, 0);
+    assert_eq!(
+        stream,
+        "==> test\ntest slow ... ok\n<== test: ok\n==> cc\ncompiling\n<== cc: ok\n"
+    );
 }
 
 #[test]
