@@ -2,7 +2,7 @@
 
 use std::cmp::Reverse;
 use std::time::{Duration, Instant};
-use stet_sequencer::{stet, Buffering, Exit, JobId, Refusal, Sequencer};
+use stet_sequencer::{stet, Buffering, Exit, JobId, Pacing, Refusal, Sequencer};
 
 fn sequencer(capacity: usize, read_size: usize) -> Sequencer {
     Sequencer::new(&Buffering {
@@ -173,4 +173,45 @@ fn a_job_costs_about_as_much_in_a_huge_build_as_in_one_of_twelve() {
         }
     }
     assert!(too_slow.is_empty(), "{too_slow:#?}");
+}
+
+/// Makes every kind of paced call, as `count` jobs pile up behind one that never ends its line.
+fn pile_up(count: usize, line: &[u8], code: i32) {
+    let buffering = Buffering {
+        capacity: 8,
+        read_size: 4,
+    };
+    let pacing = Pacing {
+        patience: u64::MAX,
+        grace: u64::MAX,
+        backlog: u64::MAX,
+    };
+    let mut jobs = Sequencer::with_pacing(&buffering, &pacing).unwrap();
+    let slow = jobs.add_job("slow").unwrap();
+    for n in 1..=count {
+        jobs.tell_time(n as u64).unwrap();
+        jobs.push(slow, b".").unwrap();
+        let job = jobs.add_job("a").unwrap();
+        jobs.push(job, line).unwrap();
+        jobs.report_exit(job, &Exit::Code(code)).unwrap();
+        if n % 2 == 0 {
+            jobs.close_output(job).unwrap();
+        }
+        assert_eq!(jobs.deadline().unwrap(), None);
+    }
+    assert_eq!(jobs.live_job().unwrap(), Some(slow));
+}
+
+#[test]
+fn a_paced_call_that_ends_no_turn_is_no_slower_as_jobs_pile_up() {
+    for (line, code) in [("ok\n", 0), ("paused\n", 0), ("bad\n", 1)] {
+        let [small, huge] = [12, 60_000].map(|count| {
+            let start = Instant::now();
+            (0..60_000 / count).for_each(|_| pile_up(count, line.as_bytes(), code));
+            start.elapsed()
+        });
+
+        // The margin is for caches and a busy machine. A search of all jobs is far outside it.
+        assert!(huge < 10 * small, "{line:?}: {huge:?} against {small:?}");
+    }
 }
