@@ -11,7 +11,7 @@ import ./core/pacer { Pacer }
 import ./core/queue { Queue, is_failure }
 import ./core/screen { Screen }
 import ./core/spelling { is_shown_as }
-import ./core/transcript { Piece, adds, ending_of, only_shows, terminal_after, text_of }
+import ./core/transcript { Piece, adds, ending_of, is_in_line, only_shows, terminal_after, text_of }
 import ./core/tty { Tty }
 
 part proofs/sequencer
@@ -30,6 +30,16 @@ pub data Update {
   stop_reading: JobId? = none,
   // Start reading this job's pipe again.
   resume_reading: JobId? = none,
+}
+
+// Adds what came later in the same call. A pause that begins and ends within it isn't named.
+fn Update.add(edit self, later: Update) {
+  @text.extend(later.text)
+  if later.resume_reading is some(job) {
+    if @stop_reading == job { @stop_reading = none } else { @resume_reading = job }
+  }
+
+  @stop_reading = later.stop_reading else @stop_reading
 }
 
 // The jobs that write to one terminal or log.
@@ -51,17 +61,29 @@ pub unique type Sequencer {
       if (old self).exit_of(job) is some(exit) { @exit_of(job) == exit }
     }
   }
-  claim every method except [push] { @pushes == old @pushes }
-  // **Then the fullest.** Only `pass_floor` can cut a turn short, or pass over a fuller buffer.
-  claim every method except [pass_floor] { @queue.follows_in_order(old @queue) }
+  claim every method except [push, pass_between, take_bytes] { @pushes == old @pushes }
+  // **Then the fullest.** Only a pass can cut a turn short, or pass over a fuller buffer.
+  claim every method except [pass_floor] {
+    if Sequencer.pass_floor never called { @queue.follows_in_order(old @queue) }
+  }
   claim every method { @queue.tracks_lingering(old @queue) }
   // **No stall.** Between calls, no job waits for a free floor, and the live job has no backlog.
   claim @queue.is_settled()
   claim every method { @queue.buffering == old @queue.buffering }
+  // **Pacing.** No other call passes the floor unless the turn is due.
+  claim every method except [pass_floor] {
+    before Sequencer.pass_floor(state) { state.may_pass(old self) }
+  }
+  claim @pacer.has_observed(@queue)
+  claim every method { @pacer.pacing == old @pacer.pacing }
+  claim every method except [tell_time] { @pacer.now == old @pacer.now }
+  claim every method except [push, pass_between, take_bytes] {
+    @pacer.keeps_timers(old @pacer, @queue.live != old @queue.live, false)
+  }
 
 // Makes a sequencer in which only `pass_floor` ends a turn early.
 export fn Sequencer.new(buffering: Buffering) -> Sequencer {
-  claim result.queue.buffering == buffering
+  claim result.queue.buffering == buffering and result.pacer.pacing is none
   claim result.pushes.is_empty() and result.screen.pieces.is_empty()
 
   Sequencer { queue: Queue.new(buffering), screen: Screen.new(), pacer: Pacer.new(none) }
@@ -70,7 +92,8 @@ export fn Sequencer.new(buffering: Buffering) -> Sequencer {
 // Makes a sequencer that also ends turns by itself. Tell it the time before each event, and at each
 // deadline.
 export fn Sequencer.with_pacing(buffering: Buffering, pacing: Pacing) -> Sequencer {
-  claim result.queue.buffering == buffering
+  claim result.queue.buffering == buffering and result.pacer.pacing == pacing
+  claim result.pacer.now == 0
   claim result.pushes.is_empty() and result.screen.pieces.is_empty()
 
   Sequencer {
@@ -101,58 +124,135 @@ export fn Sequencer.push(edit self, job: JobId, bytes: [u8]) -> Update fails Ref
   }
 
   claim if succeeds { tells_pauses(result, old @queue, @queue) } else { identical(self, old self) }
-  claim if succeeds { @shows(result, old self) }
-  claim if succeeds { @pushes == old @pushes + [Push { job, bytes }] }
+  spec room = old (@queue.buffering.capacity - @queue.unshown(job).size)
+  spec filled = if room - bytes.size < old @queue.buffering.read_size { some(job) } else { none }
+  claim if succeeds { @shows(result, old self, filled) }
+  claim if succeeds { @has_pushed(job, bytes, old self) }
+  claim if succeeds { @leaves_no_turn_due(old self) }
+  claim if succeeds {
+    is_new_turn = @queue.live != old @queue.live or Sequencer.pass_floor called
+    @pacer.keeps_timers(old @pacer, is_new_turn, @queue.live == job and not bytes.is_empty())
+  }
 
-  (live, was_paused) = (@queue.live, @queue.is_paused(job))
-  split = @split_point(job, bytes)
-  var update = Update { text: @take_bytes(job, bytes[..split]) }
-  @pass_if_due(live, edit update)
-  if split < bytes.size { update.text.extend(@take_bytes(job, bytes[split..])) }
+  // A wanted turn doesn't outlast a line feed, unless its job has failed.
+  claim if succeeds
+      and bytes.has('\n')
+      and old (@queue.live == job and @pacer.is_wanted(@queue) and not @queue.has_failed(job)) {
+    Sequencer.pass_floor called
+  }
 
-  // The tool isn't told of a pause that began and ended within this call.
-  if not was_paused {
-    if update.resume_reading == job { update.resume_reading = none }
-    if @queue.is_paused(job) { update.stop_reading = job }
+  if @split_point(job, bytes) is some(at) { return @pass_between(job, bytes[..at], bytes[at..]) }
+  live = @queue.live
+  var update = @take_bytes(job, bytes)
+  if @must_pass(live) {
+    spec usual = self
+    update.add(@pass_floor())
+    proof pass_keeps_failures_first(old self, usual, self, self, filled)
   }
 
   update
 }
 
-// Returns how many of the bytes to take before the floor may pass. Reads seldom stop at a line's
-// end, so a wanted turn ends at the last one that they have. A push that's refused is never split.
-fn Sequencer.split_point(self, job: JobId, bytes: [u8]) -> Size {
-  if @pacer.live == job
-      and @pacer.awaits_line_end(@queue)
-      and bytes.size <= @queue.buffering.capacity
-      and bytes.find_last('\n') is some(at) {
-    return at + 1
-  }
-
-  bytes.size
+// Reads seldom stop at a line's end, so a wanted turn ends at the last one in a push. Returns where
+// that is. A push that has to be refused is never split.
+fn Sequencer.split_point(self, job: JobId, bytes: [u8]) -> Size? {
+  if @pacer.live != job or not @pacer.awaits_line_end(@queue) { return none }
+  if bytes.size > @queue.buffering.capacity { return none }
+  (try bytes.find_last('\n')) + 1
 }
 
-// Does a push's usual work. That never takes the floor from another job, so it resumes no pipe.
-fn Sequencer.take_bytes(edit self, job: JobId, bytes: [u8]) -> List<u8> {
+// Shows the live job's last whole lines, passes the floor, and takes the rest as if pushed next.
+fn Sequencer.pass_between(edit self, job: JobId, lines: [u8], rest: [u8]) -> Update {
+  proved require @queue.live == job and @pacer.is_wanted(@queue) and not @queue.has_failed(job)
+  proved require lines.last() == '\n' and lines.size + rest.size <= @queue.buffering.capacity
+  claim succeeds == old @queue.is_open(job)
+  claim if succeeds { tells_pauses(result, old @queue, @queue) } else { identical(self, old self) }
+  claim if succeeds {
+    Sequencer.pass_floor called and @shows(result, old self, none)
+  }
+
+  claim if succeeds { @has_pushed(job, lines + rest, old self) }
+  claim if succeeds { @pacer.keeps_timers(old @pacer, true, false) }
+
+  var update = @take_bytes(job, lines)
+  spec usual = self
+  prove @queue.live == job and @queue.unshown(job).is_empty()
+  prove @screen.taken(job).last() == '\n'
+  prove not @is_mid_line() by { prove not @screen.is_mid_line(job) }
+  prove @pacer.is_wanted(@queue) and not is_failure(@queue.exit_of(job))
+  prove @is_due(@pacer.now)
+  update.add(@pass_floor())
+  spec passed = self
+  prove @queue.is_open(job) and @queue.unshown(job).is_empty()
+  prove tells_pauses(update, old @queue, @queue) and update.stop_reading is none
+  prove adds(old @screen.pieces, @screen.pieces, update.text)
+  update.add(@take_bytes(job, rest))
+  proof pass_keeps_failures_first(old self, usual, passed, self, none)
+  update
+}
+
+// Does a push's usual work.
+fn Sequencer.take_bytes(edit self, job: JobId, bytes: [u8]) -> Update {
+  claim succeeds
+    == old (@queue.is_open(job)
+      and @queue.unshown(job).size + bytes.size <= @queue.buffering.capacity)
+  claim if succeeds { tells_pauses(result, old @queue, @queue) } else { identical(self, old self) }
+  claim if succeeds {
+    @shows(result, old self, none) and result.resume_reading is none
+  }
+
+  claim if succeeds { @has_pushed(job, bytes, old self) }
+  claim only_shows(@screen.pieces, old @screen.pieces.size, job) and @has_exits_of(old self)
+  claim @queue.differs_only_in(old @queue, job) and @queue.is_open(job) == old @queue.is_open(job)
+  claim @queue.live == old @queue.live or (old @queue.live is none and @queue.live == job)
+  claim if @queue.live != job { @screen.pieces == old @screen.pieces }
+  claim if old @queue.live == job { @pacer.wanted_since == old @pacer.wanted_since }
+  claim if succeeds and @queue.live != job {
+    @queue.unshown(job) == (old @queue).unshown(job) + bytes
+      and if (old @queue).is_waiting(job) { @queue.is_waiting(job) }
+  }
+
+  claim if succeeds {
+    has_spoken = @queue.live == job and not bytes.is_empty()
+    @pacer.keeps_timers(old @pacer, @queue.live != old @queue.live, has_spoken)
+  }
+
+  was_paused = @queue.is_paused(job)
   @queue.push(job, bytes)
   @pushes = proof_only(@pushes + [Push { job, bytes }])
+
+  // This never takes the floor from another job, so it has no pipe to resume.
   text = show_turns(edit @queue, edit @screen).text
+  prove @queue.differs_only_in(old @queue, job)
+  prove if old @queue.live == job {
+    @queue.buffered() == old @queue.buffered() and every each: JobId {
+      @queue.is_urgent(each) == (old @queue).is_urgent(each)
+        and @queue.is_paused(each) == (old @queue).is_paused(each)
+    }
+  }
+
   if not bytes.is_empty() { @pacer.hear(job) }
   @pacer.observe(@queue)
-  text
+  Update { text, stop_reading: if @queue.is_paused(job) and not was_paused { job } else { none } }
 }
 
 // Says that a job's pipe has reached its end. The job ends once it has exited too.
 export fn Sequencer.close_output(edit self, job: JobId) -> Update fails Refusal {
   claim succeeds == old @queue.is_open(job) and not @queue.is_open(job)
   claim if succeeds { tells_pauses(result, old @queue, @queue) } else { identical(self, old self) }
-  claim if succeeds { @shows(result, old self) }
+  claim if succeeds { @shows(result, old self, none) }
+  claim if succeeds { @leaves_no_turn_due(old self) }
 
   live = @queue.live
   @queue.close_output(job)
   var update = show_turns(edit @queue, edit @screen)
   @pacer.observe(@queue)
-  @pass_if_due(live, edit update)
+  if @must_pass(live) {
+    spec usual = self
+    update.add(@pass_floor())
+    proof pass_keeps_failures_first(old self, usual, self, self, none)
+  }
+
   update
 }
 
@@ -161,47 +261,67 @@ export fn Sequencer.close_output(edit self, job: JobId) -> Update fails Refusal 
 export fn Sequencer.report_exit(edit self, job: JobId, exit: Exit) -> Update fails Refusal {
   claim succeeds == old (@queue.has_added(job) and @exit_of(job) is none)
   claim if succeeds { tells_pauses(result, old @queue, @queue) } else { identical(self, old self) }
-  claim if succeeds { @shows(result, old self) }
+  claim if succeeds { @shows(result, old self, none) }
   claim if succeeds { @exit_of(job) == exit }
+  claim if succeeds { @leaves_no_turn_due(old self) }
 
   live = @queue.live
   @queue.report_exit(job, exit)
   var update = show_turns(edit @queue, edit @screen)
   @pacer.observe(@queue)
-  @pass_if_due(live, edit update)
+  if @must_pass(live) {
+    spec usual = self
+    update.add(@pass_floor())
+    proof pass_keeps_failures_first(old self, usual, self, self, none)
+  }
+
   update
 }
 
 // Tells the time, in milliseconds from 0. An earlier time counts as the latest so far, and that's
 // when every other call happens.
 export fn Sequencer.tell_time(edit self, time: u64) -> Update {
+  claim @pacer.now == max(old @pacer.now, time)
+  claim tells_pauses(result, old @queue, @queue) and @shows(result, old self, none)
+  claim (@queue.live != old @queue.live) == (old self).is_due(@pacer.now)
+  claim if @queue.live == old @queue.live { result == Update {} }
+
   @pacer.tell_time(time)
-  var update = Update {}
-  @pass_if_due(@queue.live, edit update)
+  if not @must_pass(@queue.live) { return Update {} }
+  spec usual = self
+  update = @pass_floor()
+  proof pass_keeps_failures_first(old self, usual, self, self, none)
   update
 }
 
 // Returns the earliest time, not before now, at which `tell_time` would end the turn if no other
 // call came first. Any call that returns an update may change it.
 export fn Sequencer.deadline(self) -> u64? {
+  claim if result is some(time) { time >= @pacer.now and @is_due(time) }
+  claim every time: u64 {
+    if time >= @pacer.now and @is_due(time) { result is some(first) and first <= time }
+  }
+
   live = try @pacer.live
   @pacer.deadline(@queue, @screen.is_mid_line(live))
 }
 
-// Ends a call that began with `live` on the floor, and whose usual work gave `update`. A turn never
-// ends early in the call that began it, so there's still at most one pipe to resume.
-fn Sequencer.pass_if_due(edit self, live: JobId?, edit update: Update) {
-  if @queue.live != live or @deadline() != @pacer.now { return }
-  passed = @pass_floor()
-  update.text.extend(passed.text)
-  update.resume_reading = passed.resume_reading
+// Ask this after the usual work of a call that began with `live` on the floor. A turn never ends
+// early in the call that began it, so an update still has at most one pipe to resume.
+fn Sequencer.must_pass(self, live: JobId?) -> Bool {
+  claim result == (@queue.live == live and @is_due(@pacer.now))
+
+  @queue.live == live and @deadline() == @pacer.now
 }
 
 // Ends the live job's turn early, as when it has gone quiet or may be waiting for a paused job.
 // Calling this again and again resumes every paused job that hasn't exited with code 0, so long as
 // no more jobs are added. If no job is waiting, the next one that has something to show goes next.
 export fn Sequencer.pass_floor(edit self) -> Update {
-  claim tells_pauses(result, old @queue, @queue)
+  claim tells_pauses(result, old @queue, @queue) and result.stop_reading is none
+  claim @queue.live is none or @queue.live != old @queue.live
+  claim @queue.has_only_given_turns(old @queue) and @has_exits_of(old self)
+  claim every job: JobId { @queue.is_open(job) == (old @queue).is_open(job) }
   claim adds(old @screen.pieces, @screen.pieces, result.text)
   claim has_failures_first_on_pass(@screen.pieces, old @screen.pieces.size, old @queue)
 
@@ -271,10 +391,45 @@ spec fn Sequencer.exit_of(self, job: JobId) -> Exit? {
   @queue.exit_of(job) else ending_of(@screen.pieces, job)
 }
 
+spec fn Sequencer.is_mid_line(self) -> Bool {
+  @queue.live is some(job) and is_in_line(@screen.pieces, job)
+}
+
+spec fn Sequencer.is_due(self, time: Int) -> Bool { @pacer.is_due(@queue, @is_mid_line(), time) }
+
+// Pacing only ends a turn that's due, and that didn't begin in this call.
+spec fn Sequencer.may_pass(self, before: Sequencer) -> Bool {
+  @is_due(@pacer.now)
+    and @queue.live == before.queue.live
+    and Sequencer.pass_floor never called
+    // **No line is cut before its grace is over.**
+    and if @is_mid_line() { @pacer.is_out_of_grace(@pacer.now) }
+}
+
+// A turn that's still due must have begun in this call.
+spec fn Sequencer.leaves_no_turn_due(self, before: Sequencer) -> Bool {
+  not @is_due(@pacer.now) or @queue.live != before.queue.live or Sequencer.pass_floor called
+}
+
+spec fn Sequencer.has_exits_of(self, before: Sequencer) -> Bool {
+  every job: JobId { @exit_of(job) == before.exit_of(job) }
+}
+
+spec fn Sequencer.has_pushed(self, job: JobId, bytes: [u8], before: Sequencer) -> Bool {
+  every each: JobId {
+    pushed_by(@pushes, each)
+      == pushed_by(before.pushes, each) + if each == job { bytes } else { [] }
+  }
+}
+
 // The update's text is just what the call added to the transcript, and it has failures first.
-spec fn Sequencer.shows(self, update: Update, before: Sequencer) -> Bool {
+spec fn Sequencer.shows(self, update: Update, before: Sequencer, filled: JobId?) -> Bool {
   adds(before.screen.pieces, @screen.pieces, update.text)
-    and has_failures_first(@screen.pieces, before.screen.pieces.size, before.queue)
+    and if Sequencer.pass_floor never called {
+      has_failures_first(@screen.pieces, before.screen.pieces.size, before.queue)
+    } else {
+      @has_failures_first_on_paced_pass(before, filled)
+    }
 }
 
 // **Failures first.** From `start` on, nothing is shown of a job that hasn't failed, unless it was
@@ -316,6 +471,33 @@ spec fn has_failures_first_on_pass(pieces: [Piece], start: Int, jobs: Queue) -> 
   }
 }
 
+// It holds of a pass by pacing too. The call itself may have reported the failure, or have paused
+// the job whose buffer it `filled`.
+spec fn Sequencer.has_failures_first_on_paced_pass(
+  self,
+  before: Sequencer,
+  filled: JobId?,
+) -> Bool {
+  opaque
+
+  (pieces, jobs) = (@screen.pieces, before.queue)
+  every failed: JobId {
+    every at, piece in pieces {
+      if (jobs.is_waiting(failed) or (before.exit_of(failed) is none and failed != jobs.live))
+          and is_failure(@exit_of(failed))
+          and at >= before.screen.pieces.size
+          and piece.content is not :leave(_, _, _)
+          and piece.job != jobs.live
+          and not is_failure(@exit_of(piece.job)) {
+        ending_of(pieces[..at], failed) is not none
+          or (jobs.is_lingering(failed)
+            and (jobs.is_paused(piece.job) or piece.job == filled)
+            and @exit_of(piece.job) is none)
+      }
+    }
+  }
+}
+
 spec data Push { job: JobId, bytes: List<u8> }
 
 spec fn pushed_by(pushes: [Push], job: JobId) -> [u8] {
@@ -348,8 +530,13 @@ fn show_turns(edit jobs: Queue, edit display: Screen) -> Update {
   claim has_failures_first(display.pieces, old display.pieces.size, old jobs)
   claim jobs.is_settled() and tells_pauses(result, old jobs, jobs) and result.stop_reading is none
   claim every job: JobId { jobs.is_open(job) == (old jobs).is_open(job) }
-  claim if (old jobs).keeps_floor() { jobs.live == old jobs.live }
+  claim if (old jobs).keeps_floor() {
+    jobs.live == old jobs.live and has_same_backlog(old jobs, jobs)
+  }
+
   claim jobs.follows_in_order(old jobs) and jobs.tracks_lingering(old jobs)
+  claim jobs.has_only_given_turns(old jobs)
+  claim only_shows_served(display.pieces, old display.pieces.size, old jobs, jobs)
   claim if result.resume_reading is some(job) { jobs.live == job }
   claim if old jobs.live is some(job) and (old jobs).is_paused(job) { result.resume_reading == job }
   claim adds(old display.pieces, display.pieces, result.text)
@@ -358,8 +545,10 @@ fn show_turns(edit jobs: Queue, edit display: Screen) -> Update {
 
   var update = Update {}
   while jobs.next_turn() is some(turn) {
-    invariant jobs.follows_in_order(old jobs)
+    invariant jobs.follows_in_order(old jobs) and jobs.has_only_given_turns(old jobs)
     invariant if jobs.is_settled() { jobs.tracks_lingering(old jobs) }
+    invariant only_shows_served(display.pieces, old display.pieces.size, old jobs, jobs)
+    invariant if (old jobs).keeps_floor() { has_same_backlog(old jobs, jobs) }
     invariant moves_text(old jobs, old display, jobs, display)
     invariant have_same_jobs(jobs, display) and display.can_continue()
 

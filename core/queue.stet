@@ -207,6 +207,19 @@ pub spec fn Queue.unshown(self, id: JobId) -> [u8] {
   if @jobs.get(id) is some(job) { job.buffer } else { [] }
 }
 
+// How many bytes all the buffers hold.
+pub spec fn Queue.buffered(self) -> Int { @jobs.values().sum(job => job.buffer.size) }
+
+pub proof fn tally_is_right(queue: Queue) {
+  require queue.tally.is_kept
+  claim (queue.tally.waiting > 0) == any id: JobId { queue.is_waiting(id) }
+  claim (queue.tally.urgent > 0) == any id: JobId { queue.is_urgent(id) }
+  claim (queue.tally.paused > 0) == any id: JobId { queue.is_paused(id) }
+  claim queue.tally.buffered == queue.buffered()
+
+  prove every id, job in queue.jobs { job.is_paused(queue.buffering) == queue.is_paused(id) }
+}
+
 pub spec fn Queue.is_open(self, id: JobId) -> Bool { @jobs.get(id) is some(job) and job.is_open }
 
 pub spec fn Queue.has_added(self, id: JobId) -> Bool { 0 <= Int(id) < @next_id }
@@ -235,8 +248,8 @@ pub spec fn Queue.is_lingering(self, id: JobId) -> Bool {
 // A failed job lingers from when it has the floor until its output is closed.
 pub spec fn Queue.tracks_lingering(self, before: Queue) -> Bool {
   every id: JobId {
-    @is_lingering(id)
-      == (is_failure(@exit_of(id)) and @is_open(id) and (@live == id or before.is_lingering(id)))
+    has_had_floor = @live == id or before.live == id or before.is_lingering(id)
+    @is_lingering(id) == (is_failure(@exit_of(id)) and @is_open(id) and has_had_floor)
   }
 }
 
@@ -292,6 +305,16 @@ pub spec fn Queue.follows_in_order(self, before: Queue) -> Bool {
   }
 }
 
+// Jobs have had turns, and nothing else has changed. Only one that was waiting can have become
+// live.
+pub spec fn Queue.has_only_given_turns(self, before: Queue) -> Bool {
+  (if @live is some(id) { before.live == id or before.is_waiting(id) }) and every id: JobId {
+    if (@jobs.has(id) and @live != id) or not before.is_waiting(id) {
+      @jobs.get(id) == before.jobs.get(id)
+    }
+  }
+}
+
 // The live job has nothing left to show, or else the floor is free and no job has.
 pub spec fn Queue.is_settled(self) -> Bool {
   if @live is some(id) {
@@ -306,7 +329,7 @@ pub spec fn Queue.keeps_floor(self) -> Bool {
   @live is some(id) and (@is_open(id) or not @is_waiting(id))
 }
 
-spec fn Queue.differs_only_in(self, before: Queue, id: JobId) -> Bool {
+pub spec fn Queue.differs_only_in(self, before: Queue, id: JobId) -> Bool {
   every other: JobId {
     other == id or identical(@jobs.get(other), before.jobs.get(other))
   }
@@ -340,6 +363,7 @@ pub fn Queue.push(edit self, id: JobId, bytes: [u8]) {
   claim @exit_of(id) == old @exit_of(id) and @is_open(id) == old @is_open(id)
   claim if old @is_waiting(id) { @is_waiting(id) }
   claim @differs_only_in(old self, id)
+  claim if succeeds { @buffered() == old @buffered() + bytes.size }
 
   edit job = @jobs.get(id) else fail Refusal.unknown_job
   if not job.is_open { fail Refusal.already_closed }
@@ -362,7 +386,11 @@ pub fn Queue.is_paused(self, id: JobId) -> Bool {
   job.is_paused(@buffering)
 }
 
-pub fn Queue.has_failed(self, id: JobId) -> Bool { @jobs.get(id) is some(job) and job.has_failed() }
+pub fn Queue.has_failed(self, id: JobId) -> Bool {
+  claim result == is_failure(@exit_of(id))
+
+  @jobs.get(id) is some(job) and job.has_failed()
+}
 
 pub fn Queue.close_output(edit self, id: JobId) {
   claim succeeds == old @is_open(id)
@@ -472,6 +500,8 @@ pub fn Queue.next_turn(edit self) -> Turn? {
       and @jobs.has(turn.job) == (turn.ending is none)
       and @differs_only_in(before, turn.job)
   }
+
+  claim if result is some(turn) { @buffered() == before.buffered() - turn.text.size }
 
   // A job keeps the floor until it ends.
   claim if result is some(turn) {

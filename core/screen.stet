@@ -2,11 +2,11 @@
 
 import printf
 import ./queue { Exit, JobId, Turn }
-import ./spelling { is_shown_as, shown_in_parts }
+import ./spelling { is_shown_as, shown_in_parts, shown_line_end }
 import ./stream { Stream }
 import ./transcript {
-  Piece, adds, ending_of, has_own_styles, is_labeled, is_separated, labeled, only_shows, outcome,
-  sent_heading, sent_piece, terminal_after, terminal_of, text_of, written_by,
+  Piece, adds, ending_of, has_own_styles, is_in_line, is_labeled, is_separated, labeled, only_shows,
+  outcome, sent_heading, sent_piece, terminal_after, terminal_of, text_of, written_by,
 }
 import ./tty { Tty, is_printable, sent_in_parts, sent_to_both }
 
@@ -38,6 +38,9 @@ pub type Screen {
     } else {
       speaker.stream.is_suspended() and speaker.stream.can_continue()
     }
+  }
+  claim every job, speaker in @speakers {
+    if speaker.stream.is_mid_line { text_of(@pieces, job).last() != '\n' }
   }
   // **Colors are restored.**
   claim has_own_styles(@pieces)
@@ -84,6 +87,10 @@ fn Screen.speaker(self, id: JobId) -> edit Speaker {
 
 // Returns true if the stream's last line is unfinished, and is the job's.
 pub fn Screen.is_mid_line(self, id: JobId) -> Bool {
+  claim result == is_in_line(@pieces, id)
+  claim if @taken(id).last() == '\n' { not result }
+
+  proof shown_line_end(written_by(@pieces, id), text_of(@pieces, id))
   @current == id and @speaker(id).stream.is_mid_line
 }
 

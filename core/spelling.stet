@@ -49,3 +49,16 @@ pub proof fn shown_in_parts(first: [u8], first_shown: [u8], rest: [u8], rest_sho
     shown_in_parts(first[size..], first_shown[word.size..], rest, rest_shown)
   }
 }
+
+pub proof fn shown_line_end(written: [u8], shown: [u8]) {
+  require is_shown_as(written, shown)
+  decreases written.size
+  claim if written.last() == '\n' { shown.last() == '\n' }
+
+  if written.is_empty() { return }
+  if written[0] == shown[0] {
+    shown_line_end(written[1..], shown[1..])
+  } else if spelled(written) is some((word, size)) {
+    shown_line_end(written[size..], shown[word.size..])
+  }
+}

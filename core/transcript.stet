@@ -101,6 +101,11 @@ pub spec fn only_shows(pieces: [Piece], start: Int, job: JobId) -> Bool {
 
 pub spec fn terminal_after(pieces: [Piece]) -> Tty { Tty {}.after(bytes_of(pieces)) }
 
+// The stream's last line is unfinished, and is the job's.
+pub spec fn is_in_line(pieces: [Piece], job: JobId) -> Bool {
+  labeled(pieces) == job and terminal_after(pieces).is_line_used
+}
+
 // Wherever the stream passes to another job, or to or from a label or a status line, the terminal
 // is as good as new: at the start of a blank line with nothing below it, in the default style, and
 // outside any sequence.

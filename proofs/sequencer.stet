@@ -9,6 +9,12 @@ spec fn moves_text(old_jobs: Queue, old_display: Screen, jobs: Queue, display: S
   }
 }
 
+// The buffers hold as much as before, apart from the live job's.
+spec fn has_same_backlog(before: Queue, after: Queue) -> Bool {
+  before.live is some(job)
+    and after.buffered() - after.unshown(job).size == before.buffered() - before.unshown(job).size
+}
+
 // Jobs have left, but the others are as they were, and none of them has been given the floor.
 spec fn is_left_of(jobs: Queue, before: Queue) -> Bool {
   (jobs.live is none or jobs.live == before.live) and every job: JobId {
@@ -32,4 +38,45 @@ proof fn turn_keeps_failures_first(
   }
 
   claim has_failures_first(after, start, jobs)
+}
+
+// The pieces from `start` on are of jobs that have left the line, apart from any that ends a turn.
+spec fn only_shows_served(pieces: [Piece], start: Int, before: Queue, after: Queue) -> Bool {
+  every at, piece in pieces {
+    at < start
+      or piece.content is :leave(_, _, _)
+      or (before.is_waiting(piece.job) and not after.is_waiting(piece.job))
+  }
+}
+
+// A paced call does its usual work, passes the floor, and may then take the rest of a push.
+proof fn pass_keeps_failures_first(
+  before: Sequencer,
+  usual: Sequencer,
+  passed: Sequencer,
+  after: Sequencer,
+  filled: JobId?,
+) {
+  require before.screen.pieces.is_prefix_of(usual.screen.pieces)
+  require usual.screen.pieces.is_prefix_of(passed.screen.pieces)
+  require passed.screen.pieces.is_prefix_of(after.screen.pieces)
+  require usual.queue.live == before.queue.live and after.has_exits_of(usual)
+  require before.queue.live is some(live)
+    and only_shows(usual.screen.pieces, before.screen.pieces.size, live)
+    and only_shows(after.screen.pieces, passed.screen.pieces.size, live)
+  require has_failures_first_on_pass(passed.screen.pieces, usual.screen.pieces.size, usual.queue)
+  require every job: JobId {
+    if usual.queue.is_paused(job) { before.queue.is_paused(job) or job == filled }
+  }
+
+  require every job: JobId {
+    if job != before.queue.live
+        and is_failure(usual.exit_of(job))
+        and (before.queue.is_waiting(job) or before.exit_of(job) is none) {
+      usual.queue.is_waiting(job)
+        and if usual.queue.is_lingering(job) { before.queue.is_lingering(job) }
+    }
+  }
+
+  claim after.has_failures_first_on_paced_pass(before, filled)
 }
