@@ -523,10 +523,10 @@ pub fn Queue.next_turn(edit self) -> Turn? {
   }
 
   id = try (@live else @successor())
-  was_paused = @is_paused(id)
   edit job = @jobs.get(id) else panic("the floor only goes to a job that's in the queue")
   if job.ticket is none { return none }
 
+  was_paused = job.is_paused(@buffering)
   @ranking.set_aside(id, job)
   @tally.remove(job, @buffering)
   job.ticket = none
