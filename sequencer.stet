@@ -177,14 +177,9 @@ fn Sequencer.pass_between(edit self, job: JobId, lines: [u8], rest: [u8]) -> Upd
   var update = @take_bytes(job, lines)
   spec usual = self
   prove @queue.live == job and @queue.unshown(job).is_empty()
-  prove @screen.taken(job).last() == '\n'
   prove not @is_mid_line() by { prove not @screen.is_mid_line(job) }
-  prove @pacer.is_wanted(@queue) and not is_failure(@queue.exit_of(job))
-  prove @is_due(@pacer.now)
   update.add(@pass_floor())
   spec passed = self
-  prove @queue.is_open(job) and @queue.unshown(job).is_empty()
-  prove tells_pauses(update, old @queue, @queue) and update.stop_reading is none
   prove adds(old @screen.pieces, @screen.pieces, update.text)
   update.add(@take_bytes(job, rest))
   proof pass_keeps_failures_first(old self, usual, passed, self, none)
@@ -223,7 +218,6 @@ fn Sequencer.take_bytes(edit self, job: JobId, bytes: [u8]) -> Update {
 
   // This never takes the floor from another job, so it has no pipe to resume.
   text = show_turns(edit @queue, edit @screen).text
-  prove @queue.differs_only_in(old @queue, job)
   prove if old @queue.live == job {
     @queue.buffered() == old @queue.buffered() and every each: JobId {
       @queue.is_urgent(each) == (old @queue).is_urgent(each)
