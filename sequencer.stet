@@ -244,6 +244,7 @@ export fn Sequencer.close_output(edit self, job: JobId) -> Update fails Refusal 
   if @must_pass(live) {
     spec usual = self
     update.add(@pass_floor())
+    prove adds(old @screen.pieces, @screen.pieces, update.text)  // It's slow to prove later.
     proof pass_keeps_failures_first(old self, usual, self, self, none)
   }
 
@@ -266,6 +267,7 @@ export fn Sequencer.report_exit(edit self, job: JobId, exit: Exit) -> Update fai
   if @must_pass(live) {
     spec usual = self
     update.add(@pass_floor())
+    prove adds(old @screen.pieces, @screen.pieces, update.text)  // It's slow to prove later.
     proof pass_keeps_failures_first(old self, usual, self, self, none)
   }
 
