@@ -2,7 +2,8 @@
 
 A library for Rust build tools that turns the simultaneous output of many jobs into one readable
 stream. One job has the floor and is shown live, while the others wait in bounded buffers. When it
-ends, failed jobs go next, and then the fullest buffers.
+ends, failed jobs go next, and then the fullest buffers. With pacing, it also gives way when it's quiet
+or is holding others up.
 
     ==> app
     compiling
@@ -21,7 +22,8 @@ Your tool keeps the processes, the pipes and the clock. The library does no inpu
 
 That prints the stream above. hosts/rust is `together`, a small, complete caller for Unix that needs
 Rust 1.87. It takes pairs of a name and a shell command. It exits with 1 if a job failed, and with 2
-if it couldn't do its own work.
+if it couldn't do its own work. It uses a patience of 2 seconds, a grace of 1 second and a backlog of
+16 MiB.
 
 ## Call it
 
@@ -56,20 +58,21 @@ fn main() -> Result<(), Box<dyn std::error::Error>> {
 | `push(job, bytes)` | You've read up to `read_size` bytes from its pipe. They may be cut anywhere. |
 | `close_output(job)` | Its pipe has reached its end. |
 | `report_exit(job, exit)` | Its process has exited, even if its pipe is paused. A job ends after both of these calls, in either order. |
-| `pass_floor()` | The live job has been quiet, or has kept another paused, for too long. |
-| `live_job()`, `is_paused(job)`, `is_done()` | You want to know. |
+| `pass_floor()` | You want the live job's turn to end now. |
+| `tell_time(ms)` | With pacing, before you report an event, and at each deadline. |
+| `deadline()`, `live_job()`, `is_paused(job)`, `is_done()` | You want to know. |
 
-The four calls in the middle return an `Update`. Write its `text`, and obey its `stop_reading` and
+The five calls in the middle return an `Update`. Write its `text`, and obey its `stop_reading` and
 `resume_reading`. A push that doesn't fit, or a call for a job that's gone, fails with a `Refusal`
 and changes nothing.
 
-**Call `pass_floor` on a timer if your jobs can wait for each other,** as for a lock. Otherwise a live
-job that waits for a paused one waits forever. `together` allows 2 seconds. To print a message of your
-own, make it a job too.
+**If your jobs can wait for each other, as for a lock, use pacing** or call `pass_floor` on a timer.
+Otherwise a live job that waits for a paused one waits forever. To print a message of your own, make it
+a job too.
 
 A failed job is *lingering* if its output is still open, and it has had the floor at or since the report
 of its exit, even with nothing to show. A paused job is *eligible* unless it has exited with code 0 and
-a failed job is waiting. `pass_floor` gives the floor to the first of these that applies:
+a failed job is waiting. A pass gives the floor to the first of these that applies:
 
 1. With no eligible job, the usual successor: the fullest failure, or else the fullest buffer.
 2. The fullest waiting failure that isn't lingering, and on a tie the one that has waited longest.
@@ -87,12 +90,61 @@ shown, so behind one slow job, memory grows with the number of jobs. 2,000 jobs 
 by the time that they're shown.
 
 On one core, heavily colored text passes at about 200 MB/s. The call that shows 100,000 short jobs
-takes about 0.1 s, and twice as many take about twice as long. `pass_floor` looks at every job that
-hasn't been shown to its end, which takes about a millisecond for 100,000.
+takes about 0.1 s, and twice as many take about twice as long. A pass may look at every job that
+hasn't been shown to its end, which takes about a millisecond for 100,000. With pacing it only does so
+while a job is paused, and a call that ends no turn takes no longer as waiting jobs pile up.
+
+## Pace it
+
+A sequencer with pacing passes the floor by itself. Your tool tells it the time, in milliseconds from 0,
+and wakes up at each deadline. An earlier time counts as the latest so far.
+
+```rust
+use std::io::{stdout, Write};
+use stet_sequencer::{Buffering, Pacing, Sequencer};
+
+fn main() -> Result<(), Box<dyn std::error::Error>> {
+    let buffering = Buffering { capacity: 256 << 10, read_size: 16 << 10 };
+    let pacing = Pacing { patience: 2_000, grace: 1_000, backlog: 16 << 20 };
+    let mut jobs = Sequencer::with_pacing(&buffering, &pacing)?;
+    let (app, lint) = (jobs.add_job("app")?, jobs.add_job("lint")?);
+
+    // Tell the time after each wait, and then say what happened.
+    stdout().write_all(&jobs.tell_time(100)?.text)?;
+    stdout().write_all(&jobs.push(app, b"compiling\n")?.text)?;
+    stdout().write_all(&jobs.tell_time(500)?.text)?;
+    stdout().write_all(&jobs.push(lint, b"checking\n")?.text)?;
+
+    // Wait for your jobs, but not past the deadline. app stays quiet, so lint's text comes out.
+    assert_eq!(jobs.deadline()?, Some(2_100));
+    stdout().write_all(&jobs.tell_time(2_100)?.text)?;
+    assert_eq!(jobs.live_job()?, Some(lint));
+    Ok(())
+}
+```
+
+hosts/rust/src/main.rs has the whole loop, with a real clock. `deadline()` is the earliest time, not
+before now, at which `tell_time` would end the turn. There may be none, so ask again after each update.
+
+The live job is *mid-line* if the stream's last line is unfinished and is that job's. Colors and erases
+alone don't begin a line. Its turn is *wanted* while a waiting failed job isn't lingering, any job is
+paused, or the buffers together hold more bytes than the `backlog`. It's *due* when any of these holds:
+
+- It's wanted, and the job hasn't failed and isn't mid-line.
+- It has been wanted for the whole `grace`, without a break. Each turn counts afresh.
+- Another job is waiting, and the live job isn't mid-line and has pushed no bytes for the whole
+  `patience`, counted from the turn's start if that's later.
+
+A push, a close, an exit or a telling of the time does its usual work, and then passes the floor if the
+turn is due, unless the turn began in that call. If a live job that hasn't failed pushes a line feed while
+its turn is wanted, the floor passes after the last one, and the rest is taken as if pushed next.
+
+**The backlog prompts a pass, and isn't a hard limit on memory.** No push is refused or paused for it, so
+the buffers can go on growing during the grace, and one pass may not empty them.
 
 ## What's proved
 
-These hold of the text that the updates return, after any calls with any bytes.
+These hold of the text that the updates return, after any calls with any bytes, with or without pacing.
 
 - **Exactly once.** Each byte that a job pushed is in the stream once, in the job's order, or is still
   buffered or held back. It's unchanged, except that an ESC, a shift-out or a C1 control may be spelled
@@ -107,18 +159,18 @@ These hold of the text that the updates return, after any calls with any bytes.
 - **Colors are restored.** A job's text goes on in the style that it would have on a terminal of its own.
 - **Failures first.** A call shows nothing of a job that hasn't failed, unless it was already live, until
   each failed job that was waiting has had its status line. Any job with buffered text, or that has
-  ended, is waiting, and so is a failed job that isn't lingering. The one exception is that `pass_floor`
+  ended, is waiting, and so is a failed job that isn't lingering. The one exception is that a pass
   may show a paused job that's still running ahead of a lingering failure.
 
 These hold of the buffers and the calls.
 
-- **No endless pause.** While a job is eligible, each `pass_floor` resumes it or a job that's ahead of it
+- **No endless pause.** While a job is eligible, each pass resumes it or a job that's ahead of it
   in line, or else gives a turn to a failure that wasn't lingering, which then lingers until its output
   is closed, or has ended. A waiting job keeps its place until it's shown, and a newcomer goes to the back.
 - If a job is eligible, the one that rule 2 or 3 above names has the floor after the pass, or has ended
   and been shown.
 - Otherwise the queue picks the fullest buffer among the waiting failed jobs, or else among the rest,
-  and on a tie the longest wait. No call but `pass_floor` takes the floor from a job that hasn't ended,
+  and on a tie the longest wait. Only a pass takes the floor from a job that hasn't ended,
   or shows a waiting job while it leaves one that outranks it in line.
 - A job is dropped only after it has closed, exited and given out all its text.
 - No buffer holds more than `capacity`, and under 256 more bytes are held back for each job.
@@ -129,6 +181,17 @@ These hold of the buffers and the calls.
   is free.
 - No index or sum goes out of range, short of a counter overflowing. Three internal assumptions, such
   as that only an unsafe control is spelled out, are checked at run time.
+
+These hold of pacing.
+
+- A push, a close, an exit or a telling of the time passes the floor just when the turn is due and didn't
+  begin in that call, and at most once. A line feed that a job pushes in a wanted turn ends that turn,
+  unless the job has failed. Without pacing, no turn is ever due.
+- **No line is cut early.** Pacing only takes the floor from a job that's mid-line once its turn has been
+  wanted for the whole grace.
+- The deadline is the earliest time, not before now, at which telling the time ends the turn, and there's
+  none only if there's no such time. So a tool that tells the time at each deadline leaves no turn wanted
+  for longer than the grace.
 
 ### Where the proofs stop
 
@@ -148,15 +211,16 @@ The claims about lines and colors are about a model terminal, in core/tty.stet a
 - That a label has the name that the job was given, and when it says `(continued)`.
 - That colors and erases pass, and aren't spelled out too.
 - That only an unfinished character or sequence is held back, and that a switch never splits a character.
-- That `pass_floor` ends a turn, and that jobs which come out in one update are in the order picked.
+- That jobs which come out in one update are in the order picked.
+- That a push is split at its last line feed, and not at an earlier one.
 - That those passes add up: a paused job that hasn't exited with code 0 sits through at most three for
-  each other job.
+  each other job. With pacing, it waits no more than a grace for each pass.
 - That no needless label or line break is added.
-- That a job takes about as long in a huge build as in a small one.
+- That a job, or a paced call that ends no turn, takes about as long in a huge build as in a small one.
 - The Rust crate, and `together`, which is run on real processes.
 
-Random builds of up to twelve jobs are shown on a simulated terminal that has rows, a cursor, wrapping,
-erasing and fifteen attributes. The screen has to match a plain model that draws each turn on a new
-terminal. Every pair of the codes that it knows is also taken through a switch, and so are histories of
-settings in forms that it's made to ignore. That terminal shares no code with the library, or with
-the model in the proofs.
+Random builds of up to twelve jobs, with and without pacing, are shown on a simulated terminal that has
+rows, a cursor, wrapping, erasing and fifteen attributes. The screen has to match a plain model that
+draws each turn on a new terminal. Every pair of the codes that it knows is also taken through a switch,
+and so are histories of settings in forms that it's made to ignore. That terminal shares no code with the
+library, or with the model in the proofs.
