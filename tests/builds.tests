@@ -1,7 +1,6 @@
 // Runs random builds, in which jobs' reads, exits and switches interleave. Each call is compared
 // with a plain model, and so is what a terminal makes of the whole stream.
 
-import arrays
 import random
 import sequencer { Buffering, Exit, JobId, Pacing, Sequencer, Update }
 import ./terminal { Cell, Terminal, known_settings, print }
@@ -355,11 +354,15 @@ test "every job looks as it would alone, on lines of its own, and is shown in it
   run_build(none, edit rng)
 }
 
+// It's often 0, or small.
+fn random_limit(most: Int, edit rng: random.Rng) -> u64 {
+  u64(rng.below(1 + [0, most / 8, most][rng.below(3)]))
+}
+
 test "the same holds with pacing, and each turn ends just when it's due" (seed: u32) {
   var rng = random.new(seed)
-  [patience, grace, backlog] = arrays.map([longest_wait, longest_wait, 200], most => {
-    u64(rng.below(1 + [0, most / 8, most][rng.below(3)]))
-  })
-
+  patience = random_limit(longest_wait, edit rng)
+  grace = random_limit(longest_wait, edit rng)
+  backlog = random_limit(200, edit rng)
   run_build(Pacing { patience, grace, backlog }, edit rng)
 }
