@@ -544,7 +544,10 @@ fn show_turns(edit jobs: Queue, edit display: Screen) -> Update {
     invariant jobs.follows_in_order(old jobs) and jobs.has_only_given_turns(old jobs)
     invariant if jobs.is_settled() { jobs.tracks_lingering(old jobs) }
     invariant only_shows_served(display.pieces, old display.pieces.size, old jobs, jobs)
-    invariant if (old jobs).keeps_floor() { has_same_backlog(old jobs, jobs) }
+    invariant if (old jobs).keeps_floor() {
+      jobs.keeps_floor() and jobs.live == old jobs.live and has_same_backlog(old jobs, jobs)
+    }
+
     invariant moves_text(old jobs, old display, jobs, display)
     invariant have_same_jobs(jobs, display) and display.can_continue()
 
