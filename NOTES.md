@@ -1,7 +1,9 @@
 # Notes
 
 ## Open questions about the spec
-None.
+Should a job that's called forward go ahead of a waiting failure? The ticket has it go next, whatever
+the other buffers, waits and pauses, but doesn't mention failures, and SPEC.md says that a waiting failed
+job is shown before any waiting successful one. So rule 4 stands, and the failure goes first.
 
 ## Rules that must always hold
 1. Every job's text appears exactly once, and in its own order.
@@ -9,7 +11,8 @@ None.
 3. One job's color never leaks into another's, and a job that resumes has its own colors back.
 4. A waiting failed job is shown before any waiting job that has exited with code 0. Unless it's
    lingering, it's shown before any waiting job that's still running, too. After that, the fullest
-   buffer goes first, except where a pass finds an eligible job. README.md defines both terms.
+   buffer goes first, except where a pass finds an eligible job or the tool calls one forward.
+   README.md defines these terms.
 5. No buffer grows past its limit, and a tool that stops reading when it's told to is never refused.
 6. Nothing waits while the floor is free, and a pipe that was paused is resumed when its job gets the
    floor.
@@ -17,15 +20,21 @@ None.
    hasn't exited with code 0, so long as no more jobs are added.
 8. Pacing cuts a job's line in two only when its turn has been wanted for the whole grace.
 9. If a paced tool tells the time at each deadline, no turn stays wanted for longer than the grace, and
-   every paused job that hasn't exited with code 0 is resumed, so long as no more jobs are added.
+   every paused job that hasn't exited with code 0 is resumed, so long as no more jobs are added. A
+   turn that's called forward counts afresh, so a tool can put that off by calling again and again.
 10. A turn never ends early in the call that began it, so an update names at most one pipe to stop and
     one to resume.
 
 All of these hold with pacing too, whose passes count as passes.
 
 ## Other rules
-- Without pacing, only `pass_floor` ends a turn early. With it, so does a push, a close, an exit or a
-  telling of the time that leaves the turn due. README.md says when a turn is wanted, and when it's due.
+- Without pacing, only `pass_floor` and `call_forward` end a turn early. With it, so does a push, a close,
+  an exit or a telling of the time that leaves the turn due. README.md says when a turn is wanted, and
+  when it's due.
+- Calling a waiting job forward always ends the live job's turn. The failures that rule 4 puts ahead of
+  it are shown, fullest first, and then it is. If one of them is still open, that one keeps the floor, and
+  the request is forgotten.
+- Calling forward a job that's live or isn't waiting changes nothing, even if the turn is due.
 - A push that doesn't fit is refused whole, even if pacing would have split it into parts that do.
 - Any bytes renew the live job's patience, even colors or those that are held back. An empty push doesn't.
 - Bytes that are held back don't begin a line, and don't count toward the backlog.
