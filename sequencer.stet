@@ -81,7 +81,7 @@ pub unique type Sequencer {
     @pacer.keeps_timers(old @pacer, @queue.live != old @queue.live, false)
   }
 
-// Makes a sequencer in which only `pass_floor` ends a turn early.
+// Makes a sequencer in which only `pass_floor` and `call_forward` end a turn early.
 export fn Sequencer.new(buffering: Buffering) -> Sequencer {
   claim result.queue.buffering == buffering and result.pacer.pacing is none
   claim result.pushes.is_empty() and result.screen.pieces.is_empty()
@@ -352,6 +352,23 @@ export fn Sequencer.pass_floor(edit self) -> Update {
   }
 
   prove if chosen is some(next) and (old @queue).is_paused(next) { update.resume_reading == next }
+  update
+}
+
+// Ends the live job's turn now and shows a waiting job, as when the user has asked to see it. Only
+// failures still go first, and if one of those keeps the floor, the request is forgotten. Nothing
+// changes if the job is live or isn't waiting.
+export fn Sequencer.call_forward(edit self, job: JobId) -> Update fails Refusal {
+  var update = Update {}
+  for next in @queue.line_up(job) {
+    turn = @queue.give_turn(next)
+    @screen.show(turn, edit update.text)
+    if turn.was_paused { update.resume_reading = next }
+    if turn.ending is none { break }
+  }
+
+  update.add(show_turns(edit @queue, edit @screen))
+  @pacer.observe(@queue)
   update
 }
 

@@ -484,6 +484,31 @@ fn Queue.first_eligible(self) -> JobId? {
   (try best).0
 }
 
+// Returns the jobs to give the floor to, in order, when one is called forward: the failures that it
+// can't go ahead of, and then itself. There are none if it isn't waiting.
+pub fn Queue.line_up(edit self, id: JobId) -> List<JobId> {
+  called = @jobs.get(id) else fail Refusal.unknown_job
+  if called.ticket is none { return [] }
+  if called.has_failed() { return [id] }
+
+  @ranking.refresh(@jobs)
+  var line = List<JobId>()
+  for entry in @ranking.sorted.iter().descending() {
+    if not entry.key.has_failed { break }
+    is_lingering = @jobs.get(entry.key.job) is some(failed) and failed.is_lingering()
+    if called.exit == :code(0) or not is_lingering { line.push(entry.key.job) }
+  }
+
+  line.push(id)
+  line
+}
+
+// Takes the floor from the live job, and starts a waiting job's turn.
+pub fn Queue.give_turn(edit self, id: JobId) -> Turn {
+  @live = id
+  @next_turn() else panic("only a waiting job is given a turn")
+}
+
 // Takes what's to be shown next, or returns none if everything has to wait.
 pub fn Queue.next_turn(edit self) -> Turn? {
   spec before = old self
