@@ -97,6 +97,7 @@ type Build {
   pacing: Pacing?,
   processes: List<Process> = [],
   live: Int? = none,
+  called: Int? = none,  // It was called forward in this call, and hasn't had the floor yet.
   now: Int = 0,
   turn_start: Int = 0,
   is_turn_new: Bool = false,  // It began in this call.
@@ -146,11 +147,19 @@ fn Build.begin_turn(edit self) {
   @wanted_since = none
 }
 
+// The fullest of these gets the floor when it's free.
+fn Build.candidates(self) -> List<Int> {
+  failed = @waiting.filter(job => @processes[job].has_failed())
+  called = @called else return if failed.is_empty() { @waiting } else { failed }
+  process = @processes[called]
+  ahead = failed.filter(job => process.has_exited or not @processes[job].is_lingering())
+  if process.has_failed() or ahead.is_empty() { [called] } else { ahead }
+}
+
 fn Build.hand_out_floor(edit self) {
   loop {
-    failed = @waiting.filter(job => @processes[job].has_failed())
-    candidates = if failed.is_empty() { @waiting } else { failed }
-    job = @live else (candidates.min_by(each => -@processes[each].buffered()) else return)
+    job = @live else (@candidates().min_by(each => -@processes[each].buffered()) else return)
+    if @called == job { @called = none }
     if @live is none { @begin_turn() }
     @waiting.retain(each => each != job)
     if @processes[job].has_exited { @processes[job].had_floor_after_exit = true }
@@ -184,6 +193,14 @@ fn Build.pass_floor(edit self) {
 
   @begin_turn()
   @hand_out_floor()
+}
+
+fn Build.call_forward(edit self, job: Int) {
+  if not @waiting.has(job) { return }
+  @live = none
+  @called = job
+  @hand_out_floor()
+  @called = none
 }
 
 fn Build.is_mid_line(self) -> Bool {
@@ -308,7 +325,7 @@ fn Build.check_screen(self) {
   expect @screen.rows == rows + Terminal.new().rows
 }
 
-fn run_build(pacing: Pacing?, edit rng: random.Rng) {
+fn run_build(pacing: Pacing?, edit rng: random.Rng, calls_in_100: Int = 0) {
   capacity = 1 + rng.below(30)
   buffering = Buffering { capacity, read_size: 1 + rng.below(capacity) }
   job_count = 1 + rng.below(12)
@@ -330,6 +347,15 @@ fn run_build(pacing: Pacing?, edit rng: random.Rng) {
     } else if rng.below(100) < passes_in_100 {
       build.pass_floor()
       build.obey(jobs.pass_floor(), jobs)
+    } else if calls_in_100 > 0 and rng.below(100) < calls_in_100 {
+      id = build.processes[job].id
+      if build.processes[job].has_ended() and not build.waiting.has(job) {
+        expect jobs.call_forward(id) fails :unknown_job
+        build.obey(Update {}, jobs)
+      } else {
+        build.call_forward(job)
+        build.obey(jobs.call_forward(id), jobs)
+      }
     } else if rng.below(5) == 0 {
       // The tool may be early, on time or late, and its clock may go back.
       near = if rng.below(3) == 0 and build.deadline() is some(due) { Int(due) } else { build.now }
@@ -359,10 +385,21 @@ fn random_limit(most: Int, edit rng: random.Rng) -> u64 {
   u64(rng.below(1 + [0, most / 8, most][rng.below(3)]))
 }
 
-test "the same holds with pacing, and each turn ends just when it's due" (seed: u32) {
-  var rng = random.new(seed)
+fn random_pacing(edit rng: random.Rng) -> Pacing {
   patience = random_limit(longest_wait, edit rng)
   grace = random_limit(longest_wait, edit rng)
   backlog = random_limit(200, edit rng)
-  run_build(Pacing { patience, grace, backlog }, edit rng)
+  Pacing { patience, grace, backlog }
+}
+
+test "the same holds with pacing, and each turn ends just when it's due" (seed: u32) {
+  var rng = random.new(seed)
+  run_build(random_pacing(edit rng), edit rng)
+}
+
+test "the same holds when jobs are called forward, with or without pacing" (seed: u32) {
+  var rng = random.new(seed)
+  pacing = if rng.below(2) == 0 { some(random_pacing(edit rng)) } else { none }
+  calls_in_100 = [3, 10, 40][rng.below(3)]
+  run_build(pacing, edit rng, calls_in_100)
 }
