@@ -215,3 +215,49 @@ fn a_paced_call_that_ends_no_turn_is_no_slower_as_jobs_pile_up() {
         assert!(huge < 10 * small, "{line:?}: {huge:?} against {small:?}");
     }
 }
+
+#[test]
+fn a_job_that_is_called_forward_follows_a_hundred_thousand_failures_in_one_quick_call() {
+    let mut jobs = sequencer(1 << 16, 1 << 12);
+    let (slow, db) = (jobs.add_job("slow").unwrap(), jobs.add_job("db").unwrap());
+    jobs.push(slow, b"working").unwrap();
+    jobs.push(db, b"waiting for lock\n").unwrap();
+    let mut expected = "\n".to_string();
+    for n in 0..100_000 {
+        let job = jobs.add_job(&n.to_string()).unwrap();
+        assert!(end(&mut jobs, job, 1).is_empty());
+        expected += &format!("<== {n}: failed with exit code 1\n");
+    }
+    expected += "==> db\nwaiting for lock\n";
+
+    let start = Instant::now();
+    let text = jobs.call_forward(db).unwrap().text;
+    let time = start.elapsed();
+    assert!(text == expected.as_bytes());
+    assert!(time < Duration::from_secs(2), "it took {time:?}");
+}
+
+/// Calls each of `count` waiting jobs forward, the latest first.
+fn call_each_forward(count: usize) {
+    let mut jobs = sequencer(1 << 16, 1 << 12);
+    let ids: Vec<_> = (0..=count).map(|_| jobs.add_job("a").unwrap()).collect();
+    for &job in &ids {
+        jobs.push(job, b"hello\n").unwrap();
+    }
+    for &job in ids[1..].iter().rev() {
+        assert_eq!(jobs.call_forward(job).unwrap().text, b"==> a\nhello\n");
+        assert_eq!(jobs.live_job().unwrap(), Some(job));
+    }
+}
+
+#[test]
+fn calling_a_job_forward_costs_about_as_much_in_a_huge_build_as_in_one_of_twelve() {
+    let [small, huge] = [12, 60_000].map(|count| {
+        let start = Instant::now();
+        (0..60_000 / count).for_each(|_| call_each_forward(count));
+        start.elapsed()
+    });
+
+    // The margin is for caches and a busy machine. A search of all jobs is far outside it.
+    assert!(huge < 10 * small, "{huge:?} against {small:?}");
+}
