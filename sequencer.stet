@@ -62,8 +62,9 @@ pub unique type Sequencer {
     }
   }
   claim every method except [push, pass_between, take_bytes] { @pushes == old @pushes }
-  // **Then the fullest.** Only a pass can cut a turn short, or pass over a fuller buffer.
-  claim every method except [pass_floor] {
+  // **Then the fullest.** Only a pass or a call forward can cut a turn short, or pass over a fuller
+  // buffer.
+  claim every method except [pass_floor, call_forward] {
     if Sequencer.pass_floor never called { @queue.follows_in_order(old @queue) }
   }
   claim every method { @queue.tracks_lingering(old @queue) }
@@ -359,16 +360,48 @@ export fn Sequencer.pass_floor(edit self) -> Update {
 // failures still go first, and if one of those keeps the floor, the request is forgotten. Nothing
 // changes if the job is live or isn't waiting.
 export fn Sequencer.call_forward(edit self, job: JobId) -> Update fails Refusal {
-  var update = Update {}
-  for next in @queue.line_up(job) {
-    turn = @queue.give_turn(next)
-    @screen.show(turn, edit update.text)
-    if turn.was_paused { update.resume_reading = next }
-    if turn.ending is none { break }
+  spec before = old @queue
+
+  claim succeeds == (before.has_added(job) and ending_of(old @screen.pieces, job) is none)
+  claim if not before.is_waiting(job) {
+    identical(self, old self) and (fails or result == Update {})
   }
 
+  claim if succeeds {
+    tells_pauses(result, before, @queue) and result.stop_reading is none
+  }
+
+  claim if succeeds { adds(old @screen.pieces, @screen.pieces, result.text) }
+  claim @queue.has_only_given_turns(before)
+
+  // The live job's turn ends. The job that was called is shown, unless a failure keeps the floor.
+  claim if before.is_waiting(job) {
+    @queue.live != before.live
+      and (@queue.live == job
+        or not @queue.jobs.has(job)
+        or (@queue.live is some(failed) and before.goes_before(failed, job)))
+  }
+
+  claim is_called_in_order(@screen.pieces, old @screen.pieces.size, before, job)
+  claim has_failures_first_on_call(@screen.pieces, old @screen.pieces.size, before, job)
+
+  line = @queue.line_up(job)
+  if line.is_empty() { return Update {} }
+
+  var update = show_line(edit @queue, edit @screen, line)
+  spec (left, shown) = (@queue, @screen.pieces)
   update.add(show_turns(edit @queue, edit @screen))
   @pacer.observe(@queue)
+  proof call_keeps_order(shown, @screen.pieces, old @screen.pieces.size, before, line, job)
+  proof call_keeps_failures_first(
+    shown,
+    @screen.pieces,
+    old @screen.pieces.size,
+    before,
+    left,
+    line,
+    job,
+  )
   update
 }
 
@@ -484,6 +517,44 @@ spec fn has_failures_first_on_pass(pieces: [Piece], start: Int, jobs: Queue) -> 
   }
 }
 
+// It holds when a job is called forward too, except that if that job is still running, it may go
+// ahead of a lingering failure.
+spec fn has_failures_first_on_call(
+  pieces: [Piece],
+  start: Int,
+  jobs: Queue,
+  called: JobId,
+) -> Bool {
+  opaque
+
+  every failed: JobId {
+    every at, piece in pieces {
+      if jobs.is_waiting(failed)
+          and is_failure(jobs.exit_of(failed))
+          and at >= start
+          and piece.content is not :leave(_, _, _)
+          and not is_failure(jobs.exit_of(piece.job)) {
+        ending_of(pieces[..at], failed) is not none
+          or (jobs.is_lingering(failed) and piece.job == called and jobs.exit_of(called) is none)
+      }
+    }
+  }
+}
+
+// Until the job that was called has had its status line, only it and the failures that go before it
+// are shown.
+spec fn is_called_in_order(pieces: [Piece], start: Int, jobs: Queue, called: JobId) -> Bool {
+  opaque
+
+  every at, piece in pieces {
+    at < start
+      or piece.content is :leave(_, _, _)
+      or piece.job == called
+      or jobs.goes_before(piece.job, called)
+      or ending_of(pieces[..at], called) is not none
+  }
+}
+
 // It holds of a pass by pacing too. The call itself may have reported the failure, or have paused
 // the job whose buffer it `filled`.
 spec fn Sequencer.has_failures_first_on_paced_pass(
@@ -584,6 +655,56 @@ fn show_turns(edit jobs: Queue, edit display: Screen) -> Update {
       turn.job,
     )
     if turn.was_paused { update.resume_reading = turn.job }
+  }
+
+  update
+}
+
+// Gives these waiting jobs a turn each, until one of them keeps the floor.
+fn show_line(edit jobs: Queue, edit display: Screen, line: [JobId]) -> Update {
+  proved require have_same_jobs(jobs, display) and display.can_continue()
+  proved require not line.is_empty() and line.all_distinct(job => job)
+  proved require every job in line { jobs.is_waiting(job) }
+  claim have_same_jobs(jobs, display) and display.can_continue()
+  claim tells_pauses(result, old jobs, jobs) and result.stop_reading is none
+  claim if result.resume_reading is some(job) { jobs.live == job }
+  claim adds(old display.pieces, display.pieces, result.text)
+  claim moves_text(old jobs, old display, jobs, display)
+  claim shows_in_order(display.pieces, old display.pieces.size, line)
+  claim every job: JobId {
+    line.has(job) or jobs.jobs.get(job) == (old jobs).jobs.get(job)
+  }
+
+  claim jobs.has_only_given_turns(old jobs)
+  claim if jobs.live is some(job) {
+    line.has(job) and jobs.is_settled() and jobs.is_lingering(job) == is_failure(jobs.exit_of(job))
+  } else {
+    every job in line { not jobs.jobs.has(job) }
+  }
+
+  claim every job: JobId { jobs.is_open(job) == (old jobs).is_open(job) }
+
+  var update = Update {}
+  for at, job in line {
+    invariant have_same_jobs(jobs, display) and display.can_continue()
+    invariant adds(old display.pieces, display.pieces, update.text)
+    invariant moves_text(old jobs, old display, jobs, display)
+    invariant shows_in_order(display.pieces, old display.pieces.size, line)
+    invariant update.resume_reading is none and (at == 0 or jobs.live is none)
+    invariant every each: JobId {
+      if line[..at].has(each) {
+        not jobs.jobs.has(each) and not (old jobs).is_open(each)
+      } else {
+        jobs.jobs.get(each) == (old jobs).jobs.get(each)
+      }
+    }
+
+    turn = jobs.give_turn(job)
+    spec earlier = display.pieces
+    display.show(turn, edit update.text)
+    proof turn_keeps_order(earlier, display.pieces, old display.pieces.size, line, job)
+    if turn.was_paused { update.resume_reading = job }
+    if turn.ending is none { break }
   }
 
   update

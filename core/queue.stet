@@ -276,6 +276,20 @@ pub spec fn Queue.is_next_on_pass(self, next: JobId) -> Bool {
   }
 }
 
+// The job is a waiting failure that's still shown first when another is called forward.
+pub spec fn Queue.goes_before(self, id: JobId, called: JobId) -> Bool {
+  match @exit_of(called) {
+    none => @is_urgent(id)
+    some(:code(0)) => @is_waiting(id) and is_failure(@exit_of(id))
+    else => false
+  }
+}
+
+pub spec fn Queue.is_line_for(self, called: JobId, line: [JobId]) -> Bool {
+  line.last() == called
+    and every id: JobId { line.has(id) == (id == called or @goes_before(id, called)) }
+}
+
 pub spec fn is_failure(exit: Exit?) -> Bool { exit is not none | some(:code(0)) }
 
 spec fn Queue.may_precede(self, first: JobId, other: JobId) -> Bool {
@@ -487,6 +501,12 @@ fn Queue.first_eligible(self) -> JobId? {
 // Returns the jobs to give the floor to, in order, when one is called forward: the failures that it
 // can't go ahead of, and then itself. There are none if it isn't waiting.
 pub fn Queue.line_up(edit self, id: JobId) -> List<JobId> {
+  claim succeeds == @jobs.has(id)
+  claim identical(self, Queue { ..old self, ranking: @ranking })
+  claim if not @is_waiting(id) { identical(self, old self) and (fails or result.is_empty()) }
+  claim if succeeds and @is_waiting(id) { @is_line_for(id, result) }
+  claim if succeeds { result.all_distinct(each => each) }
+
   called = @jobs.get(id) else fail Refusal.unknown_job
   if called.ticket is none { return [] }
   if called.has_failed() { return [id] }
@@ -494,6 +514,18 @@ pub fn Queue.line_up(edit self, id: JobId) -> List<JobId> {
   @ranking.refresh(@jobs)
   var line = List<JobId>()
   for entry in @ranking.sorted.iter().descending() {
+    invariant line.all_distinct(each => each)
+    invariant every each in line { @goes_before(each, id) }
+    invariant every left in _rest.entries() {
+      @ranking.sorted.has(left.key) and not line.has(left.key.job)
+    }
+
+    invariant every each, job in @jobs {
+      if @goes_before(each, id) {
+        line.has(each) or any left in _rest.entries() { job.rank(each) == left.key }
+      }
+    }
+
     if not entry.key.has_failed { break }
     is_lingering = @jobs.get(entry.key.job) is some(failed) and failed.is_lingering()
     if called.exit == :code(0) or not is_lingering { line.push(entry.key.job) }
@@ -505,6 +537,24 @@ pub fn Queue.line_up(edit self, id: JobId) -> List<JobId> {
 
 // Takes the floor from the live job, and starts a waiting job's turn.
 pub fn Queue.give_turn(edit self, id: JobId) -> Turn {
+  proved require @is_waiting(id)
+  spec before = old self
+
+  claim result.job == id and result.text == before.unshown(id) and @unshown(id).is_empty()
+  claim result.ending == if before.is_open(id) { none } else { before.exit_of(id) }
+  claim result.was_paused == before.is_paused(id) and @differs_only_in(before, id)
+  claim if result.ending is none {
+    @live == id
+      and not @is_waiting(id)
+      and @is_open(id) == before.is_open(id)
+      and @exit_of(id) == before.exit_of(id)
+      and @is_lingering(id) == is_failure(@exit_of(id))
+  } else {
+    @live is none and not @jobs.has(id)
+  }
+
+  claim every each: JobId { @has_added(each) == before.has_added(each) }
+
   @live = id
   @next_turn() else panic("only a waiting job is given a turn")
 }
