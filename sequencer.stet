@@ -630,8 +630,12 @@ fn show_turns(edit jobs: Queue, edit display: Screen) -> Update {
   var update = Update {}
   while jobs.next_turn() is some(turn) {
     invariant jobs.follows_in_order(old jobs) and jobs.has_only_given_turns(old jobs)
+
+    // A failure that keeps the floor is lingering by the end of its turn.
     invariant if jobs.is_settled() { jobs.tracks_lingering(old jobs) }
     invariant only_shows_served(display.pieces, old display.pieces.size, old jobs, jobs)
+
+    // If the live job hasn't ended, no other job gets a turn.
     invariant if (old jobs).keeps_floor() {
       jobs.keeps_floor() and jobs.live == old jobs.live and has_same_backlog(old jobs, jobs)
     }
