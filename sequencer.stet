@@ -228,7 +228,8 @@ fn Sequencer.take_bytes(edit self, job: JobId, bytes: [u8]) -> Update {
 
   if not bytes.is_empty() { @pacer.hear(job) }
   @pacer.observe(@queue)
-  Update { text, stop_reading: if @queue.is_paused(job) and not was_paused { job } else { none } }
+  is_filled = @queue.live != job and not was_paused and @queue.is_paused(job)
+  Update { text, stop_reading: if is_filled { job } else { none } }
 }
 
 // Says that a job's pipe has reached its end. The job ends once it has exited too.
