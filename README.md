@@ -59,10 +59,11 @@ fn main() -> Result<(), Box<dyn std::error::Error>> {
 | `close_output(job)` | Its pipe has reached its end. |
 | `report_exit(job, exit)` | Its process has exited, even if its pipe is paused. A job ends after both of these calls, in either order. |
 | `pass_floor()` | You want the live job's turn to end now. |
+| `call_forward(job)` | You know which job your user wants to see now. |
 | `tell_time(ms)` | With pacing, before you report an event, and at each deadline. |
 | `deadline()`, `live_job()`, `is_paused(job)`, `is_done()` | You want to know. |
 
-The five calls in the middle return an `Update`. Write its `text`, and obey its `stop_reading` and
+The six calls in the middle return an `Update`. Write its `text`, and obey its `stop_reading` and
 `resume_reading`. A push that doesn't fit, or a call for a job that's gone, fails with a `Refusal`
 and changes nothing.
 
@@ -78,7 +79,7 @@ a failed job is waiting. A pass gives the floor to the first of these that appli
 2. The fullest waiting failure that isn't lingering, and on a tie the one that has waited longest.
 3. The eligible job that has waited longest, which may itself have failed.
 
-The last is the one exception to failures first. **A paused job that has exited with code 0 can still be
+The last is a pass's one exception to failures first. **A paused job that has exited with code 0 can still be
 held up,** for as long as failed jobs keep writing. If they're waiting for a process that it left
 behind, and that process is stuck on the paused pipe, the build hangs.
 
@@ -142,6 +143,41 @@ its turn is wanted, the floor passes after the last one, and the rest is taken a
 **The backlog prompts a pass, and isn't a hard limit on memory.** No push is refused or paused for it, so
 the buffers can go on growing during the grace, and one pass may not empty them.
 
+## Call a job forward
+
+Use `call_forward(job)` when you know which job your user wants to see, as when it has run too long or
+they've picked it from a list. A pass may not reach it, since it favors fuller buffers.
+
+```rust
+use std::io::{stdout, Write};
+use stet_sequencer::{Buffering, Sequencer};
+
+fn main() -> Result<(), Box<dyn std::error::Error>> {
+    let mut jobs = Sequencer::new(&Buffering { capacity: 256 << 10, read_size: 16 << 10 })?;
+    let (app, db) = (jobs.add_job("app")?, jobs.add_job("db")?);
+    stdout().write_all(&jobs.push(app, b"compiling\n")?.text)?;
+    stdout().write_all(&jobs.push(db, b"waiting for lock\n")?.text)?;
+
+    // The user asks what db is doing, so its text comes out.
+    stdout().write_all(&jobs.call_forward(db)?.text)?;
+    assert_eq!(jobs.live_job()?, Some(db));
+    Ok(())
+}
+```
+
+If the job is waiting, the live job's turn ends at once, even mid-line, and the job has an ordinary turn,
+whoever is fuller, has waited longer or is paused. If it has ended, its status line and the usual successor
+follow. If it's live or isn't waiting, the update is empty and nothing changes. The request isn't
+remembered.
+
+**Failures still go first.** A job that has exited with code 0 follows every waiting failure, and one
+that's still running follows those that aren't lingering. A failed job follows none. They come out fullest
+first, in the same update. If one of them still has its output open, it keeps the floor and the job goes on
+waiting, so check `live_job()` and call again when you like.
+
+With pacing, the new turn counts afresh and is then paced like any other, so it may be due at once. A tool
+that keeps calling jobs forward can keep a paused job waiting.
+
 ## What's proved
 
 These hold of the text that the updates return, after any calls with any bytes, with or without pacing.
@@ -159,8 +195,9 @@ These hold of the text that the updates return, after any calls with any bytes, 
 - **Colors are restored.** A job's text goes on in the style that it would have on a terminal of its own.
 - **Failures first.** A call shows nothing of a job that hasn't failed, unless it was already live, until
   each failed job that was waiting has had its status line. Any job with buffered text, or that has
-  ended, is waiting, and so is a failed job that isn't lingering. The one exception is that a pass
-  may show a paused job that's still running ahead of a lingering failure.
+  ended, is waiting, and so is a failed job that isn't lingering. The one exception is that a job
+  that's still running may be shown ahead of a lingering failure, if it's called forward, or if it's paused
+  and the floor is passed.
 
 These hold of the buffers and the calls.
 
@@ -170,8 +207,12 @@ These hold of the buffers and the calls.
 - If a job is eligible, the one that rule 2 or 3 above names has the floor after the pass, or has ended
   and been shown.
 - Otherwise the queue picks the fullest buffer among the waiting failed jobs, or else among the rest,
-  and on a tie the longest wait. Only a pass takes the floor from a job that hasn't ended,
-  or shows a waiting job while it leaves one that outranks it in line.
+  and on a tie the longest wait. Only a pass or a call forward takes the floor from a job that hasn't
+  ended, or shows a waiting job while it leaves one that outranks it in line.
+- **Calling a waiting job forward** ends the live job's turn. The job then has the floor or has had its
+  status line, unless a failure that it has to follow has the floor. No other job is shown before that
+  line, apart from those failures. Calling any other job changes nothing, and is refused just when the job
+  was never added or has had its status line.
 - A job is dropped only after it has closed, exited and given out all its text.
 - No buffer holds more than `capacity`, and under 256 more bytes are held back for each job.
 - A push of up to `read_size` to an open job that isn't paused is never refused, and nor is a job's
@@ -179,7 +220,7 @@ These hold of the buffers and the calls.
 - Each update names exactly the pipes that have become paused, and the open ones that no longer are.
 - After every call, the live job has an empty buffer and isn't paused, and no job waits while the floor
   is free.
-- No index or sum goes out of range, short of a counter overflowing. Three internal assumptions, such
+- No index or sum goes out of range, short of a counter overflowing. Four internal assumptions, such
   as that only an unsafe control is spelled out, are checked at run time.
 
 These hold of pacing.
@@ -192,6 +233,7 @@ These hold of pacing.
 - The deadline is the earliest time, not before now, at which telling the time ends the turn, and there's
   none only if there's no such time. So a tool that tells the time at each deadline leaves no turn wanted
   for longer than the grace.
+- A turn that's called forward counts its patience and its grace from that call.
 
 ### Where the proofs stop
 
@@ -212,15 +254,18 @@ The claims about lines and colors are about a model terminal, in core/tty.stet a
 - That colors and erases pass, and aren't spelled out too.
 - That only an unfinished character or sequence is held back, and that a switch never splits a character.
 - That jobs which come out in one update are in the order picked.
+- That the failures ahead of a job that's called forward come fullest first, and that the fullest job
+  follows it once it has ended and no failure is waiting.
 - That a push is split at its last line feed, and not at an earlier one.
 - That those passes add up: a paused job that hasn't exited with code 0 sits through at most three for
-  each other job. With pacing, it waits no more than a grace for each pass.
+  each other job. With pacing, it waits no more than a grace for each pass, if no job is called forward.
 - That no needless label or line break is added.
-- That a job, or a paced call that ends no turn, takes about as long in a huge build as in a small one.
+- That a job, a paced call that ends no turn, or a call forward with no failure waiting, takes about as
+  long in a huge build as in a small one.
 - The Rust crate, and `together`, which is run on real processes.
 
-Random builds of up to twelve jobs, with and without pacing, are shown on a simulated terminal that has
-rows, a cursor, wrapping, erasing and fifteen attributes. The screen has to match a plain model that
-draws each turn on a new terminal. Every pair of the codes that it knows is also taken through a switch,
-and so are histories of settings in forms that it's made to ignore. That terminal shares no code with the
-library, or with the model in the proofs.
+Random builds of up to twelve jobs, with and without pacing and calls forward, are shown on a simulated
+terminal that has rows, a cursor, wrapping, erasing and fifteen attributes. The screen has to match a plain
+model that draws each turn on a new terminal. Every pair of the codes that it knows is also taken through a
+switch, and so are histories of settings in forms that it's made to ignore. That terminal shares no code
+with the library, or with the model in the proofs.
