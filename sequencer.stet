@@ -389,7 +389,7 @@ export fn Sequencer.call_forward(edit self, job: JobId) -> Update fails Refusal 
   line = @queue.line_up(job)
   if line.is_empty() { return Update {} }
 
-  var update = show_line(edit @queue, edit @screen, line)
+  var update = show_lineup(edit @queue, edit @screen, line)
   spec (left, shown) = (@queue, @screen.pieces)
   update.add(show_turns(edit @queue, edit @screen))
   @pacer.observe(@queue)
@@ -666,7 +666,7 @@ fn show_turns(edit jobs: Queue, edit display: Screen) -> Update {
 }
 
 // Gives these waiting jobs a turn each, until one of them keeps the floor.
-fn show_line(edit jobs: Queue, edit display: Screen, line: [JobId]) -> Update {
+fn show_lineup(edit jobs: Queue, edit display: Screen, line: [JobId]) -> Update {
   proved require have_same_jobs(jobs, display) and display.can_continue()
   proved require not line.is_empty() and line.all_distinct(job => job)
   proved require every job in line { jobs.is_waiting(job) }

@@ -106,7 +106,7 @@ proof fn turn_keeps_order(before: [Piece], after: [Piece], start: Int, line: [Jo
   claim shows_in_order(after, start, line)
 }
 
-// A call forward has `shown` its line, and only goes on if the job that was called has ended.
+// A call forward has `shown` its lineup, and only goes on if the job that was called has ended.
 proof fn call_keeps_order(
   shown: [Piece],
   after: [Piece],
