@@ -7,10 +7,10 @@ or is holding others up.
 
     ==> app
     compiling
-    <== app: ok
     ==> lint
     unused import
     <== lint: failed with exit code 1
+    <== app: ok
 
 Your tool keeps the processes, the pipes and the clock. The library does no input or output.
 
@@ -193,30 +193,29 @@ These hold of the text that the updates return, after any calls with any bytes, 
   outside any sequence. It never gets a shift-out, a C1 control, or any sequence but `ESC [ … m`,
   `ESC [ … K`, `ESC ( B`, and `ESC [ J` at the start of a line.
 - **Colors are restored.** A job's text goes on in the style that it would have on a terminal of its own.
-- **Failures first.** A call shows nothing of a job that hasn't failed, unless it was already live, until
-  each failed job that was waiting has had its status line. Any job with buffered text, or that has
-  ended, is waiting, and so is a failed job that isn't lingering. The one exception is that a job
-  that's still running may be shown ahead of a lingering failure, if it's called forward, or if it's paused
-  and the floor is passed.
+- **Failures first.** Until each waiting failure has had its status line, a call shows nothing of a job that
+  hasn't failed, unless it was already live. The one exception is that a job that's still running may go
+  ahead of a lingering failure, if it's called forward, or if it's paused and the floor is passed.
+- A job is *waiting* if it has buffered text, has ended, or has failed and isn't lingering. A lingering
+  failure with an empty buffer isn't, so once it loses the floor, successes may come before its next text.
 
 These hold of the buffers and the calls.
 
-- **No endless pause.** While a job is eligible, each pass resumes it or a job that's ahead of it
-  in line, or else gives a turn to a failure that wasn't lingering, which then lingers until its output
-  is closed, or has ended. A waiting job keeps its place until it's shown, and a newcomer goes to the back.
-- If a job is eligible, the one that rule 2 or 3 above names has the floor after the pass, or has ended
-  and been shown.
-- Otherwise the queue picks the fullest buffer among the waiting failed jobs, or else among the rest,
-  and on a tie the longest wait. Only a pass or a call forward takes the floor from a job that hasn't
-  ended, or shows a waiting job while it leaves one that outranks it in line.
+- **Then the fullest.** Unless the floor is passed or a job is called forward, the live job keeps the floor
+  until it ends. The fullest waiting failure follows it, or else the fullest buffer, and on a tie the job
+  that has waited longest.
+- **Each pass brings an eligible job nearer to being resumed.** It resumes that job or one that has waited
+  longer, or else gives a turn to a failure that wasn't lingering, which then lingers or has ended. A
+  waiting job keeps its place in line until it's shown, and a newcomer goes to the back.
+- If a job is eligible, a pass gives a turn to the one that rule 2 or 3 under "Call it" names.
 - **Calling a waiting job forward** ends the live job's turn. The job then has the floor or has had its
   status line, unless a failure that it has to follow has the floor. No other job is shown before that
   line, apart from those failures. Calling any other job changes nothing, and is refused just when the job
   was never added or has had its status line.
-- A job is dropped only after it has closed, exited and given out all its text.
+- A job gets its status line only after it has closed, exited and had all its text shown.
 - No buffer holds more than `capacity`, and under 256 more bytes are held back for each job.
-- A push of up to `read_size` to an open job that isn't paused is never refused, and nor is a job's
-  first `close_output` or `report_exit`. A refused call changes nothing.
+- A push of up to `read_size` to an open job that isn't paused is never refused. Nor is closing an open
+  job, or reporting the exit of one that hasn't exited. A refused call changes nothing.
 - Each update names exactly the pipes that have become paused, and the open ones that no longer are.
 - After every call, the live job has an empty buffer and isn't paused, and no job waits while the floor
   is free.
@@ -228,14 +227,17 @@ These hold of pacing.
 - A push, a close, an exit or a telling of the time passes the floor just when the turn is due and didn't
   begin in that call, and at most once. A line feed that a job pushes in a wanted turn ends that turn,
   unless the job has failed. Without pacing, no turn is ever due.
-- **No line is cut early.** Pacing only takes the floor from a job that's mid-line once its turn has been
-  wanted for the whole grace.
+- **Pacing cuts no line early.** It takes the floor from a job that's mid-line only once the turn has been
+  wanted for the whole grace. Your own `pass_floor` and `call_forward` don't wait for that.
 - The deadline is the earliest time, not before now, at which telling the time ends the turn, and there's
   none only if there's no such time. So a tool that tells the time at each deadline leaves no turn wanted
   for longer than the grace.
 - A turn that's called forward counts its patience and its grace from that call.
 
 ### Where the proofs stop
+
+"Open", "closed" and "exited" mean what the sequencer has recorded. That it records them only when your
+tool says so is tested, and not proved. That includes still taking a job's text after its exit.
 
 The claims about lines and colors are about a model terminal, in core/tty.stet and core/pen.stet.
 
@@ -250,14 +252,14 @@ The claims about lines and colors are about a model terminal, in core/tty.stet a
 
 ## What's only tested
 
-- That a label has the name that the job was given, and when it says `(continued)`.
+- That labels and status lines have the name that the job was given, and when a label says `(continued)`.
 - That colors and erases pass, and aren't spelled out too.
 - That only an unfinished character or sequence is held back, and that a switch never splits a character.
 - That jobs which come out in one update are in the order picked.
-- That the failures ahead of a job that's called forward come fullest first, and that the fullest job
-  follows it once it has ended and no failure is waiting.
+- That the fullest goes first within a pass or a call forward: when a pass finds no eligible job, among
+  the failures ahead of the job that's called, and after a job that ends in that update.
 - That a push is split at its last line feed, and not at an earlier one.
-- That those passes add up: a paused job that hasn't exited with code 0 sits through at most three for
+- That a pause ends: a paused job that hasn't exited with code 0 sits through at most three passes for
   each other job. With pacing, it waits no more than a grace for each pass, if no job is called forward.
 - That no needless label or line break is added.
 - That a job, a paced call that ends no turn, or a call forward with no failure waiting, takes about as
