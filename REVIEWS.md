@@ -1,5 +1,59 @@
 # Reviews
 
+## 2027-01-07, second review, of 79f52d8
+This looked where the review below didn't. The code is the same, so that one's bug 1 is still open.
+No lost or repeated text, shared line, leaked color or panic was found in the library.
+
+### Bugs
+1. **One failed job that has stopped writing can hang the build, and is never shown.** Run this in an
+   empty folder. f writes one line after its exit, and is then silent with its pipe open.
+
+       W='sleep 1.5; until [ -e done ]; do seq 60000 | tr "\n" "\r"; sleep .1; done'
+       together a "$W" b "$W" p 'sleep 4; (seq 200000; touch done) & exit 0' \
+         f '(sleep 3; echo why; until [ -e done ]; do sleep .1; done) & exit 1'
+
+   - It should show `why`, resume p and end, as it does in 8 s without `echo why`. README.md says that a
+     paused success is held up "for as long as failed jobs keep writing", and f stopped at 3 s.
+   - In three runs of three it was still going at 120 s, and had shown nothing of f or p. Afterward,
+     `touch done` ends the jobs.
+   - It happens with ordinary lines too, if the tool passes the floor on a timer. Take no pacing, a capacity
+     of 12 and a read size of 6. f exits with code 1, and the floor is passed. a pushes `a\n`, and f pushes
+     `why\n`. p pushes `ppp\n` twice, and exits with code 0. In each round, a and b push `www\n` twice
+     unless they're paused, and the floor is passed. After 10,000 rounds, `why` hadn't been shown and p was
+     still paused. So it was after 3,600 rounds with a capacity of 256 KB and up to 320 KB from each job.
+   - Each pass follows README.md's three rules, and NOTES.md promises such a job nothing. So the owner may
+     keep the rules and widen the warning. Unlike the hang below, this needs only one failure, and one line.
+
+### For the owner to decide
+Each follows the rules as written, and each was seen in `together`.
+
+- **Should jobs that write no line feed slow the build tenfold?** Twelve jobs, each
+  `for i in $(seq 10); do seq 60000 | tr "\n" "\r"; sleep .3; done`, need 3.1 s and took 31.5 s. That's the
+  slowdown that pacing was meant to end. With a line feed after each burst, such jobs took 3.3 s.
+- **Should a failure be hidden while its daemon lives?** `build 'sleep 6 & exit 1' ok 'echo fine'` had shown
+  only ok's success after 5 s. A compiler cache that keeps the pipe would hide the status line for as long
+  as it runs. Twelve such failures also kept a paused job waiting for 12 s.
+- **Should Ctrl-C lose the waiting text?** a had printed `ESC[31mtest slow ... `, and b's warning had waited
+  for nearly 4 s. After SIGINT or SIGTERM the warning never appeared, and the stream ended mid-line in red.
+- **Should `together` cope with what it inherits?** With a non-blocking pipe for its output and a reader
+  that's half a second late, it gave 61 KB of `seq 100000`. With SIGCHLD ignored, it stopped at the first
+  exit, and that job's text was lost. Both times it printed an error and exited with 2.
+
+### What was tried
+- The ticket's promise to tools that never call a job forward, against the release before it. 600,000 random
+  calls, with and without pacing, gave the same answers, and four loads each took slightly fewer instructions.
+- A thread for each of 120,000 jobs, pushing on one thread and ending on another, eight sequencers at once on
+  64 KB stacks, and 50,000 dropped with text waiting. The text checked was right, and no memory leaked.
+- A quiet build after 2 million jobs had waited, which was about as quick as without them, and a million small
+  jobs beside eleven talkers, whose backlog was emptied each time that it passed 16 MiB.
+- Every character from U+00A0 up, cut at each byte across a switch, and every three bytes that have nothing to
+  spell out. Only unfinished characters were held back. Every character in a name too, where direction marks,
+  U+2028, U+2029 and 128 private ones also become U+FFFD.
+- 1,500 random builds in narrow, short tmux windows, with returns, backspaces, tabs, form feeds, other
+  controls, erases, joiners and broken UTF-8. No row was shared, and no background leaked.
+- `together` on the colored output of gcc, cargo with its progress bar, grep, git, tput and a job in a pty, on
+  block-buffered C programs, and with a full disk.
+
 ## 2027-01-07, of 6ec8751
 No lost or repeated text, shared line, leaked color, wrong order or panic was found.
 
