@@ -1,6 +1,7 @@
 //! Runs the caller on real processes.
 
 use std::collections::HashMap;
+use std::io::{BufRead, BufReader};
 use std::os::{fd::OwnedFd, unix::net::UnixStream};
 use std::process::{Command, Stdio};
 use std::time::{Duration, Instant};
@@ -120,6 +121,41 @@ fn two_failed_jobs_that_wait_for_a_paused_one_do_not_hang() {
     );
     assert_eq!(code, 1);
     assert!(text_by_job(&stream)["holder"] == numbers("", 200_000));
+}
+
+/// Returns each line of the output, and the whole seconds that had gone by when it came.
+fn timed_lines(args: &[&str]) -> Vec<(String, u64)> {
+    let start = Instant::now();
+    let mut child = Command::new(env!("CARGO_BIN_EXE_together"))
+        .args(args)
+        .stdout(Stdio::piped())
+        .spawn()
+        .unwrap();
+    let lines = BufReader::new(child.stdout.take().unwrap()).lines();
+    let lines = lines
+        .map(|line| (line.unwrap(), start.elapsed().as_secs()))
+        .collect();
+    assert_eq!(child.wait().unwrap().code(), Some(1));
+    lines
+}
+
+const NOTICE: &str = "<-- build: failed with exit code 1, output still open";
+const STATUS: &str = "<== build: failed with exit code 1";
+
+#[test]
+fn a_failure_is_shown_while_its_daemon_lives() {
+    let lines = timed_lines(&["build", "sleep 6 & exit 1"]);
+    assert!(
+        matches!(&lines[..], [(first, 1..=3), (last, 6..)] if first == NOTICE && last == STATUS),
+        "{lines:?}"
+    );
+}
+
+#[test]
+fn a_failure_with_a_daemon_is_shown_before_a_later_success() {
+    let lines = timed_lines(&["build", "sleep 6 & exit 1", "ok", "sleep .7; echo fine"]);
+    let lines: Vec<_> = lines.iter().map(|(line, _)| line).collect();
+    assert_eq!(lines, [NOTICE, "==> ok", "fine", "<== ok: ok", STATUS]);
 }
 
 /// Returns how long the jobs take when nothing holds up their output.
