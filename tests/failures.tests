@@ -1,6 +1,7 @@
 // Shows failures whose output stays open, as when a job leaves a daemon behind.
 
-import sequencer { Buffering, JobId, Pacing, Sequencer, Update }
+import random
+import sequencer { Buffering, Exit, JobId, Pacing, Sequencer, Update }
 
 const small = Buffering { capacity: 12, read_size: 6 }
 const pacing = Pacing { patience: 100, grace: 30, backlog: 100 }
@@ -54,4 +55,63 @@ test "a success that's called forward follows a failure's notice" {
   expect jobs.call_forward(b) == nothing and jobs.live_job() == f
   expect jobs.call_forward(b) == showing("{notice}==> b\nb\n<== b: ok\n")
   expect jobs.push(f, "why\n") == showing("==> f\nwhy\n")
+}
+
+// What a user learns from the stream. A job's name is its position, and it only writes dots.
+type Reader {
+  failed: Set<Int> = Set(),  // As the tool has reported.
+  known: Set<Int> = Set(),   // The stream has said how these exited.
+}
+
+// Until every failure is known, no job that hasn't failed is shown, unless it was already `live`.
+fn Reader.read(edit self, update: Update, live: Int?) {
+  for line in update.text.split('\n') {
+    [mark, name, ..] = line.words().list() else continue
+    job = name.cut(':').0.to_int() else panic("a label, a notice or a status line names its job")
+    expect @failed.has(job) or job == live or @known.has_all(@failed)
+    if mark == "<--" { expect @failed.has(job) and not @known.has(job) }
+    if mark != "==>" { @known.add(job) }
+  }
+}
+
+test "the user learns of each failure before other jobs go on, and with pacing, in any case" (
+  seed: u32,
+) {
+  var rng = random.new(seed)
+  var (jobs, ids) = (Sequencer.new(small), List<JobId>())
+  is_paced = rng.below(2) == 0
+  if is_paced { jobs = Sequencer.with_pacing(small, pacing) }
+  for n in 0..1 + rng.below(8) { ids.push(jobs.add_job("{n}")) }
+
+  var reader = Reader {}, time = 0
+  for _ in 0..rng.below(200) {
+    (at, live) = (rng.below(ids.size), ids.find_where(id => jobs.live_job() == id))
+    exit = [Exit.code(0), Exit.code(1), Exit.signal(9)][rng.below(3)]
+    time += rng.below(10)
+
+    // Few jobs close their output. A call that comes out of order is refused, and does nothing.
+    update = match rng.below(20) {
+      0 => jobs.close_output(ids[at])
+      1..=3 => {
+        reported = jobs.report_exit(ids[at], exit)
+        if exit != :code(0) { reader.failed.add(at) }
+        reported
+      }
+      4 | 5 => jobs.pass_floor()
+      6 | 7 => jobs.call_forward(ids[at])
+      8..=11 => jobs.tell_time(u64(time))
+      else => jobs.push(ids[at], [".", "..\n", "..\n..."][rng.below(3)])
+    } catch _ {
+      nothing
+    }
+
+    reader.read(update, live)
+    if ids.find_where(id => jobs.live_job() == id) is some(next) and next != live {
+      expect reader.failed.has(next) or reader.known.has_all(reader.failed)
+    }
+  }
+
+  // The jobs fall silent, and the tool only wakes at each deadline.
+  while jobs.deadline() is some(deadline) { reader.read(jobs.tell_time(deadline), none) }
+  expect not is_paced or reader.known.has_all(reader.failed)
 }
