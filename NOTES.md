@@ -24,6 +24,8 @@ job is shown before any waiting successful one. So rule 4 stands, and the failur
    turn that's called forward counts afresh, so a tool can put that off by calling again and again.
 10. A turn never ends early in the call that began it, so an update names at most one pipe to stop and
     one to resume.
+11. Once a failure is reported, no job that hasn't failed gets the floor before that failure's notice or
+    status line.
 
 All of these hold with pacing too, whose passes count as passes.
 
@@ -46,9 +48,11 @@ All of these hold with pacing too, whose passes count as passes.
   with an empty buffer, and then keeps the floor until its pipe is closed. If the floor is passed
   before that, the job isn't waiting again until it has more text or is closed.
 - A running job takes the floor only once it has written something, even an unfinished sequence. A silent
-  job has only its status line.
+  job has only its status line, and any notice.
 - A label is for a turn, and has a line of its own. A job's own line may look like one, and passes unchanged.
 - A job that resumes after another's label is labeled `==> name (continued)`.
+- A notice ends the label that's in force, and any unfinished line, even another job's. It doesn't count as
+  a label, so it doesn't make its job's first one say `(continued)`.
 - If a job leaves in the middle of a line, a line break is added. The rest follows on a new line.
 - A job that has ever set a color or an attribute gets a reset whenever it leaves. Labels have no
   color, so jobs that write plain text with no backspace make a plain stream.

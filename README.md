@@ -71,6 +71,13 @@ and changes nothing.
 Otherwise a live job that waits for a paused one waits forever. To print a message of your own, make it
 a job too.
 
+A job can fail and leave a daemon holding its pipe. The first time that a failed job's turn ends with its
+output still open, for any reason, the stream gets a *notice*, on a line of its own and with no color:
+
+    <-- build: failed with exit code 1, output still open
+
+The job's later text comes under a new label, and its status line still comes last.
+
 A failed job is *lingering* if its output is still open, and it has had the floor at or since the report
 of its exit, even with nothing to show. A paused job is *eligible* unless it has exited with code 0 and
 a failed job is waiting. A pass gives the floor to the first of these that applies:
@@ -129,7 +136,8 @@ before now, at which `tell_time` would end the turn. There may be none, so ask a
 
 The live job is *mid-line* if the stream's last line is unfinished and is that job's. Colors and erases
 alone don't begin a line. Its turn is *wanted* while a waiting failed job isn't lingering, any job is
-paused, or the buffers together hold more bytes than the `backlog`. It's *due* when any of these holds:
+paused, the buffers together hold more bytes than the `backlog`, or the job itself has failed and has had
+no notice. It's *due* when any of these holds:
 
 - It's wanted, and the job hasn't failed and isn't mid-line.
 - It has been wanted for the whole `grace`, without a break. Each turn counts afresh.

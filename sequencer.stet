@@ -33,8 +33,8 @@ pub data Update {
 }
 
 // Adds what came later in the same call. A pause that begins and ends within it isn't named.
-fn Update.add(edit self, later: Update) {
-  @text.extend(later.text)
+fn Update.add(edit self, take later: Update) {
+  if @text.is_empty() { @text = take later.text } else { @text.extend(later.text) }
   if later.resume_reading is some(job) {
     if @stop_reading == job { @stop_reading = none } else { @resume_reading = job }
   }
@@ -344,10 +344,11 @@ export fn Sequencer.pass_floor(edit self) -> Update {
     }
   }
 
+  var update = show_notice(edit @queue, edit @screen)
   @queue.pass_floor()
   spec chosen = @queue.live
   prove if chosen is some(next) { (old @queue).is_next_on_pass(next) }
-  update = show_turns(edit @queue, edit @screen)
+  update.add(show_turns(edit @queue, edit @screen))
   @pacer.observe(@queue)
   prove if chosen is some(next) and (old @queue).is_urgent(next) {
     @queue.is_lingering(next) or not @queue.jobs.has(next)
@@ -389,7 +390,8 @@ export fn Sequencer.call_forward(edit self, job: JobId) -> Update fails Refusal 
   line = @queue.line_up(job)
   if line.is_empty() { return Update {} }
 
-  var update = show_lineup(edit @queue, edit @screen, line)
+  var update = show_notice(edit @queue, edit @screen)
+  update.add(show_lineup(edit @queue, edit @screen, line))
   spec (left, shown) = (@queue, @screen.pieces)
   update.add(show_turns(edit @queue, edit @screen))
   @pacer.observe(@queue)
@@ -605,6 +607,13 @@ spec fn have_same_jobs(jobs: Queue, display: Screen) -> Bool {
       and (ending_of(display.pieces, job) is not none)
         == (jobs.has_added(job) and not jobs.jobs.has(job))
   }
+}
+
+// Call this before a turn ends early, or a failure would be hidden for as long as its pipe is open.
+fn show_notice(edit jobs: Queue, edit display: Screen) -> Update {
+  var update = Update {}
+  if jobs.take_notice() is some(notice) { display.show_notice(notice, edit update.text) }
+  update
 }
 
 // Shows all that's due. Only the last turn can be of a job whose pipe is open, since that job keeps

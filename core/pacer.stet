@@ -3,7 +3,7 @@
 import ./queue { JobId, Queue, is_failure, tally_is_right }
 
 // When a sequencer ends a turn by itself. A turn is wanted while a new failure is waiting, a job is
-// paused, or the backlog is exceeded.
+// paused, the backlog is exceeded, or the live job has failed and has had no notice.
 pub data Pacing {
   // How many milliseconds the live job may stay quiet after a line, while another job is waiting.
   patience: u64,
@@ -31,7 +31,8 @@ pub spec fn Pacer.is_wanted(self, jobs: Queue) -> Bool {
   @pacing is some(pacing)
     and ((any id: JobId { jobs.is_urgent(id) })
       or (any id: JobId { jobs.is_paused(id) })
-      or jobs.buffered() > pacing.backlog)
+      or jobs.buffered() > pacing.backlog
+      or jobs.notice is not none)
 }
 
 pub spec fn Pacer.is_out_of_grace(self, time: Int) -> Bool {
@@ -89,7 +90,10 @@ pub fn Pacer.observe(edit self, jobs: Queue) {
   }
 
   tally = jobs.tally
-  is_wanted = tally.urgent > 0 or tally.paused > 0 or tally.buffered > pacing.backlog
+  is_wanted = tally.urgent > 0
+    or tally.paused > 0
+    or tally.buffered > pacing.backlog
+    or jobs.notice is not none
   @wanted_since = if is_wanted { @wanted_since else @now } else { none }
 }
 

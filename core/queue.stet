@@ -40,6 +40,9 @@ pub data Buffering {
 // Output that's to be shown now. If it has an ending, it's the job's last.
 pub data Turn { job: JobId, text: List<u8>, ending: Exit?, was_paused: Bool = false }
 
+// Says that a job has failed, though its output is still open.
+pub data Notice { job: JobId, exit: Exit }
+
 pub data Job {
   buffer: List<u8> = [],
   is_open: Bool = true,
@@ -160,6 +163,8 @@ pub type Queue {
   pub readonly jobs: Map<JobId, Job> = Map(),
   // The job that has the floor.
   pub readonly live: JobId? = none,
+  // It's owed if the live job's turn ends early. Only a job's first turn as a failure has one.
+  pub readonly notice: Notice? = none,
   pub readonly tally: Tally,
   ranking: Ranking = Ranking {},
   next_id: Size = 0,
@@ -443,11 +448,15 @@ pub fn Queue.report_exit(edit self, id: JobId, exit: Exit) {
   @tally.add(job, @buffering)
 }
 
+// Call this before taking the floor from the live job.
+pub fn Queue.take_notice(edit self) -> Notice? { @notice.take() }
+
 // Takes the floor from the live job, which gets in line again when it has more to show. If a paused
 // job is eligible, urgent failures go first, and then the eligible job that has waited longest. If
 // the fullest or a lingering failure did, jobs that talk as they wait for a paused one could trade
 // the floor forever.
 pub fn Queue.pass_floor(edit self) {
+  proved require @notice is none
   claim identical(@jobs, old @jobs)
   claim (@live is not none) == any id, _ in @jobs { @is_eligible(id) }
   claim if @live is some(id) { @is_next_on_pass(id) }
@@ -537,7 +546,7 @@ pub fn Queue.line_up(edit self, id: JobId) -> List<JobId> {
 
 // Takes the floor from the live job, and starts a waiting job's turn.
 pub fn Queue.give_turn(edit self, id: JobId) -> Turn {
-  proved require @is_waiting(id)
+  proved require @is_waiting(id) and @notice is none
   spec before = old self
 
   claim result.job == id and result.text == before.unshown(id) and @unshown(id).is_empty()
@@ -605,13 +614,18 @@ pub fn Queue.next_turn(edit self) -> Turn? {
   @ranking.set_aside(id, job)
   @tally.remove(job, @buffering)
   job.ticket = none
-  job.has_had_floor_since_exit = job.exit is not none
+  if job.exit is some(exit) and not job.has_had_floor_since_exit {
+    job.has_had_floor_since_exit = true
+    if job.has_failed() { @notice = Notice { job: id, exit } }
+  }
+
   turn = Turn { job: id, text: replace(edit job.buffer, []), ending: job.ending(), was_paused }
   if turn.ending is none {
     @live = id
   } else {
     @jobs.swap_remove(id)
     @live = none
+    @notice = none
   }
 
   turn

@@ -135,6 +135,7 @@ test "the tally follows the jobs into the line and out of it" {
 
   queue.pass_floor()
   expect queue.speakers() == [ids[2]]
+  expect queue.take_notice() == Notice { job: ids[2], exit: :code(1) }
   queue.pass_floor()
   queue.push(ids[2], "more")
   expect queue.tally == Tally { is_kept: true, waiting: 2, urgent: 0, paused: 1, buffered: 17 }

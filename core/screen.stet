@@ -1,7 +1,7 @@
 // Writes turns as one stream, with a label wherever the job changes.
 
 import printf
-import ./queue { Exit, JobId, Turn }
+import ./queue { Exit, JobId, Notice, Turn }
 import ./spelling { is_shown_as, shown_in_parts, shown_line_end }
 import ./stream { Stream }
 import ./transcript {
@@ -117,6 +117,22 @@ pub fn Screen.show(edit self, turn: Turn, edit out: List<u8>) {
   exit = turn.ending else return
   @leave_current(edit out)
   @write_status(turn.job, exit, edit out)
+}
+
+// Appends a notice to `out`. The next text of any job comes under a new label.
+pub fn Screen.show_notice(edit self, notice: Notice, edit out: List<u8>) {
+  proved require @has(notice.job)
+
+  @leave_current(edit out)
+  name = @speaker(notice.job).name
+  out.extend("<-- {name}: {describe(notice.exit)}, output still open\n")
+  spec piece = Piece { job: notice.job, content: :notice(name.bytes, notice.exit) }
+  proof {
+    sent_heading(piece.content)
+    sent_piece(@pieces, piece)
+  }
+
+  @pieces = proof_only(@pieces + [piece])
 }
 
 fn Screen.write_text(edit self, turn: Turn, edit out: List<u8>) {

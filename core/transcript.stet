@@ -14,6 +14,8 @@ pub spec type Content =
   | text(List<u8>, List<u8>)
   // Ends the job's turn. It may reset the style, end the line, and erase what's below the cursor.
   | leave(Bool, Bool, Bool)
+  // The job's name, and how it failed, while its output is still open.
+  | notice(List<u8>, Exit)
   // The job's name, and how it ended.
   | status(List<u8>, Exit)
 
@@ -26,9 +28,13 @@ pub spec fn Content.bytes(self) -> [u8] {
       + only_if(ends_line, "\n")
       + only_if(resets, "\u{1b}[K")
       + only_if(erases_below, "\u{1b}[J")
+    :notice(name, exit) => "<-- " + name + ": " + outcome(exit) + ", output still open\n"
     :status(name, exit) => "<== " + name + ": " + outcome(exit) + "\n"
   }
 }
+
+// It's a line of the sequencer's own.
+spec fn Content.is_heading(self) -> Bool { self is :label(_, _) | :notice(_, _) | :status(_, _) }
 
 spec fn only_if(is_needed: Bool, bytes: [u8]) -> [u8] {
   if is_needed { bytes } else { [] }
@@ -78,7 +84,7 @@ pub spec fn labeled(pieces: [Piece]) -> JobId? {
   last = pieces.last() else return none
   match last.content {
     :label(_, _) => last.job
-    :leave(_, _, _) | :status(_, _) => none
+    :leave(_, _, _) | :notice(_, _) | :status(_, _) => none
     :restore(_) | :text(_, _) => labeled(pieces[..pieces.size - 1])
   }
 }
@@ -89,7 +95,7 @@ pub spec fn is_labeled(pieces: [Piece]) -> Bool {
   earlier = pieces[..pieces.size - 1]
   is_labeled(earlier)
     and ending_of(earlier, last.job) is none
-    and (last.content is :label(_, _) | :status(_, _) or labeled(earlier) == last.job)
+    and (last.content.is_heading() or labeled(earlier) == last.job)
 }
 
 // The pieces from `start` on are the job's, apart from any that ends another's turn.
@@ -106,16 +112,16 @@ pub spec fn is_in_line(pieces: [Piece], job: JobId) -> Bool {
   labeled(pieces) == job and terminal_after(pieces).is_line_used
 }
 
-// Wherever the stream passes to another job, or to or from a label or a status line, the terminal
-// is as good as new: at the start of a blank line with nothing below it, in the default style, and
-// outside any sequence.
+// Wherever the stream passes to another job, or to or from a heading, the terminal is as good as
+// new: at the start of a blank line with nothing below it, in the default style, and outside any
+// sequence.
 pub spec fn is_separated(pieces: [Piece]) -> Bool {
   last = pieces.last() else return true
   earlier = pieces[..pieces.size - 1]
   is_same_turn = earlier.last() is some(previous)
     and previous.job == last.job
-    and previous.content is not :label(_, _) | :status(_, _)
-    and last.content is not :label(_, _) | :status(_, _)
+    and not previous.content.is_heading()
+    and not last.content.is_heading()
 
   is_separated(earlier) and (is_same_turn or terminal_after(earlier) == Tty {})
 }
@@ -139,7 +145,7 @@ pub proof fn sent_piece(pieces: [Piece], piece: Piece) {
 }
 
 pub proof fn sent_heading(heading: Content) {
-  require heading is :label(name, _) | :status(name, _) and is_printable(name)
+  require heading is :label(name, _) | :notice(name, _) | :status(name, _) and is_printable(name)
   claim Tty {}.after(heading.bytes()) == Tty {}
 
   sent_plain(Tty {}, heading.bytes())

@@ -68,12 +68,21 @@ type Process {
   last_push: Int = 0,
   // It has had the floor at or since the report of its exit.
   had_floor_after_exit: Bool = false,
+  has_had_notice: Bool = false,
 }
 
 fn Process.buffered(self) -> Int { @bytes_read - @bytes_shown }
 fn Process.has_failed(self) -> Bool { @has_exited and @exit != :code(0) }
 fn Process.is_lingering(self) -> Bool { @has_failed() and not @is_closed and @had_floor_after_exit }
 fn Process.has_ended(self) -> Bool { @has_exited and @is_closed }
+
+fn Process.outcome(self) -> Text {
+  match @exit {
+    :code(0) => "ok"
+    :code(code) => "failed with exit code {code}"
+    :signal(signal) => "killed by signal {signal}"
+  }
+}
 
 fn Process.is_full(self, buffering: Buffering) -> Bool {
   not @is_closed and @buffered() + buffering.read_size > buffering.capacity
@@ -134,11 +143,21 @@ fn Build.show(edit self, job: Int) {
   if not process.has_ended() { return }
 
   @on_screen = none
-  match process.exit {
-    :code(0) => @label("<== {job}: ok")
-    :code(code) => @label("<== {job}: failed with exit code {code}")
-    :signal(signal) => @label("<== {job}: killed by signal {signal}")
+  @label("<== {job}: {process.outcome()}")
+}
+
+fn Build.owes_notice(self) -> Bool {
+  @live is some(job) and @processes[job].has_failed() and not @processes[job].has_had_notice
+}
+
+fn Build.end_turn_early(edit self) {
+  if @live is some(job) and @owes_notice() {
+    @label("<-- {job}: {@processes[job].outcome()}, output still open")
+    @processes[job].has_had_notice = true
+    @on_screen = none
   }
+
+  @live = none
 }
 
 fn Build.begin_turn(edit self) {
@@ -175,6 +194,7 @@ fn Build.hand_out_floor(edit self) {
 }
 
 fn Build.pass_floor(edit self) {
+  @end_turn_early()
   failed = @waiting.filter(job => @processes[job].has_failed())
   eligible = @waiting.filter(job => {
     process = @processes[job]
@@ -197,7 +217,7 @@ fn Build.pass_floor(edit self) {
 
 fn Build.call_forward(edit self, job: Int) {
   if not @waiting.has(job) { return }
-  @live = none
+  @end_turn_early()
   @called = job
   @hand_out_floor()
   @called = none
@@ -214,6 +234,7 @@ fn Build.is_wanted(self) -> Bool {
   @waiting.any(job => @processes[job].has_failed() and not @processes[job].is_lingering())
     or @processes.any(process => process.is_full(@buffering))
     or @processes.sum(process => process.buffered()) > Int(pacing.backlog)
+    or @owes_notice()
 }
 
 fn Build.is_due(self, time: Int) -> Bool {

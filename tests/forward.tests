@@ -129,7 +129,8 @@ test "a failure with nothing to show goes first, but only once" {
   _ = jobs.push(a, "one\n")
   expect jobs.report_exit(b, :code(1)) == nothing and jobs.push(c, "c\n") == nothing
   expect jobs.call_forward(c) == nothing and jobs.live_job() == b
-  expect jobs.call_forward(c) == showing("==> c\nc\n")
+  expect jobs.call_forward(c)
+    == showing("<-- b: failed with exit code 1, output still open\n==> c\nc\n")
 }
 
 test "a waiting failure doesn't get the floor if the job that's called isn't waiting" {
@@ -145,7 +146,8 @@ fn with_lingering_failure() -> (Sequencer, [JobId; 4]) {
   _ = jobs.push(a, "one\n")
   _ = jobs.report_exit(a, :code(1))
   _ = jobs.push(b, "b\n")
-  expect jobs.call_forward(b) == showing("==> b\nb\n")
+  expect jobs.call_forward(b)
+    == showing("<-- a: failed with exit code 1, output still open\n==> b\nb\n")
   expect jobs.push(a, "two\n") == nothing and jobs.push(c, "c\n") == nothing
   (jobs, [a, b, c, d])
 }

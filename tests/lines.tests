@@ -37,6 +37,7 @@ test "pacing cuts no line in two until a grace has gone by" (seed: u32) {
   }
 
   for line in stream.cut_last('\n').0.split('\n') {
-    expect line.starts_with("==> ") or line is ['[', .., ']']
+    is_notice = line.starts_with("<-- ") and line.ends_with(", output still open")
+    expect line.starts_with("==> ") or is_notice or line is ['[', .., ']']
   }
 }

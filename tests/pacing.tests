@@ -47,7 +47,7 @@ test "the grace runs out, and a failure may finish" {
   expect jobs.deadline() == 40
   expect jobs.tell_time(39) == nothing
   expect jobs.push(a, ".") == showing(".")
-  expect jobs.tell_time(40) == showing("\n==> b\nbad\n") and jobs.deadline() is none
+  expect jobs.tell_time(40) == showing("\n==> b\nbad\n") and jobs.deadline() == 70
   expect jobs.report_exit(c, :code(2)) == nothing and jobs.deadline() == 70
   expect jobs.push(b, "why\n") == showing("why\n") and jobs.live_job() == b
   expect jobs.close_output(b) == showing("<== b: failed with exit code 1\n")
@@ -152,12 +152,13 @@ test "colors, erases and held bytes don't begin a line, but they renew the patie
 }
 
 test "a job isn't mid-line in another job's unfinished line" {
-  var (jobs, [a, b, _, _]) = paced()
+  var (jobs, [a, b, _, _]) = paced(Pacing { ..usual, patience: 10 })
   _ = jobs.push(a, "one")
   _ = jobs.report_exit(b, :code(1))
   expect jobs.tell_time(30) == nothing and jobs.live_job() == b
-  expect jobs.push(a, "two") == nothing and jobs.deadline() == 130
-  expect jobs.tell_time(130) == showing("two")
+  expect jobs.push(a, "two") == nothing and jobs.deadline() == 40
+  expect jobs.tell_time(40)
+    == showing("\n<-- b: failed with exit code 1, output still open\n==> a (continued)\ntwo")
 }
 
 test "a refused call doesn't end a turn that's due" {
