@@ -57,6 +57,47 @@ test "a success that's called forward follows a failure's notice" {
   expect jobs.push(f, "why\n") == showing("==> f\nwhy\n")
 }
 
+// Returns the jobs once f has failed and had its notice, and a has the floor.
+fn after_notice() -> (Sequencer, [JobId; 5]) {
+  var (jobs, [a, b, p, f, g]) = start()
+  expect jobs.report_exit(f, :code(1)) == nothing and jobs.pass_floor() == showing(notice)
+  expect jobs.push(a, "a\n") == showing("==> a\na\n")
+  (jobs, [a, b, p, f, g])
+}
+
+fn fill(edit jobs: Sequencer, job: JobId, line: Str) {
+  expect jobs.push(job, line) == nothing and jobs.push(job, line) == Update { stop_reading: job }
+}
+
+test "a failure that holds up a paused success gets its turn, and then the success does" {
+  var (jobs, [a, b, p, f, _]) = after_notice()
+  expect jobs.push(f, "why\n") == nothing
+  fill(edit jobs, p, "ppp\n")
+  expect jobs.report_exit(p, :code(0)) == nothing
+  fill(edit jobs, b, "www\n")
+  expect jobs.pass_floor() == showing("==> f\nwhy\n")
+  fill(edit jobs, a, "www\n")
+  expect jobs.pass_floor() == showing("==> p\nppp\nppp\n", p)
+}
+
+test "that failure keeps its place in line" {
+  var (jobs, [_, b, p, f, _]) = after_notice()
+  fill(edit jobs, b, "www\n")
+  expect jobs.push(f, "why\n") == nothing
+  fill(edit jobs, p, "ppp\n")
+  expect jobs.report_exit(p, :code(0)) == nothing
+  expect jobs.pass_floor() == showing("==> b\nwww\nwww\n", b)
+  expect jobs.pass_floor() == showing("==> f\nwhy\n")
+  expect jobs.pass_floor() == showing("==> p\nppp\nppp\n", p)
+}
+
+test "with no paused success, a paused job goes ahead of that failure" {
+  var (jobs, [_, b, _, f, _]) = after_notice()
+  expect jobs.push(f, "why\n") == nothing
+  fill(edit jobs, b, "www\n")
+  expect jobs.pass_floor() == showing("==> b\nwww\nwww\n", b)
+}
+
 // What a user learns from the stream. A job's name is its position, and it only writes dots.
 type Reader {
   failed: Set<Int> = Set(),  // As the tool has reported.

@@ -35,7 +35,7 @@ fn lines_by_job(stream: &str) -> HashMap<&str, Vec<&str>> {
     for line in stream.lines() {
         if let Some(label) = line.strip_prefix("==> ") {
             current = Some(label.trim_end_matches(" (continued)"));
-        } else if line.starts_with("<== ") {
+        } else if line.starts_with("<== ") || line.starts_with("<-- ") {
             current = None;
         } else {
             lines
@@ -121,6 +121,24 @@ fn two_failed_jobs_that_wait_for_a_paused_one_do_not_hang() {
     );
     assert_eq!(code, 1);
     assert!(text_by_job(&stream)["holder"] == numbers("", 200_000));
+}
+
+#[test]
+fn one_silent_failure_does_not_hang_the_build() {
+    let waiter = r#"sleep 1.5; until [ -e done ]; do seq 60000 | tr "\n" "\r"; sleep .1; done"#;
+    let success = "sleep 4; (seq 200000; touch done) & exit 0";
+    let failure = "(sleep 3; echo why; until [ -e done ]; do sleep .1; done) & exit 1";
+    let start = Instant::now();
+    let (code, stream) = together(
+        "silent_failure",
+        &[("a", waiter), ("b", waiter), ("p", success), ("f", failure)],
+    );
+    assert_eq!(code, 1);
+    assert!(start.elapsed() < Duration::from_secs(30));
+
+    let texts = text_by_job(&stream);
+    assert_eq!(texts["f"], "why");
+    assert!(texts["p"] == numbers("", 200_000));
 }
 
 /// Returns each line of the output, and the whole seconds that had gone by when it came.
