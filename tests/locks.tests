@@ -67,6 +67,46 @@ test "however jobs fail and go on writing, only a job that has succeeded can sta
   }
 }
 
+// Each job that's ahead of a success may be followed by the failure going through the whole line.
+test "once at most one failed job keeps writing, a job that has succeeded is resumed too" (
+  seed: u32,
+) {
+  var rng = random.new(seed)
+  capacity = 1 + rng.below(30)
+  read_size = 1 + rng.below(capacity)
+  var jobs = Sequencer.new(Buffering { capacity, read_size })
+  ids = List.filled_by(2 + rng.below(7), n => jobs.add_job("{n}"))
+  exits = ids.map(_ => [none, some(Exit.code(0)), Exit.code(1), Exit.signal(9)][rng.below(4)])
+  exit_times = ids.map(_ => rng.below(2 * ids.size))
+
+  // Each job writes a little or fills its buffer. Only the first goes on for good if it has failed.
+  is_chatty = ids.map(_ => rng.below(2) == 0)
+  (quiet_time, most_passes) = (4 * ids.size, ids.size * ids.size)
+  var passes_waited = List.filled(ids.size, 0)
+  for time in 0..quiet_time + 2 * most_passes {
+    for at, id in ids {
+      if time == exit_times[at] and exits[at] is some(exit) { _ = jobs.report_exit(id, exit) }
+      if time >= quiet_time and at > 0 and exits[at] is not none | some(:code(0)) { continue }
+      for _ in 0..if is_chatty[at] { capacity } else { rng.below(2) } {
+        if not jobs.is_paused(id) {
+          _ = jobs.push(id, ".".repeat(if is_chatty[at] { read_size } else { 1 }))
+        }
+      }
+    }
+
+    _ = jobs.pass_floor()
+    for at, id in ids {
+      passes_waited[at] = if jobs.is_paused(id) and time >= quiet_time {
+        passes_waited[at] + 1
+      } else {
+        0
+      }
+    }
+
+    expect passes_waited.all(passes => passes < most_passes)
+  }
+}
+
 // The tool never passes the floor, and only tells the time at each deadline and each tick.
 test "with pacing, a pause lasts for no more than a grace for each of those passes" (seed: u32) {
   var rng = random.new(seed)
