@@ -17,7 +17,8 @@ job is shown before any waiting successful one. So rule 4 stands, and the failur
 6. Nothing waits while the floor is free, and a pipe that was paused is resumed when its job gets the
    floor.
 7. However failed jobs go on writing, passing the floor again and again resumes every paused job that
-   hasn't exited with code 0, so long as no more jobs are added.
+   hasn't exited with code 0, so long as no more jobs are added. It resumes one that has, too, unless two
+   or more failed jobs keep writing, or more jobs are added or called forward.
 8. Pacing cuts a job's line in two only when its turn has been wanted for the whole grace.
 9. If a paced tool tells the time at each deadline, no turn stays wanted for longer than the grace, and
    every paused job that hasn't exited with code 0 is resumed, so long as no more jobs are added. A

@@ -80,15 +80,16 @@ The job's later text comes under a new label, and its status line still comes la
 
 A failed job is *lingering* if its output is still open, and it has had the floor at or since the report
 of its exit, even with nothing to show. A paused job is *eligible* unless it has exited with code 0 and
-a failed job is waiting. A pass gives the floor to the first of these that applies:
+a failed job is waiting. While some paused job has exited with code 0, every waiting failure is eligible
+too, paused or not. A pass gives the floor to the first of these that applies:
 
 1. With no eligible job, the usual successor: the fullest failure, or else the fullest buffer.
 2. The fullest waiting failure that isn't lingering, and on a tie the one that has waited longest.
 3. The eligible job that has waited longest, which may itself have failed.
 
 The last is a pass's one exception to failures first. **A paused job that has exited with code 0 can still be
-held up,** for as long as failed jobs keep writing. If they're waiting for a process that it left
-behind, and that process is stuck on the paused pipe, the build hangs.
+held up,** for as long as two or more failed jobs keep writing. If they're waiting for a process that it
+left behind, and that process is stuck on the paused pipe, the build hangs.
 
 Text, colors and erasing within a line pass unchanged. Other escape sequences could reach another
 job's lines, so they're spelled out, as in `^[[2J`. NOTES.md has the details.

@@ -313,8 +313,9 @@ fn Sequencer.must_pass(self, live: JobId?) -> Bool {
 }
 
 // Ends the live job's turn early, as when it has gone quiet or may be waiting for a paused job.
-// Calling this again and again resumes every paused job that hasn't exited with code 0, so long as
-// no more jobs are added. If no job is waiting, the next one that has something to show goes next.
+// Calling this again and again resumes every paused job, so long as no more jobs are added or
+// called forward. Only two or more failed jobs that keep writing can hold up one that has exited
+// with code 0. If no job is waiting, the next one that has something to show goes next.
 export fn Sequencer.pass_floor(edit self) -> Update {
   claim tells_pauses(result, old @queue, @queue) and result.stop_reading is none
   claim @queue.live is none or @queue.live != old @queue.live

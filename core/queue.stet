@@ -246,6 +246,10 @@ spec fn Queue.has_waiting_failure(self) -> Bool {
   any id, _ in @jobs { @is_waiting(id) and is_failure(@exit_of(id)) }
 }
 
+spec fn Queue.has_paused_success(self) -> Bool {
+  any id, _ in @jobs { @is_paused(id) and @exit_of(id) == :code(0) }
+}
+
 pub spec fn Queue.is_lingering(self, id: JobId) -> Bool {
   @jobs.get(id) is some(job) and job.is_lingering()
 }
@@ -263,9 +267,11 @@ pub spec fn Queue.is_urgent(self, id: JobId) -> Bool {
   @is_waiting(id) and is_failure(@exit_of(id)) and not @is_lingering(id)
 }
 
-// The job is paused, and isn't a success that has to wait for a failure.
+// The job is paused, and isn't a success that has to wait for a failure. Or else it's a failure
+// that such a success is waiting for.
 pub spec fn Queue.is_eligible(self, id: JobId) -> Bool {
-  @is_paused(id) and not (@exit_of(id) == :code(0) and @has_waiting_failure())
+  (@is_paused(id) and not (@exit_of(id) == :code(0) and @has_waiting_failure()))
+    or (@is_waiting(id) and is_failure(@exit_of(id)) and @has_paused_success())
 }
 
 // The job that a pass has to pick, if any job is eligible.
@@ -451,7 +457,7 @@ pub fn Queue.report_exit(edit self, id: JobId, exit: Exit) {
 // Call this before taking the floor from the live job.
 pub fn Queue.take_notice(edit self) -> Notice? { @notice.take() }
 
-// Takes the floor from the live job, which gets in line again when it has more to show. If a paused
+// Takes the floor from the live job, which gets in line again when it has more to show. If any
 // job is eligible, urgent failures go first, and then the eligible job that has waited longest. If
 // the fullest or a lingering failure did, jobs that talk as they wait for a paused one could trade
 // the floor forever.
@@ -461,7 +467,7 @@ pub fn Queue.pass_floor(edit self) {
   claim (@live is not none) == any id, _ in @jobs { @is_eligible(id) }
   claim if @live is some(id) { @is_next_on_pass(id) }
 
-  @live = if @first_eligible() is some(paused) { @fullest_urgent() else paused } else { none }
+  @live = if @first_eligible() is some(first) { @fullest_urgent() else first } else { none }
 }
 
 fn Queue.fullest_urgent(self) -> JobId? {
@@ -485,6 +491,7 @@ fn Queue.first_eligible(self) -> JobId? {
 
   if @tally.is_kept and @tally.paused == 0 { return none }
   has_failure = @jobs.any((_, job) => job.ticket is not none and job.has_failed())
+  has_success = @jobs.any((_, job) => job.is_paused(@buffering) and job.exit == :code(0))
   var best: (JobId, Size)? = none
   for id, job in @jobs {
     invariant if best is some((first, ticket)) {
@@ -499,7 +506,8 @@ fn Queue.first_eligible(self) -> JobId? {
 
     ticket = job.ticket else continue
     if best is some((_, earliest)) and earliest < ticket { continue }
-    if job.is_paused(@buffering) and not (has_failure and job.exit == :code(0)) {
+    if (job.is_paused(@buffering) and not (has_failure and job.exit == :code(0)))
+        or (has_success and job.has_failed()) {
       best = (id, ticket)
     }
   }

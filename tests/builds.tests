@@ -73,6 +73,7 @@ type Process {
 
 fn Process.buffered(self) -> Int { @bytes_read - @bytes_shown }
 fn Process.has_failed(self) -> Bool { @has_exited and @exit != :code(0) }
+fn Process.has_succeeded(self) -> Bool { @has_exited and @exit == :code(0) }
 fn Process.is_lingering(self) -> Bool { @has_failed() and not @is_closed and @had_floor_after_exit }
 fn Process.has_ended(self) -> Bool { @has_exited and @is_closed }
 
@@ -196,10 +197,12 @@ fn Build.hand_out_floor(edit self) {
 fn Build.pass_floor(edit self) {
   @end_turn_early()
   failed = @waiting.filter(job => @processes[job].has_failed())
+  has_paused_success =
+    @processes.any(process => process.is_full(@buffering) and process.has_succeeded())
   eligible = @waiting.filter(job => {
     process = @processes[job]
-    process.is_full(@buffering)
-      and not (process.has_exited and process.exit == :code(0) and failed.size > 0)
+    (process.is_full(@buffering) and not (process.has_succeeded() and failed.size > 0))
+      or (has_paused_success and process.has_failed())
   })
 
   urgent = failed.filter(job => not @processes[job].is_lingering())
