@@ -261,3 +261,89 @@ fn calling_a_job_forward_costs_about_as_much_in_a_huge_build_as_in_one_of_twelve
     // The margin is for caches and a busy machine. A search of all jobs is far outside it.
     assert!(huge < 10 * small, "{huge:?} against {small:?}");
 }
+
+/// Has `together`'s pacing.
+fn paced(capacity: usize, read_size: usize) -> Sequencer {
+    let buffering = Buffering {
+        capacity,
+        read_size,
+    };
+    let pacing = Pacing {
+        patience: 2_000,
+        grace: 1_000,
+        backlog: 16 << 20,
+    };
+    Sequencer::with_pacing(&buffering, &pacing).unwrap()
+}
+
+fn time(run: impl FnOnce()) -> Duration {
+    let start = Instant::now();
+    run();
+    start.elapsed()
+}
+
+/// Runs 100,000 jobs of three lines, twelve at a time.
+fn run_twelve_at_a_time(are_added_first: bool) {
+    let mut jobs = paced(16_384, 16_384);
+    let line = ".".repeat(79) + "\n";
+    let count = if are_added_first { 100_000 } else { 0 };
+    let added: Vec<_> = (0..count).map(|_| jobs.add_job("a").unwrap()).collect();
+    let (mut running, mut started) = (Vec::new(), 0);
+    while started < 100_000 || !running.is_empty() {
+        while started < 100_000 && running.len() < 12 {
+            let job = added.get(started).copied();
+            running.push((job.unwrap_or_else(|| jobs.add_job("a").unwrap()), 0));
+            started += 1;
+        }
+        running.retain_mut(|(job, lines)| {
+            if jobs.is_paused(*job).unwrap() {
+                return true;
+            }
+            if *lines == 3 {
+                end(&mut jobs, *job, 0);
+                return false;
+            }
+            jobs.push(*job, line.as_bytes()).unwrap();
+            *lines += 1;
+            true
+        });
+    }
+    assert!(jobs.is_done().unwrap());
+}
+
+#[test]
+fn a_huge_build_is_no_slower_if_its_jobs_are_added_first() {
+    let [quick, taken] = [false, true].map(|is_first| time(|| run_twelve_at_a_time(is_first)));
+
+    // The margin is for caches and a busy machine. A search of all jobs is far outside it.
+    assert!(taken < 10 * quick, "{taken:?} against {quick:?}");
+}
+
+/// Ends 100,000 silent jobs, while three long ones talk.
+fn run_beside_three_talkers(capacity: usize) {
+    let mut jobs = paced(capacity, 65_536);
+    let line = ".".repeat(79) + "\n";
+    let talkers = ["a", "b", "c"].map(|name| jobs.add_job(name).unwrap());
+    for now in 0..100_000 {
+        jobs.tell_time(now).unwrap();
+        for talker in talkers {
+            if !jobs.is_paused(talker).unwrap() {
+                jobs.push(talker, line.as_bytes()).unwrap();
+            }
+        }
+        let job = jobs.add_job("short").unwrap();
+        end(&mut jobs, job, 0);
+    }
+    for talker in talkers {
+        end(&mut jobs, talker, 0);
+    }
+    assert!(jobs.is_done().unwrap());
+}
+
+#[test]
+fn a_huge_build_is_no_slower_if_its_talkers_are_paused_at_each_line() {
+    let [quick, taken] = [262_144, 65_536].map(|size| time(|| run_beside_three_talkers(size)));
+
+    // The margin is for caches and a busy machine. A search of all jobs is far outside it.
+    assert!(taken < 10 * quick, "{taken:?} against {quick:?}");
+}
