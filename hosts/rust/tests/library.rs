@@ -347,3 +347,86 @@ fn a_huge_build_is_no_slower_if_its_talkers_are_paused_at_each_line() {
     // The margin is for caches and a busy machine. A search of all jobs is far outside it.
     assert!(taken < 10 * quick, "{taken:?} against {quick:?}");
 }
+
+/// The state that most of a build's jobs are in. Five bytes pause a job.
+#[derive(Clone, Copy, Debug)]
+struct Crowd {
+    text: &'static str,
+    code: Option<i32>,
+    has_had_floor: bool,
+    is_closed: bool,
+}
+
+/// Ends `count` turns early in each way that there is, beside a crowd of that many jobs.
+fn switch_beside(count: usize, crowd: Crowd) {
+    let mut jobs = sequencer(8, 4);
+    let [a, b, running, success] = ["a"; 4].map(|name| jobs.add_job(name).unwrap());
+    jobs.report_exit(success, &Exit::Code(0)).unwrap();
+    jobs.push(a, b".").unwrap();
+    let ids: Vec<_> = (0..count).map(|_| jobs.add_job("a").unwrap()).collect();
+    for &job in &ids {
+        if let Some(code) = crowd.code {
+            jobs.report_exit(job, &Exit::Code(code)).unwrap();
+        }
+        if crowd.has_had_floor {
+            jobs.call_forward(job).unwrap();
+        }
+    }
+    jobs.push(b, b".").unwrap();
+    jobs.call_forward(b).unwrap();
+    for &job in &ids {
+        jobs.push(job, crowd.text.as_bytes()).unwrap();
+        if crowd.is_closed {
+            jobs.close_output(job).unwrap();
+        }
+    }
+
+    for _ in 0..count {
+        for (job, text) in [
+            (a, "1234"),
+            (a, "5"),
+            (b, "1234"),
+            (b, "5"),
+            (running, "."),
+            (success, "."),
+        ] {
+            if !jobs.is_paused(job).unwrap() {
+                jobs.push(job, text.as_bytes()).unwrap();
+            }
+        }
+        jobs.pass_floor().unwrap();
+        jobs.call_forward(running).unwrap();
+        jobs.call_forward(success).unwrap();
+    }
+}
+
+#[test]
+fn ending_a_turn_early_costs_about_as_much_in_a_huge_build_whatever_its_jobs_are_doing() {
+    let mut too_slow = Vec::new();
+    for text in ["", ".", "12345"] {
+        for (code, has_had_floor) in [
+            (None, false),
+            (Some(0), false),
+            (Some(1), false),
+            (Some(1), true),
+        ] {
+            for is_closed in [false, true] {
+                let crowd = Crowd {
+                    text,
+                    code,
+                    has_had_floor,
+                    is_closed,
+                };
+                let [small, huge] = [12, 24_000].map(|count| {
+                    time(|| (0..24_000 / count).for_each(|_| switch_beside(count, crowd)))
+                });
+
+                // The margin is for caches and a busy machine. A search of all jobs is far outside it.
+                if huge > 5 * small {
+                    too_slow.push(format!("{crowd:?}: {huge:?} against {small:?}"));
+                }
+            }
+        }
+    }
+    assert!(too_slow.is_empty(), "{too_slow:#?}");
+}
