@@ -99,9 +99,8 @@ shown, so behind one slow job, memory grows with the number of jobs. 2,000 jobs 
 by the time that they're shown.
 
 On one core, heavily colored text passes at about 200 MB/s. The call that shows 100,000 short jobs
-takes about 0.1 s, and twice as many take about twice as long. A pass may look at every job that
-hasn't been shown to its end, which takes about a millisecond for 100,000. With pacing it only does so
-while a job is paused, and a call that ends no turn takes no longer as waiting jobs pile up.
+takes about 0.1 s, and twice as many take about twice as long. The waiting jobs are kept in order, so
+no call searches them, and a job costs about as much in a huge build as in a small one.
 
 ## Pace it
 
@@ -271,8 +270,7 @@ The claims about lines and colors are about a model terminal, in core/tty.stet a
 - That a pause ends: a paused job that hasn't exited with code 0 sits through at most three passes for
   each other job. With pacing, it waits no more than a grace for each pass, if no job is called forward.
 - That no needless label or line break is added.
-- That a job, a paced call that ends no turn, or a call forward with no failure waiting, takes about as
-  long in a huge build as in a small one.
+- That a job, a paced call, a pass or a call forward takes about as long in a huge build as in a small one.
 - The Rust crate, and `together`, which is run on real processes.
 
 Random builds of up to twelve jobs, with and without pacing and calls forward, are shown on a simulated

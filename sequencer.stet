@@ -388,24 +388,12 @@ export fn Sequencer.call_forward(edit self, job: JobId) -> Update fails Refusal 
   claim is_called_in_order(@screen.pieces, old @screen.pieces.size, before, job)
   claim has_failures_first_on_call(@screen.pieces, old @screen.pieces.size, before, job)
 
-  line = @queue.line_up(job)
-  if line.is_empty() { return Update {} }
+  if not @queue.can_call(job) { return Update {} }
 
   var update = show_notice(edit @queue, edit @screen)
-  update.add(show_lineup(edit @queue, edit @screen, line))
-  spec (left, shown) = (@queue, @screen.pieces)
+  update.add(show_called(edit @queue, edit @screen, job))
   update.add(show_turns(edit @queue, edit @screen))
   @pacer.observe(@queue)
-  proof call_keeps_order(shown, @screen.pieces, old @screen.pieces.size, before, line, job)
-  proof call_keeps_failures_first(
-    shown,
-    @screen.pieces,
-    old @screen.pieces.size,
-    before,
-    left,
-    line,
-    job,
-  )
   update
 }
 
@@ -675,52 +663,14 @@ fn show_turns(edit jobs: Queue, edit display: Screen) -> Update {
   update
 }
 
-// Gives these waiting jobs a turn each, until one of them keeps the floor.
-fn show_lineup(edit jobs: Queue, edit display: Screen, line: [JobId]) -> Update {
-  proved require have_same_jobs(jobs, display) and display.can_continue()
-  proved require not line.is_empty() and line.all_distinct(job => job)
-  proved require every job in line { jobs.is_waiting(job) }
-  claim have_same_jobs(jobs, display) and display.can_continue()
-  claim tells_pauses(result, old jobs, jobs) and result.stop_reading is none
-  claim if result.resume_reading is some(job) { jobs.live == job }
-  claim adds(old display.pieces, display.pieces, result.text)
-  claim moves_text(old jobs, old display, jobs, display)
-  claim shows_in_order(display.pieces, old display.pieces.size, line)
-  claim every job: JobId {
-    line.has(job) or jobs.jobs.get(job) == (old jobs).jobs.get(job)
-  }
-
-  claim jobs.has_only_given_turns(old jobs)
-  claim if jobs.live is some(job) {
-    line.has(job) and jobs.is_settled() and jobs.is_lingering(job) == is_failure(jobs.exit_of(job))
-  } else {
-    every job in line { not jobs.jobs.has(job) }
-  }
-
-  claim every job: JobId { jobs.is_open(job) == (old jobs).is_open(job) }
-
+// Gives a turn to each failure that goes before the job that was called, and then to that job,
+// until one of them keeps the floor.
+fn show_called(edit jobs: Queue, edit display: Screen, called: JobId) -> Update {
   var update = Update {}
-  for at, job in line {
-    invariant have_same_jobs(jobs, display) and display.can_continue()
-    invariant adds(old display.pieces, display.pieces, update.text)
-    invariant moves_text(old jobs, old display, jobs, display)
-    invariant shows_in_order(display.pieces, old display.pieces.size, line)
-    invariant update.resume_reading is none and (at == 0 or jobs.live is none)
-    invariant every each: JobId {
-      if line[..at].has(each) {
-        not jobs.jobs.has(each) and not (old jobs).is_open(each)
-      } else {
-        jobs.jobs.get(each) == (old jobs).jobs.get(each)
-      }
-    }
-
-    turn = jobs.give_turn(job)
-    spec earlier = display.pieces
+  loop {
+    turn = jobs.give_turn(jobs.next_on_call(called))
     display.show(turn, edit update.text)
-    proof turn_keeps_order(earlier, display.pieces, old display.pieces.size, line, job)
-    if turn.was_paused { update.resume_reading = job }
-    if turn.ending is none { break }
+    if turn.was_paused { update.resume_reading = turn.job }
+    if turn.job == called or turn.ending is none { return update }
   }
-
-  update
 }

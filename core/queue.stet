@@ -77,58 +77,119 @@ fn Job.wait(edit self, edit next_ticket: Size) {
   next_ticket += 1
 }
 
-// What a waiting job is judged by when the floor is free. The fields are compared in order, and the
-// highest rank goes first. An earlier ticket has more seniority.
+// What a waiting job is judged by. The fields are compared in order, and the highest rank goes
+// first. An earlier ticket has more seniority.
 type Rank { has_failed: Bool, buffered: Size, seniority: Int, job: JobId }
 
 Rank is Ordered
 
-// Returns none if the job isn't waiting.
-fn Job.rank(self, id: JobId) -> Rank? {
-  Rank { has_failed: @has_failed(), buffered: @buffer.size, seniority: -(try @ticket), job: id }
+fn higher(first: Rank?, second: Rank?) -> Rank? {
+  if first is some(a) and second is some(b) { max(a, b) } else { first else second }
 }
 
-// Keeps the waiting jobs in order, so that picking a successor doesn't have to look at them all. A
-// job that changes is set aside until the next pick, since moving it at every push would slow those
-// down.
-type Ranking { sorted: SortedMap<Rank, ()> = SortedMap.new(), unsorted: Set<JobId> = Set() }
+// The kinds of waiting job that the next one is picked from. The first two have every waiting job,
+// failures first and then the fullest. The rest go only by how long a job has waited.
+type Group = urgent | not_urgent | lingering | paused_success | other_paused
+
+// Returns none if the job isn't waiting, or isn't in the group.
+inline fn Job.rank(self, id: JobId, group: Group, buffering: Buffering) -> Rank? {
+  by_wait = Rank { has_failed: false, buffered: 0, seniority: -(try @ticket), job: id }
+  by_size = Rank { ..by_wait, has_failed: @has_failed(), buffered: @buffer.size }
+  match group {
+    :urgent if @is_urgent() => by_size
+    :not_urgent if not @is_urgent() => by_size
+    :lingering if @is_lingering() => by_wait
+    :paused_success if @is_paused(buffering) and @exit == :code(0) => by_wait
+    :other_paused if @is_paused(buffering) and @exit != :code(0) => by_wait
+    else => none
+  }
+}
+
+// The jobs of one group, in order.
+type Line { sorted: SortedMap<Rank, ()> = SortedMap.new() }
+
+inline fn Line.add(edit self, rank: Rank?) {
+  if rank is some(key) { _ = @sorted.put(key, ()) }
+}
+
+inline fn Line.remove(edit self, rank: Rank?) {
+  if rank is some(key) { _ = @sorted.remove(key) }
+}
+
+fn Line.head(self) -> Rank? { @sorted.last()?.key }
+
+// Keeps the waiting jobs in order, so that no pick has to look at them all. A job that changes is
+// set aside until the next pick, since moving it at every push would slow those down.
+type Ranking {
+  urgent: Line = Line {},
+  not_urgent: Line = Line {},
+  lingering: Line = Line {},
+  paused_success: Line = Line {},
+  other_paused: Line = Line {},
+  unsorted: Set<JobId> = Set(),
+}
 
 // Call this before a job changes.
-fn Ranking.set_aside(edit self, id: JobId, job: Job) {
-  if @unsorted.add(id) and job.rank(id) is some(rank) { _ = @sorted.remove(rank) }
+fn Ranking.set_aside(edit self, id: JobId, job: Job, buffering: Buffering) {
+  if not @unsorted.add(id) or job.ticket is none { return }
+  @urgent.remove(job.rank(id, :urgent, buffering))
+  @not_urgent.remove(job.rank(id, :not_urgent, buffering))
+  @lingering.remove(job.rank(id, :lingering, buffering))
+  @paused_success.remove(job.rank(id, :paused_success, buffering))
+  @other_paused.remove(job.rank(id, :other_paused, buffering))
 }
 
 // Sorts the jobs that were set aside.
-fn Ranking.refresh(edit self, jobs: Map<JobId, Job>) {
-  proved require @agrees_with(jobs)
-  claim @agrees_with(jobs) and @unsorted.is_empty()
+fn Ranking.refresh(edit self, jobs: Map<JobId, Job>, buffering: Buffering) {
+  proved require @agrees_with(jobs, buffering, @unsorted)
+  claim @agrees_with(jobs, buffering, @unsorted) and @unsorted.is_empty()
 
+  if @unsorted.is_empty() { return }
   for id in @unsorted {
-    invariant @sorted.is_valid()
-    invariant every each, job in jobs {
-      if job.rank(each) is some(rank) { @sorted.has(rank) or _rest.has(each) }
-    }
-
-    invariant every entry in @sorted.entries() {
-      jobs.get(entry.key.job) is some(job) and job.rank(entry.key.job) == entry.key
-    }
-
-    if jobs.get(id) is some(job) and job.rank(id) is some(rank) { _ = @sorted.put(rank, ()) }
+    job = jobs.get(id) else continue
+    @urgent.add(job.rank(id, :urgent, buffering))
+    @not_urgent.add(job.rank(id, :not_urgent, buffering))
+    @lingering.add(job.rank(id, :lingering, buffering))
+    @paused_success.add(job.rank(id, :paused_success, buffering))
+    @other_paused.add(job.rank(id, :other_paused, buffering))
   }
 
   @unsorted.clear()
 }
 
-// The sorted ranks are just those of the waiting jobs that aren't set aside.
-spec fn Ranking.agrees_with(self, jobs: Map<JobId, Job>) -> Bool {
+fn Ranking.head(self) -> Rank? { higher(@urgent.head(), @not_urgent.head()) }
+
+// The line has just the ranks of the group's jobs, apart from those that are set `aside`.
+spec fn Line.has_group(
+  self,
+  group: Group,
+  jobs: Map<JobId, Job>,
+  buffering: Buffering,
+  aside: Set<JobId>,
+) -> Bool {
   @sorted.is_valid()
     and (every id, job in jobs {
-      if job.rank(id) is some(rank) { @sorted.has(rank) or @unsorted.has(id) }
+      if job.rank(id, group, buffering) is some(rank) { @sorted.has(rank) or aside.has(id) }
     })
     and every entry in @sorted.entries() {
       id = entry.key.job
-      jobs.get(id) is some(job) and job.rank(id) == entry.key and not @unsorted.has(id)
+      jobs.get(id) is some(job)
+        and job.rank(id, group, buffering) == entry.key
+        and not aside.has(id)
     }
+}
+
+spec fn Ranking.agrees_with(
+  self,
+  jobs: Map<JobId, Job>,
+  buffering: Buffering,
+  aside: Set<JobId>,
+) -> Bool {
+  @urgent.has_group(:urgent, jobs, buffering, aside)
+    and @not_urgent.has_group(:not_urgent, jobs, buffering, aside)
+    and @lingering.has_group(:lingering, jobs, buffering, aside)
+    and @paused_success.has_group(:paused_success, jobs, buffering, aside)
+    and @other_paused.has_group(:other_paused, jobs, buffering, aside)
 }
 
 // Running totals over all jobs, so that pacing doesn't have to look at them.
@@ -185,7 +246,7 @@ pub type Queue {
   claim every _, job in @jobs {
     if job.has_had_floor_since_exit { job.exit is not none }
   }
-  claim @ranking.agrees_with(@jobs)
+  claim @ranking.agrees_with(@jobs, @buffering, @ranking.unsorted)
   claim if @tally.is_kept {
     @tally.waiting == @jobs.values().count(job => job.ticket is not none)
       and @tally.urgent == @jobs.values().count(job => job.is_urgent())
@@ -296,11 +357,6 @@ pub spec fn Queue.goes_before(self, id: JobId, called: JobId) -> Bool {
   }
 }
 
-pub spec fn Queue.is_line_for(self, called: JobId, line: [JobId]) -> Bool {
-  line.last() == called
-    and every id: JobId { line.has(id) == (id == called or @goes_before(id, called)) }
-}
-
 pub spec fn is_failure(exit: Exit?) -> Bool { exit is not none | some(:code(0)) }
 
 spec fn Queue.may_precede(self, first: JobId, other: JobId) -> Bool {
@@ -396,7 +452,7 @@ pub fn Queue.push(edit self, id: JobId, bytes: [u8]) {
   if bytes.size > room { fail Refusal.no_room(room) }
   if bytes.is_empty() { return }
 
-  @ranking.set_aside(id, job)
+  @ranking.set_aside(id, job, @buffering)
   @tally.remove(job, @buffering)
   job.buffer.extend(bytes)
   job.wait(edit @next_ticket)
@@ -427,7 +483,7 @@ pub fn Queue.close_output(edit self, id: JobId) {
   edit job = @jobs.get(id) else fail Refusal.unknown_job
   if not job.is_open { fail Refusal.already_closed }
 
-  @ranking.set_aside(id, job)
+  @ranking.set_aside(id, job, @buffering)
   @tally.remove(job, @buffering)
   job.is_open = false
   if job.exit is not none { job.wait(edit @next_ticket) }
@@ -445,7 +501,7 @@ pub fn Queue.report_exit(edit self, id: JobId, exit: Exit) {
   edit job = @jobs.get(id) else fail Refusal.unknown_job
   if job.exit is not none { fail Refusal.already_exited }
 
-  @ranking.set_aside(id, job)
+  @ranking.set_aside(id, job, @buffering)
   @tally.remove(job, @buffering)
   job.exit = exit
 
@@ -467,89 +523,41 @@ pub fn Queue.pass_floor(edit self) {
   claim (@live is not none) == any id, _ in @jobs { @is_eligible(id) }
   claim if @live is some(id) { @is_next_on_pass(id) }
 
-  @live = if @first_eligible() is some(first) { @fullest_urgent() else first } else { none }
+  @ranking.refresh(@jobs, @buffering)
+  success = @ranking.paused_success.head()
+  other = @ranking.other_paused.head()
+
+  // A paused success has to wait for any failure, which is then eligible in its stead.
+  for_success = if success is none { none } else { @ranking.lingering.head() else success }
+  @live = if higher(for_success, other) is some(first) {
+    (@ranking.urgent.head() else first).job
+  } else {
+    none
+  }
 }
 
-fn Queue.fullest_urgent(self) -> JobId? {
-  claim if result is some(fullest) { @is_urgent(fullest) }
-  claim every id, _ in @jobs {
-    if @is_urgent(id) { result is some(fullest) and @may_precede(fullest, id) }
-  }
-
-  ranks = @jobs.filter_map((id, job) => {
-    if job.has_failed() and not job.is_lingering() { job.rank(id) } else { none }
-  })
-
-  ranks.max()?.job
-}
-
-fn Queue.first_eligible(self) -> JobId? {
-  claim if result is some(first) { @is_eligible(first) }
-  claim every id, _ in @jobs {
-    if @is_eligible(id) { result is some(first) and @has_waited_as_long(first, id) }
-  }
-
-  if @tally.is_kept and @tally.paused == 0 { return none }
-  has_failure = @jobs.any((_, job) => job.ticket is not none and job.has_failed())
-  has_success = @jobs.any((_, job) => job.is_paused(@buffering) and job.exit == :code(0))
-  var best: (JobId, Size)? = none
-  for id, job in @jobs {
-    invariant if best is some((first, ticket)) {
-      @is_eligible(first) and @place_of(first) == ticket
-    }
-
-    invariant every seen, _ in @jobs {
-      if @is_eligible(seen) and not _rest.has(seen) {
-        best is some((first, _)) and @has_waited_as_long(first, seen)
-      }
-    }
-
-    ticket = job.ticket else continue
-    if best is some((_, earliest)) and earliest < ticket { continue }
-    if (job.is_paused(@buffering) and not (has_failure and job.exit == :code(0)))
-        or (has_success and job.has_failed()) {
-      best = (id, ticket)
-    }
-  }
-
-  (try best).0
-}
-
-// Returns the jobs to give the floor to, in order, when one is called forward: the failures that it
-// can't go ahead of, and then itself. There are none if it isn't waiting.
-pub fn Queue.line_up(edit self, id: JobId) -> List<JobId> {
-  claim succeeds == @jobs.has(id)
+// Returns the job to give the floor to when one is called forward: the fullest failure that it
+// can't go ahead of, or else itself.
+pub fn Queue.next_on_call(edit self, called: JobId) -> JobId {
+  proved require @is_waiting(called)
   claim identical(self, Queue { ..old self, ranking: @ranking })
-  claim if not @is_waiting(id) { identical(self, old self) and (fails or result.is_empty()) }
-  claim if succeeds and @is_waiting(id) { @is_line_for(id, result) }
-  claim if succeeds { result.all_distinct(each => each) }
+  claim @goes_before(result, called)
+    or (result == called and every id: JobId { not @goes_before(id, called) })
 
-  called = @jobs.get(id) else fail Refusal.unknown_job
-  if called.ticket is none { return [] }
-  if called.has_failed() { return [id] }
+  job = @jobs.get(called) else panic("only a waiting job is called forward")
+  if job.has_failed() { return called }
 
-  @ranking.refresh(@jobs)
-  var line = List<JobId>()
-  for entry in @ranking.sorted.iter().descending() {
-    invariant line.all_distinct(each => each)
-    invariant every each in line { @goes_before(each, id) }
-    invariant every left in _rest.entries() {
-      @ranking.sorted.has(left.key) and not line.has(left.key.job)
-    }
+  @ranking.refresh(@jobs, @buffering)
+  first = if job.exit is none { @ranking.urgent.head() } else { @ranking.head() }
+  if first is some(rank) and rank.has_failed { rank.job } else { called }
+}
 
-    invariant every each, job in @jobs {
-      if @goes_before(each, id) {
-        line.has(each) or any left in _rest.entries() { job.rank(each) == left.key }
-      }
-    }
+// Returns true if calling the job forward would do anything.
+pub fn Queue.can_call(self, id: JobId) -> Bool {
+  claim succeeds == @jobs.has(id) and if succeeds { result == @is_waiting(id) }
 
-    if not entry.key.has_failed { break }
-    is_lingering = @jobs.get(entry.key.job) is some(failed) and failed.is_lingering()
-    if called.exit == :code(0) or not is_lingering { line.push(entry.key.job) }
-  }
-
-  line.push(id)
-  line
+  job = @jobs.get(id) else fail Refusal.unknown_job
+  job.ticket is not none
 }
 
 // Takes the floor from the live job, and starts a waiting job's turn.
@@ -619,7 +627,7 @@ pub fn Queue.next_turn(edit self) -> Turn? {
   if job.ticket is none { return none }
 
   was_paused = job.is_paused(@buffering)
-  @ranking.set_aside(id, job)
+  @ranking.set_aside(id, job, @buffering)
   @tally.remove(job, @buffering)
   job.ticket = none
   if job.exit is some(exit) and not job.has_had_floor_since_exit {
@@ -646,6 +654,6 @@ fn Queue.successor(edit self) -> JobId? {
     every _, job in @jobs { job.ticket is none }
   }
 
-  @ranking.refresh(@jobs)
-  (try @ranking.sorted.last()).key.job
+  @ranking.refresh(@jobs, @buffering)
+  @ranking.head()?.job
 }

@@ -80,62 +80,3 @@ proof fn pass_keeps_failures_first(
 
   claim after.has_failures_first_on_paced_pass(before, filled)
 }
-
-// The pieces from `start` on are of jobs in the line, apart from any that ends a turn. Those of its
-// last job follow the status lines of all the others.
-spec fn shows_in_order(pieces: [Piece], start: Int, line: [JobId]) -> Bool {
-  opaque
-
-  every at, piece in pieces {
-    if at >= start and piece.content is not :leave(_, _, _) {
-      line.has(piece.job) and every job in line {
-        if piece.job == line.last() and job != piece.job {
-          ending_of(pieces[..at], job) is not none
-        }
-      }
-    }
-  }
-}
-
-proof fn turn_keeps_order(before: [Piece], after: [Piece], start: Int, line: [JobId], job: JobId) {
-  require shows_in_order(before, start, line) and line.has(job)
-  require before.is_prefix_of(after), only_shows(after, before.size, job)
-  require job != line.last()
-    or every each in line { each == job or ending_of(before, each) is not none }
-
-  claim shows_in_order(after, start, line)
-}
-
-// A call forward has `shown` its lineup, and only goes on if the job that was called has ended.
-proof fn call_keeps_order(
-  shown: [Piece],
-  after: [Piece],
-  start: Int,
-  jobs: Queue,
-  line: [JobId],
-  called: JobId,
-) {
-  require jobs.is_line_for(called, line) and shows_in_order(shown, start, line)
-  require shown.is_prefix_of(after), shown == after or ending_of(shown, called) is not none
-  claim is_called_in_order(after, start, jobs, called)
-}
-
-// The jobs that are `left` after the line are shown in the usual order.
-proof fn call_keeps_failures_first(
-  shown: [Piece],
-  after: [Piece],
-  start: Int,
-  jobs: Queue,
-  left: Queue,
-  line: [JobId],
-  called: JobId,
-) {
-  require jobs.is_line_for(called, line) and shows_in_order(shown, start, line)
-  require shown.is_prefix_of(after), has_failures_first(after, shown.size, left)
-  require shown == after
-    or (left.live is none
-      and every job in line { ending_of(shown, job) is not none and not left.jobs.has(job) })
-
-  require every job: JobId { line.has(job) or left.jobs.get(job) == jobs.jobs.get(job) }
-  claim has_failures_first_on_call(after, start, jobs, called)
-}
