@@ -1,7 +1,7 @@
 //! Runs the caller on real processes.
 
 use std::collections::HashMap;
-use std::io::{BufRead, BufReader};
+use std::io::{BufRead, BufReader, Read};
 use std::os::{fd::OwnedFd, unix::net::UnixStream};
 use std::process::{Command, Stdio};
 use std::time::{Duration, Instant};
@@ -252,4 +252,52 @@ fn a_closed_pipe_exits_with_2_even_if_the_error_cannot_be_printed() {
             .unwrap();
         assert_eq!(status.code(), Some(2));
     }
+}
+
+/// Returns a command that starts `together` with this option of `env`, such as to ignore a signal.
+fn inheriting(option: &str) -> Command {
+    let mut command = Command::new("env");
+    command.args([option, env!("CARGO_BIN_EXE_together")]);
+    command
+}
+
+#[test]
+fn an_ignored_sigchld_changes_nothing() {
+    let output = inheriting("--ignore-signal=CHLD")
+        .args(["a", "echo one", "b", "sleep .3; echo two; exit 3"])
+        .output()
+        .unwrap();
+    assert_eq!(
+        String::from_utf8(output.stdout).unwrap(),
+        "==> a\none\n<== a: ok\n==> b\ntwo\n<== b: failed with exit code 3\n"
+    );
+    assert_eq!(output.status.code(), Some(1));
+}
+
+#[test]
+fn a_non_blocking_output_waits_for_a_slow_reader_without_spinning() {
+    let (mut reader, writer) = UnixStream::pair().unwrap();
+    writer.set_nonblocking(true).unwrap();
+
+    // `times` prints the processor time of the shell, and then of its children.
+    let child = Command::new("sh")
+        .args(["-c", r#""$0" a 'seq 100000' && times >&2"#])
+        .arg(env!("CARGO_BIN_EXE_together"))
+        .stdout(OwnedFd::from(writer))
+        .stderr(Stdio::piped())
+        .spawn()
+        .unwrap();
+    thread::sleep(Duration::from_secs(2));
+    let mut stream = String::new();
+    reader.read_to_string(&mut stream).unwrap();
+    let output = child.wait_with_output().unwrap();
+    let times = String::from_utf8(output.stderr).unwrap();
+    assert_eq!(output.status.code(), Some(0), "{times}");
+
+    let lines: String = (1..=100_000).map(|n| format!("{n}\n")).collect();
+    assert!(stream == format!("==> a\n{lines}<== a: ok\n"));
+    let seconds = times
+        .split_whitespace()
+        .map(|time| time[2..time.len() - 1].parse::<f64>().unwrap());
+    assert!(seconds.sum::<f64>() < 0.5, "{times}");
 }
