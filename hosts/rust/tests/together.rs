@@ -1,7 +1,7 @@
 //! Runs the caller on real processes.
 
 use std::collections::HashMap;
-use std::io::{BufRead, BufReader, Read};
+use std::io::{BufRead, BufReader, Read, Write};
 use std::os::{fd::OwnedFd, unix::net::UnixStream};
 use std::process::{Command, Stdio};
 use std::time::{Duration, Instant};
@@ -300,4 +300,47 @@ fn a_non_blocking_output_waits_for_a_slow_reader_without_spinning() {
         .split_whitespace()
         .map(|time| time[2..time.len() - 1].parse::<f64>().unwrap());
     assert!(seconds.sum::<f64>() < 0.5, "{times}");
+}
+
+/// Returns the exit code and all that's printed, to an output that starts full and is read late.
+fn run_behind_slow_reader(mut command: Command, is_blocking: bool) -> (Option<i32>, String) {
+    let (mut reader, mut writer) = UnixStream::pair().unwrap();
+    writer.set_nonblocking(true).unwrap();
+    while writer.write(&[0; 4096]).is_ok() {}
+    writer.set_nonblocking(!is_blocking).unwrap();
+    let writer = OwnedFd::from(writer);
+    command.stdout(writer.try_clone().unwrap()).stderr(writer);
+    let mut child = command.spawn().unwrap();
+    drop(command);
+
+    thread::sleep(Duration::from_millis(100));
+    let mut text = String::new();
+    reader.read_to_string(&mut text).unwrap();
+    (child.wait().unwrap().code(), text.replace('\0', ""))
+}
+
+#[test]
+fn what_it_prints_does_not_depend_on_what_it_inherits() {
+    for args in [
+        &["a", "seq 100000"][..],
+        &["a", "exec >&- 2>&-; exit 3"],
+        &[],
+    ] {
+        let run = |option, is_blocking| {
+            let mut command = inheriting(option);
+            command.args(args);
+            run_behind_slow_reader(command, is_blocking)
+        };
+        let usual = run("--default-signal", true);
+
+        // Each option applies to every signal.
+        for option in ["--default-signal", "--ignore-signal", "--block-signal"] {
+            for is_blocking in [true, false] {
+                assert!(
+                    run(option, is_blocking) == usual,
+                    "{args:?} with {option}, blocking: {is_blocking}"
+                );
+            }
+        }
+    }
 }
