@@ -77,3 +77,5 @@ All of these hold with pacing too, whose passes count as passes.
 - `together` gives its jobs no standard input, and waits for a pipe that a job's background process
   still holds open. If it gives up, as when its output is closed, it doesn't kill its jobs.
 - `together` tells the real time, so a grace can run out while its own output is blocked.
+- `together` waits for a slow reader even on a non-blocking output, and leaves that flag as it is. If it
+  starts with SIGCHLD ignored, it restores the default, for its jobs too.

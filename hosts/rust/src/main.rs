@@ -1,6 +1,7 @@
 //! Runs shell commands all at once, and prints their output as one readable stream.
 
 mod process;
+mod unix;
 
 use process::Event;
 use std::collections::HashMap;
@@ -10,6 +11,7 @@ use std::process::ExitCode;
 use std::sync::mpsc::{self, Receiver, RecvTimeoutError};
 use std::time::{Duration, Instant};
 use stet_sequencer::{Buffering, Exit, Pacing, Sequencer, Update};
+use unix::Blocking;
 
 const BUFFERING: Buffering = Buffering {
     capacity: 256 << 10,
@@ -39,11 +41,14 @@ fn main() -> ExitCode {
 
 fn give_up(message: &str) -> ExitCode {
     // Standard error may be the pipe that just broke, and then the exit code has to do.
-    let _ = writeln!(io::stderr(), "{message}");
+    let _ = writeln!(Blocking(io::stderr()), "{message}");
     ExitCode::from(2)
 }
 
 fn run(args: &[String]) -> Result<ExitCode, Box<dyn Error>> {
+    // If this were left ignored, the system would throw away the jobs' exit statuses.
+    unix::restore_default(unix::SIGCHLD);
+
     let mut sequencer = Sequencer::with_pacing(&BUFFERING, &PACING)?;
     let (sender, events) = mpsc::channel();
     let mut pipes = HashMap::new();
@@ -55,7 +60,7 @@ fn run(args: &[String]) -> Result<ExitCode, Box<dyn Error>> {
         pipes.insert(job, pipe);
     }
 
-    let mut out = io::stdout().lock();
+    let mut out = Blocking(io::stdout().lock());
     let mut obey = |update: Update| {
         if let Some(job) = update.resume_reading {
             pipes[&job].read_once();
