@@ -2,8 +2,8 @@
 
 use std::collections::HashMap;
 use std::io::{BufRead, BufReader, Read, Write};
-use std::os::{fd::OwnedFd, unix::net::UnixStream};
-use std::process::{Command, Stdio};
+use std::os::{fd::OwnedFd, unix::net::UnixStream, unix::process::ExitStatusExt};
+use std::process::{Child, Command, Stdio};
 use std::time::{Duration, Instant};
 use std::{fs, net::Shutdown, path::Path, thread};
 
@@ -343,4 +343,89 @@ fn what_it_prints_does_not_depend_on_what_it_inherits() {
             }
         }
     }
+}
+
+const SIGINT: i32 = 2;
+const SIGTERM: i32 = 15;
+
+/// Starts the jobs with every signal at its default, whatever the test inherited.
+fn start(jobs: &[(&str, &str)]) -> Child {
+    inheriting("--default-signal")
+        .args(jobs.iter().flat_map(|&(name, command)| [name, command]))
+        .stdout(Stdio::piped())
+        .spawn()
+        .unwrap()
+}
+
+/// Sends a signal to `together` alone.
+fn send(signal: i32, id: u32) {
+    let kill = format!("kill -{signal} {id}");
+    assert!(Command::new("sh")
+        .args(["-c", &kill])
+        .status()
+        .unwrap()
+        .success());
+}
+
+/// Sends a signal after two seconds, and returns the output. It has to end by that within three more.
+fn interrupted(signal: i32, jobs: &[(&str, &str)]) -> String {
+    let child = start(jobs);
+    let id = child.id();
+    let reader = thread::spawn(|| child.wait_with_output().unwrap());
+    thread::sleep(Duration::from_secs(2));
+    send(signal, id);
+    let sent = Instant::now();
+    let output = reader.join().unwrap();
+    assert!(sent.elapsed() < Duration::from_secs(3));
+    assert_eq!(output.status.signal(), Some(signal));
+    String::from_utf8(output.stdout).unwrap()
+}
+
+fn status_lines(stream: &str) -> Vec<&str> {
+    let mut lines: Vec<_> = stream
+        .lines()
+        .filter(|line| line.starts_with("<== "))
+        .collect();
+    lines.sort();
+    lines
+}
+
+const SLOW_TEST: &str = r#"printf "\033[31mtest slow ... "; exec sleep 9"#;
+const SLOW_TEST_SHOWN: &str = "==> a\n\x1b[31mtest slow ... \x1b[0m\n\x1b[K";
+
+#[test]
+fn sigterm_shows_the_waiting_text_and_kills_a_stubborn_job() {
+    let stream = interrupted(
+        SIGTERM,
+        &[
+            ("a", SLOW_TEST),
+            ("b", "sleep .2; echo warning; sleep 9 & wait"),
+            (
+                "c",
+                r#"sleep .2; trap "" INT TERM; echo stubborn; exec sleep 9"#,
+            ),
+        ],
+    );
+    let rest = stream.strip_prefix(SLOW_TEST_SHOWN).expect(&stream);
+    assert!(rest.ends_with('\n') && !rest.contains('\x1b'));
+    assert_eq!(
+        lines_by_job(rest),
+        [("b", vec!["warning"]), ("c", vec!["stubborn"])].into()
+    );
+    assert_eq!(
+        status_lines(rest),
+        [
+            "<== a: killed by signal 15",
+            "<== b: killed by signal 15",
+            "<== c: killed by signal 9"
+        ]
+    );
+}
+
+#[test]
+fn sigint_is_passed_on_too() {
+    assert_eq!(
+        interrupted(SIGINT, &[("a", SLOW_TEST)]),
+        format!("{SLOW_TEST_SHOWN}<== a: killed by signal 2\n")
+    );
 }
