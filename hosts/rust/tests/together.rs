@@ -429,3 +429,93 @@ fn sigint_is_passed_on_too() {
         format!("{SLOW_TEST_SHOWN}<== a: killed by signal 2\n")
     );
 }
+
+#[test]
+fn an_interrupt_loses_nothing_whatever_each_job_is_doing() {
+    for signal in [SIGINT, SIGTERM] {
+        let killed = format!("killed by signal {signal}");
+        let (mut jobs, mut expected) = (Vec::new(), Vec::new());
+
+        // The second fills a buffer and part of a pipe. It has no line feed, so the pauses are long.
+        for size in [3, 270_000] {
+            for (then, last_words, outcome) in [
+                ("exec sleep 9", "", &*killed),
+                ("exec sleep 9 >&- 2>&-", "", &killed),
+                ("trap '' INT TERM; exec sleep 9", "", "killed by signal 9"),
+                (
+                    "trap 'sleep .2; printf bye; exit 4' INT TERM; sleep 9 & wait",
+                    "bye",
+                    "failed with exit code 4",
+                ),
+                ("sleep 9 & exit 0", "", "ok"),
+                ("sleep 9 & exit 1", "", "failed with exit code 1"),
+                ("exit 0", "", "ok"),
+            ] {
+                let name = format!("{:02}", jobs.len());
+                expected.push((
+                    ".".repeat(size) + last_words,
+                    format!("<== {name}: {outcome}"),
+                ));
+                jobs.push((name, format!("printf %{size}s | tr ' ' .; {then}")));
+            }
+        }
+
+        let jobs: Vec<_> = jobs.iter().map(|(name, job)| (&**name, &**job)).collect();
+        let stream = interrupted(signal, &jobs);
+        let (texts, statuses): (Vec<_>, Vec<_>) = expected.into_iter().unzip();
+        assert_eq!(status_lines(&stream), statuses);
+        let shown = text_by_job(&stream);
+        for ((name, job), text) in jobs.into_iter().zip(texts) {
+            assert!(shown[name] == text, "the text of `{job}` differs");
+        }
+    }
+}
+
+#[test]
+fn an_interrupt_does_not_wait_for_a_daemon_that_never_stops_writing() {
+    let daemon = "(sleep 2.7; exec timeout 9 yes abcdefghijklmnopqrstuvwxyz) & exit 0";
+    let stream = interrupted(SIGTERM, &[("a", daemon)]);
+    assert!(stream.ends_with("\n<== a: ok\n"));
+}
+
+#[test]
+fn an_interrupt_reaches_the_jobs_even_if_the_output_is_stuck_or_closed() {
+    for is_closed in [false, true] {
+        let late = Path::new(env!("CARGO_TARGET_TMPDIR")).join("late");
+        let _ = fs::remove_file(&late);
+        let stubborn = format!("trap '' TERM; sleep 3; touch '{}'", late.display());
+        let mut child = start(&[("a", "exec yes"), ("b", &stubborn)]);
+        thread::sleep(Duration::from_millis(500));
+
+        // A second signal, as from an impatient user, changes nothing.
+        send(SIGTERM, child.id());
+        thread::sleep(Duration::from_millis(200));
+        send(SIGINT, child.id());
+        if is_closed {
+            child.stdout = None;
+        }
+        thread::sleep(Duration::from_secs(3));
+        assert!(!late.exists());
+
+        let output = child.wait_with_output().unwrap();
+        assert_eq!(output.status.signal(), Some(SIGTERM));
+        if !is_closed {
+            assert_eq!(
+                status_lines(&String::from_utf8(output.stdout).unwrap()),
+                ["<== a: killed by signal 15", "<== b: killed by signal 9"]
+            );
+        }
+    }
+}
+
+#[test]
+fn a_signal_that_was_ignored_stays_ignored() {
+    let output = inheriting("--ignore-signal=INT")
+        .args(["a", "kill -INT $PPID; sleep 1.5"])
+        .output()
+        .unwrap();
+    assert_eq!(
+        (output.status.code(), &*output.stdout),
+        (Some(0), &b"<== a: ok\n"[..])
+    );
+}
