@@ -79,3 +79,8 @@ All of these hold with pacing too, whose passes count as passes.
 - `together` tells the real time, so a grace can run out while its own output is blocked.
 - `together` waits for a slow reader even on a non-blocking output, and leaves that flag as it is. If it
   starts with SIGCHLD ignored, it restores the default, for its jobs too.
+- `together` signals a job's own process, and not those that it started. They can go on writing for the
+  second after an interrupt. A job that's paused in that second waits for its turn as usual.
+- Only the first interrupt counts, and `together` still waits for a slow reader after it. If its output is
+  closed, it stops the jobs all the same, and ends by the signal.
+- If `together` starts with SIGINT or SIGTERM ignored or blocked, it stays so.

@@ -25,6 +25,10 @@ Rust 1.87. It takes pairs of a name and a shell command. It exits with 1 if a jo
 if it couldn't do its own work. It uses a patience of 2 seconds, a grace of 1 second and a backlog of
 16 MiB.
 
+On SIGINT or SIGTERM, it passes that signal to each job that hasn't exited, and kills any that's still
+running a second later. It shows all that the jobs have written by then, paused or not, with their status
+lines, and doesn't wait any longer for a pipe that stays open. Then it ends by that signal.
+
 ## Call it
 
 Add `stet_sequencer = { path = "dist/rust" }` to your dependencies.

@@ -1,16 +1,18 @@
 //! Runs shell commands all at once, and prints their output as one readable stream.
 
+mod interrupt;
 mod process;
 mod unix;
 
-use process::Event;
+use interrupt::Interrupt;
+use process::{Event, Pipe};
 use std::collections::HashMap;
 use std::error::Error;
 use std::io::{self, Write};
 use std::process::ExitCode;
 use std::sync::mpsc::{self, Receiver, RecvTimeoutError};
 use std::time::{Duration, Instant};
-use stet_sequencer::{Buffering, Exit, Pacing, Sequencer, Update};
+use stet_sequencer::{Buffering, Exit, JobId, Pacing, Sequencer, Update};
 use unix::Blocking;
 
 const BUFFERING: Buffering = Buffering {
@@ -36,7 +38,11 @@ fn main() -> ExitCode {
         return give_up("usage: together NAME COMMAND [NAME COMMAND]...");
     };
 
-    run(&args).unwrap_or_else(|error| give_up(&format!("together: {error}")))
+    let code = run(&args).unwrap_or_else(|error| give_up(&format!("together: {error}")));
+    if let Some(signal) = interrupt::caught() {
+        unix::end_by(signal);
+    }
+    code
 }
 
 fn give_up(message: &str) -> ExitCode {
@@ -48,18 +54,36 @@ fn give_up(message: &str) -> ExitCode {
 fn run(args: &[String]) -> Result<ExitCode, Box<dyn Error>> {
     // If this were left ignored, the system would throw away the jobs' exit statuses.
     unix::restore_default(unix::SIGCHLD);
+    let (interrupt, cutoff) = Interrupt::catch()?;
 
     let mut sequencer = Sequencer::with_pacing(&BUFFERING, &PACING)?;
     let (sender, events) = mpsc::channel();
-    let mut pipes = HashMap::new();
+    let (mut processes, mut pipes) = (Vec::new(), HashMap::new());
     for pair in args.chunks(2) {
         let job = sequencer.add_job(&pair[0])?;
-        let pipe = process::start(job, &pair[1], BUFFERING.read_size, &sender)
+        let (process, pipe) = process::start(job, &pair[1], BUFFERING.read_size, &cutoff, &sender)
             .map_err(|error| format!("can't start {}: {error}", pair[0]))?;
         pipe.read_once();
         pipes.insert(job, pipe);
+        processes.push(process);
     }
 
+    let stopper = interrupt.pass_on(processes)?;
+    let result = show(sequencer, &pipes, &events);
+
+    // Ctrl-C may have ended our reader too, and the jobs still have to be stopped.
+    if result.is_err() && interrupt::caught().is_some() {
+        let _ = stopper.join();
+    }
+    result
+}
+
+/// Prints the jobs' output until they have all ended.
+fn show(
+    mut sequencer: Sequencer,
+    pipes: &HashMap<JobId, Pipe>,
+    events: &Receiver<Event>,
+) -> Result<ExitCode, Box<dyn Error>> {
     let mut out = Blocking(io::stdout().lock());
     let mut obey = |update: Update| {
         if let Some(job) = update.resume_reading {
@@ -73,7 +97,7 @@ fn run(args: &[String]) -> Result<ExitCode, Box<dyn Error>> {
     let start = Instant::now();
     while !sequencer.is_done()? {
         let deadline = sequencer.deadline()?.map(Duration::from_millis);
-        let event = next_event(&events, deadline.map(|time| start + time))?;
+        let event = next_event(events, deadline.map(|time| start + time))?;
 
         // The time comes first, or the event would seem to have happened before the wait for it.
         obey(sequencer.tell_time(start.elapsed().as_millis().try_into()?)?)?;

@@ -1,10 +1,14 @@
 //! Starts a job's process, and reports what it does from threads of its own.
 
+use crate::unix;
+use std::ffi::c_int;
 use std::io::{self, PipeReader, Read};
+use std::os::fd::AsRawFd;
 use std::os::unix::process::ExitStatusExt;
 use std::process::{Command, ExitStatus, Stdio};
 use std::sync::mpsc::{self, Receiver, Sender};
-use std::thread;
+use std::sync::Arc;
+use std::thread::{self, JoinHandle};
 use stet_sequencer::{Exit, JobId};
 
 pub enum Event {
@@ -24,12 +28,55 @@ impl Pipe {
     }
 }
 
+pub struct Process {
+    id: u32,
+    waiter: JoinHandle<()>,
+}
+
+impl Process {
+    /// Does nothing once the process has exited, since its id may then be another's.
+    pub fn signal(&self, number: c_int) {
+        if !self.waiter.is_finished() {
+            unix::send(number, self.id);
+        }
+    }
+}
+
+/// When this pipe is closed, each job's output ends with what its own pipe then holds.
+#[derive(Clone)]
+pub struct Cutoff(pub Arc<PipeReader>);
+
+struct Output {
+    pipe: PipeReader,
+    cutoff: Cutoff,
+    /// What's left to read after the cutoff. A daemon may go on writing, so it's counted just once.
+    left: Option<u64>,
+}
+
+impl Read for Output {
+    fn read(&mut self, buffer: &mut [u8]) -> io::Result<usize> {
+        if self.left.is_none() {
+            let fds = [self.pipe.as_raw_fd(), self.cutoff.0.as_raw_fd()];
+            if let [_, true] = unix::wait_for(fds, unix::POLLIN)? {
+                self.left = Some(unix::unread(self.pipe.as_raw_fd())?);
+            }
+        }
+        let Some(left) = self.left else {
+            return self.pipe.read(buffer);
+        };
+        let count = (&self.pipe).take(left).read(buffer)?;
+        self.left = Some(left - count as u64);
+        Ok(count)
+    }
+}
+
 pub fn start(
     job: JobId,
     command: &str,
     read_size: usize,
+    cutoff: &Cutoff,
     events: &Sender<Event>,
-) -> io::Result<Pipe> {
+) -> io::Result<(Process, Pipe)> {
     // One pipe for both streams keeps them in the order that the job wrote them.
     let (reader, writer) = io::pipe()?;
     let mut child = Command::new("sh")
@@ -39,25 +86,31 @@ pub fn start(
         .stderr(writer)
         .spawn()?;
 
+    let id = child.id();
     let exits = events.clone();
-    thread::Builder::new().spawn(move || {
-        exits.send(
+    let waiter = thread::Builder::new().spawn(move || {
+        let _ = exits.send(
             child
                 .wait()
                 .map_or_else(Event::Broken, |status| Event::Exited(job, exit_of(status))),
-        )
+        );
     })?;
 
+    let reader = Output {
+        pipe: reader,
+        cutoff: cutoff.clone(),
+        left: None,
+    };
     let (pipe, requests) = mpsc::channel();
     let reads = events.clone();
     thread::Builder::new()
         .spawn(move || read_on_request(job, reader, read_size, requests, reads))?;
-    Ok(Pipe(pipe))
+    Ok((Process { id, waiter }, Pipe(pipe)))
 }
 
 fn read_on_request(
     job: JobId,
-    mut reader: PipeReader,
+    mut reader: Output,
     size: usize,
     requests: Receiver<()>,
     events: Sender<Event>,
