@@ -11,7 +11,9 @@ import ./core/pacer { Pacer }
 import ./core/queue { Queue, is_failure }
 import ./core/screen { Screen }
 import ./core/spelling { is_shown_as }
-import ./core/transcript { Piece, adds, ending_of, is_in_line, only_shows, terminal_after, text_of }
+import ./core/transcript {
+  Piece, adds, ending_of, is_in_line, notice_of, only_shows, opens_with, terminal_after, text_of,
+}
 import ./core/tty { Tty }
 
 part proofs/sequencer
@@ -68,6 +70,19 @@ pub unique type Sequencer {
     if Sequencer.pass_floor never called { @queue.follows_in_order(old @queue) }
   }
   claim every method { @queue.tracks_lingering(old @queue) }
+  // **No hidden failure.** The stream has told of each one, unless it's live or is still to go
+  // first.
+  claim every job: JobId {
+    if is_failure(@exit_of(job)) and @queue.live != job and not @queue.is_urgent(job) {
+      (ending_of(@screen.pieces, job) else notice_of(@screen.pieces, job)) == @exit_of(job)
+    }
+  }
+  // A notice is owed just while the live job has failed and hasn't had one.
+  claim (@queue.notice is not none)
+    == (@queue.live is some(job)
+      and is_failure(@exit_of(job))
+      and notice_of(@screen.pieces, job) is none)
+  claim if @queue.live is some(job) { @queue.is_lingering(job) == is_failure(@queue.exit_of(job)) }
   // **No stall.** Between calls, no job waits for a free floor, and the live job has no backlog.
   claim @queue.is_settled()
   claim every method { @queue.buffering == old @queue.buffering }
@@ -226,6 +241,10 @@ fn Sequencer.take_bytes(edit self, job: JobId, bytes: [u8]) -> Update {
     }
   }
 
+  prove if old @queue.live == job { @queue.notice_of(job) == (old @queue).notice_of(job) }
+  prove if old @queue.live == job { @queue.live == job and @queue.notice == old @queue.notice }
+  prove if old @queue.live == job { @pacer.is_wanted(@queue) == @pacer.is_wanted(old @queue) }
+
   if not bytes.is_empty() { @pacer.hear(job) }
   @pacer.observe(@queue)
   is_filled = @queue.live != job and not was_paused and @queue.is_paused(job)
@@ -323,12 +342,15 @@ export fn Sequencer.pass_floor(edit self) -> Update {
   claim every job: JobId { @queue.is_open(job) == (old @queue).is_open(job) }
   claim adds(old @screen.pieces, @screen.pieces, result.text)
   claim has_failures_first_on_pass(@screen.pieces, old @screen.pieces.size, old @queue)
+  claim gives_notice_first(@screen.pieces, old @screen.pieces.size, old @queue)
 
-  // **No endless pause.** Each pass resumes an eligible job or one that's ahead of it in line, or
-  // else it shows an urgent failure, which then lingers or is gone.
-  claim every paused: JobId {
-    if (old @queue).is_eligible(paused) {
-      (result.resume_reading is some(job) and (old @queue).has_waited_as_long(job, paused))
+  // **No endless pause.** Each pass gives the floor to an eligible job or one that's ahead of it in
+  // line, or else it shows an urgent failure, which then lingers or is gone.
+  claim every eligible: JobId {
+    if (old @queue).is_eligible(eligible) {
+      (@queue.live is some(job)
+          and (old @queue).is_eligible(job)
+          and (old @queue).has_waited_as_long(job, eligible))
         or any failed: JobId {
           (old @queue).is_urgent(failed)
             and (@queue.is_lingering(failed) or not @queue.jobs.has(failed))
@@ -337,8 +359,8 @@ export fn Sequencer.pass_floor(edit self) -> Update {
   }
 
   // Urgent failures go first, and then the eligible job that has waited longest.
-  claim every paused: JobId {
-    if (old @queue).is_eligible(paused) {
+  claim every eligible: JobId {
+    if (old @queue).is_eligible(eligible) {
       any next: JobId {
         (old @queue).is_next_on_pass(next) and (@queue.live == next or not @queue.jobs.has(next))
       }
@@ -387,13 +409,18 @@ export fn Sequencer.call_forward(edit self, job: JobId) -> Update fails Refusal 
 
   claim is_called_in_order(@screen.pieces, old @screen.pieces.size, before, job)
   claim has_failures_first_on_call(@screen.pieces, old @screen.pieces.size, before, job)
+  claim if before.is_waiting(job) {
+    gives_notice_first(@screen.pieces, old @screen.pieces.size, before)
+  }
 
   if not @queue.can_call(job) { return Update {} }
 
-  var update = show_notice(edit @queue, edit @screen)
-  update.add(show_called(edit @queue, edit @screen, job))
+  var update = show_called(edit @queue, edit @screen, job)
+  spec (left, shown) = (@queue, @screen.pieces)
   update.add(show_turns(edit @queue, edit @screen))
   @pacer.observe(@queue)
+  proof call_keeps_order(shown, @screen.pieces, old @screen.pieces.size, before, job)
+  proof call_keeps_failures_first(shown, @screen.pieces, old @screen.pieces.size, before, left, job)
   update
 }
 
@@ -533,14 +560,19 @@ spec fn has_failures_first_on_call(
   }
 }
 
+// If a notice was owed, nothing is shown ahead of it.
+spec fn gives_notice_first(pieces: [Piece], start: Int, jobs: Queue) -> Bool {
+  if jobs.notice is some(notice) { opens_with(pieces, start, notice) }
+}
+
 // Until the job that was called has had its status line, only it and the failures that go before it
-// are shown.
+// have turns.
 spec fn is_called_in_order(pieces: [Piece], start: Int, jobs: Queue, called: JobId) -> Bool {
   opaque
 
   every at, piece in pieces {
     at < start
-      or piece.content is :leave(_, _, _)
+      or piece.content is :leave(_, _, _) | :notice(_, _)
       or piece.job == called
       or jobs.goes_before(piece.job, called)
       or ending_of(pieces[..at], called) is not none
@@ -590,16 +622,28 @@ spec fn tells_pauses(update: Update, before: Queue, after: Queue) -> Bool {
 }
 
 // A job that has been added is in both the queue and the screen, until it has had its status line.
+// Until then, they agree on its notice too.
 spec fn have_same_jobs(jobs: Queue, display: Screen) -> Bool {
   every job: JobId {
     display.has(job) == jobs.jobs.has(job)
       and (ending_of(display.pieces, job) is not none)
         == (jobs.has_added(job) and not jobs.jobs.has(job))
+      and (ending_of(display.pieces, job) is not none
+        or notice_of(display.pieces, job) == jobs.notice_of(job))
   }
 }
 
 // Call this before a turn ends early, or a failure would be hidden for as long as its pipe is open.
 fn show_notice(edit jobs: Queue, edit display: Screen) -> Update {
+  proved require have_same_jobs(jobs, display) and display.can_continue()
+  claim have_same_jobs(jobs, display) and display.can_continue()
+  claim jobs.has_only_taken_notice(old jobs)
+  claim result.stop_reading is none and result.resume_reading is none
+  claim adds(old display.pieces, display.pieces, result.text)
+  claim moves_text(old jobs, old display, jobs, display)
+  claim gives_notice_first(display.pieces, old display.pieces.size, old jobs)
+  claim only_shows_notice(display.pieces, old display.pieces.size, old jobs)
+
   var update = Update {}
   if jobs.take_notice() is some(notice) { display.show_notice(notice, edit update.text) }
   update
@@ -625,6 +669,9 @@ fn show_turns(edit jobs: Queue, edit display: Screen) -> Update {
   claim adds(old display.pieces, display.pieces, result.text)
   claim moves_text(old jobs, old display, jobs, display)
   claim if (old jobs).is_settled() { display.pieces == old display.pieces }
+  claim every job: JobId {
+    notice_of(display.pieces, job) == notice_of(old display.pieces, job)
+  }
 
   var update = Update {}
   while jobs.next_turn() is some(turn) {
@@ -637,6 +684,10 @@ fn show_turns(edit jobs: Queue, edit display: Screen) -> Update {
     // If the live job hasn't ended, no other job gets a turn.
     invariant if (old jobs).keeps_floor() {
       jobs.keeps_floor() and jobs.live == old jobs.live and has_same_backlog(old jobs, jobs)
+    }
+
+    invariant every job: JobId {
+      notice_of(display.pieces, job) == notice_of(old display.pieces, job)
     }
 
     invariant moves_text(old jobs, old display, jobs, display)
@@ -663,13 +714,59 @@ fn show_turns(edit jobs: Queue, edit display: Screen) -> Update {
   update
 }
 
-// Gives a turn to each failure that goes before the job that was called, and then to that job,
-// until one of them keeps the floor.
+// Ends the live job's turn. Then gives one to each failure that goes before the job that was
+// called, and to that job, until one of them keeps the floor.
 fn show_called(edit jobs: Queue, edit display: Screen, called: JobId) -> Update {
-  var update = Update {}
+  proved require have_same_jobs(jobs, display) and display.can_continue()
+  proved require jobs.is_waiting(called)
+  spec before = old jobs
+  spec start = old display.pieces.size
+
+  claim have_same_jobs(jobs, display) and display.can_continue()
+  claim tells_pauses(result, before, jobs) and result.stop_reading is none
+  claim if result.resume_reading is some(job) { jobs.live == job }
+  claim adds(old display.pieces, display.pieces, result.text)
+  claim moves_text(before, old display, jobs, display)
+  claim gives_notice_first(display.pieces, start, before)
+  claim shows_in_order(display.pieces, start, before, called)
+  claim every job: JobId {
+    job == called or before.goes_before(job, called) or jobs.jobs.get(job) == before.jobs.get(job)
+  }
+
+  claim jobs.has_only_given_turns(before)
+  claim if jobs.live is some(job) {
+    (job == called or before.goes_before(job, called))
+      and jobs.is_settled()
+      and jobs.is_lingering(job) == is_failure(jobs.exit_of(job))
+  } else {
+    every job: JobId {
+      if job == called or before.goes_before(job, called) { not jobs.jobs.has(job) }
+    }
+  }
+
+  claim every job: JobId { jobs.is_open(job) == before.is_open(job) }
+
+  var update = show_notice(edit jobs, edit display)
+  proof notice_keeps_order(display.pieces, start, before, called)
   loop {
+    invariant have_same_jobs(jobs, display) and display.can_continue()
+    invariant adds(old display.pieces, display.pieces, update.text)
+    invariant moves_text(before, old display, jobs, display)
+    invariant gives_notice_first(display.pieces, start, before)
+    invariant shows_in_order(display.pieces, start, before, called)
+    invariant update.resume_reading is none and update.stop_reading is none
+    invariant jobs.notice is none and jobs.is_waiting(called)
+    invariant every job: JobId {
+      jobs.jobs.get(job) == before.jobs.get(job)
+        or (before.goes_before(job, called) and not jobs.jobs.has(job) and not before.is_open(job))
+    }
+
+    decreases jobs.jobs.size
+
     turn = jobs.give_turn(jobs.next_on_call(called))
+    spec earlier = display.pieces
     display.show(turn, edit update.text)
+    proof turn_keeps_order(earlier, display.pieces, start, before, called, turn.job)
     if turn.was_paused { update.resume_reading = turn.job }
     if turn.job == called or turn.ending is none { return update }
   }

@@ -66,6 +66,12 @@ fn Job.ending(self) -> Exit? {
   if @is_open { none } else { @exit }
 }
 
+// Returns none unless the job has failed, and is yet to have the floor as a failure.
+fn Job.first_notice(self, id: JobId) -> Notice? {
+  if @has_had_floor_since_exit or not @has_failed() { return none }
+  Notice { job: id, exit: try @exit }
+}
+
 fn Job.is_paused(self, buffering: Buffering) -> Bool {
   @is_open and buffering.capacity - @buffer.size < buffering.read_size
 }
@@ -107,6 +113,7 @@ inline fn Job.rank(self, id: JobId, group: Group, buffering: Buffering) -> Rank?
 
 // The jobs of one group, in order.
 type Line { sorted: SortedMap<Rank, ()> = SortedMap.new() }
+  claim @sorted.is_valid()
 
 inline fn Line.add(edit self, rank: Rank?) {
   if rank is some(key) { _ = @sorted.put(key, ()) }
@@ -121,6 +128,7 @@ fn Line.head(self) -> Rank? { @sorted.last()?.key }
 // Keeps the waiting jobs in order, so that no pick has to look at them all. A job that changes is
 // set aside until the next pick, since moving it at every push would slow those down.
 type Ranking {
+  buffering: Buffering,
   urgent: Line = Line {},
   not_urgent: Line = Line {},
   lingering: Line = Line {},
@@ -130,28 +138,31 @@ type Ranking {
 }
 
 // Call this before a job changes.
-fn Ranking.set_aside(edit self, id: JobId, job: Job, buffering: Buffering) {
+fn Ranking.set_aside(edit self, id: JobId, job: Job) {
   if not @unsorted.add(id) or job.ticket is none { return }
-  @urgent.remove(job.rank(id, :urgent, buffering))
-  @not_urgent.remove(job.rank(id, :not_urgent, buffering))
-  @lingering.remove(job.rank(id, :lingering, buffering))
-  @paused_success.remove(job.rank(id, :paused_success, buffering))
-  @other_paused.remove(job.rank(id, :other_paused, buffering))
+  @urgent.remove(job.rank(id, :urgent, @buffering))
+  @not_urgent.remove(job.rank(id, :not_urgent, @buffering))
+  @lingering.remove(job.rank(id, :lingering, @buffering))
+  @paused_success.remove(job.rank(id, :paused_success, @buffering))
+  @other_paused.remove(job.rank(id, :other_paused, @buffering))
 }
 
 // Sorts the jobs that were set aside.
-fn Ranking.refresh(edit self, jobs: Map<JobId, Job>, buffering: Buffering) {
-  proved require @agrees_with(jobs, buffering, @unsorted)
-  claim @agrees_with(jobs, buffering, @unsorted) and @unsorted.is_empty()
+fn Ranking.refresh(edit self, jobs: Map<JobId, Job>) {
+  proved require @agrees_with(jobs)
+  claim @agrees_with(jobs) and @unsorted.is_empty() and @buffering == old @buffering
 
   if @unsorted.is_empty() { return }
   for id in @unsorted {
+    invariant every each, job in jobs { _rest.has(each) or @has_ranks_of(each, job) }
+    invariant @has_only_ranks_of(jobs, Set())
+
     job = jobs.get(id) else continue
-    @urgent.add(job.rank(id, :urgent, buffering))
-    @not_urgent.add(job.rank(id, :not_urgent, buffering))
-    @lingering.add(job.rank(id, :lingering, buffering))
-    @paused_success.add(job.rank(id, :paused_success, buffering))
-    @other_paused.add(job.rank(id, :other_paused, buffering))
+    @urgent.add(job.rank(id, :urgent, @buffering))
+    @not_urgent.add(job.rank(id, :not_urgent, @buffering))
+    @lingering.add(job.rank(id, :lingering, @buffering))
+    @paused_success.add(job.rank(id, :paused_success, @buffering))
+    @other_paused.add(job.rank(id, :other_paused, @buffering))
   }
 
   @unsorted.clear()
@@ -159,37 +170,56 @@ fn Ranking.refresh(edit self, jobs: Map<JobId, Job>, buffering: Buffering) {
 
 fn Ranking.head(self) -> Rank? { higher(@urgent.head(), @not_urgent.head()) }
 
-// The line has just the ranks of the group's jobs, apart from those that are set `aside`.
-spec fn Line.has_group(
+// The lines have just the ranks of the jobs that aren't set aside.
+spec fn Ranking.agrees_with(self, jobs: Map<JobId, Job>) -> Bool {
+  opaque
+
+  @has_only_ranks_of(jobs, @unsorted)
+    and every id, job in jobs { @unsorted.has(id) or @has_ranks_of(id, job) }
+}
+
+proof fn change_keeps_agreement(
+  ranking: Ranking,
+  before: Map<JobId, Job>,
+  after: Map<JobId, Job>,
+  id: JobId,
+) {
+  require ranking.agrees_with(before), ranking.unsorted.has(id)
+  require every other: JobId { other == id or after.get(other) == before.get(other) }
+  claim ranking.agrees_with(after)
+}
+
+spec fn Ranking.has_ranks_of(self, id: JobId, job: Job) -> Bool {
+  @urgent.has(job.rank(id, :urgent, @buffering))
+    and @not_urgent.has(job.rank(id, :not_urgent, @buffering))
+    and @lingering.has(job.rank(id, :lingering, @buffering))
+    and @paused_success.has(job.rank(id, :paused_success, @buffering))
+    and @other_paused.has(job.rank(id, :other_paused, @buffering))
+}
+
+spec fn Ranking.has_only_ranks_of(self, jobs: Map<JobId, Job>, aside: Set<JobId>) -> Bool {
+  @urgent.has_only(:urgent, jobs, aside, @buffering)
+    and @not_urgent.has_only(:not_urgent, jobs, aside, @buffering)
+    and @lingering.has_only(:lingering, jobs, aside, @buffering)
+    and @paused_success.has_only(:paused_success, jobs, aside, @buffering)
+    and @other_paused.has_only(:other_paused, jobs, aside, @buffering)
+}
+
+spec fn Line.has(self, rank: Rank?) -> Bool {
+  if rank is some(key) { @sorted.has(key) }
+}
+
+spec fn Line.has_only(
   self,
   group: Group,
   jobs: Map<JobId, Job>,
-  buffering: Buffering,
   aside: Set<JobId>,
-) -> Bool {
-  @sorted.is_valid()
-    and (every id, job in jobs {
-      if job.rank(id, group, buffering) is some(rank) { @sorted.has(rank) or aside.has(id) }
-    })
-    and every entry in @sorted.entries() {
-      id = entry.key.job
-      jobs.get(id) is some(job)
-        and job.rank(id, group, buffering) == entry.key
-        and not aside.has(id)
-    }
-}
-
-spec fn Ranking.agrees_with(
-  self,
-  jobs: Map<JobId, Job>,
   buffering: Buffering,
-  aside: Set<JobId>,
 ) -> Bool {
-  @urgent.has_group(:urgent, jobs, buffering, aside)
-    and @not_urgent.has_group(:not_urgent, jobs, buffering, aside)
-    and @lingering.has_group(:lingering, jobs, buffering, aside)
-    and @paused_success.has_group(:paused_success, jobs, buffering, aside)
-    and @other_paused.has_group(:other_paused, jobs, buffering, aside)
+  every entry in @sorted.entries() {
+    id = entry.key.job
+    jobs.get(id) is some(job) and job.rank(id, group, buffering) == entry.key and not aside.has(id)
+  }
 }
 
 // Running totals over all jobs, so that pacing doesn't have to look at them.
@@ -227,7 +257,7 @@ pub type Queue {
   // It's owed if the live job's turn ends early. Only a job's first turn as a failure has one.
   pub readonly notice: Notice? = none,
   pub readonly tally: Tally,
-  ranking: Ranking = Ranking {},
+  ranking: Ranking,
   next_id: Size = 0,
   next_ticket: Size = 0,
 }
@@ -246,7 +276,7 @@ pub type Queue {
   claim every _, job in @jobs {
     if job.has_had_floor_since_exit { job.exit is not none }
   }
-  claim @ranking.agrees_with(@jobs, @buffering, @ranking.unsorted)
+  claim @ranking.agrees_with(@jobs) and @ranking.buffering == @buffering
   claim if @tally.is_kept {
     @tally.waiting == @jobs.values().count(job => job.ticket is not none)
       and @tally.urgent == @jobs.values().count(job => job.is_urgent())
@@ -258,6 +288,25 @@ pub type Queue {
   }
   claim every id, _ in @jobs { @has_added(id) }
   claim if @live is some(id) { @jobs.has(id) }
+  claim if @notice is some(notice) {
+    @live == notice.job
+      and @jobs.get(notice.job) is some(job)
+      and job.exit == notice.exit
+      and job.has_failed()
+      and job.has_had_floor_since_exit
+  }
+  claim every method except [take_notice] {
+    every id, _ in @jobs { @notice_of(id) == (old self).notice_of(id) }
+  }
+  // **No hidden failure.** A job that hasn't failed only gets the floor once every failure has had
+  // its notice, or is gone.
+  claim every method {
+    every id, job in old @jobs {
+      if old @live != id and (@live == id or not @jobs.has(id)) and not job.has_failed() {
+        (old self).has_given_notices()
+      }
+    }
+  }
   // **No cutting in.** A job keeps its place until it's shown, and a newcomer goes to the back.
   claim every id, _ in @jobs {
     if @place_of(id) is some(place) { place < @next_ticket }
@@ -309,6 +358,22 @@ spec fn Queue.has_waiting_failure(self) -> Bool {
 
 spec fn Queue.has_paused_success(self) -> Bool {
   any id, _ in @jobs { @is_paused(id) and @exit_of(id) == :code(0) }
+}
+
+// The exit that the job's notice gave, once that has been taken.
+pub spec fn Queue.notice_of(self, id: JobId) -> Exit? {
+  job = try @jobs.get(id)
+  if job.has_failed() and job.has_had_floor_since_exit and @notice?.job != id {
+    job.exit
+  } else {
+    none
+  }
+}
+
+spec fn Queue.has_given_notices(self) -> Bool {
+  every id, job in @jobs {
+    if job.has_failed() { @notice_of(id) is not none }
+  }
 }
 
 pub spec fn Queue.is_lingering(self, id: JobId) -> Bool {
@@ -416,10 +481,14 @@ pub spec fn Queue.differs_only_in(self, before: Queue, id: JobId) -> Bool {
   }
 }
 
+pub spec fn Queue.has_only_taken_notice(self, before: Queue) -> Bool {
+  identical(self, Queue { ..before, notice: none })
+}
+
 pub fn Queue.new(buffering: Buffering, keeps_tally: Bool = false) -> Queue {
   claim result.buffering == buffering and result.jobs.is_empty()
 
-  Queue { buffering, tally: Tally { is_kept: keeps_tally } }
+  Queue { buffering, tally: Tally { is_kept: keeps_tally }, ranking: Ranking { buffering } }
 }
 
 pub fn Queue.add_job(edit self) -> JobId {
@@ -452,7 +521,7 @@ pub fn Queue.push(edit self, id: JobId, bytes: [u8]) {
   if bytes.size > room { fail Refusal.no_room(room) }
   if bytes.is_empty() { return }
 
-  @ranking.set_aside(id, job, @buffering)
+  @ranking.set_aside(id, job)
   @tally.remove(job, @buffering)
   job.buffer.extend(bytes)
   job.wait(edit @next_ticket)
@@ -483,7 +552,7 @@ pub fn Queue.close_output(edit self, id: JobId) {
   edit job = @jobs.get(id) else fail Refusal.unknown_job
   if not job.is_open { fail Refusal.already_closed }
 
-  @ranking.set_aside(id, job, @buffering)
+  @ranking.set_aside(id, job)
   @tally.remove(job, @buffering)
   job.is_open = false
   if job.exit is not none { job.wait(edit @next_ticket) }
@@ -501,7 +570,7 @@ pub fn Queue.report_exit(edit self, id: JobId, exit: Exit) {
   edit job = @jobs.get(id) else fail Refusal.unknown_job
   if job.exit is not none { fail Refusal.already_exited }
 
-  @ranking.set_aside(id, job, @buffering)
+  @ranking.set_aside(id, job)
   @tally.remove(job, @buffering)
   job.exit = exit
 
@@ -523,7 +592,7 @@ pub fn Queue.pass_floor(edit self) {
   claim (@live is not none) == any id, _ in @jobs { @is_eligible(id) }
   claim if @live is some(id) { @is_next_on_pass(id) }
 
-  @ranking.refresh(@jobs, @buffering)
+  @ranking.refresh(@jobs)
   success = @ranking.paused_success.head()
   other = @ranking.other_paused.head()
 
@@ -547,7 +616,7 @@ pub fn Queue.next_on_call(edit self, called: JobId) -> JobId {
   job = @jobs.get(called) else panic("only a waiting job is called forward")
   if job.has_failed() { return called }
 
-  @ranking.refresh(@jobs, @buffering)
+  @ranking.refresh(@jobs)
   first = if job.exit is none { @ranking.urgent.head() } else { @ranking.head() }
   if first is some(rank) and rank.has_failed { rank.job } else { called }
 }
@@ -563,6 +632,7 @@ pub fn Queue.can_call(self, id: JobId) -> Bool {
 // Takes the floor from the live job, and starts a waiting job's turn.
 pub fn Queue.give_turn(edit self, id: JobId) -> Turn {
   proved require @is_waiting(id) and @notice is none
+  proved require every other: JobId { not @goes_before(other, id) } or is_failure(@exit_of(id))
   spec before = old self
 
   claim result.job == id and result.text == before.unshown(id) and @unshown(id).is_empty()
@@ -580,8 +650,7 @@ pub fn Queue.give_turn(edit self, id: JobId) -> Turn {
 
   claim every each: JobId { @has_added(each) == before.has_added(each) }
 
-  @live = id
-  @next_turn() else panic("only a waiting job is given a turn")
+  @take_turn(id) else panic("only a waiting job is given a turn")
 }
 
 // Takes what's to be shown next, or returns none if everything has to wait.
@@ -602,10 +671,23 @@ pub fn Queue.next_turn(edit self) -> Turn? {
   }
 
   claim if result is some(turn) { @buffered() == before.buffered() - turn.text.size }
+  claim @next_id == before.next_id and @next_ticket == before.next_ticket
+  claim if result is some(turn) {
+    turn.was_paused == before.is_paused(turn.job)
+      and if turn.ending is none {
+        @jobs.size == before.jobs.size
+          and @is_open(turn.job) == before.is_open(turn.job)
+          and @exit_of(turn.job) == before.exit_of(turn.job)
+          and @is_lingering(turn.job) == is_failure(@exit_of(turn.job))
+      } else {
+        @jobs.size == before.jobs.size - 1
+      }
+  }
 
   // A job keeps the floor until it ends.
   claim if result is some(turn) {
     before.is_waiting(turn.job)
+      and not @is_waiting(turn.job)
       and (before.live is none or before.live == turn.job)
       and @live == (if turn.ending is none { turn.job } else { none })
   }
@@ -622,19 +704,51 @@ pub fn Queue.next_turn(edit self) -> Turn? {
     every other: JobId { before.may_precede(turn.job, other) }
   }
 
-  id = try (@live else @successor())
+  @take_turn(try (@live else @successor()))
+}
+
+// Gives the floor to a job and takes its text, unless it has nothing to show.
+fn Queue.take_turn(edit self, id: JobId) -> Turn? {
+  proved require @jobs.has(id)
+  proved require @live == id
+    or (@notice is none and (is_failure(@exit_of(id)) or @has_given_notices()))
+  spec before = old self
+
+  claim (result is not none) == before.is_waiting(id)
+  claim if result is some(turn) {
+    turn == Turn {
+      job: id,
+      text: before.jobs[id].buffer,
+      ending: before.jobs[id].ending(),
+      was_paused: before.is_paused(id),
+    }
+      and @differs_only_in(before, id)
+      and @buffered() == before.buffered() - turn.text.size
+      and if turn.ending is none {
+        @live == id
+          and @jobs.size == before.jobs.size
+          and @jobs.get(id) == Job {
+            is_open: before.is_open(id),
+            exit: before.exit_of(id),
+            has_had_floor_since_exit: before.exit_of(id) is not none,
+          }
+      } else {
+        @live is none and not @jobs.has(id) and @jobs.size == before.jobs.size - 1
+      }
+  } else {
+    identical(self, before)
+  }
+
   edit job = @jobs.get(id) else panic("the floor only goes to a job that's in the queue")
   if job.ticket is none { return none }
 
   was_paused = job.is_paused(@buffering)
-  @ranking.set_aside(id, job, @buffering)
+  @ranking.set_aside(id, job)
+  prove @ranking.agrees_with(before.jobs) and @ranking.unsorted.has(id)
   @tally.remove(job, @buffering)
   job.ticket = none
-  if job.exit is some(exit) and not job.has_had_floor_since_exit {
-    job.has_had_floor_since_exit = true
-    if job.has_failed() { @notice = Notice { job: id, exit } }
-  }
-
+  @notice = @notice else job.first_notice(id)
+  job.has_had_floor_since_exit = job.exit is not none
   turn = Turn { job: id, text: replace(edit job.buffer, []), ending: job.ending(), was_paused }
   if turn.ending is none {
     @live = id
@@ -644,6 +758,7 @@ pub fn Queue.next_turn(edit self) -> Turn? {
     @notice = none
   }
 
+  proof change_keeps_agreement(@ranking, before.jobs, @jobs, id)
   turn
 }
 
@@ -654,6 +769,6 @@ fn Queue.successor(edit self) -> JobId? {
     every _, job in @jobs { job.ticket is none }
   }
 
-  @ranking.refresh(@jobs, @buffering)
+  @ranking.refresh(@jobs)
   @ranking.head()?.job
 }

@@ -5,8 +5,9 @@ import ./queue { Exit, JobId, Notice, Turn }
 import ./spelling { is_shown_as, shown_in_parts, shown_line_end }
 import ./stream { Stream }
 import ./transcript {
-  Piece, adds, ending_of, has_own_styles, is_in_line, is_labeled, is_separated, labeled, only_shows,
-  outcome, sent_heading, sent_piece, terminal_after, terminal_of, text_of, written_by,
+  Piece, adds, ending_of, has_own_styles, has_single_notices, notice_of, opens_with, is_in_line,
+  is_labeled, is_separated, labeled, only_shows, outcome, sent_heading, sent_piece, terminal_after,
+  terminal_of, text_of, written_by,
 }
 import ./tty { Tty, is_printable, sent_in_parts, sent_to_both }
 
@@ -22,7 +23,10 @@ pub type Screen {
   pub readonly pieces: ProofOnly<List<Piece>> = proof_only([]),
 }
   claim every job: JobId { is_shown_as(written_by(@pieces, job), text_of(@pieces, job)) }
-  claim is_labeled(@pieces)
+  claim is_labeled(@pieces) and has_single_notices(@pieces)
+  claim every method except [show_notice, speaker] {
+    every job: JobId { notice_of(@pieces, job) == notice_of(old @pieces, job) }
+  }
   claim @current == labeled(@pieces) and if @current is some(job) { @has(job) }
   claim every job, _ in @speakers { ending_of(@pieces, job) is none }
   // **No shared lines, and no leaked colors.**
@@ -121,7 +125,18 @@ pub fn Screen.show(edit self, turn: Turn, edit out: List<u8>) {
 
 // Appends a notice to `out`. The next text of any job comes under a new label.
 pub fn Screen.show_notice(edit self, notice: Notice, edit out: List<u8>) {
-  proved require @has(notice.job)
+  proved require @has(notice.job) and notice_of(@pieces, notice.job) is none
+  claim (old out).is_prefix_of(out) and adds(old @pieces, @pieces, out[old out.size..])
+  claim @has_text_of(old self) and @can_continue() and opens_with(@pieces, old @pieces.size, notice)
+  claim every at in old @pieces.size..@pieces.size {
+    @pieces[at].content is :leave(_, _, _)
+      or (@pieces[at].job == notice.job and @pieces[at].content is :notice(_, _))
+  }
+
+  claim every job: JobId {
+    notice_of(@pieces, job)
+      == if job == notice.job { notice.exit } else { notice_of(old @pieces, job) }
+  }
 
   @leave_current(edit out)
   name = @speaker(notice.job).name
@@ -221,7 +236,7 @@ fn Screen.switch_to(edit self, id: JobId, edit out: List<u8>) {
 
 fn Screen.leave_current(edit self, edit out: List<u8>) {
   claim (old out).is_prefix_of(out) and adds(old @pieces, @pieces, out[old out.size..])
-  claim @has_text_of(old self) and @current is none
+  claim @has_text_of(old self) and @current is none and @pieces.size <= old @pieces.size + 1
   claim every at in old @pieces.size..@pieces.size { @pieces[at].content is :leave(_, _, _) }
 
   id = @current else return

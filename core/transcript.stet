@@ -1,6 +1,6 @@
 // For proofs: the stream as a list of pieces, which says what each of its bytes is there for.
 
-import ./queue { Exit, JobId }
+import ./queue { Exit, JobId, Notice }
 import ./tty { Tty, is_printable, sent_in_parts, sent_plain }
 
 pub spec data Piece { job: JobId, content: Content }
@@ -77,6 +77,35 @@ pub spec fn ending_of(pieces: [Piece], job: JobId) -> Exit? {
   last = pieces.last() else return none
   if last.job == job and last.content is :status(_, exit) { return exit }
   ending_of(pieces[..pieces.size - 1], job)
+}
+
+// What the job's notice says, if it has had one.
+pub spec fn notice_of(pieces: [Piece], job: JobId) -> Exit? {
+  last = pieces.last() else return none
+  if last.job == job and last.content is :notice(_, exit) { return exit }
+  notice_of(pieces[..pieces.size - 1], job)
+}
+
+// No job has two notices.
+pub spec fn has_single_notices(pieces: [Piece]) -> Bool {
+  last = pieces.last() else return true
+  earlier = pieces[..pieces.size - 1]
+  has_single_notices(earlier)
+    and (last.content is not :notice(_, _) or notice_of(earlier, last.job) is none)
+}
+
+// The notice is at `start`, or follows a piece there that ends a turn.
+pub spec fn opens_with(pieces: [Piece], start: Int, notice: Notice) -> Bool {
+  at = if pieces.get(start) is some(first) and first.content is :leave(_, _, _) {
+    start + 1
+  } else {
+    start
+  }
+
+  pieces.get(at) is some(piece)
+    and piece.job == notice.job
+    and piece.content is :notice(_, exit)
+    and exit == notice.exit
 }
 
 // The job whose label is in force.

@@ -80,3 +80,82 @@ proof fn pass_keeps_failures_first(
 
   claim after.has_failures_first_on_paced_pass(before, filled)
 }
+
+// The pieces from `start` on only end a turn, or give a failure's notice.
+spec fn only_shows_notice(pieces: [Piece], start: Int, jobs: Queue) -> Bool {
+  every at, piece in pieces { at < start or ends_turn(piece, jobs) }
+}
+
+spec fn ends_turn(piece: Piece, jobs: Queue) -> Bool {
+  piece.content is :leave(_, _, _)
+    or (piece.content is :notice(_, _) and is_failure(jobs.exit_of(piece.job)))
+}
+
+// The turns from `start` on are of the job that was called, or the failures that go before it. Its
+// own follows all of their status lines.
+spec fn shows_in_order(pieces: [Piece], start: Int, jobs: Queue, called: JobId) -> Bool {
+  opaque
+
+  every at, piece in pieces {
+    if at >= start and not ends_turn(piece, jobs) and not jobs.goes_before(piece.job, called) {
+      piece.job == called and every job: JobId {
+        if jobs.goes_before(job, called) { ending_of(pieces[..at], job) is not none }
+      }
+    }
+  }
+}
+
+proof fn notice_keeps_order(pieces: [Piece], start: Int, jobs: Queue, called: JobId) {
+  require only_shows_notice(pieces, start, jobs)
+  claim shows_in_order(pieces, start, jobs, called)
+}
+
+proof fn turn_keeps_order(
+  before: [Piece],
+  after: [Piece],
+  start: Int,
+  jobs: Queue,
+  called: JobId,
+  job: JobId,
+) {
+  require shows_in_order(before, start, jobs, called)
+  require before.is_prefix_of(after), only_shows(after, before.size, job)
+  require jobs.goes_before(job, called)
+    or (job == called and every each: JobId {
+      if jobs.goes_before(each, called) { ending_of(before, each) is not none }
+    })
+
+  claim shows_in_order(after, start, jobs, called)
+}
+
+// A call forward has `shown` its turns, and only goes on if the job that was called has ended.
+proof fn call_keeps_order(shown: [Piece], after: [Piece], start: Int, jobs: Queue, called: JobId) {
+  require shows_in_order(shown, start, jobs, called)
+  require shown.is_prefix_of(after), shown == after or ending_of(shown, called) is not none
+  claim is_called_in_order(after, start, jobs, called)
+}
+
+// The jobs that are `left` after those turns are shown in the usual order.
+proof fn call_keeps_failures_first(
+  shown: [Piece],
+  after: [Piece],
+  start: Int,
+  jobs: Queue,
+  left: Queue,
+  called: JobId,
+) {
+  require shows_in_order(shown, start, jobs, called)
+  require shown.is_prefix_of(after), has_failures_first(after, shown.size, left)
+  require shown == after
+    or (left.live is none and every job: JobId {
+      if job == called or jobs.goes_before(job, called) {
+        ending_of(shown, job) is not none and not left.jobs.has(job)
+      }
+    })
+
+  require every job: JobId {
+    job == called or jobs.goes_before(job, called) or left.jobs.get(job) == jobs.jobs.get(job)
+  }
+
+  claim has_failures_first_on_call(after, start, jobs, called)
+}
