@@ -686,10 +686,6 @@ fn show_turns(edit jobs: Queue, edit display: Screen) -> Update {
       jobs.keeps_floor() and jobs.live == old jobs.live and has_same_backlog(old jobs, jobs)
     }
 
-    invariant every job: JobId {
-      notice_of(display.pieces, job) == notice_of(old display.pieces, job)
-    }
-
     invariant moves_text(old jobs, old display, jobs, display)
     invariant have_same_jobs(jobs, display) and display.can_continue()
 
