@@ -3,6 +3,8 @@
 
 import sorted { SortedMap }
 
+part proofs/queue
+
 // Names a job. A sequencer never gives out the same id twice.
 pub type JobId = distinct Int
 
@@ -169,58 +171,6 @@ fn Ranking.refresh(edit self, jobs: Map<JobId, Job>) {
 }
 
 fn Ranking.head(self) -> Rank? { higher(@urgent.head(), @not_urgent.head()) }
-
-// The lines have just the ranks of the jobs that aren't set aside.
-spec fn Ranking.agrees_with(self, jobs: Map<JobId, Job>) -> Bool {
-  opaque
-
-  @has_only_ranks_of(jobs, @unsorted)
-    and every id, job in jobs { @unsorted.has(id) or @has_ranks_of(id, job) }
-}
-
-proof fn change_keeps_agreement(
-  ranking: Ranking,
-  before: Map<JobId, Job>,
-  after: Map<JobId, Job>,
-  id: JobId,
-) {
-  require ranking.agrees_with(before), ranking.unsorted.has(id)
-  require every other: JobId { other == id or after.get(other) == before.get(other) }
-  claim ranking.agrees_with(after)
-}
-
-spec fn Ranking.has_ranks_of(self, id: JobId, job: Job) -> Bool {
-  @urgent.has(job.rank(id, :urgent, @buffering))
-    and @not_urgent.has(job.rank(id, :not_urgent, @buffering))
-    and @lingering.has(job.rank(id, :lingering, @buffering))
-    and @paused_success.has(job.rank(id, :paused_success, @buffering))
-    and @other_paused.has(job.rank(id, :other_paused, @buffering))
-}
-
-spec fn Ranking.has_only_ranks_of(self, jobs: Map<JobId, Job>, aside: Set<JobId>) -> Bool {
-  @urgent.has_only(:urgent, jobs, aside, @buffering)
-    and @not_urgent.has_only(:not_urgent, jobs, aside, @buffering)
-    and @lingering.has_only(:lingering, jobs, aside, @buffering)
-    and @paused_success.has_only(:paused_success, jobs, aside, @buffering)
-    and @other_paused.has_only(:other_paused, jobs, aside, @buffering)
-}
-
-spec fn Line.has(self, rank: Rank?) -> Bool {
-  if rank is some(key) { @sorted.has(key) }
-}
-
-spec fn Line.has_only(
-  self,
-  group: Group,
-  jobs: Map<JobId, Job>,
-  aside: Set<JobId>,
-  buffering: Buffering,
-) -> Bool {
-  every entry in @sorted.entries() {
-    id = entry.key.job
-    jobs.get(id) is some(job) and job.rank(id, group, buffering) == entry.key and not aside.has(id)
-  }
-}
 
 // Running totals over all jobs, so that pacing doesn't have to look at them.
 pub data Tally {
@@ -526,6 +476,7 @@ pub fn Queue.push(edit self, id: JobId, bytes: [u8]) {
   job.buffer.extend(bytes)
   job.wait(edit @next_ticket)
   @tally.add(job, @buffering)
+  proof change_keeps_agreement(@ranking, old @jobs, @jobs, id)
 }
 
 // Returns true if the job's pipe is open, and one more read of it might not fit.
@@ -557,6 +508,7 @@ pub fn Queue.close_output(edit self, id: JobId) {
   job.is_open = false
   if job.exit is not none { job.wait(edit @next_ticket) }
   @tally.add(job, @buffering)
+  proof change_keeps_agreement(@ranking, old @jobs, @jobs, id)
 }
 
 pub fn Queue.report_exit(edit self, id: JobId, exit: Exit) {
@@ -577,6 +529,7 @@ pub fn Queue.report_exit(edit self, id: JobId, exit: Exit) {
   // A failure gets in line at once, though its explanation may still be in the pipe.
   if job.has_failed() or not job.is_open { job.wait(edit @next_ticket) }
   @tally.add(job, @buffering)
+  proof change_keeps_agreement(@ranking, old @jobs, @jobs, id)
 }
 
 // Call this before taking the floor from the live job.
