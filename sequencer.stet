@@ -228,7 +228,7 @@ fn Sequencer.take_bytes(edit self, job: JobId, bytes: [u8]) -> Update {
     @pacer.keeps_timers(old @pacer, @queue.live != old @queue.live, has_spoken)
   }
 
-  was_paused = @queue.is_paused(job)
+  was_paused = @queue.live != job and @queue.is_paused(job)
   @queue.push(job, bytes)
   @pushes = proof_only(@pushes + [Push { job, bytes }])
 

@@ -661,7 +661,7 @@ pub fn Queue.next_turn(edit self) -> Turn? {
 }
 
 // Gives the floor to a job and takes its text, unless it has nothing to show.
-fn Queue.take_turn(edit self, id: JobId) -> Turn? {
+inline fn Queue.take_turn(edit self, id: JobId) -> Turn? {
   proved require @jobs.has(id)
   proved require @live == id
     or (@notice is none and (is_failure(@exit_of(id)) or @has_given_notices()))
@@ -700,7 +700,7 @@ fn Queue.take_turn(edit self, id: JobId) -> Turn? {
   prove @ranking.agrees_with(before.jobs) and @ranking.unsorted.has(id)
   @tally.remove(job, @buffering)
   job.ticket = none
-  @notice = @notice else job.first_notice(id)
+  if job.first_notice(id) is some(notice) { @notice = notice }
   job.has_had_floor_since_exit = job.exit is not none
   turn = Turn { job: id, text: replace(edit job.buffer, []), ending: job.ending(), was_paused }
   if turn.ending is none {
