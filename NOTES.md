@@ -1,9 +1,12 @@
 # Notes
 
 ## Open questions about the spec
-Should a job that's called forward go ahead of a waiting failure? The ticket has it go next, whatever
-the other buffers, waits and pauses, but doesn't mention failures, and SPEC.md says that a waiting failed
-job is shown before any waiting successful one. So rule 4 stands, and the failure goes first.
+These still stand, and the program behaves as each describes. REVIEWS.md has an example of each.
+- Should a success that's called forward come between a failure's exit and its explanation? It does
+  follow the failure's notice.
+- Should calls forward be able to keep a job paused?
+- Should two failed jobs that keep writing be able to hang the build?
+- Should a slow reader make `together` cut lines?
 
 ## Rules that must always hold
 1. Every job's text appears exactly once, and in its own order.

@@ -95,6 +95,9 @@ The last is a pass's one exception to failures first. **A paused job that has ex
 held up,** for as long as two or more failed jobs keep writing. If they're waiting for a process that it
 left behind, and that process is stuck on the paused pipe, the build hangs.
 
+**A terminal in raw mode isn't served.** The library's own lines end in a bare line feed, so there each
+would start further to the right.
+
 Text, colors and erasing within a line pass unchanged. Other escape sequences could reach another
 job's lines, so they're spelled out, as in `^[[2J`. NOTES.md has the details.
 
@@ -152,6 +155,9 @@ A push, a close, an exit or a telling of the time does its usual work, and then 
 turn is due, unless the turn began in that call. If a live job that hasn't failed pushes a line feed while
 its turn is wanted, the floor passes after the last one, and the rest is taken as if pushed next.
 
+**A job that writes no line feed holds each wanted turn for the whole grace,** as a progress bar that only
+uses carriage returns does. If many such jobs fill their buffers, the build waits a grace for each in turn.
+
 **The backlog prompts a pass, and isn't a hard limit on memory.** No push is refused or paused for it, so
 the buffers can go on growing during the grace, and one pass may not empty them.
 
@@ -196,12 +202,12 @@ These hold of the text that the updates return, after any calls with any bytes, 
 
 - **Exactly once.** Each byte that a job pushed is in the stream once, in the job's order, or is still
   buffered or held back. It's unchanged, except that an ESC, a shift-out or a C1 control may be spelled
-  out. The stream has nothing else but labels, status lines, and the line breaks, resets, erases and
-  restored styles around a turn.
+  out. The stream has nothing else but labels, notices, status lines, and the line breaks, resets, erases
+  and restored styles around a turn.
 - A job's text is always under a label of its own. Its one status line follows all of its text, and
   gives the exit that was reported. `is_done` is true just when every job has had that line.
-- **No shared lines, and no leaked colors.** Before and after each label and status line, and once all
-  is done, the terminal is at the start of a blank line with nothing below it, in the default style and
+- **No shared lines, and no leaked colors.** Before and after each label, notice and status line, and once
+  all is done, the terminal is at the start of a blank line with nothing below it, in the default style and
   outside any sequence. It never gets a shift-out, a C1 control, or any sequence but `ESC [ … m`,
   `ESC [ … K`, `ESC ( B`, and `ESC [ J` at the start of a line.
 - **Colors are restored.** A job's text goes on in the style that it would have on a terminal of its own.
@@ -210,18 +216,21 @@ These hold of the text that the updates return, after any calls with any bytes, 
   ahead of a lingering failure, if it's called forward, or if it's paused and the floor is passed.
 - A job is *waiting* if it has buffered text, has ended, or has failed and isn't lingering. A lingering
   failure with an empty buffer isn't, so once it loses the floor, successes may come before its next text.
+- **No hidden failure.** Once a failure is reported, no job that hasn't failed gets the floor before that
+  failure's notice or status line. If a pass or a call forward takes the floor from a failed job that has
+  had no notice, the notice comes first, and gives the exit that was reported. No job has two.
 
 These hold of the buffers and the calls.
 
 - **Then the fullest.** Unless the floor is passed or a job is called forward, the live job keeps the floor
   until it ends. The fullest waiting failure follows it, or else the fullest buffer, and on a tie the job
   that has waited longest.
-- **Each pass brings an eligible job nearer to being resumed.** It resumes that job or one that has waited
-  longer, or else gives a turn to a failure that wasn't lingering, which then lingers or has ended. A
-  waiting job keeps its place in line until it's shown, and a newcomer goes to the back.
+- **Each pass brings an eligible job nearer to the floor.** It gives the floor to that job or an eligible one
+  that has waited longer, or else gives a turn to a failure that wasn't lingering, which then lingers or has
+  ended. A waiting job keeps its place in line until it's shown, and a newcomer goes to the back.
 - If a job is eligible, a pass gives a turn to the one that rule 2 or 3 under "Call it" names.
 - **Calling a waiting job forward** ends the live job's turn. The job then has the floor or has had its
-  status line, unless a failure that it has to follow has the floor. No other job is shown before that
+  status line, unless a failure that it has to follow has the floor. No other job has a turn before that
   line, apart from those failures. Calling any other job changes nothing, and is refused just when the job
   was never added or has had its status line.
 - A job gets its status line only after it has closed, exited and had all its text shown.
@@ -231,7 +240,7 @@ These hold of the buffers and the calls.
 - Each update names exactly the pipes that have become paused, and the open ones that no longer are.
 - After every call, the live job has an empty buffer and isn't paused, and no job waits while the floor
   is free.
-- No index or sum goes out of range, short of a counter overflowing. Four internal assumptions, such
+- No index or sum goes out of range, short of a counter overflowing. Five internal assumptions, such
   as that only an unsafe control is spelled out, are checked at run time.
 
 These hold of pacing.
@@ -264,7 +273,9 @@ The claims about lines and colors are about a model terminal, in core/tty.stet a
 
 ## What's only tested
 
-- That labels and status lines have the name that the job was given, and when a label says `(continued)`.
+- That labels, notices and status lines have the name that the job was given, and when a label says
+  `(continued)`.
+- That a notice never comes before its job's turn has ended.
 - That colors and erases pass, and aren't spelled out too.
 - That only an unfinished character or sequence is held back, and that a switch never splits a character.
 - That jobs which come out in one update are in the order picked.
@@ -273,9 +284,11 @@ The claims about lines and colors are about a model terminal, in core/tty.stet a
 - That a push is split at its last line feed, and not at an earlier one.
 - That a pause ends: a paused job that hasn't exited with code 0 sits through at most three passes for
   each other job. With pacing, it waits no more than a grace for each pass, if no job is called forward.
+  One that has exited with code 0 is resumed too, once at most one failed job keeps writing.
 - That no needless label or line break is added.
 - That a job, a paced call, a pass or a call forward takes about as long in a huge build as in a small one.
-- The Rust crate, and `together`, which is run on real processes.
+- The Rust crate, and `together`, which is run on real processes, with interrupts and with what it may
+  inherit.
 
 Random builds of up to twelve jobs, with and without pacing and calls forward, are shown on a simulated
 terminal that has rows, a cursor, wrapping, erasing and fifteen attributes. The screen has to match a plain
