@@ -12,6 +12,9 @@ or is holding others up.
     <== lint: failed with exit code 1
     <== app: ok
 
+Each turn has a label, which says `(continued)` if its job has had one before. If a job leaves in the middle
+of a line, a line break is added. Any exit but code 0 is a failure.
+
 Your tool keeps the processes, the pipes and the clock. The library does no input or output.
 
 ## Build it and try it
@@ -98,8 +101,15 @@ left behind, and that process is stuck on the paused pipe, the build hangs.
 **A terminal in raw mode isn't served.** The library's own lines end in a bare line feed, so there each
 would start further to the right.
 
-Text, colors and erasing within a line pass unchanged. Other escape sequences could reach another
-job's lines, so they're spelled out, as in `^[[2J`. NOTES.md has the details.
+**Only text, colors and erasing within a line pass unchanged.** The sequences that pass are `ESC [ … m`,
+`ESC [ … K` and `ESC ( B`, of up to 256 bytes. Others could reach another job's lines, so they're spelled
+out, and that includes hyperlinks. An ESC is shown as `^[`, a shift-out as `^N`, and a C1 control as in
+`<U+009B>`. The terminal is taken to use UTF-8, and bytes that aren't valid UTF-8 pass unchanged.
+
+**A slow reader can make `together` cut lines.** It tells the real time, so a grace can run out while its
+own output is blocked.
+
+**A successful job that said little may be left to the end of the build,** since a long wait only breaks ties.
 
 **The limit is for each job, and not for all of them.** A job that has ended keeps its buffer until it's
 shown, so behind one slow job, memory grows with the number of jobs. 2,000 jobs of 200 KB take 800 MB
@@ -195,6 +205,9 @@ waiting, so check `live_job()` and call again when you like.
 
 With pacing, the new turn counts afresh and is then paced like any other, so it may be due at once. A tool
 that keeps calling jobs forward can keep a paused job waiting.
+
+**A success that's called forward can come between a failure's exit and its explanation,** if that's still
+in the pipe. It does follow the failure's notice.
 
 ## What's proved
 
