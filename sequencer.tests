@@ -125,70 +125,3 @@ test "two jobs that keep talking can't keep a paused one from the floor" {
 
   expect not jobs.is_paused(holder)
 }
-
-fn notice(name: Str, code: Int = 1) -> Text {
-  "<-- {name}: failed with exit code {code}, output still open\n"
-}
-
-// Returns jobs a, b, h and c. Both a and b have failed and had the floor since, and b still has it.
-// Then h has pushed `h_text`, and a has pushed `a_text`. No output is closed.
-fn after_two_failures(h_text: Str = "hold\n", a_text: Str = "a2\n") -> (Sequencer, [JobId; 4]) {
-  var jobs = Sequencer.new(Buffering { capacity: 8, read_size: 4 })
-  (a, b, h, c) = (jobs.add_job("a"), jobs.add_job("b"), jobs.add_job("h"), jobs.add_job("c"))
-  for (job, text) in [(a, "a1\n"), (b, "b1\n")] {
-    _ = jobs.push(job, text)
-    _ = jobs.report_exit(job, :code(1))
-  }
-
-  expect jobs.pass_floor().shown() == "{notice("a")}==> b\nb1\n"
-  _ = jobs.push(h, h_text)
-  _ = jobs.push(a, a_text)
-  (jobs, [a, b, h, c])
-}
-
-fn showing(text: Str, resume_reading: JobId? = none) -> Update {
-  Update { text: copy text.bytes, resume_reading }
-}
-
-test "a pass takes a paused job ahead of a lingering failure" {
-  var (jobs, [_, _, h, _]) = after_two_failures()
-  expect jobs.is_paused(h)
-  expect jobs.pass_floor() == showing("{notice("b")}==> h\nhold\n", h)
-  expect jobs.push(h, "more\n").shown() == "more\n"
-  expect jobs.end(h) == "<== h: ok\n==> a (continued)\na2\n"
-}
-
-test "a pass takes a new failure first, even if it has nothing to show" {
-  var (jobs, [_, _, h, c]) = after_two_failures()
-  _ = jobs.report_exit(c, :code(2))
-  expect jobs.pass_floor() == showing(notice("b")) and jobs.live_job() == c
-  expect jobs.pass_floor() == showing("{notice("c", 2)}==> h\nhold\n", h)
-}
-
-test "a failed job stops lingering when its output is closed" {
-  var (jobs, [a, _, h, _]) = after_two_failures()
-  _ = jobs.close_output(a)
-  expect jobs.pass_floor() == showing(
-    "{notice("b")}==> a (continued)\na2\n<== a: failed with exit code 1\n==> h\nhold\n",
-    h,
-  )
-}
-
-test "a paused job that has succeeded waits even for a lingering failure" {
-  var (jobs, [_, _, h, _]) = after_two_failures()
-  _ = jobs.report_exit(h, :code(0))
-  expect jobs.pass_floor() == showing("{notice("b")}==> a (continued)\na2\n")
-  expect jobs.is_paused(h)
-}
-
-test "a lingering failure that's paused takes its turn among the paused jobs" {
-  var (jobs, [a, _, h, _]) = after_two_failures()
-  expect jobs.push(a, "a3\n").stop_reading == a
-  expect jobs.pass_floor() == showing("{notice("b")}==> h\nhold\n", h)
-  expect jobs.is_paused(a)
-}
-
-test "a lingering failure goes ahead of a running job that isn't paused" {
-  var (jobs, _) = after_two_failures("h1\n", "a\n")
-  expect jobs.pass_floor() == showing("{notice("b")}==> a (continued)\na\n")
-}

@@ -1,27 +1,11 @@
 // Shows failures whose output stays open, as when a job leaves a daemon behind.
 
 import random
-import sequencer { Buffering, Exit, JobId, Pacing, Sequencer, Update }
-
-const small = Buffering { capacity: 12, read_size: 6 }
-const pacing = Pacing { patience: 100, grace: 30, backlog: 100 }
-const nothing = Update {}
-const notice = "<-- f: failed with exit code 1, output still open\n"
-
-// Returns a sequencer with jobs a, b, p, f and g.
-fn start(is_paced: Bool = false) -> (Sequencer, [JobId; 5]) {
-  var jobs = if is_paced { Sequencer.with_pacing(small, pacing) } else { Sequencer.new(small) }
-  (a, b, p) = (jobs.add_job("a"), jobs.add_job("b"), jobs.add_job("p"))
-  (f, g) = (jobs.add_job("f"), jobs.add_job("g"))
-  (jobs, [a, b, p, f, g])
-}
-
-fn showing(text: Str, resume_reading: JobId? = none) -> Update {
-  Update { text: copy text.bytes, resume_reading }
-}
+import sequencer { Buffering, Exit, JobId, Sequencer, Update }
+import ./helpers { add_jobs, fill, new_sequencer, nothing, notice, showing, start, usual_pacing }
 
 test "a failure has one notice, outside its line and its color" {
-  var (jobs, [a, _, _, f, _]) = start()
+  var (jobs, [a, f]) = start(["a", "f"])
   expect jobs.push(f, "\u{1b}[31m") == showing("==> f\n\u{1b}[31m")
   expect jobs.push(f, "no") == showing("no")
   expect jobs.report_exit(f, :signal(9)) == nothing and jobs.push(a, "a\n") == nothing
@@ -34,11 +18,11 @@ test "a failure has one notice, outside its line and its color" {
 }
 
 test "with pacing, a failure on its own has its notice after the grace, unless it ends first" {
-  var (jobs, [_, _, _, f, g]) = start(is_paced: true)
+  var (jobs, [f, g]) = start(["f", "g"], usual_pacing)
   expect jobs.push(f, "no\n") == showing("==> f\nno\n")
   expect jobs.tell_time(500) == nothing
   expect jobs.report_exit(f, :code(1)) == nothing and jobs.deadline() == 530
-  expect jobs.tell_time(530) == showing(notice)
+  expect jobs.tell_time(530) == showing(notice("f"))
   expect jobs.live_job() is none and jobs.deadline() is none
   expect jobs.report_exit(g, :code(2)) == nothing and jobs.deadline() == 560
   expect jobs.tell_time(559) == nothing
@@ -48,29 +32,84 @@ test "with pacing, a failure on its own has its notice after the grace, unless i
 }
 
 test "a success that's called forward follows a failure's notice" {
-  var (jobs, [a, b, _, f, _]) = start()
+  var (jobs, [a, b, f]) = start(["a", "b", "f"])
   expect jobs.push(a, "a\n") == showing("==> a\na\n")
   expect jobs.push(b, "b\n") == nothing and jobs.close_output(b) == nothing
   expect jobs.report_exit(b, :code(0)) == nothing and jobs.report_exit(f, :code(1)) == nothing
   expect jobs.call_forward(b) == nothing and jobs.live_job() == f
-  expect jobs.call_forward(b) == showing("{notice}==> b\nb\n<== b: ok\n")
+  expect jobs.call_forward(b) == showing("{notice("f")}==> b\nb\n<== b: ok\n")
   expect jobs.push(f, "why\n") == showing("==> f\nwhy\n")
 }
 
-// Returns the jobs once f has failed and had its notice, and a has the floor.
-fn after_notice() -> (Sequencer, [JobId; 5]) {
-  var (jobs, [a, b, p, f, g]) = start()
-  expect jobs.report_exit(f, :code(1)) == nothing and jobs.pass_floor() == showing(notice)
-  expect jobs.push(a, "a\n") == showing("==> a\na\n")
-  (jobs, [a, b, p, f, g])
+// Returns jobs a, b, h and c. Both a and b have failed and had the floor since, and b still has it.
+// Then h has pushed `h_text`, and a has pushed `a_text`. No output is closed.
+fn after_two_failures(h_text: Str = "hold\n", a_text: Str = "a2\n") -> (Sequencer, [JobId; 4]) {
+  buffering = Buffering { capacity: 8, read_size: 4 }
+  var (jobs, [a, b, h, c]) = start(["a", "b", "h", "c"], buffering: buffering)
+  for (job, text) in [(a, "a1\n"), (b, "b1\n")] {
+    _ = jobs.push(job, text)
+    _ = jobs.report_exit(job, :code(1))
+  }
+
+  expect jobs.pass_floor() == showing("{notice("a")}==> b\nb1\n")
+  _ = jobs.push(h, h_text)
+  _ = jobs.push(a, a_text)
+  (jobs, [a, b, h, c])
 }
 
-fn fill(edit jobs: Sequencer, job: JobId, line: Str) {
-  expect jobs.push(job, line) == nothing and jobs.push(job, line) == Update { stop_reading: job }
+test "a pass takes a paused job ahead of a lingering failure" {
+  var (jobs, [_, _, h, _]) = after_two_failures()
+  expect jobs.is_paused(h)
+  expect jobs.pass_floor() == showing("{notice("b")}==> h\nhold\n", h)
+  expect jobs.push(h, "more\n") == showing("more\n") and jobs.close_output(h) == nothing
+  expect jobs.report_exit(h, :code(0)) == showing("<== h: ok\n==> a (continued)\na2\n")
+}
+
+test "a pass takes a new failure first, even if it has nothing to show" {
+  var (jobs, [_, _, h, c]) = after_two_failures()
+  _ = jobs.report_exit(c, :code(2))
+  expect jobs.pass_floor() == showing(notice("b")) and jobs.live_job() == c
+  expect jobs.pass_floor() == showing("{notice("c", 2)}==> h\nhold\n", h)
+}
+
+test "a failed job stops lingering when its output is closed" {
+  var (jobs, [a, _, h, _]) = after_two_failures()
+  _ = jobs.close_output(a)
+  expect jobs.pass_floor() == showing(
+    "{notice("b")}==> a (continued)\na2\n<== a: failed with exit code 1\n==> h\nhold\n",
+    h,
+  )
+}
+
+test "a paused job that has succeeded waits even for a lingering failure" {
+  var (jobs, [_, _, h, _]) = after_two_failures()
+  _ = jobs.report_exit(h, :code(0))
+  expect jobs.pass_floor() == showing("{notice("b")}==> a (continued)\na2\n")
+  expect jobs.is_paused(h)
+}
+
+test "a lingering failure that's paused takes its turn among the paused jobs" {
+  var (jobs, [a, _, h, _]) = after_two_failures()
+  expect jobs.push(a, "a3\n").stop_reading == a
+  expect jobs.pass_floor() == showing("{notice("b")}==> h\nhold\n", h)
+  expect jobs.is_paused(a)
+}
+
+test "a lingering failure goes ahead of a running job that isn't paused" {
+  var (jobs, _) = after_two_failures("h1\n", "a\n")
+  expect jobs.pass_floor() == showing("{notice("b")}==> a (continued)\na\n")
+}
+
+// Returns jobs a, b, p and f, once f has failed and had its notice, and a has the floor.
+fn after_notice() -> (Sequencer, [JobId; 4]) {
+  var (jobs, [a, b, p, f]) = start(["a", "b", "p", "f"])
+  expect jobs.report_exit(f, :code(1)) == nothing and jobs.pass_floor() == showing(notice("f"))
+  expect jobs.push(a, "a\n") == showing("==> a\na\n")
+  (jobs, [a, b, p, f])
 }
 
 test "a failure that holds up a paused success gets its turn, and then the success does" {
-  var (jobs, [a, b, p, f, _]) = after_notice()
+  var (jobs, [a, b, p, f]) = after_notice()
   expect jobs.push(f, "why\n") == nothing
   fill(edit jobs, p, "ppp\n")
   expect jobs.report_exit(p, :code(0)) == nothing
@@ -81,7 +120,7 @@ test "a failure that holds up a paused success gets its turn, and then the succe
 }
 
 test "that failure keeps its place in line" {
-  var (jobs, [_, b, p, f, _]) = after_notice()
+  var (jobs, [_, b, p, f]) = after_notice()
   fill(edit jobs, b, "www\n")
   expect jobs.push(f, "why\n") == nothing
   fill(edit jobs, p, "ppp\n")
@@ -92,7 +131,7 @@ test "that failure keeps its place in line" {
 }
 
 test "with no paused success, a paused job goes ahead of that failure" {
-  var (jobs, [_, b, _, f, _]) = after_notice()
+  var (jobs, [_, b, _, f]) = after_notice()
   expect jobs.push(f, "why\n") == nothing
   fill(edit jobs, b, "www\n")
   expect jobs.pass_floor() == showing("==> b\nwww\nwww\n", b)
@@ -119,10 +158,9 @@ test "the user learns of each failure before other jobs go on, and with pacing, 
   seed: u32,
 ) {
   var rng = random.new(seed)
-  var (jobs, ids) = (Sequencer.new(small), List<JobId>())
   is_paced = rng.below(2) == 0
-  if is_paced { jobs = Sequencer.with_pacing(small, pacing) }
-  for n in 0..1 + rng.below(8) { ids.push(jobs.add_job("{n}")) }
+  var jobs = new_sequencer(if is_paced { usual_pacing } else { none })
+  ids = add_jobs(edit jobs, 1 + rng.below(8))
 
   var reader = Reader {}, time = 0
   for _ in 0..rng.below(200) {

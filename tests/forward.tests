@@ -1,21 +1,7 @@
 // Lets the tool call a job forward.
 
-import sequencer { Buffering, Exit, JobId, Pacing, Sequencer, Update }
-
-const small = Buffering { capacity: 12, read_size: 6 }
-const pacing = Pacing { patience: 100, grace: 30, backlog: 100 }
-const nothing = Update {}
-
-// Returns a sequencer with jobs a, b, c and d.
-fn start(is_paced: Bool = false) -> (Sequencer, [JobId; 4]) {
-  var jobs = if is_paced { Sequencer.with_pacing(small, pacing) } else { Sequencer.new(small) }
-  ids = [jobs.add_job("a"), jobs.add_job("b"), jobs.add_job("c"), jobs.add_job("d")]
-  (jobs, ids)
-}
-
-fn showing(text: Str, resume_reading: JobId? = none) -> Update {
-  Update { text: copy text.bytes, resume_reading }
-}
+import sequencer { Exit, JobId, Sequencer, Update }
+import ./helpers { fill, nothing, notice, showing, start, usual_pacing }
 
 // Runs a job to its end, while another has the floor.
 fn run_hidden(edit jobs: Sequencer, job: JobId, text: Str, exit: Exit) {
@@ -24,7 +10,7 @@ fn run_hidden(edit jobs: Sequencer, job: JobId, text: Str, exit: Exit) {
 }
 
 test "a job that's called goes ahead of a fuller buffer" {
-  var (jobs, [a, b, c, _]) = start()
+  var (jobs, [a, b, c]) = start(["a", "b", "c"])
   expect jobs.push(a, "one\n") == showing("==> a\none\n")
   expect jobs.push(b, "bbbb\n") == nothing and jobs.push(c, "c\n") == nothing
   expect jobs.call_forward(c) == showing("==> c\nc\n")
@@ -34,7 +20,7 @@ test "a job that's called goes ahead of a fuller buffer" {
 }
 
 test "the job that gave up the floor comes back in its own color" {
-  var (jobs, [a, b, _, _]) = start()
+  var (jobs, [a, b]) = start(["a", "b"])
   expect jobs.push(a, "\u{1b}[31m") == showing("==> a\n\u{1b}[31m")
   expect jobs.push(a, "on") == showing("on")
   expect jobs.push(b, "b\n") == nothing
@@ -44,19 +30,19 @@ test "the job that gave up the floor comes back in its own color" {
 }
 
 test "a paused job is resumed, ahead of one that has been paused longer" {
-  var (jobs, [a, b, c, _]) = start()
+  var (jobs, [a, b, c]) = start(["a", "b", "c"])
   expect jobs.push(a, "one\n") == showing("==> a\none\n")
-  expect jobs.push(b, "bbb\n") == nothing and jobs.push(b, "bbb\n") == Update { stop_reading: b }
+  fill(edit jobs, b, "bbb\n")
   expect jobs.push(c, "ccc\n") == nothing and jobs.push(c, "cc\n") == Update { stop_reading: c }
   expect jobs.call_forward(c) == showing("==> c\nccc\ncc\n", c)
   expect jobs.is_paused(b)
 }
 
 test "a job that has ended is followed by the usual successor, and is then unknown" {
-  var (jobs, [a, b, c, d]) = start()
+  var (jobs, [a, b, c, d]) = start(["a", "b", "c", "d"])
   expect jobs.push(a, "one\n") == showing("==> a\none\n")
   expect jobs.push(d, "dd\n") == nothing
-  expect jobs.push(b, "bbb\n") == nothing and jobs.push(b, "bbb\n") == Update { stop_reading: b }
+  fill(edit jobs, b, "bbb\n")
   run_hidden(edit jobs, c, "c\n", :code(0))
   expect jobs.call_forward(c) == showing("==> c\nc\n<== c: ok\n==> b\nbbb\nbbb\n", b)
   expect jobs.call_forward(each(c, JobId(4), JobId(-1))) fails :unknown_job
@@ -64,7 +50,7 @@ test "a job that has ended is followed by the usual successor, and is then unkno
 }
 
 test "calling a job that's live or isn't waiting does nothing, and isn't remembered" {
-  var (jobs, [a, b, c, _]) = start()
+  var (jobs, [a, b, c]) = start(["a", "b", "c"])
   expect jobs.push(a, "on") == showing("==> a\non")
   expect jobs.push(b, "b\n") == nothing
   expect jobs.call_forward(a) == nothing and jobs.call_forward(c) == nothing
@@ -73,7 +59,7 @@ test "calling a job that's live or isn't waiting does nothing, and isn't remembe
 }
 
 test "the patience starts afresh" {
-  var (jobs, [a, b, c, _]) = start(is_paced: true)
+  var (jobs, [a, b, c]) = start(["a", "b", "c"], usual_pacing)
   expect jobs.push(a, "one\n") == showing("==> a\none\n")
   expect jobs.push(b, "bbbb\n") == nothing and jobs.push(c, "c\n") == nothing
   expect jobs.tell_time(60) == nothing
@@ -83,9 +69,9 @@ test "the patience starts afresh" {
 }
 
 test "a wanted turn doesn't end in the call that began it, or in another call for its job" {
-  var (jobs, [a, b, c, _]) = start(is_paced: true)
+  var (jobs, [a, b, c]) = start(["a", "b", "c"], usual_pacing)
   expect jobs.push(a, "one") == showing("==> a\none")
-  expect jobs.push(b, "bbb\n") == nothing and jobs.push(b, "bbb\n") == Update { stop_reading: b }
+  fill(edit jobs, b, "bbb\n")
   expect jobs.push(c, "c\n") == nothing
   expect jobs.tell_time(10) == nothing and jobs.deadline() == 30
   expect jobs.call_forward(c) == showing("\n==> c\nc\n") and jobs.deadline() == 10
@@ -94,7 +80,7 @@ test "a wanted turn doesn't end in the call that began it, or in another call fo
 }
 
 test "the grace starts afresh" {
-  var (jobs, [a, b, c, _]) = start(is_paced: true)
+  var (jobs, [a, b, c]) = start(["a", "b", "c"], usual_pacing)
   _ = jobs.push(a, "one")
   expect jobs.push(b, "1234567") == Update { stop_reading: b } and jobs.push(c, "c") == nothing
   expect jobs.tell_time(10) == nothing and jobs.deadline() == 30
@@ -102,7 +88,7 @@ test "the grace starts afresh" {
 }
 
 test "waiting failures go first, and then the job that was called, ahead of a fuller one" {
-  var (jobs, [a, b, c, d]) = start()
+  var (jobs, [a, b, c, d]) = start(["a", "b", "c", "d"])
   e = jobs.add_job("e")
   _ = jobs.push(a, "one")
   run_hidden(edit jobs, b, "b\n", :code(1))
@@ -115,7 +101,7 @@ test "waiting failures go first, and then the job that was called, ahead of a fu
 }
 
 test "a failure that's still open keeps the floor, and the request is forgotten" {
-  var (jobs, [a, b, c, d]) = start()
+  var (jobs, [a, b, c, d]) = start(["a", "b", "c", "d"])
   _ = jobs.push(a, "one\n")
   expect jobs.push(b, "1234567") == Update { stop_reading: b }
   expect jobs.report_exit(b, :code(1)) == nothing
@@ -125,16 +111,15 @@ test "a failure that's still open keeps the floor, and the request is forgotten"
 }
 
 test "a failure with nothing to show goes first, but only once" {
-  var (jobs, [a, b, c, _]) = start()
+  var (jobs, [a, b, c]) = start(["a", "b", "c"])
   _ = jobs.push(a, "one\n")
   expect jobs.report_exit(b, :code(1)) == nothing and jobs.push(c, "c\n") == nothing
   expect jobs.call_forward(c) == nothing and jobs.live_job() == b
-  expect jobs.call_forward(c)
-    == showing("<-- b: failed with exit code 1, output still open\n==> c\nc\n")
+  expect jobs.call_forward(c) == showing("{notice("b")}==> c\nc\n")
 }
 
 test "a waiting failure doesn't get the floor if the job that's called isn't waiting" {
-  var (jobs, [a, b, c, _]) = start()
+  var (jobs, [a, b, c]) = start(["a", "b", "c"])
   _ = jobs.push(a, "one\n")
   run_hidden(edit jobs, b, "bad\n", :code(1))
   expect jobs.call_forward(each(a, c)) == nothing and jobs.live_job() == a
@@ -142,12 +127,11 @@ test "a waiting failure doesn't get the floor if the job that's called isn't wai
 
 // Returns jobs a, b, c and d. a is a lingering failure, b is live, and a and c are waiting.
 fn with_lingering_failure() -> (Sequencer, [JobId; 4]) {
-  var (jobs, [a, b, c, d]) = start()
+  var (jobs, [a, b, c, d]) = start(["a", "b", "c", "d"])
   _ = jobs.push(a, "one\n")
   _ = jobs.report_exit(a, :code(1))
   _ = jobs.push(b, "b\n")
-  expect jobs.call_forward(b)
-    == showing("<-- a: failed with exit code 1, output still open\n==> b\nb\n")
+  expect jobs.call_forward(b) == showing("{notice("a")}==> b\nb\n")
   expect jobs.push(a, "two\n") == nothing and jobs.push(c, "c\n") == nothing
   (jobs, [a, b, c, d])
 }

@@ -2,6 +2,7 @@
 
 import random
 import sequencer { Buffering, Exit, Pacing, Sequencer }
+import ./helpers { add_jobs, random_buffering }
 import ./terminal { visible }
 
 test "a job that backspaces over a wrap doesn't share its rows with the next" {
@@ -15,11 +16,10 @@ test "a job that backspaces over a wrap doesn't share its rows with the next" {
 
 test "pacing cuts no line in two until a grace has gone by" (seed: u32) {
   var rng = random.new(seed)
-  capacity = 1 + rng.below(30)
-  read_size = 1 + rng.below(capacity)
+  buffering = random_buffering(edit rng)
   pacing = Pacing { patience: u64(rng.below(3)), grace: 300, backlog: u64(rng.below(40)) }
-  var jobs = Sequencer.with_pacing(Buffering { capacity, read_size }, pacing)
-  ids = List.filled_by(2 + rng.below(11), n => jobs.add_job("{n}"))
+  var jobs = Sequencer.with_pacing(buffering, pacing)
+  ids = add_jobs(edit jobs, 2 + rng.below(11))
   outputs = ids.map(_ => "[{".".repeat(rng.below(9))}]\n".repeat(1000))
 
   var stream = List<u8>(), bytes_read = List.filled(ids.size, 0)
@@ -30,7 +30,7 @@ test "pacing cuts no line in two until a grace has gone by" (seed: u32) {
       exit = Exit.code(i32(rng.below(2)))
       stream.extend(jobs.report_exit(ids[at], exit).text catch :already_exited { [] })
     } else if not jobs.is_paused(ids[at]) {
-      chunk = outputs[at].bytes[bytes_read[at]..].first_items(1 + rng.below(read_size))
+      chunk = outputs[at].bytes[bytes_read[at]..].first_items(1 + rng.below(buffering.read_size))
       bytes_read[at] += chunk.size
       stream.extend(jobs.push(ids[at], chunk).text)
     }

@@ -1,25 +1,13 @@
 // Lets the sequencer end turns by itself.
 
-import sequencer { Buffering, JobId, Pacing, Sequencer, Update }
+import sequencer { JobId, Pacing, Update }
+import ./helpers { fill, nothing, notice, showing, start, usual_pacing }
 
-const usual = Pacing { patience: 100, grace: 30, backlog: 12 }
-const small = Buffering { capacity: 12, read_size: 6 }
-const nothing = Update {}
+const pacing = Pacing { ..usual_pacing, backlog: 12 }
 const latest = u64.max_value()
 
-// Returns a sequencer with jobs a, b, c and d.
-fn paced(pacing: Pacing = usual) -> (Sequencer, [JobId; 4]) {
-  var jobs = Sequencer.with_pacing(small, pacing)
-  ids = [jobs.add_job("a"), jobs.add_job("b"), jobs.add_job("c"), jobs.add_job("d")]
-  (jobs, ids)
-}
-
-fn showing(text: Str, resume_reading: JobId? = none) -> Update {
-  Update { text: copy text.bytes, resume_reading }
-}
-
 test "a failure comes out at once" {
-  var (jobs, [a, b, _, _]) = paced()
+  var (jobs, [a, b]) = start(["a", "b"], pacing)
   expect jobs.push(a, "one\n") == showing("==> a\none\n") and jobs.deadline() is none
   expect jobs.push(b, "bad\n") == nothing and jobs.deadline() == 100
   expect jobs.close_output(b) == nothing
@@ -29,7 +17,7 @@ test "a failure comes out at once" {
 }
 
 test "a push is split at its last line feed" {
-  var (jobs, [a, b, _, _]) = paced()
+  var (jobs, [a, b]) = start(["a", "b"], pacing)
   expect jobs.push(a, "one") == showing("==> a\none")
   expect jobs.tell_time(10) == nothing
   expect jobs.push(b, "1234") == nothing and jobs.push(b, "567") == Update { stop_reading: b }
@@ -40,7 +28,7 @@ test "a push is split at its last line feed" {
 }
 
 test "the grace runs out, and a failure may finish" {
-  var (jobs, [a, b, c, _]) = paced()
+  var (jobs, [a, b, c]) = start(["a", "b", "c"], pacing)
   expect jobs.push(a, "one") == showing("==> a\none")
   expect jobs.tell_time(10) == nothing
   expect jobs.push(b, "bad\n") == nothing and jobs.report_exit(b, :code(1)) == nothing
@@ -55,7 +43,7 @@ test "the grace runs out, and a failure may finish" {
 }
 
 test "a quiet job gives way, but not mid-line" {
-  var (jobs, [a, b, _, _]) = paced()
+  var (jobs, [a, b]) = start(["a", "b"], pacing)
   expect jobs.push(a, "one\n") == showing("==> a\none\n")
   expect jobs.push(b, "b1") == nothing
   expect jobs.tell_time(60) == nothing
@@ -68,7 +56,7 @@ test "a quiet job gives way, but not mid-line" {
 }
 
 test "a byte more than the backlog prompts a pass" {
-  var (jobs, [a, b, c, d]) = paced()
+  var (jobs, [a, b, c, d]) = start(["a", "b", "c", "d"], pacing)
   expect jobs.push(a, "one\n") == showing("==> a\none\n")
   for (job, text) in [(b, "bbbbb\n"), (c, "ccccc\n")] {
     expect jobs.push(job, text) == nothing and jobs.close_output(job) == nothing
@@ -80,19 +68,19 @@ test "a byte more than the backlog prompts a pass" {
 }
 
 test "a call ends at most one turn early" {
-  var (jobs, [a, b, c, _]) = paced()
+  var (jobs, [a, b, c]) = start(["a", "b", "c"], pacing)
   expect jobs.push(a, "one") == showing("==> a\none")
-  expect jobs.push(b, "bbb\n") == nothing and jobs.push(b, "bbb\n") == Update { stop_reading: b }
+  fill(edit jobs, b, "bbb\n")
   expect jobs.push(c, "ccc\n") == nothing and jobs.push(c, "cccc\n") == Update { stop_reading: c }
   expect jobs.push(a, "\n") == showing("\n==> b\nbbb\nbbb\n", b) and jobs.deadline() == 0
   expect jobs.tell_time(0) == showing("==> c\nccc\ncccc\n", c) and jobs.deadline() is none
 }
 
 test "a want lapses, and time never goes back" {
-  var (jobs, [a, b, _, _]) = paced()
+  var (jobs, [a, b]) = start(["a", "b"], pacing)
   expect jobs.push(a, "one") == showing("==> a\none")
   expect jobs.tell_time(10) == nothing
-  expect jobs.push(b, "bbb\n") == nothing and jobs.push(b, "bbb\n") == Update { stop_reading: b }
+  fill(edit jobs, b, "bbb\n")
   expect jobs.deadline() == 40
   expect jobs.tell_time(20) == nothing
   expect jobs.close_output(b) == nothing and jobs.deadline() is none
@@ -101,14 +89,14 @@ test "a want lapses, and time never goes back" {
 }
 
 test "a pause that begins and ends in one call isn't named" {
-  var (jobs, [a, b, _, _]) = paced()
+  var (jobs, [a, b]) = start(["a", "b"], pacing)
   _ = jobs.push(a, "one\n")
   expect jobs.push(b, "1234") == nothing
   expect jobs.push(b, "567") == showing("==> b\n1234567")
 }
 
 test "the rest of a split push may pause its job" {
-  var (jobs, [a, b, _, _]) = paced()
+  var (jobs, [a, b]) = start(["a", "b"], pacing)
   _ = jobs.push(a, "one")
   _ = jobs.push(b, "1234567")
   expect jobs.push(a, "\nabcdefg") == Update { ..showing("\n==> b\n1234567", b), stop_reading: a }
@@ -116,7 +104,7 @@ test "the rest of a split push may pause its job" {
 }
 
 test "the rest of a split push begins a new turn if the floor is free again" {
-  var (jobs, [a, b, _, _]) = paced()
+  var (jobs, [a, b]) = start(["a", "b"], pacing)
   _ = jobs.push(a, "one")
   _ = jobs.close_output(b)
   _ = jobs.report_exit(b, :code(1))
@@ -126,7 +114,7 @@ test "the rest of a split push begins a new turn if the floor is free again" {
 }
 
 test "a push that doesn't fit is refused whole, even if its parts would" {
-  var (jobs, [a, b, _, _]) = paced()
+  var (jobs, [a, b]) = start(["a", "b"], pacing)
   _ = jobs.push(a, "one")
   _ = jobs.push(b, "1234567")
   expect jobs.push(a, "123456\n123456") fails :no_room(12)
@@ -134,7 +122,7 @@ test "a push that doesn't fit is refused whole, even if its parts would" {
 }
 
 test "a failed job's push isn't split" {
-  var (jobs, [a, b, _, _]) = paced()
+  var (jobs, [a, b]) = start(["a", "b"], pacing)
   _ = jobs.push(a, "one")
   _ = jobs.report_exit(a, :code(1))
   _ = jobs.push(b, "1234567")
@@ -142,7 +130,7 @@ test "a failed job's push isn't split" {
 }
 
 test "colors, erases and held bytes don't begin a line, but they renew the patience" {
-  var (jobs, [a, b, _, _]) = paced()
+  var (jobs, [a, b]) = start(["a", "b"], pacing)
   _ = jobs.push(a, "one\n")
   _ = jobs.push(b, "two\n")
   _ = jobs.tell_time(10)
@@ -152,17 +140,16 @@ test "colors, erases and held bytes don't begin a line, but they renew the patie
 }
 
 test "a job isn't mid-line in another job's unfinished line" {
-  var (jobs, [a, b, _, _]) = paced(Pacing { ..usual, patience: 10 })
+  var (jobs, [a, b]) = start(["a", "b"], Pacing { ..pacing, patience: 10 })
   _ = jobs.push(a, "one")
   _ = jobs.report_exit(b, :code(1))
   expect jobs.tell_time(30) == nothing and jobs.live_job() == b
   expect jobs.push(a, "two") == nothing and jobs.deadline() == 40
-  expect jobs.tell_time(40)
-    == showing("\n<-- b: failed with exit code 1, output still open\n==> a (continued)\ntwo")
+  expect jobs.tell_time(40) == showing("\n{notice("b")}==> a (continued)\ntwo")
 }
 
 test "a refused call doesn't end a turn that's due" {
-  var (jobs, [a, b, c, _]) = paced()
+  var (jobs, [a, b, c]) = start(["a", "b", "c"], pacing)
   _ = jobs.push(a, "one")
   for job in [b, c] { expect jobs.push(job, "123456\n").stop_reading == job }
   expect jobs.pass_floor().resume_reading == b and jobs.deadline() == 0
@@ -172,27 +159,27 @@ test "a refused call doesn't end a turn that's due" {
 }
 
 test "with pacing of 0, a job only keeps the floor while no other is waiting" {
-  var (jobs, [a, b, _, _]) = paced(Pacing { patience: 0, grace: 0, backlog: 0 })
+  var (jobs, [a, b]) = start(["a", "b"], Pacing { patience: 0, grace: 0, backlog: 0 })
   expect jobs.push(a, "one") == showing("==> a\none") and jobs.deadline() is none
   expect jobs.push(b, "two") == showing("\n==> b\ntwo") and jobs.deadline() is none
 }
 
 test "a wait may end at the largest time, and one that would end after it never does" {
-  start: u64 = each(0, 1)
-  var (jobs, [a, b, _, _]) = paced(Pacing { patience: latest, grace: latest, backlog: latest })
-  _ = jobs.tell_time(start)
+  first_time: u64 = each(0, 1)
+  var (jobs, [a, b]) =
+    start(["a", "b"], Pacing { patience: latest, grace: latest, backlog: latest })
+  _ = jobs.tell_time(first_time)
   is_wanted = each(false, true)
   _ = jobs.push(a, if is_wanted { "one" } else { "one\n" })
   _ = jobs.push(b, if is_wanted { "1234567" } else { "1" })
-  expect jobs.deadline() == if start == 0 { latest } else { none }
+  expect jobs.deadline() == if first_time == 0 { latest } else { none }
   expect jobs.tell_time(latest - 1) == nothing
   _ = jobs.tell_time(latest)
-  expect jobs.live_job() == if start == 0 { b } else { a }
+  expect jobs.live_job() == if first_time == 0 { b } else { a }
 }
 
 test "without pacing, there's no deadline and the time shows nothing" {
-  var jobs = Sequencer.new(small)
-  (a, b) = (jobs.add_job("a"), jobs.add_job("b"))
+  var (jobs, [a, b]) = start(["a", "b"])
   _ = jobs.push(a, "one\n")
   expect jobs.push(b, "1234567") == Update { stop_reading: b }
   expect jobs.report_exit(b, :code(1)) == nothing and jobs.deadline() is none
