@@ -416,12 +416,14 @@ fn random_pacing(edit rng: random.Rng) -> Pacing {
   Pacing { patience, grace, backlog }
 }
 
-test "the same holds with pacing, and each turn ends just when it's due" (seed: u32) {
+test "with pacing, every job looks as it would alone, and each turn ends just when it's due" (
+  seed: u32,
+) {
   var rng = random.new(seed)
   run_build(random_pacing(edit rng), edit rng)
 }
 
-test "the same holds when jobs are called forward, with or without pacing" (seed: u32) {
+test "with calls forward, every job looks as it would alone, and is shown in its turn" (seed: u32) {
   var rng = random.new(seed)
   pacing = if rng.below(2) == 0 { some(random_pacing(edit rng)) } else { none }
   calls_in_100 = [3, 10, 40][rng.below(3)]

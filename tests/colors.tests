@@ -54,7 +54,7 @@ test "a setting that the terminal ignores doesn't cost the job an earlier one" {
 }
 
 // tmux obeys each first setting. Many themes for ls write their colors as 38;05;n.
-test "nor does it if the earlier one has a leading zero or names a color space" {
+test "a setting with a leading zero or a color space outlives one that the terminal ignores" {
   (first, ignored) = each(
     ("38;05;196", "38;2;256;256;256"),
     ("48;02;1;2;3", "48:5"),
@@ -87,7 +87,7 @@ test "a job gets its style back however it's spelled, and whichever forms the te
   }
 }
 
-test "what follows a malformed color is restored too" {
+test "the codes that follow a malformed color are restored" {
   check_switch("\u{1b}[31m\u{1b}[{each("38;7;1", "38;7;0", "38;2;1;4")}m")
 }
 

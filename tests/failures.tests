@@ -81,7 +81,7 @@ test "a failed job stops lingering when its output is closed" {
   )
 }
 
-test "a paused job that has succeeded waits even for a lingering failure" {
+test "on a pass, a paused job that has succeeded waits even for a lingering failure" {
   var (jobs, [_, _, h, _]) = after_two_failures()
   _ = jobs.report_exit(h, :code(0))
   expect jobs.pass_floor() == showing("{notice("b")}==> a (continued)\na2\n")
@@ -95,7 +95,7 @@ test "a lingering failure that's paused takes its turn among the paused jobs" {
   expect jobs.is_paused(a)
 }
 
-test "a lingering failure goes ahead of a running job that isn't paused" {
+test "on a pass, a lingering failure goes ahead of a running job that isn't paused" {
   var (jobs, _) = after_two_failures("h1\n", "a\n")
   expect jobs.pass_floor() == showing("{notice("b")}==> a (continued)\na\n")
 }
@@ -119,7 +119,7 @@ test "a failure that holds up a paused success gets its turn, and then the succe
   expect jobs.pass_floor() == showing("==> p\nppp\nppp\n", p)
 }
 
-test "that failure keeps its place in line" {
+test "a failure that holds up a paused success still follows a paused job that has waited longer" {
   var (jobs, [_, b, p, f]) = after_notice()
   fill(edit jobs, b, "www\n")
   expect jobs.push(f, "why\n") == nothing
@@ -130,7 +130,7 @@ test "that failure keeps its place in line" {
   expect jobs.pass_floor() == showing("==> p\nppp\nppp\n", p)
 }
 
-test "with no paused success, a paused job goes ahead of that failure" {
+test "with no paused success, a paused job goes ahead of a lingering failure that waited longer" {
   var (jobs, [_, b, _, f]) = after_notice()
   expect jobs.push(f, "why\n") == nothing
   fill(edit jobs, b, "www\n")
@@ -154,7 +154,7 @@ fn Reader.read(edit self, update: Update, live: Int?) {
   }
 }
 
-test "the user learns of each failure before other jobs go on, and with pacing, in any case" (
+test "the user learns of each failure before other jobs go on, and pacing hides none for good" (
   seed: u32,
 ) {
   var rng = random.new(seed)

@@ -19,7 +19,7 @@ test "a job that's called goes ahead of a fuller buffer" {
   expect jobs.report_exit(c, :code(0)) == showing("<== c: ok\n==> b\nbbbb\n")
 }
 
-test "the job that gave up the floor comes back in its own color" {
+test "a job that loses the floor to a call forward comes back in its own color" {
   var (jobs, [a, b]) = start(["a", "b"])
   expect jobs.push(a, "\u{1b}[31m") == showing("==> a\n\u{1b}[31m")
   expect jobs.push(a, "on") == showing("on")
@@ -29,7 +29,7 @@ test "the job that gave up the floor comes back in its own color" {
   expect jobs.call_forward(a) == showing("==> a (continued)\n\u{1b}[31me\n")
 }
 
-test "a paused job is resumed, ahead of one that has been paused longer" {
+test "a paused job that's called is resumed, ahead of one that has been paused longer" {
   var (jobs, [a, b, c]) = start(["a", "b", "c"])
   expect jobs.push(a, "one\n") == showing("==> a\none\n")
   fill(edit jobs, b, "bbb\n")
@@ -38,7 +38,7 @@ test "a paused job is resumed, ahead of one that has been paused longer" {
   expect jobs.is_paused(b)
 }
 
-test "a job that has ended is followed by the usual successor, and is then unknown" {
+test "an ended job that's called is followed by the usual successor, and is then unknown" {
   var (jobs, [a, b, c, d]) = start(["a", "b", "c", "d"])
   expect jobs.push(a, "one\n") == showing("==> a\none\n")
   expect jobs.push(d, "dd\n") == nothing
@@ -58,7 +58,7 @@ test "calling a job that's live or isn't waiting does nothing, and isn't remembe
   expect jobs.push(a, "e\n") == showing("e\n")
 }
 
-test "the patience starts afresh" {
+test "the patience starts afresh in a turn that's called forward" {
   var (jobs, [a, b, c]) = start(["a", "b", "c"], usual_pacing)
   expect jobs.push(a, "one\n") == showing("==> a\none\n")
   expect jobs.push(b, "bbbb\n") == nothing and jobs.push(c, "c\n") == nothing
@@ -79,7 +79,7 @@ test "a wanted turn doesn't end in the call that began it, or in another call fo
   expect jobs.tell_time(10) == showing("==> b\nbbb\nbbb\n", b)
 }
 
-test "the grace starts afresh" {
+test "the grace starts afresh in a turn that's called forward" {
   var (jobs, [a, b, c]) = start(["a", "b", "c"], usual_pacing)
   _ = jobs.push(a, "one")
   expect jobs.push(b, "1234567") == Update { stop_reading: b } and jobs.push(c, "c") == nothing
@@ -100,7 +100,7 @@ test "waiting failures go first, and then the job that was called, ahead of a fu
   )
 }
 
-test "a failure that's still open keeps the floor, and the request is forgotten" {
+test "a call forward is forgotten if a failure that's still open keeps the floor" {
   var (jobs, [a, b, c, d]) = start(["a", "b", "c", "d"])
   _ = jobs.push(a, "one\n")
   expect jobs.push(b, "1234567") == Update { stop_reading: b }
@@ -110,7 +110,7 @@ test "a failure that's still open keeps the floor, and the request is forgotten"
   expect jobs.close_output(b) == showing("\n<== b: failed with exit code 1\n==> d\ndddd\n")
 }
 
-test "a failure with nothing to show goes first, but only once" {
+test "a failure with nothing to show goes ahead of a job that's called, but only once" {
   var (jobs, [a, b, c]) = start(["a", "b", "c"])
   _ = jobs.push(a, "one\n")
   expect jobs.report_exit(b, :code(1)) == nothing and jobs.push(c, "c\n") == nothing
@@ -136,19 +136,19 @@ fn with_lingering_failure() -> (Sequencer, [JobId; 4]) {
   (jobs, [a, b, c, d])
 }
 
-test "a running job goes ahead of a lingering failure, though not of a new one" {
+test "a running job that's called goes ahead of a lingering failure, though not of a new one" {
   var (jobs, [_, _, c, d]) = with_lingering_failure()
   run_hidden(edit jobs, d, "d\n", :code(2))
   expect jobs.call_forward(c) == showing("==> d\nd\n<== d: failed with exit code 2\n==> c\nc\n")
 }
 
-test "a job that has succeeded waits even for a lingering failure" {
+test "a success that's called waits even for a lingering failure" {
   var (jobs, [_, _, c, _]) = with_lingering_failure()
   _ = jobs.report_exit(c, :code(0))
   expect jobs.call_forward(c) == showing("==> a (continued)\ntwo\n")
 }
 
-test "a failed job goes ahead of any other failure" {
+test "a failed job that's called goes ahead of any other failure" {
   var (jobs, [a, _, _, d]) = with_lingering_failure()
   run_hidden(edit jobs, d, "ddddd\n", :code(2))
   expect jobs.call_forward(a) == showing("==> a (continued)\ntwo\n")

@@ -68,7 +68,7 @@ test "however jobs fail and go on writing, only a job that has succeeded can sta
 }
 
 // Each job that's ahead of a success may be followed by the failure going through the whole line.
-test "once at most one failed job keeps writing, a job that has succeeded is resumed too" (
+test "once at most one failed job keeps writing, even a job that has succeeded is resumed" (
   seed: u32,
 ) {
   var rng = random.new(seed)
@@ -108,7 +108,9 @@ test "once at most one failed job keeps writing, a job that has succeeded is res
 }
 
 // The tool never passes the floor, and only tells the time at each deadline and each tick.
-test "with pacing, a pause lasts for no more than a grace for each of those passes" (seed: u32) {
+test "with pacing, a pause lasts for no more than a grace for each pass that it may need" (
+  seed: u32,
+) {
   var rng = random.new(seed)
   capacity = 1 + rng.below(30)
   read_size = 1 + rng.below(capacity)

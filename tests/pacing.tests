@@ -6,7 +6,7 @@ import ./helpers { fill, nothing, notice, showing, start, usual_pacing }
 const pacing = Pacing { ..usual_pacing, backlog: 12 }
 const latest = u64.max_value()
 
-test "a failure comes out at once" {
+test "with pacing, a failure comes out at once" {
   var (jobs, [a, b]) = start(["a", "b"], pacing)
   expect jobs.push(a, "one\n") == showing("==> a\none\n") and jobs.deadline() is none
   expect jobs.push(b, "bad\n") == nothing and jobs.deadline() == 100
@@ -16,7 +16,7 @@ test "a failure comes out at once" {
   expect jobs.push(a, "two\n") == showing("==> a (continued)\ntwo\n")
 }
 
-test "a push is split at its last line feed" {
+test "a push in a wanted turn is split at its last line feed" {
   var (jobs, [a, b]) = start(["a", "b"], pacing)
   expect jobs.push(a, "one") == showing("==> a\none")
   expect jobs.tell_time(10) == nothing
@@ -27,7 +27,7 @@ test "a push is split at its last line feed" {
   expect jobs.tell_time(110) == showing("==> a (continued)\nth")
 }
 
-test "the grace runs out, and a failure may finish" {
+test "a job that's mid-line loses the floor when the grace runs out, and a failure may finish" {
   var (jobs, [a, b, c]) = start(["a", "b", "c"], pacing)
   expect jobs.push(a, "one") == showing("==> a\none")
   expect jobs.tell_time(10) == nothing
@@ -76,7 +76,7 @@ test "a call ends at most one turn early" {
   expect jobs.tell_time(0) == showing("==> c\nccc\ncccc\n", c) and jobs.deadline() is none
 }
 
-test "a want lapses, and time never goes back" {
+test "a turn that's no longer wanted has no deadline, and time never goes back" {
   var (jobs, [a, b]) = start(["a", "b"], pacing)
   expect jobs.push(a, "one") == showing("==> a\none")
   expect jobs.tell_time(10) == nothing
