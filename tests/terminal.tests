@@ -87,6 +87,8 @@ pub fn Terminal.write(edit self, bytes: [u8]) {
   }
 }
 
+pub fn Terminal.is_mid_line(self) -> Bool { @printed.last() is some(cell) and cell.char != '\n' }
+
 fn number(digits: Str) -> Int {
   if digits.is_empty() { 0 } else { digits.to_int() else panic("a parameter is a number") }
 }
