@@ -1,3 +1,5 @@
+import ./tests/helpers { fill, nothing, showing, start }
+
 const roomy = Buffering { capacity: 1000, read_size: 100 }
 
 fn Update.shown(self) -> Text { @text.utf8_lossy() }
@@ -124,4 +126,36 @@ test "two jobs that keep talking can't keep a paused one from the floor" {
   }
 
   expect not jobs.is_paused(holder)
+}
+
+test "a pipe that's closed while it's paused is never resumed" {
+  var (jobs, [a, b, _]) = start(["a", "b", "c"])
+  expect jobs.push(a, "a\n") == showing("==> a\na\n")
+  fill(edit jobs, b, "bbb\n")
+  expect jobs.close_output(b) == nothing and not jobs.is_paused(b)
+  expect jobs.pass_floor() == showing("==> b\nbbb\nbbb\n")
+  expect jobs.report_exit(b, :code(0)) == showing("<== b: ok\n")
+}
+
+test "two jobs with one name have labels of their own" {
+  var (jobs, [_, _, _, first, second]) = start(["a", "b", "c", "cc", "cc"])
+  expect jobs.push(first, "1\n") == showing("==> cc\n1\n")
+  expect jobs.push(second, "2\n") == nothing and jobs.pass_floor() == showing("==> cc\n2\n")
+  expect jobs.push(first, "3\n") == nothing
+  expect jobs.pass_floor() == showing("==> cc (continued)\n3\n")
+}
+
+test "odd exits are failures, and a job can be added after the rest are done" {
+  var (jobs, [a, b, c]) = start(["a", "b", "c"])
+  expect jobs.push(a, "a\n") == showing("==> a\na\n")
+  expect jobs.push(b, "b\n") == nothing and jobs.close_output(b) == nothing
+  expect jobs.report_exit(b, :code(0)) == nothing
+  expect jobs.close_output(c) == nothing and jobs.report_exit(c, :signal(0)) == nothing
+  expect jobs.close_output(a) == nothing
+  expect jobs.report_exit(a, :code(-1))
+    == showing("<== a: failed with exit code -1\n<== c: killed by signal 0\n==> b\nb\n<== b: ok\n")
+  expect jobs.is_done()
+
+  _ = jobs.add_job("d")
+  expect not jobs.is_done()
 }

@@ -17,6 +17,16 @@ test "a failure has one notice, outside its line and its color" {
   expect jobs.close_output(f) == showing("\u{1b}[0m\u{1b}[K<== f: killed by signal 9\n")
 }
 
+test "a notice doesn't split a character" {
+  var (jobs, [a, _, _]) = start(["a", "b", "c"])
+  line = "café\n".bytes
+  expect jobs.push(a, line[..4]) == showing("==> a\ncaf")
+  expect jobs.report_exit(a, :code(1)) == nothing
+  expect jobs.pass_floor() == showing("\n{notice("a")}")
+  expect jobs.push(a, line[4..]) == showing("==> a (continued)\né\n")
+  expect jobs.close_output(a) == showing("<== a: failed with exit code 1\n")
+}
+
 test "with pacing, a failure on its own has its notice after the grace, unless it ends first" {
   var (jobs, [f, g]) = start(["f", "g"], usual_pacing)
   expect jobs.push(f, "no\n") == showing("==> f\nno\n")

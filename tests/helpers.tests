@@ -1,4 +1,4 @@
-// The set-ups and expected updates that the other tests in this folder share.
+// The set-ups and expected updates that the tests of the library's calls share.
 
 import arrays
 import random

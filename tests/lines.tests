@@ -2,7 +2,7 @@
 
 import random
 import sequencer { Buffering, Exit, Pacing, Sequencer }
-import ./helpers { add_jobs, random_buffering }
+import ./helpers { add_jobs, nothing, random_buffering, showing, start }
 import ./terminal { visible }
 
 test "a job that backspaces over a wrap doesn't share its rows with the next" {
@@ -12,6 +12,14 @@ test "a job that backspaces over a wrap doesn't share its rows with the next" {
   _ = jobs.push(b, "b\n")
   stream.extend(jobs.pass_floor().text)
   expect visible(stream.utf8_lossy()) == "==> a|aaaaaaaa|==> b|b|"
+}
+
+test "only the turn that had a backspace erases below" {
+  var (jobs, [a, b, _]) = start(["a", "b", "c"])
+  expect jobs.push(a, "12\u{8}") == showing("==> a\n12\u{8}")
+  expect jobs.push(b, "b\n") == nothing and jobs.pass_floor() == showing("\n\u{1b}[J==> b\nb\n")
+  expect jobs.push(a, "3\n") == nothing and jobs.pass_floor() == showing("==> a (continued)\n3\n")
+  expect jobs.close_output(a) == nothing and jobs.report_exit(a, :code(0)) == showing("<== a: ok\n")
 }
 
 test "pacing cuts no line in two until a grace has gone by" (seed: u32) {

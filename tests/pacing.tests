@@ -67,6 +67,14 @@ test "a byte more than the backlog prompts a pass" {
   expect jobs.push(d, "d") == showing("==> b\nbbbbb\n<== b: ok\n==> c\nccccc\n<== c: ok\n==> d\nd")
 }
 
+test "bytes that are held back don't count toward the backlog" {
+  var (jobs, [a, b, c]) = start(["a", "b", "c"], Pacing { ..pacing, backlog: 3 })
+  expect jobs.push(a, "a\u{1b}[3") == showing("==> a\na")
+  expect jobs.push(b, "b\n") == nothing and jobs.pass_floor() == showing("\n==> b\nb\n")
+  expect jobs.push(c, "cc\n") == nothing and jobs.deadline() == 100
+  expect jobs.push(c, "c") == showing("==> c\ncc\nc")
+}
+
 test "a call ends at most one turn early" {
   var (jobs, [a, b, c]) = start(["a", "b", "c"], pacing)
   expect jobs.push(a, "one") == showing("==> a\none")
