@@ -1,27 +1,20 @@
 //! Runs the caller on real processes.
 
+mod launch;
+
+use launch::{command, empty_folder, inheriting, send, start};
 use std::collections::HashMap;
-use std::io::{BufRead, BufReader, Read, Write};
+use std::io::{self, BufRead, BufReader, Read, Write};
 use std::os::{fd::OwnedFd, unix::net::UnixStream, unix::process::ExitStatusExt};
-use std::process::{Child, Command, Stdio};
+use std::process::{Command, Stdio};
 use std::time::{Duration, Instant};
-use std::{fs, net::Shutdown, path::Path, thread};
+use std::{fs, net::Shutdown, thread};
 
 /// Runs the jobs in an empty folder, and returns the exit code and the output.
 fn together(folder: &str, jobs: &[(&str, &str)]) -> (i32, String) {
-    let folder = Path::new(env!("CARGO_TARGET_TMPDIR")).join(folder);
-    if folder.exists() {
-        fs::remove_dir_all(&folder).unwrap();
-    }
-    fs::create_dir_all(&folder).unwrap();
-
-    // The time limit turns a deadlock into a failed test.
-    let output = Command::new("timeout")
-        .args(["60", env!("CARGO_BIN_EXE_together")])
-        .args(jobs.iter().flat_map(|&(name, command)| [name, command]))
-        .current_dir(folder)
-        .output()
-        .unwrap();
+    let mut command = command(jobs);
+    command.current_dir(empty_folder(folder));
+    let output = start(command).finish();
     (
         output.status.code().unwrap(),
         String::from_utf8(output.stdout).unwrap(),
@@ -128,13 +121,13 @@ fn one_silent_failure_does_not_hang_the_build() {
     let waiter = r#"sleep 1.5; until [ -e done ]; do seq 60000 | tr "\n" "\r"; sleep .1; done"#;
     let success = "sleep 4; (seq 200000; touch done) & exit 0";
     let failure = "(sleep 3; echo why; until [ -e done ]; do sleep .1; done) & exit 1";
-    let start = Instant::now();
+    let began = Instant::now();
     let (code, stream) = together(
         "silent_failure",
         &[("a", waiter), ("b", waiter), ("p", success), ("f", failure)],
     );
     assert_eq!(code, 1);
-    assert!(start.elapsed() < Duration::from_secs(30));
+    assert!(began.elapsed() < Duration::from_secs(30));
 
     let texts = text_by_job(&stream);
     assert_eq!(texts["f"], "why");
@@ -142,18 +135,14 @@ fn one_silent_failure_does_not_hang_the_build() {
 }
 
 /// Returns each line of the output, and the whole seconds that had gone by when it came.
-fn timed_lines(args: &[&str]) -> Vec<(String, u64)> {
-    let start = Instant::now();
-    let mut child = Command::new(env!("CARGO_BIN_EXE_together"))
-        .args(args)
-        .stdout(Stdio::piped())
-        .spawn()
-        .unwrap();
-    let lines = BufReader::new(child.stdout.take().unwrap()).lines();
+fn timed_lines(jobs: &[(&str, &str)]) -> Vec<(String, u64)> {
+    let began = Instant::now();
+    let mut run = start(command(jobs));
+    let lines = BufReader::new(run.child.stdout.take().unwrap()).lines();
     let lines = lines
-        .map(|line| (line.unwrap(), start.elapsed().as_secs()))
+        .map(|line| (line.unwrap(), began.elapsed().as_secs()))
         .collect();
-    assert_eq!(child.wait().unwrap().code(), Some(1));
+    assert_eq!(run.finish().status.code(), Some(1));
     lines
 }
 
@@ -162,7 +151,7 @@ const STATUS: &str = "<== build: failed with exit code 1";
 
 #[test]
 fn a_failure_is_shown_while_its_daemon_lives() {
-    let lines = timed_lines(&["build", "sleep 6 & exit 1"]);
+    let lines = timed_lines(&[("build", "sleep 6 & exit 1")]);
     assert!(
         matches!(&lines[..], [(first, 1..=3), (last, 6..)] if first == NOTICE && last == STATUS),
         "{lines:?}"
@@ -171,14 +160,14 @@ fn a_failure_is_shown_while_its_daemon_lives() {
 
 #[test]
 fn a_failure_with_a_daemon_is_shown_before_a_later_success() {
-    let lines = timed_lines(&["build", "sleep 6 & exit 1", "ok", "sleep .7; echo fine"]);
+    let lines = timed_lines(&[("build", "sleep 6 & exit 1"), ("ok", "sleep .7; echo fine")]);
     let lines: Vec<_> = lines.iter().map(|(line, _)| line).collect();
     assert_eq!(lines, [NOTICE, "==> ok", "fine", "<== ok: ok", STATUS]);
 }
 
 /// Returns how long the jobs take when nothing holds up their output.
 fn time_needed(jobs: &[(&str, &str)]) -> Duration {
-    let start = Instant::now();
+    let began = Instant::now();
     thread::scope(|scope| {
         for &(_, command) in jobs {
             scope.spawn(move || {
@@ -188,7 +177,7 @@ fn time_needed(jobs: &[(&str, &str)]) -> Duration {
             });
         }
     });
-    start.elapsed()
+    began.elapsed()
 }
 
 #[test]
@@ -202,9 +191,9 @@ fn a_chatty_job_does_not_hold_up_eleven_others() {
     // The same jobs run beside these, so a busy machine slows both. An idle one needs 3 seconds.
     let ((code, stream), taken, needed) = thread::scope(|scope| {
         let needed = scope.spawn(|| time_needed(&jobs));
-        let start = Instant::now();
+        let began = Instant::now();
         let result = together("chatty", &jobs);
-        (result, start.elapsed(), needed.join().unwrap())
+        (result, began.elapsed(), needed.join().unwrap())
     });
     assert_eq!(code, 0);
     assert!(taken < needed * 8 / 5, "{taken:?} against {needed:?}");
@@ -238,35 +227,50 @@ fn no_jobs_is_a_usage_error() {
 }
 
 #[test]
+fn a_name_without_a_command_is_a_usage_error_and_starts_no_job() {
+    let folder = empty_folder("odd_arguments");
+    let mut command = command(&[("a", "touch made")]);
+    command.arg("b").current_dir(&folder);
+    let output = start(command).finish();
+    assert_eq!((output.status.code(), &*output.stdout), (Some(2), &b""[..]));
+    assert_eq!(
+        String::from_utf8(output.stderr).unwrap(),
+        "usage: together NAME COMMAND [NAME COMMAND]...\n"
+    );
+    assert_eq!(fs::read_dir(folder).unwrap().count(), 0);
+}
+
+#[test]
+fn a_job_does_not_get_the_standard_input() {
+    let (input, mut writer) = io::pipe().unwrap();
+    writer.write_all(b"secret\n").unwrap();
+    drop(writer);
+    let mut command = command(&[("a", "cat; echo end")]);
+    command.stdin(input);
+    let output = start(command).finish();
+    assert_eq!(
+        (output.status.code(), &*output.stdout),
+        (Some(0), &b"==> a\nend\n<== a: ok\n"[..])
+    );
+}
+
+#[test]
 fn a_closed_pipe_exits_with_2_even_if_the_error_cannot_be_printed() {
-    for args in [&["a", "echo hi"][..], &[]] {
+    for jobs in [&[("a", "echo hi")][..], &[]] {
         // A socket that's shut down refuses writes even while another test's child has a copy.
         let (closed, _peer) = UnixStream::pair().unwrap();
         closed.shutdown(Shutdown::Write).unwrap();
         let closed = OwnedFd::from(closed);
-        let status = Command::new(env!("CARGO_BIN_EXE_together"))
-            .args(args)
-            .stdout(closed.try_clone().unwrap())
-            .stderr(closed)
-            .status()
-            .unwrap();
-        assert_eq!(status.code(), Some(2));
+        let mut command = command(jobs);
+        command.stdout(closed.try_clone().unwrap()).stderr(closed);
+        assert_eq!(start(command).finish().status.code(), Some(2));
     }
-}
-
-/// Returns a command that starts `together` with this option of `env`, such as to ignore a signal.
-fn inheriting(option: &str) -> Command {
-    let mut command = Command::new("env");
-    command.args([option, env!("CARGO_BIN_EXE_together")]);
-    command
 }
 
 #[test]
 fn an_ignored_sigchld_changes_nothing() {
-    let output = inheriting("--ignore-signal=CHLD")
-        .args(["a", "echo one", "b", "sleep .3; echo two; exit 3"])
-        .output()
-        .unwrap();
+    let jobs = [("a", "echo one"), ("b", "sleep .3; echo two; exit 3")];
+    let output = start(inheriting("--ignore-signal=CHLD", &jobs)).finish();
     assert_eq!(
         String::from_utf8(output.stdout).unwrap(),
         "==> a\none\n<== a: ok\n==> b\ntwo\n<== b: failed with exit code 3\n"
@@ -280,17 +284,19 @@ fn a_non_blocking_output_waits_for_a_slow_reader_without_spinning() {
     writer.set_nonblocking(true).unwrap();
 
     // `times` prints the processor time of the shell, and then of its children.
-    let child = Command::new("sh")
-        .args(["-c", r#""$0" a 'seq 100000' && times >&2"#])
-        .arg(env!("CARGO_BIN_EXE_together"))
+    let timed = command(&[("a", "seq 100000")]);
+    let mut shell = Command::new("sh");
+    shell
+        .args(["-c", r#""$0" "$@" && times >&2"#])
+        .arg(timed.get_program())
+        .args(timed.get_args())
         .stdout(OwnedFd::from(writer))
-        .stderr(Stdio::piped())
-        .spawn()
-        .unwrap();
+        .stderr(Stdio::piped());
+    let run = start(shell);
     thread::sleep(Duration::from_secs(2));
     let mut stream = String::new();
     reader.read_to_string(&mut stream).unwrap();
-    let output = child.wait_with_output().unwrap();
+    let output = run.finish();
     let times = String::from_utf8(output.stderr).unwrap();
     assert_eq!(output.status.code(), Some(0), "{times}");
 
@@ -310,27 +316,23 @@ fn run_behind_slow_reader(mut command: Command, is_blocking: bool) -> (Option<i3
     writer.set_nonblocking(!is_blocking).unwrap();
     let writer = OwnedFd::from(writer);
     command.stdout(writer.try_clone().unwrap()).stderr(writer);
-    let mut child = command.spawn().unwrap();
-    drop(command);
+    let run = start(command);
 
     thread::sleep(Duration::from_millis(100));
     let mut text = String::new();
     reader.read_to_string(&mut text).unwrap();
-    (child.wait().unwrap().code(), text.replace('\0', ""))
+    (run.finish().status.code(), text.replace('\0', ""))
 }
 
 #[test]
 fn what_it_prints_does_not_depend_on_what_it_inherits() {
-    for args in [
-        &["a", "seq 100000"][..],
-        &["a", "exec >&- 2>&-; exit 3"],
+    for jobs in [
+        &[("a", "seq 100000")][..],
+        &[("a", "exec >&- 2>&-; exit 3")],
         &[],
     ] {
-        let run = |option, is_blocking| {
-            let mut command = inheriting(option);
-            command.args(args);
-            run_behind_slow_reader(command, is_blocking)
-        };
+        let run =
+            |option, is_blocking| run_behind_slow_reader(inheriting(option, jobs), is_blocking);
         let usual = run("--default-signal", true);
 
         // Each option applies to every signal.
@@ -338,7 +340,7 @@ fn what_it_prints_does_not_depend_on_what_it_inherits() {
             for is_blocking in [true, false] {
                 assert!(
                     run(option, is_blocking) == usual,
-                    "{args:?} with {option}, blocking: {is_blocking}"
+                    "{jobs:?} with {option}, blocking: {is_blocking}"
                 );
             }
         }
@@ -348,30 +350,11 @@ fn what_it_prints_does_not_depend_on_what_it_inherits() {
 const SIGINT: i32 = 2;
 const SIGTERM: i32 = 15;
 
-/// Starts the jobs with every signal at its default, whatever the test inherited.
-fn start(jobs: &[(&str, &str)]) -> Child {
-    inheriting("--default-signal")
-        .args(jobs.iter().flat_map(|&(name, command)| [name, command]))
-        .stdout(Stdio::piped())
-        .spawn()
-        .unwrap()
-}
-
-/// Sends a signal to `together` alone.
-fn send(signal: i32, id: u32) {
-    let kill = format!("kill -{signal} {id}");
-    assert!(Command::new("sh")
-        .args(["-c", &kill])
-        .status()
-        .unwrap()
-        .success());
-}
-
 /// Sends a signal after two seconds, and returns the output. It has to end by that within three more.
 fn interrupted(signal: i32, jobs: &[(&str, &str)]) -> String {
-    let child = start(jobs);
-    let id = child.id();
-    let reader = thread::spawn(|| child.wait_with_output().unwrap());
+    let run = start(command(jobs));
+    let id = run.child.id();
+    let reader = thread::spawn(|| run.finish());
     thread::sleep(Duration::from_secs(2));
     send(signal, id);
     let sent = Instant::now();
@@ -481,23 +464,22 @@ fn an_interrupt_does_not_wait_for_a_daemon_that_never_stops_writing() {
 #[test]
 fn an_interrupt_reaches_the_jobs_even_if_the_output_is_stuck_or_closed() {
     for is_closed in [false, true] {
-        let late = Path::new(env!("CARGO_TARGET_TMPDIR")).join("late");
-        let _ = fs::remove_file(&late);
+        let late = empty_folder("stuck").join("late");
         let stubborn = format!("trap '' TERM; sleep 3; touch '{}'", late.display());
-        let mut child = start(&[("a", "exec yes"), ("b", &stubborn)]);
+        let mut run = start(command(&[("a", "exec yes"), ("b", &stubborn)]));
         thread::sleep(Duration::from_millis(500));
 
         // A second signal, as from an impatient user, changes nothing.
-        send(SIGTERM, child.id());
+        send(SIGTERM, run.child.id());
         thread::sleep(Duration::from_millis(200));
-        send(SIGINT, child.id());
+        send(SIGINT, run.child.id());
         if is_closed {
-            child.stdout = None;
+            run.child.stdout = None;
         }
         thread::sleep(Duration::from_secs(3));
         assert!(!late.exists());
 
-        let output = child.wait_with_output().unwrap();
+        let output = run.finish();
         assert_eq!(output.status.signal(), Some(SIGTERM));
         if !is_closed {
             assert_eq!(
@@ -510,10 +492,8 @@ fn an_interrupt_reaches_the_jobs_even_if_the_output_is_stuck_or_closed() {
 
 #[test]
 fn a_signal_that_was_ignored_stays_ignored() {
-    let output = inheriting("--ignore-signal=INT")
-        .args(["a", "kill -INT $PPID; sleep 1.5"])
-        .output()
-        .unwrap();
+    let jobs = [("a", "kill -INT $PPID; sleep 1.5")];
+    let output = start(inheriting("--ignore-signal=INT", &jobs)).finish();
     assert_eq!(
         (output.status.code(), &*output.stdout),
         (Some(0), &b"<== a: ok\n"[..])
