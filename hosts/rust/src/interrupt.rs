@@ -1,12 +1,12 @@
 //! Turns SIGINT and SIGTERM into the end of every job, so that their text is shown as usual.
 
-use crate::process::{Cutoff, Process};
+use crate::cutoff;
+use crate::process::Process;
 use crate::unix::{self, SIGINT, SIGKILL, SIGTERM};
 use std::ffi::c_int;
-use std::io::{self, PipeReader, PipeWriter, Read};
+use std::io::{self, PipeReader, Read};
 use std::os::fd::IntoRawFd;
 use std::sync::atomic::{AtomicI32, Ordering::SeqCst};
-use std::sync::Arc;
 use std::thread::{self, JoinHandle};
 use std::time::Duration;
 
@@ -30,22 +30,25 @@ pub fn caught() -> Option<c_int> {
 
 pub struct Interrupt {
     alarm: PipeReader,
-    cutoff: PipeWriter,
 }
 
 impl Interrupt {
     /// Call this before any job starts.
-    pub fn catch() -> io::Result<(Self, Cutoff)> {
+    pub fn catch() -> io::Result<Self> {
         let (alarm, writer) = io::pipe()?;
         ALARM_FD.store(writer.into_raw_fd(), SeqCst);
-        let (reader, cutoff) = io::pipe()?;
         unix::catch_unless_ignored(SIGINT, on_signal);
         unix::catch_unless_ignored(SIGTERM, on_signal);
-        Ok((Self { alarm, cutoff }, Cutoff(Arc::new(reader))))
+        Ok(Self { alarm })
     }
 
-    /// Stops the jobs when a signal comes. It has its own thread, since the output may be stuck.
-    pub fn pass_on(mut self, processes: Vec<Process>) -> io::Result<JoinHandle<()>> {
+    /// When a signal comes, stops the jobs and then ends their output. It has its own thread, since
+    /// our output may be stuck.
+    pub fn pass_on(
+        mut self,
+        processes: Vec<Process>,
+        trigger: cutoff::Trigger,
+    ) -> io::Result<JoinHandle<()>> {
         thread::Builder::new().spawn(move || {
             let mut signal = [0];
             self.alarm
@@ -56,7 +59,7 @@ impl Interrupt {
                 .for_each(|job| job.signal(signal[0].into()));
             thread::sleep(TIME_TO_EXIT);
             processes.iter().for_each(|job| job.signal(SIGKILL));
-            drop(self.cutoff);
+            trigger.end_all_output();
         })
     }
 }

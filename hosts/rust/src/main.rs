@@ -1,11 +1,12 @@
 //! Runs shell commands all at once, and prints their output as one readable stream.
 
+mod cutoff;
 mod interrupt;
 mod process;
 mod unix;
 
 use interrupt::Interrupt;
-use process::{Event, Pipe};
+use process::{Event, Reader};
 use std::collections::HashMap;
 use std::error::Error;
 use std::io::{self, Write};
@@ -54,24 +55,25 @@ fn give_up(message: &str) -> ExitCode {
 fn run(args: &[String]) -> Result<ExitCode, Box<dyn Error>> {
     // If this were left ignored, the system would throw away the jobs' exit statuses.
     unix::restore_default(unix::SIGCHLD);
-    let (interrupt, cutoff) = Interrupt::catch()?;
+    let (trigger, watch) = cutoff::new()?;
+    let interrupt = Interrupt::catch()?;
 
     let mut sequencer = Sequencer::with_pacing(&BUFFERING, &PACING)?;
     let (sender, events) = mpsc::channel();
-    let (mut processes, mut pipes) = (Vec::new(), HashMap::new());
+    let (mut processes, mut readers) = (Vec::new(), HashMap::new());
     for pair in args.chunks(2) {
         let job = sequencer.add_job(&pair[0])?;
-        let (process, pipe) = process::start(job, &pair[1], BUFFERING.read_size, &cutoff, &sender)
+        let (process, reader) = process::start(job, &pair[1], BUFFERING.read_size, &watch, &sender)
             .map_err(|error| format!("can't start {}: {error}", pair[0]))?;
-        pipe.read_once();
-        pipes.insert(job, pipe);
+        reader.read_once();
+        readers.insert(job, reader);
         processes.push(process);
     }
 
-    let stopper = interrupt.pass_on(processes)?;
-    let result = show(sequencer, &pipes, &events);
+    let stopper = interrupt.pass_on(processes, trigger)?;
+    let result = show(sequencer, &readers, &events);
 
-    // Ctrl-C may have ended our reader too, and the jobs still have to be stopped.
+    // Ctrl-C may have ended whatever reads our output too, and the jobs still have to be stopped.
     if result.is_err() && interrupt::caught().is_some() {
         let _ = stopper.join();
     }
@@ -81,13 +83,13 @@ fn run(args: &[String]) -> Result<ExitCode, Box<dyn Error>> {
 /// Prints the jobs' output until they have all ended.
 fn show(
     mut sequencer: Sequencer,
-    pipes: &HashMap<JobId, Pipe>,
+    readers: &HashMap<JobId, Reader>,
     events: &Receiver<Event>,
 ) -> Result<ExitCode, Box<dyn Error>> {
     let mut out = Blocking(io::stdout().lock());
     let mut obey = |update: Update| {
         if let Some(job) = update.resume_reading {
-            pipes[&job].read_once();
+            readers[&job].read_once();
         }
         out.write_all(&update.text)?;
         out.flush()
@@ -106,7 +108,7 @@ fn show(
             Some(Event::Output(job, bytes)) => {
                 let update = sequencer.push(job, &bytes)?;
                 if update.stop_reading != Some(job) {
-                    pipes[&job].read_once();
+                    readers[&job].read_once();
                 }
                 update
             }

@@ -1,13 +1,12 @@
 //! Starts a job's process, and reports what it does from threads of its own.
 
+use crate::cutoff::{self, UntilCutoff};
 use crate::unix;
 use std::ffi::c_int;
-use std::io::{self, PipeReader, Read};
-use std::os::fd::AsRawFd;
+use std::io::{self, Read};
 use std::os::unix::process::ExitStatusExt;
 use std::process::{Command, ExitStatus, Stdio};
 use std::sync::mpsc::{self, Receiver, Sender};
-use std::sync::Arc;
 use std::thread::{self, JoinHandle};
 use stet_sequencer::{Exit, JobId};
 
@@ -18,12 +17,13 @@ pub enum Event {
     Broken(io::Error),
 }
 
-/// A job's output. It's only read on request, so no read is under way when the job is paused.
-pub struct Pipe(Sender<()>);
+/// Asks a thread to read a job's output. It only reads on request, so no read is under way when the
+/// job is paused.
+pub struct Reader(Sender<()>);
 
-impl Pipe {
+impl Reader {
     pub fn read_once(&self) {
-        // If the reader has gone, it has already sent the event that says why.
+        // If the thread has gone, it has already sent the event that says why.
         let _ = self.0.send(());
     }
 }
@@ -42,43 +42,15 @@ impl Process {
     }
 }
 
-/// When this pipe is closed, each job's output ends with what its own pipe then holds.
-#[derive(Clone)]
-pub struct Cutoff(pub Arc<PipeReader>);
-
-struct Output {
-    pipe: PipeReader,
-    cutoff: Cutoff,
-    /// What's left to read after the cutoff. A daemon may go on writing, so it's counted just once.
-    left: Option<u64>,
-}
-
-impl Read for Output {
-    fn read(&mut self, buffer: &mut [u8]) -> io::Result<usize> {
-        if self.left.is_none() {
-            let fds = [self.pipe.as_raw_fd(), self.cutoff.0.as_raw_fd()];
-            if let [_, true] = unix::wait_for(fds, unix::POLLIN)? {
-                self.left = Some(unix::unread(self.pipe.as_raw_fd())?);
-            }
-        }
-        let Some(left) = self.left else {
-            return self.pipe.read(buffer);
-        };
-        let count = (&self.pipe).take(left).read(buffer)?;
-        self.left = Some(left - count as u64);
-        Ok(count)
-    }
-}
-
 pub fn start(
     job: JobId,
     command: &str,
     read_size: usize,
-    cutoff: &Cutoff,
+    watch: &cutoff::Watch,
     events: &Sender<Event>,
-) -> io::Result<(Process, Pipe)> {
+) -> io::Result<(Process, Reader)> {
     // One pipe for both streams keeps them in the order that the job wrote them.
-    let (reader, writer) = io::pipe()?;
+    let (pipe, writer) = io::pipe()?;
     let mut child = Command::new("sh")
         .args(["-c", command])
         .stdin(Stdio::null())
@@ -96,21 +68,17 @@ pub fn start(
         );
     })?;
 
-    let reader = Output {
-        pipe: reader,
-        cutoff: cutoff.clone(),
-        left: None,
-    };
-    let (pipe, requests) = mpsc::channel();
+    let output = UntilCutoff::new(pipe, watch);
+    let (requester, requests) = mpsc::channel();
     let reads = events.clone();
     thread::Builder::new()
-        .spawn(move || read_on_request(job, reader, read_size, requests, reads))?;
-    Ok((Process { id, waiter }, Pipe(pipe)))
+        .spawn(move || read_on_request(job, output, read_size, requests, reads))?;
+    Ok((Process { id, waiter }, Reader(requester)))
 }
 
 fn read_on_request(
     job: JobId,
-    mut reader: Output,
+    mut output: UntilCutoff,
     size: usize,
     requests: Receiver<()>,
     events: Sender<Event>,
@@ -118,7 +86,7 @@ fn read_on_request(
     let mut buffer = vec![0; size];
     for () in requests {
         let event = loop {
-            match reader.read(&mut buffer) {
+            match output.read(&mut buffer) {
                 Ok(0) => break Event::Closed(job),
                 Ok(count) => break Event::Output(job, buffer[..count].to_vec()),
                 Err(error) if error.kind() == io::ErrorKind::Interrupted => {}
