@@ -7,6 +7,7 @@ pub module
 // A panic would lose every job's buffered text, so a release has to prove each index and sum.
 must only panic explicitly
 
+import ./core/job
 import ./core/pacer { Pacer }
 import ./core/queue { Queue, is_failure }
 import ./core/screen { Screen }
@@ -18,10 +19,10 @@ import ./core/tty { Tty }
 
 part proofs/sequencer
 
-pub type JobId = queue.JobId
-pub type Exit = queue.Exit
-pub type Refusal = queue.Refusal
-pub type Buffering = queue.Buffering
+pub type JobId = job.JobId
+pub type Exit = job.Exit
+pub type Refusal = job.Refusal
+pub type Buffering = job.Buffering
 pub type Pacing = pacer.Pacing
 
 // What the tool has to do after a call.

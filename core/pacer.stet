@@ -1,6 +1,7 @@
 // Times the live job's turn, and says when it should end early. Times are in milliseconds.
 
-import ./queue { JobId, Queue, is_failure, tally_is_right }
+import ./job { JobId }
+import ./queue { Queue, is_failure, tally_is_right }
 
 // When a sequencer ends a turn by itself. A turn is wanted while a new failure is waiting, a job is
 // paused, the backlog is exceeded, or the live job has failed and has had no notice.

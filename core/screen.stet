@@ -1,7 +1,8 @@
 // Writes turns as one stream, with a label wherever the job changes.
 
 import printf
-import ./queue { Exit, JobId, Notice, Turn }
+import ./job { Exit, JobId, Notice }
+import ./queue { Turn }
 import ./spelling { is_shown_as, shown_in_parts, shown_line_end }
 import ./stream { Stream }
 import ./transcript {

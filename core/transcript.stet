@@ -1,6 +1,6 @@
 // For proofs: the stream as a list of pieces, which says what each of its bytes is there for.
 
-import ./queue { Exit, JobId, Notice }
+import ./job { Exit, JobId, Notice }
 import ./tty { Tty, is_printable, sent_in_parts, sent_plain }
 
 pub spec data Piece { job: JobId, content: Content }
