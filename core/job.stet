@@ -41,8 +41,8 @@ pub data Job {
   buffer: List<u8> = [],
   is_open: Bool = true,
   exit: Exit? = none,
-  // A job has a ticket while it has something to show. An earlier ticket has waited longer.
-  ticket: Size? = none,
+  // A job is waiting just while it has a place. One with a lower place has waited longer.
+  place: Size? = none,
   has_had_floor_since_exit: Bool = false,
 }
 
@@ -51,9 +51,7 @@ pub fn Job.has_failed(self) -> Bool { @exit is some(exit) and exit != :code(0) }
 // A failed job lingers once it has had the floor, for as long as something holds its pipe open.
 pub fn Job.is_lingering(self) -> Bool { @has_failed() and @is_open and @has_had_floor_since_exit }
 
-pub fn Job.is_urgent(self) -> Bool {
-  @ticket is not none and @has_failed() and not @is_lingering()
-}
+pub fn Job.is_urgent(self) -> Bool { @place is not none and @has_failed() and not @is_lingering() }
 
 // A process can exit while its pipe still holds text, so a job ends only when both are done.
 pub fn Job.ending(self) -> Exit? {
@@ -66,13 +64,15 @@ pub fn Job.first_notice(self, id: JobId) -> Notice? {
   Notice { job: id, exit: try @exit }
 }
 
+pub fn Job.room(self, buffering: Buffering) -> Int { buffering.capacity - @buffer.size }
+
 pub fn Job.is_paused(self, buffering: Buffering) -> Bool {
-  @is_open and buffering.capacity - @buffer.size < buffering.read_size
+  @is_open and @room(buffering) < buffering.read_size
 }
 
-// Puts the job in line, unless it already has a place.
-pub fn Job.wait(edit self, edit next_ticket: Size) {
-  if @ticket is not none { return }
-  @ticket = next_ticket
-  next_ticket += 1
+// Gives the job the last place, unless it already has one.
+pub fn Job.wait(edit self, edit next_place: Size) {
+  if @place is not none { return }
+  @place = next_place
+  next_place += 1
 }

@@ -2,7 +2,7 @@
 // to the screen.
 
 import ./job { Buffering, Exit, Job, JobId, Notice, Refusal }
-import ./ranking { Ranking, change_keeps_agreement, higher }
+import ./ranking { Ranking, change_keeps_agreement, first_of }
 import ./tally { Tally }
 
 part terms/queue, proofs/queue
@@ -20,26 +20,26 @@ pub type Queue {
   pub readonly tally: Tally,
   ranking: Ranking,
   next_id: Size = 0,
-  next_ticket: Size = 0,
+  next_place: Size = 0,
 }
   // **Bounded.**
   claim every _, job in @jobs { job.buffer.size <= @buffering.capacity }
-  // **Nothing is forgotten.** A job that has text or has ended is in line.
+  // **Nothing is forgotten.** A job that has text or has ended is waiting.
   claim every _, job in @jobs {
     if not job.buffer.is_empty() or (not job.is_open and job.exit is not none) {
-      job.ticket is not none
+      job.place is not none
     }
   }
-  // A failed job stays in line until it has had the floor.
+  // A failed job goes on waiting until it has had the floor.
   claim every _, job in @jobs {
-    if job.has_failed() { job.ticket is not none or job.is_lingering() }
+    if job.has_failed() { job.place is not none or job.is_lingering() }
   }
   claim every _, job in @jobs {
     if job.has_had_floor_since_exit { job.exit is not none }
   }
   claim @ranking.agrees_with(@jobs) and @ranking.buffering == @buffering
   claim if @tally.is_kept {
-    @tally.waiting == @jobs.values().count(job => job.ticket is not none)
+    @tally.waiting == @jobs.values().count(job => job.place is not none)
       and @tally.urgent == @jobs.values().count(job => job.is_urgent())
       and @tally.paused == @jobs.values().count(job => job.is_paused(@buffering))
       and @tally.buffered == @jobs.values().sum(job => job.buffer.size)
@@ -70,11 +70,11 @@ pub type Queue {
   }
   // **No cutting in.** A job keeps its place until it's shown, and a newcomer goes to the back.
   claim every id, _ in @jobs {
-    if @place_of(id) is some(place) { place < @next_ticket }
+    if @place_of(id) is some(place) { place < @next_place }
   }
   claim every method {
-    @next_ticket >= old @next_ticket and every id: JobId {
-      if @place_of(id) is some(place) { place == ((old self).place_of(id) else old @next_ticket) }
+    @next_place >= old @next_place and every id: JobId {
+      if @place_of(id) is some(place) { place == ((old self).place_of(id) else old @next_place) }
     }
   }
 
@@ -117,7 +117,7 @@ pub fn Queue.push(edit self, id: JobId, bytes: [u8]) {
   @ranking.set_aside(id, job)
   @tally.remove(job, @buffering)
   job.buffer.extend(bytes)
-  job.wait(edit @next_ticket)
+  job.wait(edit @next_place)
   @tally.add(job, @buffering)
   proof change_keeps_agreement(@ranking, old @jobs, @jobs, id)
 }
@@ -149,7 +149,7 @@ pub fn Queue.close_output(edit self, id: JobId) {
   @ranking.set_aside(id, job)
   @tally.remove(job, @buffering)
   job.is_open = false
-  if job.exit is not none { job.wait(edit @next_ticket) }
+  if job.exit is not none { job.wait(edit @next_place) }
   @tally.add(job, @buffering)
   proof change_keeps_agreement(@ranking, old @jobs, @jobs, id)
 }
@@ -169,8 +169,8 @@ pub fn Queue.report_exit(edit self, id: JobId, exit: Exit) {
   @tally.remove(job, @buffering)
   job.exit = exit
 
-  // A failure gets in line at once, though its explanation may still be in the pipe.
-  if job.has_failed() or not job.is_open { job.wait(edit @next_ticket) }
+  // A failure is waiting at once, though its explanation may still be in the pipe.
+  if job.has_failed() or not job.is_open { job.wait(edit @next_place) }
   @tally.add(job, @buffering)
   proof change_keeps_agreement(@ranking, old @jobs, @jobs, id)
 }
@@ -178,7 +178,7 @@ pub fn Queue.report_exit(edit self, id: JobId, exit: Exit) {
 // Call this before taking the floor from the live job.
 pub fn Queue.take_notice(edit self) -> Notice? { @notice.take() }
 
-// Takes the floor from the live job, which gets in line again when it has more to show. If any
+// Takes the floor from the live job, which waits again when it has more to show. If any
 // job is eligible, urgent failures go first, and then the eligible job that has waited longest. If
 // the fullest or a lingering failure did, jobs that talk as they wait for a paused one could trade
 // the floor forever.
@@ -189,13 +189,13 @@ pub fn Queue.pass_floor(edit self) {
   claim if @live is some(id) { @is_next_on_pass(id) }
 
   @ranking.refresh(@jobs)
-  success = @ranking.paused_success.head()
-  other = @ranking.other_paused.head()
+  success = @ranking.first_in(:paused_success)
+  other = @ranking.first_in(:other_paused)
 
   // A paused success has to wait for any failure, which is then eligible in its stead.
-  for_success = if success is none { none } else { @ranking.lingering.head() else success }
-  @live = if higher(for_success, other) is some(first) {
-    (@ranking.urgent.head() else first).job
+  for_success = if success is none { none } else { @ranking.first_in(:lingering) else success }
+  @live = if first_of(for_success, other) is some(first) {
+    (@ranking.first_in(:urgent) else first).job
   } else {
     none
   }
@@ -213,8 +213,8 @@ pub fn Queue.next_on_call(edit self, called: JobId) -> JobId {
   if job.has_failed() { return called }
 
   @ranking.refresh(@jobs)
-  first = if job.exit is none { @ranking.urgent.head() } else { @ranking.head() }
-  if first is some(rank) and rank.has_failed { rank.job } else { called }
+  first = if job.exit is none { @ranking.first_in(:urgent) } else { @ranking.first_failure() }
+  first?.job else called
 }
 
 // Returns true if calling the job forward would do anything.
@@ -222,7 +222,7 @@ pub fn Queue.can_call(self, id: JobId) -> Bool {
   claim succeeds == @jobs.has(id) and if succeeds { result == @is_waiting(id) }
 
   job = @jobs.get(id) else fail Refusal.unknown_job
-  job.ticket is not none
+  job.place is not none
 }
 
 // Takes the floor from the live job, and starts a waiting job's turn.
@@ -267,7 +267,7 @@ pub fn Queue.next_turn(edit self) -> Turn? {
   }
 
   claim if result is some(turn) { @buffered() == before.buffered() - turn.text.size }
-  claim @next_id == before.next_id and @next_ticket == before.next_ticket
+  claim @next_id == before.next_id and @next_place == before.next_place
   claim if result is some(turn) {
     turn.was_paused == before.is_paused(turn.job)
       and if turn.ending is none {
@@ -336,13 +336,13 @@ inline fn Queue.take_turn(edit self, id: JobId) -> Turn? {
   }
 
   edit job = @jobs.get(id) else panic("the floor only goes to a job that's in the queue")
-  if job.ticket is none { return none }
+  if job.place is none { return none }
 
   was_paused = job.is_paused(@buffering)
   @ranking.set_aside(id, job)
   prove @ranking.agrees_with(before.jobs) and @ranking.unsorted.has(id)
   @tally.remove(job, @buffering)
-  job.ticket = none
+  job.place = none
   if job.first_notice(id) is some(notice) { @notice = notice }
   job.has_had_floor_since_exit = job.exit is not none
   turn = Turn { job: id, text: replace(edit job.buffer, []), ending: job.ending(), was_paused }
@@ -362,9 +362,9 @@ fn Queue.successor(edit self) -> JobId? {
   claim if result is some(chosen) {
     @is_waiting(chosen) and every id, _ in @jobs { @may_precede(chosen, id) }
   } else {
-    every _, job in @jobs { job.ticket is none }
+    every _, job in @jobs { job.place is none }
   }
 
   @ranking.refresh(@jobs)
-  @ranking.head()?.job
+  @ranking.first()?.job
 }

@@ -125,7 +125,7 @@ test "a push that doesn't fit is refused whole" {
   expect queue.jobs[ids[1]].buffer == "xxxxxxxxxxxxxend".bytes
 }
 
-test "the tally follows the jobs into the line and out of it" {
+test "the tally follows the jobs as they begin and stop waiting" {
   var (queue, ids) = busy_queue(3)
   expect queue.tally == Tally { is_kept: true }
   queue.push(ids[1], "x".repeat(13))

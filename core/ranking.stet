@@ -5,70 +5,78 @@ import ./job { Buffering, Job, JobId }
 
 part proofs/ranking
 
-// What a waiting job is judged by. The fields are compared in order, and the highest rank goes
-// first. An earlier ticket has more seniority.
-pub data Rank { has_failed: Bool, buffered: Size, seniority: Int, job: JobId }
-
-pub Rank is Ordered
-
-pub fn higher(first: Rank?, second: Rank?) -> Rank? {
-  if first is some(a) and second is some(b) { max(a, b) } else { first else second }
+// The kinds of waiting job that the next one is picked from. Every waiting job is in one of the
+// first two. A group without priorities goes only by how long its jobs have waited.
+pub table Group  | has_priorities: Bool {
+  urgent         | true
+  not_urgent     | true
+  lingering      | false
+  paused_success | false
+  other_paused   | false
 }
 
-// The kinds of waiting job that the next one is picked from. The first two have every waiting job,
-// failures first and then the fullest. The rest go only by how long a job has waited.
-type Group = urgent | not_urgent | lingering | paused_success | other_paused
-
-// Returns none if the job isn't waiting, or isn't in the group.
-inline fn rank_of(job: Job, id: JobId, group: Group, buffering: Buffering) -> Rank? {
-  by_wait = Rank { has_failed: false, buffered: 0, seniority: -(try job.ticket), job: id }
-  by_size = Rank { ..by_wait, has_failed: job.has_failed(), buffered: job.buffer.size }
-  match group {
-    :urgent if job.is_urgent() => by_size
-    :not_urgent if not job.is_urgent() => by_size
-    :lingering if job.is_lingering() => by_wait
-    :paused_success if job.is_paused(buffering) and job.exit == :code(0) => by_wait
-    :other_paused if job.is_paused(buffering) and job.exit != :code(0) => by_wait
-    else => none
+inline fn Group.has(self, job: Job, buffering: Buffering) -> Bool {
+  match self {
+    :urgent => job.is_urgent()
+    :not_urgent => not job.is_urgent()
+    :lingering => job.is_lingering()
+    :paused_success => job.is_paused(buffering) and job.exit == :code(0)
+    :other_paused => job.is_paused(buffering) and job.exit != :code(0)
   }
 }
 
-// The jobs of one group, in order.
-pub type Line { sorted: SortedMap<Rank, ()> = SortedMap.new() }
-  claim @sorted.is_valid()
+// What a waiting job is judged by. The fields are compared in order, and the lowest rank goes
+// first.
+pub data Rank { priority: Int, place: Size, job: JobId }
 
-inline fn Line.add(edit self, rank: Rank?) {
-  if rank is some(key) { _ = @sorted.put(key, ()) }
+pub Rank is Ordered
+
+// Failures go first, and then the fullest buffers. Only a failure's priority is below 0.
+inline fn priority_of(job: Job, buffering: Buffering) -> Int {
+  if job.has_failed() { -1 - job.buffer.size } else { job.room(buffering) }
 }
 
-inline fn Line.remove(edit self, rank: Rank?) {
-  if rank is some(key) { _ = @sorted.remove(key) }
+// Returns none if the job isn't waiting, or isn't in the group.
+inline fn Group.rank_of(self, id: JobId, job: Job, buffering: Buffering) -> Rank? {
+  place = try job.place
+  if not @has(job, buffering) { return none }
+  Rank { priority: if @has_priorities { priority_of(job, buffering) } else { 0 }, place, job: id }
 }
 
-pub fn Line.head(self) -> Rank? { @sorted.last()?.key }
+pub fn first_of(one: Rank?, other: Rank?) -> Rank? {
+  if one is some(a) and other is some(b) { min(a, b) } else { one else other }
+}
+
+// The ranks in each group, in the order of `Group.all`.
+type Groups { ranks: [SortedMap<Rank, ()>; Group.all.size] = [SortedMap.new(); Group.all.size] }
+  claim every sorted in @ranks { sorted.is_valid() }
+
+// Both of these count up to a constant, so that their loops are unrolled.
+inline fn Groups.add(edit self, id: JobId, job: Job, buffering: Buffering) {
+  for at in 0..Group.all.size {
+    if Group.all[at].rank_of(id, job, buffering) is some(rank) { _ = @ranks[at].put(rank, ()) }
+  }
+}
+
+fn Groups.remove(edit self, id: JobId, job: Job, buffering: Buffering) {
+  for at in 0..Group.all.size {
+    if Group.all[at].rank_of(id, job, buffering) is some(rank) { _ = @ranks[at].remove(rank) }
+  }
+}
 
 // A job that changes is set aside until the next pick, since moving it at every push would slow
 // those down.
 pub type Ranking {
   pub readonly buffering: Buffering,
-  pub readonly urgent: Line = Line {},
-  pub readonly not_urgent: Line = Line {},
-  pub readonly lingering: Line = Line {},
-  pub readonly paused_success: Line = Line {},
-  pub readonly other_paused: Line = Line {},
+  groups: Groups = Groups {},
   pub readonly unsorted: Set<JobId> = Set(),
 }
 
 pub fn Ranking.new(buffering: Buffering) -> Ranking { Ranking { buffering } }
 
 // Call this before a job changes.
-pub fn Ranking.set_aside(edit self, id: JobId, job: Job) {
-  if not @unsorted.add(id) or job.ticket is none { return }
-  @urgent.remove(rank_of(job, id, :urgent, @buffering))
-  @not_urgent.remove(rank_of(job, id, :not_urgent, @buffering))
-  @lingering.remove(rank_of(job, id, :lingering, @buffering))
-  @paused_success.remove(rank_of(job, id, :paused_success, @buffering))
-  @other_paused.remove(rank_of(job, id, :other_paused, @buffering))
+pub inline fn Ranking.set_aside(edit self, id: JobId, job: Job) {
+  if @unsorted.add(id) and job.place is not none { @groups.remove(id, job, @buffering) }
 }
 
 // Sorts the jobs that were set aside.
@@ -81,15 +89,18 @@ pub fn Ranking.refresh(edit self, jobs: Map<JobId, Job>) {
     invariant every each, job in jobs { _rest.has(each) or @has_ranks_of(each, job) }
     invariant @has_only_ranks_of(jobs, Set())
 
-    job = jobs.get(id) else continue
-    @urgent.add(rank_of(job, id, :urgent, @buffering))
-    @not_urgent.add(rank_of(job, id, :not_urgent, @buffering))
-    @lingering.add(rank_of(job, id, :lingering, @buffering))
-    @paused_success.add(rank_of(job, id, :paused_success, @buffering))
-    @other_paused.add(rank_of(job, id, :other_paused, @buffering))
+    if jobs.get(id) is some(job) and job.place is not none { @groups.add(id, job, @buffering) }
   }
 
   @unsorted.clear()
 }
 
-pub fn Ranking.head(self) -> Rank? { higher(@urgent.head(), @not_urgent.head()) }
+pub fn Ranking.first_in(self, group: Group) -> Rank? { @groups.ranks[Int(group)].first()?.key }
+
+// Returns the first of all the waiting jobs.
+pub fn Ranking.first(self) -> Rank? { first_of(@first_in(:urgent), @first_in(:not_urgent)) }
+
+pub fn Ranking.first_failure(self) -> Rank? {
+  rank = try @first()
+  if rank.priority < 0 { rank } else { none }
+}

@@ -13,7 +13,7 @@ pub data Tally {
 
 // Call this before a job changes, and `add` afterward. A job that isn't waiting counts for nothing.
 pub fn Tally.remove(edit self, job: Job, buffering: Buffering) {
-  if not @is_kept or job.ticket is none { return }
+  if not @is_kept or job.place is none { return }
   @waiting -= 1
   if job.is_urgent() { @urgent -= 1 }
   if job.is_paused(buffering) { @paused -= 1 }
@@ -21,7 +21,7 @@ pub fn Tally.remove(edit self, job: Job, buffering: Buffering) {
 }
 
 pub fn Tally.add(edit self, job: Job, buffering: Buffering) {
-  if not @is_kept or job.ticket is none { return }
+  if not @is_kept or job.place is none { return }
   @waiting += 1
   if job.is_urgent() { @urgent += 1 }
   if job.is_paused(buffering) { @paused += 1 }

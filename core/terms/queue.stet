@@ -17,11 +17,10 @@ pub spec fn Queue.has_added(self, id: JobId) -> Bool { 0 <= Int(id) < @next_id }
 pub spec fn Queue.exit_of(self, id: JobId) -> Exit? { @jobs.get(id)?.exit }
 
 pub spec fn Queue.is_waiting(self, id: JobId) -> Bool {
-  @jobs.get(id) is some(job) and job.ticket is not none
+  @jobs.get(id) is some(job) and job.place is not none
 }
 
-// The job's place in line. A lower one has waited longer.
-spec fn Queue.place_of(self, id: JobId) -> Int? { @jobs.get(id)?.ticket }
+spec fn Queue.place_of(self, id: JobId) -> Int? { @jobs.get(id)?.place }
 
 pub spec fn Queue.has_waited_as_long(self, id: JobId, other: JobId) -> Bool {
   @place_of(id) is some(place) and @place_of(other) is some(other_place) and place <= other_place
@@ -112,8 +111,8 @@ spec fn Queue.may_precede(self, first: JobId, other: JobId) -> Bool {
   @has_waited_as_long(first, other)
 }
 
-// The job that was live keeps the floor until it ends. Only then may another leave the line, and it
-// has to rank no lower than those that stay in it.
+// The job that was live keeps the floor until it ends. Only then may a waiting job be shown, and
+// it has to come ahead of those that go on waiting.
 pub spec fn Queue.follows_in_order(self, before: Queue) -> Bool {
   is_same_turn = before.live is some(id) and @jobs.has(id)
   if is_same_turn and @live != before.live { return false }
@@ -141,7 +140,7 @@ pub spec fn Queue.is_settled(self) -> Bool {
   if @live is some(id) {
     not @is_waiting(id)
   } else {
-    every _, job in @jobs { job.ticket is none }
+    every _, job in @jobs { job.place is none }
   }
 }
 
