@@ -34,6 +34,9 @@ pub data Buffering {
   read_size: Size,
 } where 1 <= read_size <= capacity, "read_size must be from 1 to capacity"
 
+// What the tool can report of a job.
+pub type Event = pushed([u8]) | closed | exited(Exit)
+
 // Says that a job has failed, though its output is still open.
 pub data Notice { job: JobId, exit: Exit }
 
@@ -70,9 +73,26 @@ pub fn Job.is_paused(self, buffering: Buffering) -> Bool {
   @is_open and @room(buffering) < buffering.read_size
 }
 
-// Gives the job the last place, unless it already has one.
-pub fn Job.wait(edit self, edit next_place: Size) {
-  if @place is not none { return }
-  @place = next_place
-  next_place += 1
+// A failure has something to show at once, though its explanation may still be in the pipe.
+pub fn Job.has_something_to_show(self) -> Bool {
+  not @buffer.is_empty()
+    or @ending() is not none
+    or (@has_failed() and not @has_had_floor_since_exit)
+}
+
+pub inline fn Job.refusal(self, event: Event, buffering: Buffering) -> Refusal? {
+  match event {
+    :pushed(_) | :closed if not @is_open => :already_closed
+    :pushed(bytes) if bytes.size > @room(buffering) => :no_room(@room(buffering))
+    :exited(_) if @exit is not none => :already_exited
+    else => none
+  }
+}
+
+pub inline fn Job.apply(edit self, event: Event) {
+  match event {
+    :pushed(bytes) => @buffer.extend(bytes)
+    :closed => @is_open = false
+    :exited(exit) => @exit = exit
+  }
 }

@@ -1,7 +1,7 @@
 // Decides whose output is shown next. It treats that output as plain bytes, and leaves how it looks
 // to the screen.
 
-import ./job { Buffering, Exit, Job, JobId, Notice, Refusal }
+import ./job { Buffering, Event, Exit, Job, JobId, Notice, Refusal }
 import ./ranking { Ranking, change_keeps_agreement, first_of }
 import ./tally { Tally }
 
@@ -108,16 +108,44 @@ pub fn Queue.push(edit self, id: JobId, bytes: [u8]) {
   claim @differs_only_in(old self, id)
   claim if succeeds { @buffered() == old @buffered() + bytes.size }
 
+  @record(id, :pushed(bytes))
+}
+
+pub fn Queue.close_output(edit self, id: JobId) {
+  claim succeeds == old @is_open(id)
+  claim if succeeds { @jobs.has(id) and not @is_open(id) } else { identical(self, old self) }
+  claim @unshown(id) == old @unshown(id) and @exit_of(id) == old @exit_of(id)
+  claim if old @is_waiting(id) { @is_waiting(id) }
+  claim @differs_only_in(old self, id)
+
+  @record(id, :closed)
+}
+
+pub fn Queue.report_exit(edit self, id: JobId, exit: Exit) {
+  claim succeeds == old (@jobs.has(id) and @exit_of(id) is none)
+  claim if succeeds { @exit_of(id) == exit } else { identical(self, old self) }
+  claim @unshown(id) == old @unshown(id) and @is_open(id) == old @is_open(id)
+  claim if old @is_waiting(id) or (succeeds and is_failure(exit)) { @is_waiting(id) }
+  claim @is_lingering(id) == old @is_lingering(id)
+  claim @differs_only_in(old self, id)
+
+  @record(id, :exited(exit))
+}
+
+// Changes a job, and keeps its place, the ranking and the tally in step with it.
+inline fn Queue.record(edit self, id: JobId, event: Event) {
   edit job = @jobs.get(id) else fail Refusal.unknown_job
-  if not job.is_open { fail Refusal.already_closed }
-  room = @buffering.capacity - job.buffer.size
-  if bytes.size > room { fail Refusal.no_room(room) }
-  if bytes.is_empty() { return }
+  if job.refusal(event, @buffering) is some(refusal) { fail refusal }
+  if event is :pushed([]) { return }
 
   @ranking.set_aside(id, job)
   @tally.remove(job, @buffering)
-  job.buffer.extend(bytes)
-  job.wait(edit @next_place)
+  job.apply(event)
+  if job.place is none and job.has_something_to_show() {
+    job.place = @next_place
+    @next_place += 1
+  }
+
   @tally.add(job, @buffering)
   proof change_keeps_agreement(@ranking, old @jobs, @jobs, id)
 }
@@ -134,45 +162,6 @@ pub fn Queue.has_failed(self, id: JobId) -> Bool {
   claim result == is_failure(@exit_of(id))
 
   @jobs.get(id) is some(job) and job.has_failed()
-}
-
-pub fn Queue.close_output(edit self, id: JobId) {
-  claim succeeds == old @is_open(id)
-  claim if succeeds { @jobs.has(id) and not @is_open(id) } else { identical(self, old self) }
-  claim @unshown(id) == old @unshown(id) and @exit_of(id) == old @exit_of(id)
-  claim if old @is_waiting(id) { @is_waiting(id) }
-  claim @differs_only_in(old self, id)
-
-  edit job = @jobs.get(id) else fail Refusal.unknown_job
-  if not job.is_open { fail Refusal.already_closed }
-
-  @ranking.set_aside(id, job)
-  @tally.remove(job, @buffering)
-  job.is_open = false
-  if job.exit is not none { job.wait(edit @next_place) }
-  @tally.add(job, @buffering)
-  proof change_keeps_agreement(@ranking, old @jobs, @jobs, id)
-}
-
-pub fn Queue.report_exit(edit self, id: JobId, exit: Exit) {
-  claim succeeds == old (@jobs.has(id) and @exit_of(id) is none)
-  claim if succeeds { @exit_of(id) == exit } else { identical(self, old self) }
-  claim @unshown(id) == old @unshown(id) and @is_open(id) == old @is_open(id)
-  claim if old @is_waiting(id) or (succeeds and is_failure(exit)) { @is_waiting(id) }
-  claim @is_lingering(id) == old @is_lingering(id)
-  claim @differs_only_in(old self, id)
-
-  edit job = @jobs.get(id) else fail Refusal.unknown_job
-  if job.exit is not none { fail Refusal.already_exited }
-
-  @ranking.set_aside(id, job)
-  @tally.remove(job, @buffering)
-  job.exit = exit
-
-  // A failure is waiting at once, though its explanation may still be in the pipe.
-  if job.has_failed() or not job.is_open { job.wait(edit @next_place) }
-  @tally.add(job, @buffering)
-  proof change_keeps_agreement(@ranking, old @jobs, @jobs, id)
 }
 
 // Call this before taking the floor from the live job.
