@@ -675,7 +675,7 @@ fn show_turns(edit jobs: Queue, edit display: Screen) -> Update {
   }
 
   var update = Update {}
-  while jobs.next_turn() is some(turn) {
+  while jobs.pick() is some(next) {
     invariant jobs.follows_in_order(old jobs) and jobs.has_only_given_turns(old jobs)
 
     // A failure that keeps the floor is lingering by the end of its turn.
@@ -696,6 +696,7 @@ fn show_turns(edit jobs: Queue, edit display: Screen) -> Update {
 
     decreases jobs.jobs.size + (if jobs.is_settled() { 0 } else { 1 })
 
+    turn = jobs.take_turn(next)
     spec earlier = display.pieces
     display.show(turn, edit update.text)
     proof turn_keeps_failures_first(
@@ -706,6 +707,7 @@ fn show_turns(edit jobs: Queue, edit display: Screen) -> Update {
       turn.job,
     )
     if turn.was_paused { update.resume_reading = turn.job }
+    if turn.ending is none { break }
   }
 
   update
@@ -760,7 +762,7 @@ fn show_called(edit jobs: Queue, edit display: Screen, called: JobId) -> Update 
 
     decreases jobs.jobs.size
 
-    turn = jobs.give_turn(jobs.next_on_call(called))
+    turn = jobs.take_turn(jobs.pick_on_call(called))
     spec earlier = display.pieces
     display.show(turn, edit update.text)
     proof turn_keeps_order(earlier, display.pieces, start, before, called, turn.job)

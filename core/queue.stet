@@ -190,9 +190,44 @@ pub fn Queue.pass_floor(edit self) {
   }
 }
 
-// Returns the job to give the floor to when one is called forward: the fullest failure that it
-// can't go ahead of, or else itself.
-pub fn Queue.next_on_call(edit self, called: JobId) -> JobId {
+// Returns true if calling the job forward would do anything.
+pub fn Queue.can_call(self, id: JobId) -> Bool {
+  claim succeeds == @jobs.has(id) and if succeeds { result == @is_waiting(id) }
+
+  job = @jobs.get(id) else fail Refusal.unknown_job
+  job.place is not none
+}
+
+// Picks the job to show now, or returns none if everything has to wait.
+pub fn Queue.pick(edit self) -> JobId? {
+  claim identical(self, Queue { ..old self, ranking: @ranking })
+  claim (result is none) == @is_settled()
+
+  // A job keeps the floor until it ends.
+  claim if result is some(id) { @is_waiting(id) and (@live is none or @live == id) }
+
+  // A successful job never jumps ahead of a failed one that's waiting.
+  claim if @live is none and result is some(id) and @exit_of(id) == :code(0) {
+    every other: JobId { not (@is_waiting(other) and is_failure(@exit_of(other))) }
+  }
+
+  // **Failures first,** then the fullest buffer, and then the longest wait.
+  claim if @live is none and result is some(id) {
+    every other: JobId { @may_precede(id, other) }
+  }
+
+  if @live is some(id) {
+    job = @jobs.get(id) else panic("the live job is in the queue")
+    return if job.place is none { none } else { id }
+  }
+
+  @ranking.refresh(@jobs)
+  @ranking.first()?.job
+}
+
+// Picks the job to show when one is called forward: the fullest failure that it can't go ahead of,
+// or else itself.
+pub fn Queue.pick_on_call(edit self, called: JobId) -> JobId {
   proved require @is_waiting(called)
   claim identical(self, Queue { ..old self, ranking: @ranking })
   claim @goes_before(result, called)
@@ -206,127 +241,34 @@ pub fn Queue.next_on_call(edit self, called: JobId) -> JobId {
   first?.job else called
 }
 
-// Returns true if calling the job forward would do anything.
-pub fn Queue.can_call(self, id: JobId) -> Bool {
-  claim succeeds == @jobs.has(id) and if succeeds { result == @is_waiting(id) }
-
-  job = @jobs.get(id) else fail Refusal.unknown_job
-  job.place is not none
-}
-
-// Takes the floor from the live job, and starts a waiting job's turn.
-pub fn Queue.give_turn(edit self, id: JobId) -> Turn {
-  proved require @is_waiting(id) and @notice is none
-  proved require every other: JobId { not @goes_before(other, id) } or is_failure(@exit_of(id))
-  spec before = old self
-
-  claim result.job == id and result.text == before.unshown(id) and @unshown(id).is_empty()
-  claim result.ending == if before.is_open(id) { none } else { before.exit_of(id) }
-  claim result.was_paused == before.is_paused(id) and @differs_only_in(before, id)
-  claim if result.ending is none {
-    @live == id
-      and not @is_waiting(id)
-      and @is_open(id) == before.is_open(id)
-      and @exit_of(id) == before.exit_of(id)
-      and @is_lingering(id) == is_failure(@exit_of(id))
-  } else {
-    @live is none and not @jobs.has(id)
-  }
-
-  claim every each: JobId { @has_added(each) == before.has_added(each) }
-
-  @take_turn(id) else panic("only a waiting job is given a turn")
-}
-
-// Takes what's to be shown next, or returns none if everything has to wait.
-pub fn Queue.next_turn(edit self) -> Turn? {
-  spec before = old self
-
-  claim (result is none) == before.is_settled()
-  claim if result is none { identical(self, Queue { ..before, ranking: @ranking }) }
-
-  // **Exactly once.** A turn has all that its job had buffered, and a job only leaves with its
-  // last.
-  claim if result is some(turn) {
-    turn.text == before.unshown(turn.job)
-      and @unshown(turn.job).is_empty()
-      and turn.ending == (if before.is_open(turn.job) { none } else { before.exit_of(turn.job) })
-      and @jobs.has(turn.job) == (turn.ending is none)
-      and @differs_only_in(before, turn.job)
-  }
-
-  claim if result is some(turn) { @buffered() == before.buffered() - turn.text.size }
-  claim @next_id == before.next_id and @next_place == before.next_place
-  claim if result is some(turn) {
-    turn.was_paused == before.is_paused(turn.job)
-      and if turn.ending is none {
-        @jobs.size == before.jobs.size
-          and @is_open(turn.job) == before.is_open(turn.job)
-          and @exit_of(turn.job) == before.exit_of(turn.job)
-          and @is_lingering(turn.job) == is_failure(@exit_of(turn.job))
-      } else {
-        @jobs.size == before.jobs.size - 1
-      }
-  }
-
-  // A job keeps the floor until it ends.
-  claim if result is some(turn) {
-    before.is_waiting(turn.job)
-      and not @is_waiting(turn.job)
-      and (before.live is none or before.live == turn.job)
-      and @live == (if turn.ending is none { turn.job } else { none })
-  }
-
-  // A successful job never jumps ahead of a failed one that's waiting.
-  claim if before.live is none and result is some(turn) and turn.ending == :code(0) {
-    every other: JobId {
-      not (before.is_waiting(other) and is_failure(before.exit_of(other)))
-    }
-  }
-
-  // **Failures first,** then the fullest buffer, and then the longest wait.
-  claim if before.live is none and result is some(turn) {
-    every other: JobId { before.may_precede(turn.job, other) }
-  }
-
-  @take_turn(try (@live else @successor()))
-}
-
-// Gives the floor to a job and takes its text, unless it has nothing to show.
-inline fn Queue.take_turn(edit self, id: JobId) -> Turn? {
-  proved require @jobs.has(id)
+// Gives the floor to a job that was picked, and takes its text.
+pub fn Queue.take_turn(edit self, id: JobId) -> Turn {
+  proved require @is_waiting(id)
   proved require @live == id
     or (@notice is none and (is_failure(@exit_of(id)) or @has_given_notices()))
   spec before = old self
 
-  claim (result is not none) == before.is_waiting(id)
-  claim if result is some(turn) {
-    turn == Turn {
-      job: id,
-      text: before.jobs[id].buffer,
-      ending: before.jobs[id].ending(),
-      was_paused: before.is_paused(id),
-    }
-      and @differs_only_in(before, id)
-      and @buffered() == before.buffered() - turn.text.size
-      and if turn.ending is none {
-        @live == id
-          and @jobs.size == before.jobs.size
-          and @jobs.get(id) == Job {
-            is_open: before.is_open(id),
-            exit: before.exit_of(id),
-            has_had_floor_since_exit: before.exit_of(id) is not none,
-          }
-      } else {
-        @live is none and not @jobs.has(id) and @jobs.size == before.jobs.size - 1
+  // **Exactly once.** A turn has all that its job had buffered, and a job only leaves with its
+  // last.
+  claim result.job == id and result.text == before.unshown(id) and @unshown(id).is_empty()
+  claim result.ending == if before.is_open(id) { none } else { before.exit_of(id) }
+  claim result.was_paused == before.is_paused(id)
+  claim if result.ending is none {
+    @live == id
+      and @jobs.size == before.jobs.size
+      and @jobs.get(id) == Job {
+        is_open: before.is_open(id),
+        exit: before.exit_of(id),
+        has_had_floor_since_exit: before.exit_of(id) is not none,
       }
   } else {
-    identical(self, before)
+    @live is none and not @jobs.has(id) and @jobs.size == before.jobs.size - 1
   }
 
-  edit job = @jobs.get(id) else panic("the floor only goes to a job that's in the queue")
-  if job.place is none { return none }
+  claim @differs_only_in(before, id) and @buffered() == before.buffered() - result.text.size
+  claim @next_id == before.next_id and @next_place == before.next_place
 
+  edit job = @jobs.get(id) else panic("the floor only goes to a job that's in the queue")
   was_paused = job.is_paused(@buffering)
   @ranking.set_aside(id, job)
   prove @ranking.agrees_with(before.jobs) and @ranking.unsorted.has(id)
@@ -345,15 +287,4 @@ inline fn Queue.take_turn(edit self, id: JobId) -> Turn? {
 
   proof change_keeps_agreement(@ranking, before.jobs, @jobs, id)
   turn
-}
-
-fn Queue.successor(edit self) -> JobId? {
-  claim if result is some(chosen) {
-    @is_waiting(chosen) and every id, _ in @jobs { @may_precede(chosen, id) }
-  } else {
-    every _, job in @jobs { job.place is none }
-  }
-
-  @ranking.refresh(@jobs)
-  @ranking.first()?.job
 }

@@ -1,5 +1,7 @@
 const small = Buffering { capacity: 16, read_size: 4 }
 
+fn Queue.next_turn(edit self) -> Turn? { @take_turn(try @pick()) }
+
 // Returns a queue in which the first of `count` jobs has the floor.
 fn busy_queue(count: Size) -> (Queue, List<JobId>) {
   var queue = Queue.new(small, keeps_tally: true), ids = List<JobId>()
