@@ -1,3 +1,5 @@
+// Lemmas, and the terms that only they and the private functions use.
+
 part of sequencer
 
 // Text and exits have only moved from the queue to the screen.

@@ -1,0 +1,103 @@
+// The steps that the public calls are made of.
+
+part of sequencer
+
+// Adds what came later in the same call. A pause that begins and ends within it isn't named.
+fn Update.add(edit self, take later: Update) {
+  if @text.is_empty() { @text = take later.text } else { @text.extend(later.text) }
+  if later.resume_reading is some(job) {
+    if @stop_reading == job { @stop_reading = none } else { @resume_reading = job }
+  }
+
+  @stop_reading = later.stop_reading else @stop_reading
+}
+
+// Ask this after the usual work of a call that began with `live` on the floor. A turn never ends
+// early in the call that began it, so an update still has at most one pipe to resume.
+fn Sequencer.must_pass(self, live: JobId?) -> Bool {
+  claim result == (@queue.live == live and @is_due(@pacer.now))
+
+  @queue.live == live and @deadline() == @pacer.now
+}
+
+// Reads seldom stop at a line's end, so a wanted turn ends at the last one in a push. Returns where
+// that is. A push that has to be refused is never split.
+fn Sequencer.split_point(self, job: JobId, bytes: [u8]) -> Size? {
+  if @pacer.live != job or not @pacer.awaits_line_end(@queue) { return none }
+  if bytes.size > @queue.buffering.capacity { return none }
+  (try bytes.find_last('\n')) + 1
+}
+
+// Shows the live job's last whole lines, passes the floor, and takes the rest as if pushed next.
+fn Sequencer.pass_between(edit self, job: JobId, lines: [u8], rest: [u8]) -> Update {
+  proved require @queue.live == job and @pacer.is_wanted(@queue) and not @queue.has_failed(job)
+  proved require lines.last() == '\n' and lines.size + rest.size <= @queue.buffering.capacity
+  claim succeeds == old @queue.is_open(job)
+  claim if succeeds { tells_pauses(result, old @queue, @queue) } else { identical(self, old self) }
+  claim if succeeds {
+    Sequencer.pass_floor called and @shows(result, old self, none)
+  }
+
+  claim if succeeds { @has_pushed(job, lines + rest, old self) }
+  claim if succeeds { @pacer.keeps_timers(old @pacer, true, false) }
+
+  var update = @take_bytes(job, lines)
+  spec usual = self
+  prove @queue.live == job and @queue.unshown(job).is_empty()
+  prove not @is_mid_line() by { prove not @screen.is_mid_line(job) }
+  update.add(@pass_floor())
+  spec passed = self
+  prove adds(old @screen.pieces, @screen.pieces, update.text)
+  update.add(@take_bytes(job, rest))
+  proof pass_keeps_failures_first(old self, usual, passed, self, none)
+  update
+}
+
+// Does a push's usual work.
+fn Sequencer.take_bytes(edit self, job: JobId, bytes: [u8]) -> Update {
+  claim succeeds
+    == old (@queue.is_open(job)
+      and @queue.unshown(job).size + bytes.size <= @queue.buffering.capacity)
+  claim if succeeds { tells_pauses(result, old @queue, @queue) } else { identical(self, old self) }
+  claim if succeeds {
+    @shows(result, old self, none) and result.resume_reading is none
+  }
+
+  claim if succeeds { @has_pushed(job, bytes, old self) }
+  claim only_shows(@screen.pieces, old @screen.pieces.size, job) and @has_exits_of(old self)
+  claim @queue.differs_only_in(old @queue, job) and @queue.is_open(job) == old @queue.is_open(job)
+  claim @queue.live == old @queue.live or (old @queue.live is none and @queue.live == job)
+  claim if @queue.live != job { @screen.pieces == old @screen.pieces }
+  claim if old @queue.live == job { @pacer.wanted_since == old @pacer.wanted_since }
+  claim if succeeds and @queue.live != job {
+    @queue.unshown(job) == (old @queue).unshown(job) + bytes
+      and if (old @queue).is_waiting(job) { @queue.is_waiting(job) }
+  }
+
+  claim if succeeds {
+    has_spoken = @queue.live == job and not bytes.is_empty()
+    @pacer.keeps_timers(old @pacer, @queue.live != old @queue.live, has_spoken)
+  }
+
+  was_paused = @queue.live != job and @queue.is_paused(job)
+  @queue.push(job, bytes)
+  @pushes = proof_only(@pushes + [Push { job, bytes }])
+
+  // This never takes the floor from another job, so it has no pipe to resume.
+  text = show_turns(edit @queue, edit @screen).text
+  prove if old @queue.live == job {
+    @queue.buffered() == old @queue.buffered() and every each: JobId {
+      @queue.is_urgent(each) == (old @queue).is_urgent(each)
+        and @queue.is_paused(each) == (old @queue).is_paused(each)
+    }
+  }
+
+  prove if old @queue.live == job { @queue.notice_of(job) == (old @queue).notice_of(job) }
+  prove if old @queue.live == job { @queue.live == job and @queue.notice == old @queue.notice }
+  prove if old @queue.live == job { @pacer.is_wanted(@queue) == @pacer.is_wanted(old @queue) }
+
+  if not bytes.is_empty() { @pacer.hear(job) }
+  @pacer.observe(@queue)
+  is_filled = @queue.live != job and not was_paused and @queue.is_paused(job)
+  Update { text, stop_reading: if is_filled { job } else { none } }
+}
