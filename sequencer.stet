@@ -17,7 +17,7 @@ import ./core/transcript {
 }
 import ./core/tty { Tty }
 
-part steps, turns, terms/sequencer, proofs/sequencer
+part steps, turns, terms/order, terms/sequencer, proofs/sequencer
 
 pub type JobId = job.JobId
 pub type Exit = job.Exit
@@ -132,8 +132,12 @@ export fn Sequencer.push(edit self, job: JobId, bytes: [u8]) -> Update fails Ref
 
   claim if succeeds { tells_pauses(result, old @queue, @queue) } else { identical(self, old self) }
   spec room = old (@queue.buffering.capacity - @queue.unshown(job).size)
-  spec filled = if room - bytes.size < old @queue.buffering.read_size { some(job) } else { none }
-  claim if succeeds { @shows(result, old self, filled) }
+  spec is_filling = room - bytes.size < old @queue.buffering.read_size
+  spec pass = if is_filling { Switch.pass_after_filling(job) } else { Switch.pass }
+  claim if succeeds {
+    @has_written(result, old self) and @has_put_failures_first(old self, pass)
+  }
+
   claim if succeeds { @has_pushed(job, bytes, old self) }
   claim if succeeds { @leaves_no_turn_due(old self) }
   claim if succeeds {
@@ -154,7 +158,7 @@ export fn Sequencer.push(edit self, job: JobId, bytes: [u8]) -> Update fails Ref
   if @must_pass(live) {
     spec usual = self
     update.add(@pass_floor())
-    proof pass_keeps_failures_first(old self, usual, self, self, filled)
+    proof pass_keeps_failures_first(old self, usual, self, self, pass)
   }
 
   update
@@ -164,7 +168,10 @@ export fn Sequencer.push(edit self, job: JobId, bytes: [u8]) -> Update fails Ref
 export fn Sequencer.close_output(edit self, job: JobId) -> Update fails Refusal {
   claim succeeds == old @queue.is_open(job) and not @queue.is_open(job)
   claim if succeeds { tells_pauses(result, old @queue, @queue) } else { identical(self, old self) }
-  claim if succeeds { @shows(result, old self, none) }
+  claim if succeeds {
+    @has_written(result, old self) and @has_put_failures_first(old self, :pass)
+  }
+
   claim if succeeds { @leaves_no_turn_due(old self) }
 
   live = @queue.live
@@ -175,7 +182,7 @@ export fn Sequencer.close_output(edit self, job: JobId) -> Update fails Refusal 
     spec usual = self
     update.add(@pass_floor())
     prove adds(old @screen.pieces, @screen.pieces, update.text)  // It's slow to prove later.
-    proof pass_keeps_failures_first(old self, usual, self, self, none)
+    proof pass_keeps_failures_first(old self, usual, self, self, :pass)
   }
 
   update
@@ -186,7 +193,11 @@ export fn Sequencer.close_output(edit self, job: JobId) -> Update fails Refusal 
 export fn Sequencer.report_exit(edit self, job: JobId, exit: Exit) -> Update fails Refusal {
   claim succeeds == old (@queue.has_added(job) and @exit_of(job) is none)
   claim if succeeds { tells_pauses(result, old @queue, @queue) } else { identical(self, old self) }
-  claim if succeeds { @shows(result, old self, none) }
+  spec pass = Switch.pass_after_exit(job, exit)
+  claim if succeeds {
+    @has_written(result, old self) and @has_put_failures_first(old self, pass)
+  }
+
   claim if succeeds { @exit_of(job) == exit }
   claim if succeeds { @leaves_no_turn_due(old self) }
 
@@ -198,7 +209,7 @@ export fn Sequencer.report_exit(edit self, job: JobId, exit: Exit) -> Update fai
     spec usual = self
     update.add(@pass_floor())
     prove adds(old @screen.pieces, @screen.pieces, update.text)  // It's slow to prove later.
-    proof pass_keeps_failures_first(old self, usual, self, self, none)
+    proof pass_keeps_failures_first(old self, usual, self, self, pass)
   }
 
   update
@@ -208,7 +219,8 @@ export fn Sequencer.report_exit(edit self, job: JobId, exit: Exit) -> Update fai
 // when every other call happens.
 export fn Sequencer.tell_time(edit self, time: u64) -> Update {
   claim @pacer.now == max(old @pacer.now, time)
-  claim tells_pauses(result, old @queue, @queue) and @shows(result, old self, none)
+  claim tells_pauses(result, old @queue, @queue)
+  claim @has_written(result, old self) and @has_put_failures_first(old self, :pass)
   claim (@queue.live != old @queue.live) == (old self).is_due(@pacer.now)
   claim if @queue.live == old @queue.live { result == Update {} }
 
@@ -216,7 +228,7 @@ export fn Sequencer.tell_time(edit self, time: u64) -> Update {
   if not @must_pass(@queue.live) { return Update {} }
   spec usual = self
   update = @pass_floor()
-  proof pass_keeps_failures_first(old self, usual, self, self, none)
+  proof pass_keeps_failures_first(old self, usual, self, self, :pass)
   update
 }
 
@@ -241,8 +253,8 @@ export fn Sequencer.pass_floor(edit self) -> Update {
   claim @queue.live is none or @queue.live != old @queue.live
   claim @queue.has_only_given_turns(old @queue) and @has_exits_of(old self)
   claim every job: JobId { @queue.is_open(job) == (old @queue).is_open(job) }
-  claim adds(old @screen.pieces, @screen.pieces, result.text)
-  claim has_failures_first_on_pass(@screen.pieces, old @screen.pieces.size, old @queue)
+  claim @has_written(result, old self)
+  claim has_failures_first(@screen.pieces, old @screen.pieces.size, old @queue, :pass)
   claim gives_notice_first(@screen.pieces, old @screen.pieces.size, old @queue)
 
   // **No endless pause.** Each pass gives the floor to an eligible job or one that's ahead of it in
@@ -297,7 +309,7 @@ export fn Sequencer.call_forward(edit self, job: JobId) -> Update fails Refusal 
     tells_pauses(result, before, @queue) and result.stop_reading is none
   }
 
-  claim if succeeds { adds(old @screen.pieces, @screen.pieces, result.text) }
+  claim if succeeds { @has_written(result, old self) }
   claim @queue.has_only_given_turns(before)
 
   // The live job's turn ends. The job that was called is shown, unless a failure keeps the floor.
@@ -308,8 +320,8 @@ export fn Sequencer.call_forward(edit self, job: JobId) -> Update fails Refusal 
         or (@queue.live is some(failed) and before.goes_before(failed, job)))
   }
 
-  claim is_called_in_order(@screen.pieces, old @screen.pieces.size, before, job)
-  claim has_failures_first_on_call(@screen.pieces, old @screen.pieces.size, before, job)
+  claim lets_nobody_cut_in(@screen.pieces, old @screen.pieces.size, before, job)
+  claim has_failures_first(@screen.pieces, old @screen.pieces.size, before, :call(job))
   claim if before.is_waiting(job) {
     gives_notice_first(@screen.pieces, old @screen.pieces.size, before)
   }

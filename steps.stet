@@ -34,8 +34,9 @@ fn Sequencer.pass_between(edit self, job: JobId, lines: [u8], rest: [u8]) -> Upd
   proved require lines.last() == '\n' and lines.size + rest.size <= @queue.buffering.capacity
   claim succeeds == old @queue.is_open(job)
   claim if succeeds { tells_pauses(result, old @queue, @queue) } else { identical(self, old self) }
+  claim if succeeds { Sequencer.pass_floor called }
   claim if succeeds {
-    Sequencer.pass_floor called and @shows(result, old self, none)
+    @has_written(result, old self) and @has_put_failures_first(old self, :pass)
   }
 
   claim if succeeds { @has_pushed(job, lines + rest, old self) }
@@ -49,7 +50,7 @@ fn Sequencer.pass_between(edit self, job: JobId, lines: [u8], rest: [u8]) -> Upd
   spec passed = self
   prove adds(old @screen.pieces, @screen.pieces, update.text)
   update.add(@take_bytes(job, rest))
-  proof pass_keeps_failures_first(old self, usual, passed, self, none)
+  proof pass_keeps_failures_first(old self, usual, passed, self, :pass)
   update
 }
 
@@ -59,8 +60,9 @@ fn Sequencer.take_bytes(edit self, job: JobId, bytes: [u8]) -> Update {
     == old (@queue.is_open(job)
       and @queue.unshown(job).size + bytes.size <= @queue.buffering.capacity)
   claim if succeeds { tells_pauses(result, old @queue, @queue) } else { identical(self, old self) }
+  claim if succeeds { result.resume_reading is none }
   claim if succeeds {
-    @shows(result, old self, none) and result.resume_reading is none
+    @has_written(result, old self) and @has_put_failures_first(old self, :usual)
   }
 
   claim if succeeds { @has_pushed(job, bytes, old self) }

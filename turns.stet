@@ -23,7 +23,7 @@ fn show_notice(edit jobs: Queue, edit display: Screen) -> Update {
 fn show_turns(edit jobs: Queue, edit display: Screen) -> Update {
   proved require have_same_jobs(jobs, display) and display.can_continue()
   claim have_same_jobs(jobs, display) and display.can_continue()
-  claim has_failures_first(display.pieces, old display.pieces.size, old jobs)
+  claim has_failures_first(display.pieces, old display.pieces.size, old jobs, :usual)
   claim jobs.is_settled() and tells_pauses(result, old jobs, jobs) and result.stop_reading is none
   claim every job: JobId { jobs.is_open(job) == (old jobs).is_open(job) }
   claim if (old jobs).keeps_floor() {
@@ -59,8 +59,8 @@ fn show_turns(edit jobs: Queue, edit display: Screen) -> Update {
     invariant have_same_jobs(jobs, display) and display.can_continue()
 
     // The lemma below carries this past each turn.
-    invariant has_failures_first(display.pieces, old display.pieces.size, old jobs)
-    invariant jobs.is_settled() or is_left_of(jobs, old jobs)
+    invariant has_failures_first(display.pieces, old display.pieces.size, old jobs, :usual)
+    invariant jobs.is_settled() or has_only_lost_jobs(jobs, old jobs)
 
     decreases jobs.jobs.size + (if jobs.is_settled() { 0 } else { 1 })
 
@@ -95,7 +95,7 @@ fn show_called(edit jobs: Queue, edit display: Screen, called: JobId) -> Update 
   claim adds(old display.pieces, display.pieces, result.text)
   claim moves_text(before, old display, jobs, display)
   claim gives_notice_first(display.pieces, start, before)
-  claim shows_in_order(display.pieces, start, before, called)
+  claim shows_called_last(display.pieces, start, before, called)
   claim every job: JobId {
     job == called or before.goes_before(job, called) or jobs.jobs.get(job) == before.jobs.get(job)
   }
@@ -120,7 +120,7 @@ fn show_called(edit jobs: Queue, edit display: Screen, called: JobId) -> Update 
     invariant adds(old display.pieces, display.pieces, update.text)
     invariant moves_text(before, old display, jobs, display)
     invariant gives_notice_first(display.pieces, start, before)
-    invariant shows_in_order(display.pieces, start, before, called)
+    invariant shows_called_last(display.pieces, start, before, called)
     invariant update.resume_reading is none and update.stop_reading is none
     invariant jobs.notice is none and jobs.is_waiting(called)
     invariant every job: JobId {

@@ -18,7 +18,7 @@ spec fn has_same_backlog(before: Queue, after: Queue) -> Bool {
 }
 
 // Jobs have left, but the others are as they were, and none of them has been given the floor.
-spec fn is_left_of(jobs: Queue, before: Queue) -> Bool {
+spec fn has_only_lost_jobs(jobs: Queue, before: Queue) -> Bool {
   (jobs.live is none or jobs.live == before.live) and every job: JobId {
     if jobs.jobs.has(job) { jobs.jobs.get(job) == before.jobs.get(job) }
   }
@@ -31,7 +31,7 @@ proof fn turn_keeps_failures_first(
   jobs: Queue,
   job: JobId,
 ) {
-  require has_failures_first(before, start, jobs)
+  require has_failures_first(before, start, jobs, :usual)
   require before.is_prefix_of(after), only_shows(after, before.size, job)
   require job == jobs.live or is_failure(jobs.exit_of(job)) or every failed: JobId {
     if jobs.is_waiting(failed) and is_failure(jobs.exit_of(failed)) {
@@ -39,7 +39,7 @@ proof fn turn_keeps_failures_first(
     }
   }
 
-  claim has_failures_first(after, start, jobs)
+  claim has_failures_first(after, start, jobs, :usual)
 }
 
 // The pieces from `start` on are of jobs that have left the line, apart from any that ends a turn.
@@ -57,7 +57,7 @@ proof fn pass_keeps_failures_first(
   usual: Sequencer,
   passed: Sequencer,
   after: Sequencer,
-  filled: JobId?,
+  pass: Switch,
 ) {
   require before.screen.pieces.is_prefix_of(usual.screen.pieces)
   require usual.screen.pieces.is_prefix_of(passed.screen.pieces)
@@ -66,9 +66,9 @@ proof fn pass_keeps_failures_first(
   require before.queue.live is some(live)
     and only_shows(usual.screen.pieces, before.screen.pieces.size, live)
     and only_shows(after.screen.pieces, passed.screen.pieces.size, live)
-  require has_failures_first_on_pass(passed.screen.pieces, usual.screen.pieces.size, usual.queue)
+  require has_failures_first(passed.screen.pieces, usual.screen.pieces.size, usual.queue, :pass)
   require every job: JobId {
-    if usual.queue.is_paused(job) { before.queue.is_paused(job) or job == filled }
+    if usual.queue.is_paused(job) { pass.favors(before.queue, job) }
   }
 
   require every job: JobId {
@@ -80,7 +80,7 @@ proof fn pass_keeps_failures_first(
     }
   }
 
-  claim after.has_failures_first_on_paced_pass(before, filled)
+  claim has_failures_first(after.screen.pieces, before.screen.pieces.size, before.queue, pass)
 }
 
 // The pieces from `start` on only end a turn, or give a failure's notice.
@@ -95,7 +95,7 @@ spec fn ends_turn(piece: Piece, jobs: Queue) -> Bool {
 
 // The turns from `start` on are of the job that was called, or the failures that go before it. Its
 // own follows all of their status lines.
-spec fn shows_in_order(pieces: [Piece], start: Int, jobs: Queue, called: JobId) -> Bool {
+spec fn shows_called_last(pieces: [Piece], start: Int, jobs: Queue, called: JobId) -> Bool {
   opaque
 
   every at, piece in pieces {
@@ -109,7 +109,7 @@ spec fn shows_in_order(pieces: [Piece], start: Int, jobs: Queue, called: JobId) 
 
 proof fn notice_keeps_order(pieces: [Piece], start: Int, jobs: Queue, called: JobId) {
   require only_shows_notice(pieces, start, jobs)
-  claim shows_in_order(pieces, start, jobs, called)
+  claim shows_called_last(pieces, start, jobs, called)
 }
 
 proof fn turn_keeps_order(
@@ -120,21 +120,21 @@ proof fn turn_keeps_order(
   called: JobId,
   job: JobId,
 ) {
-  require shows_in_order(before, start, jobs, called)
+  require shows_called_last(before, start, jobs, called)
   require before.is_prefix_of(after), only_shows(after, before.size, job)
   require jobs.goes_before(job, called)
     or (job == called and every each: JobId {
       if jobs.goes_before(each, called) { ending_of(before, each) is not none }
     })
 
-  claim shows_in_order(after, start, jobs, called)
+  claim shows_called_last(after, start, jobs, called)
 }
 
 // A call forward has `shown` its turns, and only goes on if the job that was called has ended.
 proof fn call_keeps_order(shown: [Piece], after: [Piece], start: Int, jobs: Queue, called: JobId) {
-  require shows_in_order(shown, start, jobs, called)
+  require shows_called_last(shown, start, jobs, called)
   require shown.is_prefix_of(after), shown == after or ending_of(shown, called) is not none
-  claim is_called_in_order(after, start, jobs, called)
+  claim lets_nobody_cut_in(after, start, jobs, called)
 }
 
 // The jobs that are `left` after those turns are shown in the usual order.
@@ -146,8 +146,8 @@ proof fn call_keeps_failures_first(
   left: Queue,
   called: JobId,
 ) {
-  require shows_in_order(shown, start, jobs, called)
-  require shown.is_prefix_of(after), has_failures_first(after, shown.size, left)
+  require shows_called_last(shown, start, jobs, called)
+  require shown.is_prefix_of(after), has_failures_first(after, shown.size, left, :usual)
   require shown == after
     or (left.live is none and every job: JobId {
       if job == called or jobs.goes_before(job, called) {
@@ -159,5 +159,5 @@ proof fn call_keeps_failures_first(
     job == called or jobs.goes_before(job, called) or left.jobs.get(job) == jobs.jobs.get(job)
   }
 
-  claim has_failures_first_on_call(after, start, jobs, called)
+  claim has_failures_first(after, start, jobs, :call(called))
 }

@@ -37,123 +37,9 @@ spec fn Sequencer.has_pushed(self, job: JobId, bytes: [u8], before: Sequencer) -
   }
 }
 
-// The update's text is just what the call added to the transcript, and it has failures first.
-spec fn Sequencer.shows(self, update: Update, before: Sequencer, filled: JobId?) -> Bool {
+// The update's text is just what the call added to the stream.
+spec fn Sequencer.has_written(self, update: Update, before: Sequencer) -> Bool {
   adds(before.screen.pieces, @screen.pieces, update.text)
-    and if Sequencer.pass_floor never called {
-      has_failures_first(@screen.pieces, before.screen.pieces.size, before.queue)
-    } else {
-      @has_failures_first_on_paced_pass(before, filled)
-    }
-}
-
-// **Failures first.** From `start` on, nothing is shown of a job that hasn't failed, unless it was
-// already live, until each failed job that was waiting has been shown to its end.
-spec fn has_failures_first(pieces: [Piece], start: Int, jobs: Queue) -> Bool {
-  opaque
-
-  every failed: JobId {
-    every at, piece in pieces {
-      if jobs.is_waiting(failed)
-          and is_failure(jobs.exit_of(failed))
-          and at >= start
-          and piece.content is not :leave(_, _, _)
-          and piece.job != jobs.live
-          and not is_failure(jobs.exit_of(piece.job)) {
-        ending_of(pieces[..at], failed) is not none
-      }
-    }
-  }
-}
-
-// The same holds of a pass, with one exception: a paused job that's still running may go ahead of a
-// lingering failure.
-spec fn has_failures_first_on_pass(pieces: [Piece], start: Int, jobs: Queue) -> Bool {
-  every failed: JobId {
-    every at, piece in pieces {
-      if jobs.is_waiting(failed)
-          and is_failure(jobs.exit_of(failed))
-          and at >= start
-          and piece.content is not :leave(_, _, _)
-          and piece.job != jobs.live
-          and not is_failure(jobs.exit_of(piece.job)) {
-        ending_of(pieces[..at], failed) is not none
-          or (jobs.is_lingering(failed)
-            and jobs.is_paused(piece.job)
-            and jobs.exit_of(piece.job) is none)
-      }
-    }
-  }
-}
-
-// It holds when a job is called forward too, except that if that job is still running, it may go
-// ahead of a lingering failure.
-spec fn has_failures_first_on_call(
-  pieces: [Piece],
-  start: Int,
-  jobs: Queue,
-  called: JobId,
-) -> Bool {
-  opaque
-
-  every failed: JobId {
-    every at, piece in pieces {
-      if jobs.is_waiting(failed)
-          and is_failure(jobs.exit_of(failed))
-          and at >= start
-          and piece.content is not :leave(_, _, _)
-          and not is_failure(jobs.exit_of(piece.job)) {
-        ending_of(pieces[..at], failed) is not none
-          or (jobs.is_lingering(failed) and piece.job == called and jobs.exit_of(called) is none)
-      }
-    }
-  }
-}
-
-// If a notice was owed, nothing is shown ahead of it.
-spec fn gives_notice_first(pieces: [Piece], start: Int, jobs: Queue) -> Bool {
-  if jobs.notice is some(notice) { opens_with(pieces, start, notice) }
-}
-
-// Until the job that was called has had its status line, only it and the failures that go before it
-// have turns.
-spec fn is_called_in_order(pieces: [Piece], start: Int, jobs: Queue, called: JobId) -> Bool {
-  opaque
-
-  every at, piece in pieces {
-    at < start
-      or piece.content is :leave(_, _, _) | :notice(_, _)
-      or piece.job == called
-      or jobs.goes_before(piece.job, called)
-      or ending_of(pieces[..at], called) is not none
-  }
-}
-
-// It holds of a pass by pacing too. The call itself may have reported the failure, or have paused
-// the job whose buffer it `filled`.
-spec fn Sequencer.has_failures_first_on_paced_pass(
-  self,
-  before: Sequencer,
-  filled: JobId?,
-) -> Bool {
-  opaque
-
-  (pieces, jobs) = (@screen.pieces, before.queue)
-  every failed: JobId {
-    every at, piece in pieces {
-      if (jobs.is_waiting(failed) or (before.exit_of(failed) is none and failed != jobs.live))
-          and is_failure(@exit_of(failed))
-          and at >= before.screen.pieces.size
-          and piece.content is not :leave(_, _, _)
-          and piece.job != jobs.live
-          and not is_failure(@exit_of(piece.job)) {
-        ending_of(pieces[..at], failed) is not none
-          or (jobs.is_lingering(failed)
-            and (jobs.is_paused(piece.job) or piece.job == filled)
-            and @exit_of(piece.job) is none)
-      }
-    }
-  }
 }
 
 spec data Push { job: JobId, bytes: List<u8> }
