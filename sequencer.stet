@@ -311,15 +311,7 @@ export fn Sequencer.call_forward(edit self, job: JobId) -> Update fails Refusal 
 
   claim if succeeds { @has_written(result, old self) }
   claim @queue.has_only_given_turns(before)
-
-  // The live job's turn ends. The job that was called is shown, unless a failure keeps the floor.
-  claim if before.is_waiting(job) {
-    @queue.live != before.live
-      and (@queue.live == job
-        or not @queue.jobs.has(job)
-        or (@queue.live is some(failed) and before.goes_before(failed, job)))
-  }
-
+  claim if before.is_waiting(job) { @queue.has_answered_call(before, job) }
   claim lets_nobody_cut_in(@screen.pieces, old @screen.pieces.size, before, job)
   claim has_failures_first(@screen.pieces, old @screen.pieces.size, before, :call(job))
   claim if before.is_waiting(job) {
@@ -328,12 +320,18 @@ export fn Sequencer.call_forward(edit self, job: JobId) -> Update fails Refusal 
 
   if not @queue.can_call(job) { return Update {} }
 
-  var update = show_called(edit @queue, edit @screen, job)
-  spec (left, shown) = (@queue, @screen.pieces)
-  update.add(show_turns(edit @queue, edit @screen))
+  var update = show_notice(edit @queue, edit @screen)
+  spec (noticed, left) = (@screen.pieces, @queue)
+  update.add(show_turns(edit @queue, edit @screen, job))
   @pacer.observe(@queue)
-  proof call_keeps_order(shown, @screen.pieces, old @screen.pieces.size, before, job)
-  proof call_keeps_failures_first(shown, @screen.pieces, old @screen.pieces.size, before, left, job)
+  proof notice_keeps_order(
+    noticed,
+    @screen.pieces,
+    old @screen.pieces.size,
+    before,
+    left,
+    :call(job),
+  )
   update
 }
 

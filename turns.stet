@@ -18,123 +18,87 @@ fn show_notice(edit jobs: Queue, edit display: Screen) -> Update {
   update
 }
 
-// Shows all that's due. Only the last turn can be of a job whose pipe is open, since that job keeps
-// the floor, so there's at most one pipe to resume.
-fn show_turns(edit jobs: Queue, edit display: Screen) -> Update {
+// Shows all that's due. If a job is `called` forward, the live job's turn ends, and the failures
+// that go before that job are shown and then it is. The first job that hasn't ended keeps the
+// floor, so there's at most one pipe to resume.
+fn show_turns(edit jobs: Queue, edit display: Screen, called: JobId? = none) -> Update {
   proved require have_same_jobs(jobs, display) and display.can_continue()
-  claim have_same_jobs(jobs, display) and display.can_continue()
-  claim has_failures_first(display.pieces, old display.pieces.size, old jobs, :usual)
-  claim jobs.is_settled() and tells_pauses(result, old jobs, jobs) and result.stop_reading is none
-  claim every job: JobId { jobs.is_open(job) == (old jobs).is_open(job) }
-  claim if (old jobs).keeps_floor() {
-    jobs.live == old jobs.live and has_same_backlog(old jobs, jobs)
+  proved require if called is some(job) {
+    jobs.is_waiting(job) and jobs.is_settled() and jobs.notice is none
   }
 
-  claim jobs.follows_in_order(old jobs) and jobs.tracks_lingering(old jobs)
-  claim jobs.has_only_given_turns(old jobs)
-  claim only_shows_served(display.pieces, old display.pieces.size, old jobs, jobs)
-  claim if result.resume_reading is some(job) { jobs.live == job }
-  claim if old jobs.live is some(job) and (old jobs).is_paused(job) { result.resume_reading == job }
+  spec before = old jobs
+  spec start = old display.pieces.size
+  spec switch = if called is some(job) { Switch.call(job) } else { Switch.usual }
+
+  claim have_same_jobs(jobs, display) and display.can_continue()
   claim adds(old display.pieces, display.pieces, result.text)
-  claim moves_text(old jobs, old display, jobs, display)
-  claim if (old jobs).is_settled() { display.pieces == old display.pieces }
+  claim moves_text(before, old display, jobs, display)
   claim every job: JobId {
     notice_of(display.pieces, job) == notice_of(old display.pieces, job)
   }
 
-  var update = Update {}
-  while jobs.pick() is some(next) {
-    invariant jobs.follows_in_order(old jobs) and jobs.has_only_given_turns(old jobs)
-
-    // A failure that keeps the floor is lingering by the end of its turn.
-    invariant if jobs.is_settled() { jobs.tracks_lingering(old jobs) }
-    invariant only_shows_served(display.pieces, old display.pieces.size, old jobs, jobs)
-
-    // If the live job hasn't ended, no other job gets a turn.
-    invariant if (old jobs).keeps_floor() {
-      jobs.keeps_floor() and jobs.live == old jobs.live and has_same_backlog(old jobs, jobs)
-    }
-
-    invariant moves_text(old jobs, old display, jobs, display)
-    invariant have_same_jobs(jobs, display) and display.can_continue()
-
-    // The lemma below carries this past each turn.
-    invariant has_failures_first(display.pieces, old display.pieces.size, old jobs, :usual)
-    invariant jobs.is_settled() or has_only_lost_jobs(jobs, old jobs)
-
-    decreases jobs.jobs.size + (if jobs.is_settled() { 0 } else { 1 })
-
-    turn = jobs.take_turn(next)
-    spec earlier = display.pieces
-    display.show(turn, edit update.text)
-    proof turn_keeps_failures_first(
-      earlier,
-      display.pieces,
-      old display.pieces.size,
-      old jobs,
-      turn.job,
-    )
-    if turn.was_paused { update.resume_reading = turn.job }
-    if turn.ending is none { break }
-  }
-
-  update
-}
-
-// Ends the live job's turn. Then gives one to each failure that goes before the job that was
-// called, and to that job, until one of them keeps the floor.
-fn show_called(edit jobs: Queue, edit display: Screen, called: JobId) -> Update {
-  proved require have_same_jobs(jobs, display) and display.can_continue()
-  proved require jobs.is_waiting(called)
-  spec before = old jobs
-  spec start = old display.pieces.size
-
-  claim have_same_jobs(jobs, display) and display.can_continue()
+  claim has_failures_first(display.pieces, start, before, switch)
+  claim only_shows_served(display.pieces, start, before, jobs)
+  claim jobs.is_settled() and jobs.has_only_given_turns(before) and jobs.tracks_lingering(before)
+  claim every job: JobId { jobs.is_open(job) == before.is_open(job) }
   claim tells_pauses(result, before, jobs) and result.stop_reading is none
   claim if result.resume_reading is some(job) { jobs.live == job }
-  claim adds(old display.pieces, display.pieces, result.text)
-  claim moves_text(before, old display, jobs, display)
-  claim gives_notice_first(display.pieces, start, before)
-  claim shows_called_last(display.pieces, start, before, called)
-  claim every job: JobId {
-    job == called or before.goes_before(job, called) or jobs.jobs.get(job) == before.jobs.get(job)
+  claim if before.live is some(job) and before.is_paused(job) { result.resume_reading == job }
+
+  claim if called is none {
+    jobs.follows_in_order(before)
+      and (if before.keeps_floor() { jobs.live == before.live and has_same_backlog(before, jobs) })
+      and (if before.is_settled() { display.pieces == old display.pieces })
   }
 
-  claim jobs.has_only_given_turns(before)
-  claim if jobs.live is some(job) {
-    (job == called or before.goes_before(job, called))
-      and jobs.is_settled()
-      and jobs.is_lingering(job) == is_failure(jobs.exit_of(job))
-  } else {
-    every job: JobId {
-      if job == called or before.goes_before(job, called) { not jobs.jobs.has(job) }
-    }
+  claim if called is some(job) {
+    lets_nobody_cut_in(display.pieces, start, before, job) and jobs.has_answered_call(before, job)
   }
 
-  claim every job: JobId { jobs.is_open(job) == before.is_open(job) }
-
-  var update = show_notice(edit jobs, edit display)
-  proof notice_keeps_order(display.pieces, start, before, called)
+  var update = Update {}, pending = called
   loop {
     invariant have_same_jobs(jobs, display) and display.can_continue()
     invariant adds(old display.pieces, display.pieces, update.text)
     invariant moves_text(before, old display, jobs, display)
-    invariant gives_notice_first(display.pieces, start, before)
-    invariant shows_called_last(display.pieces, start, before, called)
-    invariant update.resume_reading is none and update.stop_reading is none
-    invariant jobs.notice is none and jobs.is_waiting(called)
     invariant every job: JobId {
-      jobs.jobs.get(job) == before.jobs.get(job)
-        or (before.goes_before(job, called) and not jobs.jobs.has(job) and not before.is_open(job))
+      notice_of(display.pieces, job) == notice_of(old display.pieces, job)
+    }
+
+    invariant update.resume_reading is none and update.stop_reading is none
+    invariant has_only_lost_jobs(jobs, before)
+    invariant jobs.live is none or display.pieces == old display.pieces
+    invariant has_failures_first(display.pieces, start, before, switch)
+    invariant only_shows_served(display.pieces, start, before, jobs)
+    invariant if called is none { jobs.follows_in_order(before) }
+    invariant if called is none and (before.keeps_floor() or before.is_settled()) {
+      identical(jobs, before) and display.pieces == old display.pieces
+    }
+
+    invariant pending is none or (pending == called and jobs.notice is none)
+    invariant if called is some(job) {
+      lets_nobody_cut_in(display.pieces, start, before, job)
+        and jobs.jobs.has(job) == (pending is not none)
+        and (pending is not none or jobs.live is none)
     }
 
     decreases jobs.jobs.size
 
-    turn = jobs.take_turn(jobs.pick_on_call(called))
+    next = if pending is some(job) { jobs.pick_on_call(job) } else { jobs.pick() else break }
+    if next == pending { pending = none }
+    turn = jobs.take_turn(next)
     spec earlier = display.pieces
     display.show(turn, edit update.text)
-    proof turn_keeps_order(earlier, display.pieces, start, before, called, turn.job)
-    if turn.was_paused { update.resume_reading = turn.job }
-    if turn.job == called or turn.ending is none { return update }
+    proof {
+      turn_keeps_failures_first(earlier, display.pieces, start, before, switch, next)
+      if called is some(job) {
+        turn_keeps_order(earlier, display.pieces, start, before, job, next)
+      }
+    }
+
+    if turn.was_paused { update.resume_reading = next }
+    if turn.ending is none { break }
   }
+
+  update
 }

@@ -17,10 +17,12 @@ spec fn has_same_backlog(before: Queue, after: Queue) -> Bool {
     and after.buffered() - after.unshown(job).size == before.buffered() - before.unshown(job).size
 }
 
-// Jobs have left, but the others are as they were, and none of them has been given the floor.
+// Some jobs that had ended have left. The others are as they were, and none of them has been given
+// the floor.
 spec fn has_only_lost_jobs(jobs: Queue, before: Queue) -> Bool {
   (jobs.live is none or jobs.live == before.live) and every job: JobId {
-    if jobs.jobs.has(job) { jobs.jobs.get(job) == before.jobs.get(job) }
+    jobs.jobs.get(job) == before.jobs.get(job)
+      or (not jobs.jobs.has(job) and before.is_waiting(job) and not before.is_open(job))
   }
 }
 
@@ -29,17 +31,21 @@ proof fn turn_keeps_failures_first(
   after: [Piece],
   start: Int,
   jobs: Queue,
+  switch: Switch,
   job: JobId,
 ) {
-  require has_failures_first(before, start, jobs, :usual)
+  require switch is :usual | :call(_), has_failures_first(before, start, jobs, switch)
   require before.is_prefix_of(after), only_shows(after, before.size, job)
-  require job == jobs.live or is_failure(jobs.exit_of(job)) or every failed: JobId {
-    if jobs.is_waiting(failed) and is_failure(jobs.exit_of(failed)) {
-      ending_of(before, failed) is not none
+  require (job == jobs.live and switch is :usual)
+    or is_failure(jobs.exit_of(job))
+    or every failed: JobId {
+      if jobs.is_waiting(failed) and is_failure(jobs.exit_of(failed)) {
+        ending_of(before, failed) is not none
+          or (jobs.is_lingering(failed) and jobs.exit_of(job) is none and switch.favors(jobs, job))
+      }
     }
-  }
 
-  claim has_failures_first(after, start, jobs, :usual)
+  claim has_failures_first(after, start, jobs, switch)
 }
 
 // The pieces from `start` on are of jobs that have left the line, apart from any that ends a turn.
@@ -93,25 +99,6 @@ spec fn ends_turn(piece: Piece, jobs: Queue) -> Bool {
     or (piece.content is :notice(_, _) and is_failure(jobs.exit_of(piece.job)))
 }
 
-// The turns from `start` on are of the job that was called, or the failures that go before it. Its
-// own follows all of their status lines.
-spec fn shows_called_last(pieces: [Piece], start: Int, jobs: Queue, called: JobId) -> Bool {
-  opaque
-
-  every at, piece in pieces {
-    if at >= start and not ends_turn(piece, jobs) and not jobs.goes_before(piece.job, called) {
-      piece.job == called and every job: JobId {
-        if jobs.goes_before(job, called) { ending_of(pieces[..at], job) is not none }
-      }
-    }
-  }
-}
-
-proof fn notice_keeps_order(pieces: [Piece], start: Int, jobs: Queue, called: JobId) {
-  require only_shows_notice(pieces, start, jobs)
-  claim shows_called_last(pieces, start, jobs, called)
-}
-
 proof fn turn_keeps_order(
   before: [Piece],
   after: [Piece],
@@ -120,44 +107,25 @@ proof fn turn_keeps_order(
   called: JobId,
   job: JobId,
 ) {
-  require shows_called_last(before, start, jobs, called)
+  require lets_nobody_cut_in(before, start, jobs, called)
   require before.is_prefix_of(after), only_shows(after, before.size, job)
-  require jobs.goes_before(job, called)
-    or (job == called and every each: JobId {
-      if jobs.goes_before(each, called) { ending_of(before, each) is not none }
-    })
-
-  claim shows_called_last(after, start, jobs, called)
-}
-
-// A call forward has `shown` its turns, and only goes on if the job that was called has ended.
-proof fn call_keeps_order(shown: [Piece], after: [Piece], start: Int, jobs: Queue, called: JobId) {
-  require shows_called_last(shown, start, jobs, called)
-  require shown.is_prefix_of(after), shown == after or ending_of(shown, called) is not none
+  require job == called or jobs.goes_before(job, called) or ending_of(before, called) is not none
   claim lets_nobody_cut_in(after, start, jobs, called)
 }
 
-// The jobs that are `left` after those turns are shown in the usual order.
-proof fn call_keeps_failures_first(
-  shown: [Piece],
+// What holds of the turns that follow a notice holds of the whole call.
+proof fn notice_keeps_order(
+  noticed: [Piece],
   after: [Piece],
   start: Int,
   jobs: Queue,
   left: Queue,
-  called: JobId,
+  switch: Switch,
 ) {
-  require shows_called_last(shown, start, jobs, called)
-  require shown.is_prefix_of(after), has_failures_first(after, shown.size, left, :usual)
-  require shown == after
-    or (left.live is none and every job: JobId {
-      if job == called or jobs.goes_before(job, called) {
-        ending_of(shown, job) is not none and not left.jobs.has(job)
-      }
-    })
-
-  require every job: JobId {
-    job == called or jobs.goes_before(job, called) or left.jobs.get(job) == jobs.jobs.get(job)
-  }
-
-  claim has_failures_first(after, start, jobs, :call(called))
+  require only_shows_notice(noticed, start, jobs), noticed.is_prefix_of(after)
+  require left.has_only_taken_notice(jobs)
+  require has_failures_first(after, noticed.size, left, switch)
+  require switch is :call(called) and lets_nobody_cut_in(after, noticed.size, left, called)
+  claim has_failures_first(after, start, jobs, switch)
+  claim switch is :call(called) and lets_nobody_cut_in(after, start, jobs, called)
 }

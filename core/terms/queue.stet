@@ -96,6 +96,15 @@ pub spec fn Queue.goes_before(self, id: JobId, called: JobId) -> Bool {
   }
 }
 
+// The live job's turn has ended. The job that was called has had the floor, unless a failure that
+// goes before it has kept that.
+pub spec fn Queue.has_answered_call(self, before: Queue, called: JobId) -> Bool {
+  @live != before.live
+    and (@live == called
+      or not @jobs.has(called)
+      or (@live is some(failed) and before.goes_before(failed, called)))
+}
+
 pub spec fn is_failure(exit: Exit?) -> Bool { exit is not none | some(:code(0)) }
 
 spec fn Queue.may_precede(self, first: JobId, other: JobId) -> Bool {
