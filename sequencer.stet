@@ -155,12 +155,7 @@ export fn Sequencer.push(edit self, job: JobId, bytes: [u8]) -> Update fails Ref
   if @split_point(job, bytes) is some(at) { return @pass_between(job, bytes[..at], bytes[at..]) }
   live = @queue.live
   var update = @take_bytes(job, bytes)
-  if @must_pass(live) {
-    spec usual = self
-    update.add(@pass_floor())
-    proof pass_keeps_failures_first(old self, usual, self, self, pass)
-  }
-
+  @pass_if_due(live, edit update)
   update
 }
 
@@ -178,13 +173,7 @@ export fn Sequencer.close_output(edit self, job: JobId) -> Update fails Refusal 
   @queue.close_output(job)
   var update = show_turns(edit @queue, edit @screen)
   @pacer.observe(@queue)
-  if @must_pass(live) {
-    spec usual = self
-    update.add(@pass_floor())
-    prove adds(old @screen.pieces, @screen.pieces, update.text)  // It's slow to prove later.
-    proof pass_keeps_failures_first(old self, usual, self, self, :pass)
-  }
-
+  @pass_if_due(live, edit update)
   update
 }
 
@@ -205,13 +194,7 @@ export fn Sequencer.report_exit(edit self, job: JobId, exit: Exit) -> Update fai
   @queue.report_exit(job, exit)
   var update = show_turns(edit @queue, edit @screen)
   @pacer.observe(@queue)
-  if @must_pass(live) {
-    spec usual = self
-    update.add(@pass_floor())
-    prove adds(old @screen.pieces, @screen.pieces, update.text)  // It's slow to prove later.
-    proof pass_keeps_failures_first(old self, usual, self, self, pass)
-  }
-
+  @pass_if_due(live, edit update)
   update
 }
 
@@ -225,10 +208,8 @@ export fn Sequencer.tell_time(edit self, time: u64) -> Update {
   claim if @queue.live == old @queue.live { result == Update {} }
 
   @pacer.tell_time(time)
-  if not @must_pass(@queue.live) { return Update {} }
-  spec usual = self
-  update = @pass_floor()
-  proof pass_keeps_failures_first(old self, usual, self, self, :pass)
+  var update = Update {}
+  @pass_if_due(@queue.live, edit update)
   update
 }
 

@@ -12,12 +12,11 @@ fn Update.add(edit self, take later: Update) {
   @stop_reading = later.stop_reading else @stop_reading
 }
 
-// Ask this after the usual work of a call that began with `live` on the floor. A turn never ends
-// early in the call that began it, so an update still has at most one pipe to resume.
-fn Sequencer.must_pass(self, live: JobId?) -> Bool {
-  claim result == (@queue.live == live and @is_due(@pacer.now))
-
-  @queue.live == live and @deadline() == @pacer.now
+// Passes the floor if the turn is due. Call this after the usual work of a call that began with
+// `live` on the floor. A turn never ends early in the call that began it, so an update still has at
+// most one pipe to resume.
+inline fn Sequencer.pass_if_due(edit self, live: JobId?, edit update: Update) {
+  if @queue.live == live and @deadline() == @pacer.now { update.add(@pass_floor()) }
 }
 
 // Reads seldom stop at a line's end, so a wanted turn ends at the last one in a push. Returns where
