@@ -80,12 +80,13 @@ fn Sequencer.take_bytes(edit self, job: JobId, bytes: [u8]) -> Update {
     @pacer.keeps_timers(old @pacer, @queue.live != old @queue.live, has_spoken)
   }
 
-  was_paused = @queue.live != job and @queue.is_paused(job)
+  must_wait = @queue.live is some(live) and live != job
+  was_paused = must_wait and @queue.is_paused(job)
   @queue.push(job, bytes)
   @pushes = proof_only(@pushes + [Push { job, bytes }])
 
   // This never takes the floor from another job, so it has no pipe to resume.
-  text = show_turns(edit @queue, edit @screen).text
+  text = if must_wait { [] } else { show_turns(edit @queue, edit @screen).text }
   prove if old @queue.live == job {
     @queue.buffered() == old @queue.buffered() and every each: JobId {
       @queue.is_urgent(each) == (old @queue).is_urgent(each)
@@ -99,6 +100,6 @@ fn Sequencer.take_bytes(edit self, job: JobId, bytes: [u8]) -> Update {
 
   if not bytes.is_empty() { @pacer.hear(job) }
   @pacer.observe(@queue)
-  is_filled = @queue.live != job and not was_paused and @queue.is_paused(job)
+  is_filled = must_wait and not was_paused and @queue.is_paused(job)
   Update { text, stop_reading: if is_filled { job } else { none } }
 }

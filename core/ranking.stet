@@ -15,14 +15,14 @@ pub table Group  | has_priorities: Bool {
   other_paused   | false
 }
 
-inline fn Group.has(self, job: Job, buffering: Buffering) -> Bool {
-  match self {
-    :urgent => job.is_urgent()
-    :not_urgent => not job.is_urgent()
-    :lingering => job.is_lingering()
-    :paused_success => job.is_paused(buffering) and job.exit == :code(0)
-    :other_paused => job.is_paused(buffering) and job.exit != :code(0)
-  }
+// Returns the groups that a waiting job is in.
+inline fn groups_of(job: Job, buffering: Buffering) -> [Group?; 3] {
+  paused: Group = if job.exit == :code(0) { :paused_success } else { :other_paused }
+  [
+    if job.is_urgent() { :urgent } else { :not_urgent },
+    if job.is_lingering() { :lingering } else { none },
+    if job.is_paused(buffering) { paused } else { none },
+  ]
 }
 
 // What a waiting job is judged by. The fields are compared in order, and the lowest rank goes
@@ -36,10 +36,7 @@ inline fn priority_of(job: Job, buffering: Buffering) -> Int {
   if job.has_failed() { -1 - job.buffer.size } else { job.room(buffering) }
 }
 
-// Returns none if the job isn't waiting, or isn't in the group.
-inline fn Group.rank_of(self, id: JobId, job: Job, buffering: Buffering) -> Rank? {
-  place = try job.place
-  if not @has(job, buffering) { return none }
+inline fn Group.rank_of(self, id: JobId, job: Job, place: Size, buffering: Buffering) -> Rank {
   Rank { priority: if @has_priorities { priority_of(job, buffering) } else { 0 }, place, job: id }
 }
 
@@ -47,20 +44,26 @@ pub fn first_of(one: Rank?, other: Rank?) -> Rank? {
   if one is some(a) and other is some(b) { min(a, b) } else { one else other }
 }
 
-// The ranks in each group, in the order of `Group.all`.
-type Groups { ranks: [SortedMap<Rank, ()>; Group.all.size] = [SortedMap.new(); Group.all.size] }
-  claim every sorted in @ranks { sorted.is_valid() }
+// The ranks of one group's jobs.
+type Members { sorted: SortedMap<Rank, ()> = SortedMap.new() }
+  claim @sorted.is_valid()
 
-// Both of these count up to a constant, so that their loops are unrolled.
+// In the order of `Group.all`.
+type Groups { members: [Members; Group.all.size] = [Members {}; Group.all.size] }
+
 inline fn Groups.add(edit self, id: JobId, job: Job, buffering: Buffering) {
-  for at in 0..Group.all.size {
-    if Group.all[at].rank_of(id, job, buffering) is some(rank) { _ = @ranks[at].put(rank, ()) }
+  place = job.place else return
+  for each in groups_of(job, buffering) {
+    group = each else continue
+    _ = @members[Int(group)].sorted.put(group.rank_of(id, job, place, buffering), ())
   }
 }
 
-fn Groups.remove(edit self, id: JobId, job: Job, buffering: Buffering) {
-  for at in 0..Group.all.size {
-    if Group.all[at].rank_of(id, job, buffering) is some(rank) { _ = @ranks[at].remove(rank) }
+inline fn Groups.remove(edit self, id: JobId, job: Job, buffering: Buffering) {
+  place = job.place else return
+  for each in groups_of(job, buffering) {
+    group = each else continue
+    _ = @members[Int(group)].sorted.remove(group.rank_of(id, job, place, buffering))
   }
 }
 
@@ -75,8 +78,8 @@ pub type Ranking {
 pub fn Ranking.new(buffering: Buffering) -> Ranking { Ranking { buffering } }
 
 // Call this before a job changes.
-pub inline fn Ranking.set_aside(edit self, id: JobId, job: Job) {
-  if @unsorted.add(id) and job.place is not none { @groups.remove(id, job, @buffering) }
+pub fn Ranking.set_aside(edit self, id: JobId, job: Job) {
+  if @unsorted.add(id) { @groups.remove(id, job, @buffering) }
 }
 
 // Sorts the jobs that were set aside.
@@ -89,13 +92,15 @@ pub fn Ranking.refresh(edit self, jobs: Map<JobId, Job>) {
     invariant every each, job in jobs { _rest.has(each) or @has_ranks_of(each, job) }
     invariant @has_only_ranks_of(jobs, Set())
 
-    if jobs.get(id) is some(job) and job.place is not none { @groups.add(id, job, @buffering) }
+    if jobs.get(id) is some(job) { @groups.add(id, job, @buffering) }
   }
 
   @unsorted.clear()
 }
 
-pub fn Ranking.first_in(self, group: Group) -> Rank? { @groups.ranks[Int(group)].first()?.key }
+pub fn Ranking.first_in(self, group: Group) -> Rank? {
+  @groups.members[Int(group)].sorted.first()?.key
+}
 
 // Returns the first of all the waiting jobs.
 pub fn Ranking.first(self) -> Rank? { first_of(@first_in(:urgent), @first_in(:not_urgent)) }

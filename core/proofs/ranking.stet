@@ -10,19 +10,27 @@ pub spec fn Ranking.agrees_with(self, jobs: Map<JobId, Job>) -> Bool {
 
 spec fn Ranking.has_ranks_of(self, id: JobId, job: Job) -> Bool {
   every group: Group {
-    if group.rank_of(id, job, @buffering) is some(rank) { @groups.ranks[Int(group)].has(rank) }
+    if rank_in(group, id, job, @buffering) is some(rank) {
+      @groups.members[Int(group)].sorted.has(rank)
+    }
   }
 }
 
 spec fn Ranking.has_only_ranks_of(self, jobs: Map<JobId, Job>, aside: Set<JobId>) -> Bool {
   every group: Group {
-    every entry in @groups.ranks[Int(group)].entries() {
+    every entry in @groups.members[Int(group)].sorted.entries() {
       id = entry.key.job
       jobs.get(id) is some(job)
-        and group.rank_of(id, job, @buffering) == entry.key
+        and rank_in(group, id, job, @buffering) == entry.key
         and not aside.has(id)
     }
   }
+}
+
+// Returns none if the job isn't waiting, or isn't in the group.
+spec fn rank_in(group: Group, id: JobId, job: Job, buffering: Buffering) -> Rank? {
+  place = try job.place
+  if groups_of(job, buffering).has(group) { group.rank_of(id, job, place, buffering) } else { none }
 }
 
 // A job that's set aside may change in any way.
