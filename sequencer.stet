@@ -155,7 +155,7 @@ export fn Sequencer.push(edit self, job: JobId, bytes: [u8]) -> Update fails Ref
   if @split_point(job, bytes) is some(at) { return @pass_between(job, bytes[..at], bytes[at..]) }
   live = @queue.live
   var update = @take_bytes(job, bytes)
-  @pass_if_due(live, edit update)
+  @pass_if_due(live, edit update, proof_only(old self), proof_only(pass))
   update
 }
 
@@ -173,7 +173,7 @@ export fn Sequencer.close_output(edit self, job: JobId) -> Update fails Refusal 
   @queue.close_output(job)
   var update = show_turns(edit @queue, edit @screen)
   @pacer.observe(@queue)
-  @pass_if_due(live, edit update)
+  @pass_if_due(live, edit update, proof_only(old self), proof_only(:pass))
   update
 }
 
@@ -194,7 +194,7 @@ export fn Sequencer.report_exit(edit self, job: JobId, exit: Exit) -> Update fai
   @queue.report_exit(job, exit)
   var update = show_turns(edit @queue, edit @screen)
   @pacer.observe(@queue)
-  @pass_if_due(live, edit update)
+  @pass_if_due(live, edit update, proof_only(old self), proof_only(pass))
   update
 }
 
@@ -209,7 +209,7 @@ export fn Sequencer.tell_time(edit self, time: u64) -> Update {
 
   @pacer.tell_time(time)
   var update = Update {}
-  @pass_if_due(@queue.live, edit update)
+  @pass_if_due(@queue.live, edit update, proof_only(old self), proof_only(:pass))
   update
 }
 
@@ -238,8 +238,8 @@ export fn Sequencer.pass_floor(edit self) -> Update {
   claim has_failures_first(@screen.pieces, old @screen.pieces.size, old @queue, :pass)
   claim gives_notice_first(@screen.pieces, old @screen.pieces.size, old @queue)
 
-  // **No endless pause.** Each pass gives the floor to an eligible job or one that's ahead of it in
-  // line, or else it shows an urgent failure, which then lingers or is gone.
+  // **No endless pause.** Each pass gives the floor to an eligible job or one that has waited
+  // longer, or else it shows an urgent failure, which then lingers or is gone.
   claim every eligible: JobId {
     if (old @queue).is_eligible(eligible) {
       (@queue.live is some(job)
@@ -305,14 +305,7 @@ export fn Sequencer.call_forward(edit self, job: JobId) -> Update fails Refusal 
   spec (noticed, left) = (@screen.pieces, @queue)
   update.add(show_turns(edit @queue, edit @screen, job))
   @pacer.observe(@queue)
-  proof notice_keeps_order(
-    noticed,
-    @screen.pieces,
-    old @screen.pieces.size,
-    before,
-    left,
-    :call(job),
-  )
+  proof notice_keeps_order(noticed, @screen.pieces, old @screen.pieces.size, before, left, job)
   update
 }
 

@@ -14,9 +14,24 @@ fn Update.add(edit self, take later: Update) {
 
 // Passes the floor if the turn is due. Call this after the usual work of a call that began with
 // `live` on the floor. A turn never ends early in the call that began it, so an update still has at
-// most one pipe to resume.
-inline fn Sequencer.pass_if_due(edit self, live: JobId?, edit update: Update) {
-  if @queue.live == live and @deadline() == @pacer.now { update.add(@pass_floor()) }
+// most one pipe to resume. The proof needs the state `before` that call, and its kind of `pass`.
+inline fn Sequencer.pass_if_due(
+  edit self,
+  live: JobId?,
+  edit update: Update,
+  before: ProofOnly<Sequencer>,
+  pass: ProofOnly<Switch>,
+) {
+  spec start = before.screen.pieces.size
+  proved require if live is not none and @queue.live == live { @is_still_in_turn(before, pass) }
+  claim if (old self).has_written(old update, before) { @has_written(update, before) }
+  claim if Sequencer.pass_floor called {
+    has_failures_first(@screen.pieces, start, before.queue, pass)
+  }
+
+  if @queue.live != live or @deadline() != @pacer.now { return }
+  update.add(@pass_floor())
+  proof pass_keeps_failures_first(before, old self, @screen.pieces, pass)
 }
 
 // Reads seldom stop at a line's end, so a wanted turn ends at the last one in a push. Returns where
@@ -46,10 +61,11 @@ fn Sequencer.pass_between(edit self, job: JobId, lines: [u8], rest: [u8]) -> Upd
   prove @queue.live == job and @queue.unshown(job).is_empty()
   prove not @is_mid_line() by { prove not @screen.is_mid_line(job) }
   update.add(@pass_floor())
-  spec passed = self
+  spec passed = @screen.pieces
   prove adds(old @screen.pieces, @screen.pieces, update.text)
+  proof pass_keeps_failures_first(old self, usual, passed, :pass)
   update.add(@take_bytes(job, rest))
-  proof pass_keeps_failures_first(old self, usual, passed, self, :pass)
+  proof rest_keeps_failures_first(passed, @screen.pieces, old @screen.pieces.size, old @queue)
   update
 }
 
@@ -87,17 +103,9 @@ fn Sequencer.take_bytes(edit self, job: JobId, bytes: [u8]) -> Update {
 
   // This never takes the floor from another job, so it has no pipe to resume.
   text = if must_wait { [] } else { show_turns(edit @queue, edit @screen).text }
-  prove if old @queue.live == job {
-    @queue.buffered() == old @queue.buffered() and every each: JobId {
-      @queue.is_urgent(each) == (old @queue).is_urgent(each)
-        and @queue.is_paused(each) == (old @queue).is_paused(each)
-    }
-  }
 
-  prove if old @queue.live == job { @queue.notice_of(job) == (old @queue).notice_of(job) }
-  prove if old @queue.live == job { @queue.live == job and @queue.notice == old @queue.notice }
-  prove if old @queue.live == job { @pacer.is_wanted(@queue) == @pacer.is_wanted(old @queue) }
-
+  // The live job's bytes go straight out, so they can't start or stop its grace.
+  proof if old @queue.live == job { live_turn_keeps_want(@pacer, old @queue, @queue, job) }
   if not bytes.is_empty() { @pacer.hear(job) }
   @pacer.observe(@queue)
   is_filled = must_wait and not was_paused and @queue.is_paused(job)

@@ -52,6 +52,10 @@ fn show_turns(edit jobs: Queue, edit display: Screen, called: JobId? = none) -> 
       and (if before.is_settled() { display.pieces == old display.pieces })
   }
 
+  claim if before.live is some(job) and jobs.live == job {
+    only_shows(display.pieces, start, job) and jobs.differs_only_in(before, job)
+  }
+
   claim if called is some(job) {
     lets_nobody_cut_in(display.pieces, start, before, job) and jobs.has_answered_call(before, job)
   }

@@ -81,6 +81,8 @@ pub fn Job.has_something_to_show(self) -> Bool {
 }
 
 pub inline fn Job.refusal(self, event: Event, buffering: Buffering) -> Refusal? {
+  proved require @buffer.size <= buffering.capacity
+
   match event {
     :pushed(_) | :closed if not @is_open => :already_closed
     :pushed(bytes) if bytes.size > @room(buffering) => :no_room(@room(buffering))

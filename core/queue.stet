@@ -105,6 +105,7 @@ pub fn Queue.push(edit self, id: JobId, bytes: [u8]) {
   claim succeeds == old (@is_open(id) and @unshown(id).size + bytes.size <= @buffering.capacity)
   claim @exit_of(id) == old @exit_of(id) and @is_open(id) == old @is_open(id)
   claim if old @is_waiting(id) { @is_waiting(id) }
+  claim @is_lingering(id) == old @is_lingering(id)
   claim @differs_only_in(old self, id)
   claim if succeeds { @buffered() == old @buffered() + bytes.size }
 
@@ -116,6 +117,7 @@ pub fn Queue.close_output(edit self, id: JobId) {
   claim if succeeds { @jobs.has(id) and not @is_open(id) } else { identical(self, old self) }
   claim @unshown(id) == old @unshown(id) and @exit_of(id) == old @exit_of(id)
   claim if old @is_waiting(id) { @is_waiting(id) }
+  claim if @is_lingering(id) { old @is_lingering(id) }
   claim @differs_only_in(old self, id)
 
   @record(id, :closed)
@@ -178,6 +180,7 @@ pub fn Queue.pass_floor(edit self) {
   claim if @live is some(id) { @is_next_on_pass(id) }
 
   @ranking.refresh(@jobs)
+  proof ranking_is_right(self)
   success = @ranking.first_in(:paused_success)
   other = @ranking.first_in(:other_paused)
 

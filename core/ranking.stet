@@ -3,7 +3,7 @@
 import sorted { SortedMap }
 import ./job { Buffering, Job, JobId }
 
-part proofs/ranking
+part terms/ranking, proofs/ranking
 
 // The kinds of waiting job that the next one is picked from. Every waiting job is in one of the
 // first two. A group without priorities goes only by how long its jobs have waited.
@@ -51,19 +51,24 @@ type Members { sorted: SortedMap<Rank, ()> = SortedMap.new() }
 // In the order of `Group.all`.
 type Groups { members: [Members; Group.all.size] = [Members {}; Group.all.size] }
 
-inline fn Groups.add(edit self, id: JobId, job: Job, buffering: Buffering) {
-  place = job.place else return
-  for each in groups_of(job, buffering) {
-    group = each else continue
-    _ = @members[Int(group)].sorted.put(group.rank_of(id, job, place, buffering), ())
-  }
-}
+type Change = add | remove
 
-inline fn Groups.remove(edit self, id: JobId, job: Job, buffering: Buffering) {
+// Adds a job's ranks to the groups that it's in, or removes them.
+inline fn Groups.apply(edit self, change: Change, id: JobId, job: Job, buffering: Buffering) {
+  claim @has_applied(old self, change, groups_of(job, buffering), id, job, buffering)
+
   place = job.place else return
-  for each in groups_of(job, buffering) {
+  groups = groups_of(job, buffering)
+  for at, each in groups {
+    invariant @has_applied(old self, change, groups[..at], id, job, buffering)
+
     group = each else continue
-    _ = @members[Int(group)].sorted.remove(group.rank_of(id, job, place, buffering))
+    rank = group.rank_of(id, job, place, buffering)
+    edit members = @members[Int(group)]
+    match change {
+      :add => _ = members.sorted.put(rank, ())
+      :remove => _ = members.sorted.remove(rank)
+    }
   }
 }
 
@@ -79,7 +84,7 @@ pub fn Ranking.new(buffering: Buffering) -> Ranking { Ranking { buffering } }
 
 // Call this before a job changes.
 pub fn Ranking.set_aside(edit self, id: JobId, job: Job) {
-  if @unsorted.add(id) { @groups.remove(id, job, @buffering) }
+  if @unsorted.add(id) { @groups.apply(:remove, id, job, @buffering) }
 }
 
 // Sorts the jobs that were set aside.
@@ -92,13 +97,18 @@ pub fn Ranking.refresh(edit self, jobs: Map<JobId, Job>) {
     invariant every each, job in jobs { _rest.has(each) or @has_ranks_of(each, job) }
     invariant @has_only_ranks_of(jobs, Set())
 
-    if jobs.get(id) is some(job) { @groups.add(id, job, @buffering) }
+    if jobs.get(id) is some(job) { @groups.apply(:add, id, job, @buffering) }
   }
 
   @unsorted.clear()
 }
 
 pub fn Ranking.first_in(self, group: Group) -> Rank? {
+  claim if result is some(first) { @groups.has(group, first) }
+  claim every rank: Rank {
+    if @groups.has(group, rank) { result is some(first) and first <= rank }
+  }
+
   @groups.members[Int(group)].sorted.first()?.key
 }
 

@@ -48,7 +48,8 @@ proof fn turn_keeps_failures_first(
   claim has_failures_first(after, start, jobs, switch)
 }
 
-// The pieces from `start` on are of jobs that have left the line, apart from any that ends a turn.
+// The pieces from `start` on are of jobs that are no longer waiting, apart from any that ends a
+// turn.
 spec fn only_shows_served(pieces: [Piece], start: Int, before: Queue, after: Queue) -> Bool {
   every at, piece in pieces {
     at < start
@@ -57,36 +58,39 @@ spec fn only_shows_served(pieces: [Piece], start: Int, before: Queue, after: Que
   }
 }
 
-// A paced call does its usual work, passes the floor, and may then take the rest of a push.
+// A call has done its usual work, and has only shown the job that was live `before` it. All that
+// has changed for the waiting jobs is what `pass` says.
+spec fn Sequencer.is_still_in_turn(self, before: Sequencer, pass: Switch) -> Bool {
+  pass is not :usual | :call(_)
+    and before.queue.live is some(live)
+    and @queue.live == live
+    and only_shows(@screen.pieces, before.screen.pieces.size, live)
+    and every job: JobId {
+      pass.exit_of(before.queue, job) == @queue.exit_of(job)
+        and (if @queue.is_paused(job) { pass.favors(before.queue, job) })
+        and if job != live and pass.has_waiting_failure(before.queue, job) {
+          @queue.is_waiting(job) and if @queue.is_lingering(job) { before.queue.is_lingering(job) }
+        }
+    }
+}
+
+// If a pass that follows a call's `usual` work has failures first, so does the whole call.
 proof fn pass_keeps_failures_first(
   before: Sequencer,
   usual: Sequencer,
-  passed: Sequencer,
-  after: Sequencer,
+  after: [Piece],
   pass: Switch,
 ) {
-  require before.screen.pieces.is_prefix_of(usual.screen.pieces)
-  require usual.screen.pieces.is_prefix_of(passed.screen.pieces)
-  require passed.screen.pieces.is_prefix_of(after.screen.pieces)
-  require usual.queue.live == before.queue.live and after.has_exits_of(usual)
-  require before.queue.live is some(live)
-    and only_shows(usual.screen.pieces, before.screen.pieces.size, live)
-    and only_shows(after.screen.pieces, passed.screen.pieces.size, live)
-  require has_failures_first(passed.screen.pieces, usual.screen.pieces.size, usual.queue, :pass)
-  require every job: JobId {
-    if usual.queue.is_paused(job) { pass.favors(before.queue, job) }
-  }
+  require usual.is_still_in_turn(before, pass), usual.screen.pieces.is_prefix_of(after)
+  require has_failures_first(after, usual.screen.pieces.size, usual.queue, :pass)
+  claim has_failures_first(after, before.screen.pieces.size, before.queue, pass)
+}
 
-  require every job: JobId {
-    if job != before.queue.live
-        and is_failure(usual.exit_of(job))
-        and (before.queue.is_waiting(job) or before.exit_of(job) is none) {
-      usual.queue.is_waiting(job)
-        and if usual.queue.is_lingering(job) { before.queue.is_lingering(job) }
-    }
-  }
-
-  claim has_failures_first(after.screen.pieces, before.screen.pieces.size, before.queue, pass)
+// The rest of a push that was split belongs to the job that was live.
+proof fn rest_keeps_failures_first(passed: [Piece], after: [Piece], start: Int, jobs: Queue) {
+  require has_failures_first(passed, start, jobs, :pass), passed.is_prefix_of(after)
+  require jobs.live is some(live) and only_shows(after, passed.size, live)
+  claim has_failures_first(after, start, jobs, :pass)
 }
 
 // The pieces from `start` on only end a turn, or give a failure's notice.
@@ -120,12 +124,23 @@ proof fn notice_keeps_order(
   start: Int,
   jobs: Queue,
   left: Queue,
-  switch: Switch,
+  called: JobId,
 ) {
   require only_shows_notice(noticed, start, jobs), noticed.is_prefix_of(after)
   require left.has_only_taken_notice(jobs)
-  require has_failures_first(after, noticed.size, left, switch)
-  require switch is :call(called) and lets_nobody_cut_in(after, noticed.size, left, called)
-  claim has_failures_first(after, start, jobs, switch)
-  claim switch is :call(called) and lets_nobody_cut_in(after, start, jobs, called)
+  require has_failures_first(after, noticed.size, left, :call(called))
+  require lets_nobody_cut_in(after, noticed.size, left, called)
+  claim has_failures_first(after, start, jobs, :call(called))
+  claim lets_nobody_cut_in(after, start, jobs, called)
+}
+
+// Only the waiting jobs and a notice that's owed can make a turn wanted.
+proof fn live_turn_keeps_want(pacer: Pacer, before: Queue, after: Queue, live: JobId) {
+  require before.live == live and after.live == live and before.is_settled() and after.is_settled()
+  require after.differs_only_in(before, live) and after.buffering == before.buffering
+  require has_same_backlog(before, after), after.notice_of(live) == before.notice_of(live)
+  require after.exit_of(live) == before.exit_of(live),
+    after.is_lingering(live) == before.is_lingering(live)
+  require after.is_open(live) == before.is_open(live)
+  claim pacer.is_wanted(after) == pacer.is_wanted(before)
 }
