@@ -15,18 +15,23 @@ fn Update.add(edit self, take later: Update) {
 // Passes the floor if the turn is due. Call this after the usual work of a call that began with
 // `live` on the floor. A turn never ends early in the call that began it, so an update still has at
 // most one pipe to resume. The proof needs the state `before` that call, and its kind of `pass`.
-inline fn Sequencer.pass_if_due(
+fn Sequencer.pass_if_due(
   edit self,
   live: JobId?,
   edit update: Update,
   before: ProofOnly<Sequencer>,
   pass: ProofOnly<Switch>,
 ) {
-  spec start = before.screen.pieces.size
-  proved require if live is not none and @queue.live == live { @is_still_in_turn(before, pass) }
-  claim if (old self).has_written(old update, before) { @has_written(update, before) }
+  proved require live == before.queue.live and @has_done_usual_work(update, before, pass)
+  claim @has_written(update, before) and tells_pauses(update, before.queue, @queue)
+  claim @has_put_failures_first(before, pass) and @leaves_no_turn_due(before)
+  claim @queue.tracks_lingering(before.queue) and @has_exits_of(old self)
+  claim every job: JobId { @queue.is_open(job) == (old @queue).is_open(job) }
+  claim (Sequencer.pass_floor called) == old (@queue.live == live and @is_due(@pacer.now))
   claim if Sequencer.pass_floor called {
-    has_failures_first(@screen.pieces, start, before.queue, pass)
+    @queue.live != live and @pacer.keeps_timers(before.pacer, true, false)
+  } else {
+    identical(self, old self) and update == old update and @queue.follows_in_order(before.queue)
   }
 
   if @queue.live != live or @deadline() != @pacer.now { return }

@@ -58,7 +58,24 @@ spec fn only_shows_served(pieces: [Piece], start: Int, before: Queue, after: Que
   }
 }
 
-// A call has done its usual work, and has only shown the job that was live `before` it. All that
+// A call has kept its rules so far, and has yet to pass the floor.
+spec fn Sequencer.has_done_usual_work(
+  self,
+  update: Update,
+  before: Sequencer,
+  pass: Switch,
+) -> Bool {
+  @has_written(update, before)
+    and tells_pauses(update, before.queue, @queue)
+    and @queue.follows_in_order(before.queue)
+    and @queue.tracks_lingering(before.queue)
+    and has_failures_first(@screen.pieces, before.screen.pieces.size, before.queue, :usual)
+    and if @queue.live is not none and @queue.live == before.queue.live {
+      @is_still_in_turn(before, pass) and update.resume_reading is none
+    }
+}
+
+// A call has only shown the job that was live `before` it. All that
 // has changed for the waiting jobs is what `pass` says.
 spec fn Sequencer.is_still_in_turn(self, before: Sequencer, pass: Switch) -> Bool {
   pass is not :usual | :call(_)
