@@ -302,10 +302,8 @@ export fn Sequencer.call_forward(edit self, job: JobId) -> Update fails Refusal 
   if not @queue.can_call(job) { return Update {} }
 
   var update = show_notice(edit @queue, edit @screen)
-  spec (noticed, left) = (@screen.pieces, @queue)
   update.add(show_turns(edit @queue, edit @screen, job))
   @pacer.observe(@queue)
-  proof notice_keeps_order(noticed, @screen.pieces, old @screen.pieces.size, before, left, job)
   update
 }
 

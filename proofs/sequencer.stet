@@ -134,23 +134,6 @@ proof fn turn_keeps_order(
   claim lets_nobody_cut_in(after, start, jobs, called)
 }
 
-// What holds of the turns that follow a notice holds of the whole call.
-proof fn notice_keeps_order(
-  noticed: [Piece],
-  after: [Piece],
-  start: Int,
-  jobs: Queue,
-  left: Queue,
-  called: JobId,
-) {
-  require only_shows_notice(noticed, start, jobs), noticed.is_prefix_of(after)
-  require left.has_only_taken_notice(jobs)
-  require has_failures_first(after, noticed.size, left, :call(called))
-  require lets_nobody_cut_in(after, noticed.size, left, called)
-  claim has_failures_first(after, start, jobs, :call(called))
-  claim lets_nobody_cut_in(after, start, jobs, called)
-}
-
 // Only the waiting jobs and a notice that's owed can make a turn wanted.
 proof fn live_turn_keeps_want(pacer: Pacer, before: Queue, after: Queue, live: JobId) {
   require before.live == live and after.live == live and before.is_settled() and after.is_settled()
