@@ -26,11 +26,10 @@ These hold with or without pacing, whose passes count as passes.
 ## Other rules
 
 ### Turns and buffers
-- A running job is waiting once it has written anything, even an unfinished sequence. A silent job has
+- A running job can take the floor once it has written anything, even an unfinished sequence. A silent job has
   only its status line, and any notice.
 - Closing a paused job's output ends its pause, and no update resumes it.
-- An unfinished character or sequence is held back until it's whole or the job ends. Bytes that are held
-  back don't count toward the buffer's limit or the backlog, and don't begin a line.
+- Bytes that are held back don't count toward the buffer's limit or the backlog, and don't begin a line.
 - Any bytes renew the live job's patience, even colors or those that are held back. An empty push doesn't.
 - A push that doesn't fit is refused whole, even if pacing would have split it into parts that do.
 - A grace or a patience that would end after the largest time never ends, and gives no deadline.

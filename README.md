@@ -1,9 +1,21 @@
 # sequencer
 
-A library for Rust build tools that turns the simultaneous output of many jobs into one readable
-stream. One job has the floor and is shown live, while the others wait in bounded buffers. When it
-ends, failed jobs go next, and then the fullest buffers. With pacing, it also gives way when it's quiet
-or is holding others up.
+This is a library for Rust build tools that run many jobs at once. It turns their simultaneous output into
+one readable stream, by showing one job at a time while the others wait in bounded buffers. No text is
+lost, two jobs never share a line, one job's color never leaks into another's, and failures are shown first.
+
+Your tool keeps the processes, the pipes and the clock. The library does no input or output.
+
+## Try it
+
+These commands build the library as a crate, and run two jobs through `together`, which is a small,
+complete caller in hosts/rust. They need Stet, Rust 1.87 and Unix.
+
+    stet release sequencer.stet --lib rust -o dist/rust
+    cargo run --quiet --manifest-path hosts/rust/Cargo.toml -- \
+      app 'echo compiling; sleep 1' lint 'sleep 0.5; echo unused import; exit 1'
+
+The second command prints this stream.
 
     ==> app
     compiling
@@ -12,117 +24,42 @@ or is holding others up.
     <== lint: failed with exit code 1
     <== app: ok
 
-Each turn has a label, which says `(continued)` if its job has had one before. If a job leaves in the middle
-of a line, a line break is added. Any exit but code 0 is a failure.
+`together` takes pairs of a name and a shell command. It exits with 1 if a job failed, and with 2 if it
+couldn't do its own work.
 
-Your tool keeps the processes, the pipes and the clock. The library does no input or output.
+## How it works
 
-## Build it and try it
+One job at a time has the *floor*. That job is *live*, its text is shown as it comes, and its time on the
+floor is a *turn*. A turn's text comes under a *label*, such as `==> app`, which says `(continued)` if the
+job has had one before. If a job leaves in the middle of a line, a line break is added.
 
-    stet release sequencer.stet --lib rust -o dist/rust
-    cargo run --manifest-path hosts/rust/Cargo.toml -- \
-      app 'echo compiling; sleep 1' lint 'sleep 0.5; echo unused import; exit 1'
-
-That prints the stream above. hosts/rust is `together`, a small, complete caller for Unix that needs
-Rust 1.87. It takes pairs of a name and a shell command. It exits with 1 if a job failed, and with 2
-if it couldn't do its own work. It uses a patience of 2 seconds, a grace of 1 second and a backlog of
-16 MiB.
-
-On SIGINT or SIGTERM, it passes that signal to each job that hasn't exited, and kills any that's still
-running a second later. It shows all that the jobs have written by then, paused or not, with their status
-lines, and doesn't wait any longer for a pipe that stays open. Then it ends by that signal.
-
-## Call it
-
-Add `stet_sequencer = { path = "dist/rust" }` to your dependencies.
-
-```rust
-use std::io::{stdout, Write};
-use stet_sequencer::{Buffering, Exit, Sequencer};
-
-fn main() -> Result<(), Box<dyn std::error::Error>> {
-    let mut jobs = Sequencer::new(&Buffering { capacity: 16, read_size: 10 })?;
-    let (app, lint) = (jobs.add_job("app")?, jobs.add_job("lint")?);
-    stdout().write_all(&jobs.push(app, b"compiling\n")?.text)?;
-
-    // lint has to wait, and another 10 bytes wouldn't fit in its buffer.
-    let update = jobs.push(lint, b"checking\n")?;
-    stdout().write_all(&update.text)?;
-    assert_eq!(update.stop_reading, Some(lint));
-
-    // app ends, so lint's text comes out and its pipe can be read again.
-    stdout().write_all(&jobs.close_output(app)?.text)?;
-    let update = jobs.report_exit(app, &Exit::Code(0))?;
-    stdout().write_all(&update.text)?;
-    assert_eq!(update.resume_reading, Some(lint));
-    Ok(())
-}
-```
-
-| Call | When |
-|-|-|
-| `add_job(name)` | A job starts. Give its stdout and stderr one pipe. |
-| `push(job, bytes)` | You've read up to `read_size` bytes from its pipe. They may be cut anywhere. |
-| `close_output(job)` | Its pipe has reached its end. |
-| `report_exit(job, exit)` | Its process has exited, even if its pipe is paused. A job ends after both of these calls, in either order. |
-| `pass_floor()` | You want the live job's turn to end now. |
-| `call_forward(job)` | You know which job your user wants to see now. |
-| `tell_time(ms)` | With pacing, before you report an event, and at each deadline. |
-| `deadline()`, `live_job()`, `is_paused(job)`, `is_done()` | You want to know. |
-
-The six calls in the middle return an `Update`. Write its `text`, and obey its `stop_reading` and
-`resume_reading`. A push that doesn't fit, or a call for a job that's gone, fails with a `Refusal`
-and changes nothing.
-
-**If your jobs can wait for each other, as for a lock, use pacing** or call `pass_floor` on a timer.
-Otherwise a live job that waits for a paused one waits forever. To print a message of your own, make it
-a job too.
+A job has *ended* once its process has exited and its output is closed, in either order. After its last
+text it gets a *status line*, such as `<== app: ok`. Any exit but code 0 is a *failure*.
 
 A job can fail and leave a daemon holding its pipe. The first time that a failed job's turn ends with its
-output still open, for any reason, the stream gets a *notice*, on a line of its own and with no color:
+output still open, the stream gets a *notice*, on a line of its own and with no color. The job's later text
+comes under a new label, and its status line still comes last.
 
     <-- build: failed with exit code 1, output still open
 
-The job's later text comes under a new label, and its status line still comes last.
+Such a job is *lingering*: its output is still open, and it has had the floor at or since the report of its
+exit, even with nothing to show.
 
-A failed job is *lingering* if its output is still open, and it has had the floor at or since the report
-of its exit, even with nothing to show. A paused job is *eligible* unless it has exited with code 0 and
-a failed job is waiting. While some paused job has exited with code 0, every waiting failure is eligible
-too, paused or not. A pass gives the floor to the first of these that applies:
+Each job that isn't live has a buffer of `capacity` bytes. A job is *waiting* if it has buffered text, has
+ended, or has failed and isn't lingering. It's *paused* while its output is open and another `read_size`
+bytes wouldn't fit, and your tool then stops reading its pipe.
 
-1. With no eligible job, the usual successor: the fullest failure, or else the fullest buffer.
-2. The fullest waiting failure that isn't lingering, and on a tie the one that has waited longest.
-3. The eligible job that has waited longest, which may itself have failed.
+When the live job ends, the floor goes to the *usual successor*. That's the waiting failure with the fullest
+buffer, or else the waiting job with the fullest buffer, and on a tie the one that has waited longest.
 
-The last is a pass's one exception to failures first. **A paused job that has exited with code 0 can still be
-held up,** for as long as two or more failed jobs keep writing. If they're waiting for a process that it
-left behind, and that process is stuck on the paused pipe, the build hangs.
+A *pass* ends a turn early. With *pacing*, the library passes the floor by itself, when the live job is
+quiet or is holding others up. **Most tools need pacing.** Without it, or a pass on a timer, a live job that
+waits for a paused one, as for a lock, waits forever.
 
-**A terminal in raw mode isn't served.** The library's own lines end in a bare line feed, so there each
-would start further to the right.
+## Call it
 
-**Only text, colors and erasing within a line pass unchanged.** The sequences that pass are `ESC [ … m`,
-`ESC [ … K` and `ESC ( B`, of up to 256 bytes. Others could reach another job's lines, so they're spelled
-out, and that includes hyperlinks. An ESC is shown as `^[`, a shift-out as `^N`, and a C1 control as in
-`<U+009B>`. The terminal is taken to use UTF-8, and bytes that aren't valid UTF-8 pass unchanged.
-
-**A slow reader can make `together` cut lines.** It tells the real time, so a grace can run out while its
-own output is blocked.
-
-**A successful job that said little may be left to the end of the build,** since a long wait only breaks ties.
-
-**The limit is for each job, and not for all of them.** A job that has ended keeps its buffer until it's
-shown, so behind one slow job, memory grows with the number of jobs. 2,000 jobs of 200 KB take 800 MB
-by the time that they're shown.
-
-On one core, heavily colored text passes at about 200 MB/s. The call that shows 100,000 short jobs
-takes about 0.1 s, and twice as many take about twice as long. The waiting jobs are kept in order, so
-no call searches them, and a job costs about as much in a huge build as in a small one.
-
-## Pace it
-
-A sequencer with pacing passes the floor by itself. Your tool tells it the time, in milliseconds from 0,
-and wakes up at each deadline. An earlier time counts as the latest so far.
+Add `stet_sequencer = { path = "dist/rust" }` to your dependencies. This program makes a sequencer with
+pacing, and shows two jobs.
 
 ```rust
 use std::io::{stdout, Write};
@@ -148,28 +85,87 @@ fn main() -> Result<(), Box<dyn std::error::Error>> {
 }
 ```
 
-hosts/rust/src/main.rs has the whole loop, with a real clock. `deadline()` is the earliest time, not
-before now, at which `tell_time` would end the turn. There may be none, so ask again after each update.
+hosts/rust/src/main.rs has the whole loop, with real processes and a real clock. `Sequencer::new` makes a
+sequencer without pacing.
+
+| Call | When to make it |
+|-|-|
+| `add_job(name)` | A job starts. Give its stdout and stderr one pipe. |
+| `push(job, bytes)` | You've read up to `read_size` bytes from its pipe. They may be cut anywhere. |
+| `close_output(job)` | Its pipe has reached its end. |
+| `report_exit(job, exit)` | Its process has exited, even if its pipe is paused. |
+| `tell_time(ms)` | You use pacing, and are about to report an event or have reached the deadline. |
+| `pass_floor()` | You want the live job's turn to end now. |
+| `call_forward(job)` | You know which job your user wants to see now. |
+| `deadline()`, `live_job()`, `is_paused(job)`, `is_done()` | You want to know. |
+
+The six calls in the middle return an `Update`. Write its `text`, and obey its `stop_reading` and
+`resume_reading`, as this program shows.
+
+```rust
+use std::io::{stdout, Write};
+use stet_sequencer::{Buffering, Exit, Sequencer};
+
+fn main() -> Result<(), Box<dyn std::error::Error>> {
+    let mut jobs = Sequencer::new(&Buffering { capacity: 16, read_size: 10 })?;
+    let (app, lint) = (jobs.add_job("app")?, jobs.add_job("lint")?);
+    stdout().write_all(&jobs.push(app, b"compiling\n")?.text)?;
+
+    // lint has to wait, and another 10 bytes wouldn't fit in its buffer.
+    let update = jobs.push(lint, b"checking\n")?;
+    stdout().write_all(&update.text)?;
+    assert_eq!(update.stop_reading, Some(lint));
+
+    // app ends, so lint's text comes out and its pipe can be read again.
+    stdout().write_all(&jobs.close_output(app)?.text)?;
+    let update = jobs.report_exit(app, &Exit::Code(0))?;
+    stdout().write_all(&update.text)?;
+    assert_eq!(update.resume_reading, Some(lint));
+    Ok(())
+}
+```
+
+A push that doesn't fit, or a call for a job that's gone, fails with a `Refusal` and changes nothing. To
+print a message of your own, make it a job too.
+
+## Pacing
+
+Your tool tells the time in milliseconds from 0, and an earlier time counts as the latest so far.
+`deadline()` is the earliest time, not before now, at which `tell_time` would end the turn. There may be
+none, so ask again after each update.
+
+Pacing has three settings. `together` uses a patience of 2 seconds, a grace of 1 second and a backlog of
+16 MiB.
+
+- The *patience* is how long the live job may stay quiet after a line, while another job is waiting.
+- The *grace* is how long it may hold others up, to finish its line or to explain its failure.
+- The *backlog* is how many bytes all the buffers may hold before the live job should give way.
 
 The live job is *mid-line* if the stream's last line is unfinished and is that job's. Colors and erases
 alone don't begin a line. Its turn is *wanted* while a waiting failed job isn't lingering, any job is
-paused, the buffers together hold more bytes than the `backlog`, or the job itself has failed and has had
-no notice. It's *due* when any of these holds:
+paused, the buffers together hold more than the backlog, or the job itself has failed and has had no
+notice. The turn is *due* when any of these holds:
 
 - It's wanted, and the job hasn't failed and isn't mid-line.
-- It has been wanted for the whole `grace`, without a break. Each turn counts afresh.
+- It has been wanted for the whole grace, without a break. Each turn counts afresh.
 - Another job is waiting, and the live job isn't mid-line and has pushed no bytes for the whole
-  `patience`, counted from the turn's start if that's later.
+  patience, counted from the turn's start if that's later.
 
 A push, a close, an exit or a telling of the time does its usual work, and then passes the floor if the
 turn is due, unless the turn began in that call. If a live job that hasn't failed pushes a line feed while
 its turn is wanted, the floor passes after the last one, and the rest is taken as if pushed next.
 
-**A job that writes no line feed holds each wanted turn for the whole grace,** as a progress bar that only
-uses carriage returns does. If many such jobs fill their buffers, the build waits a grace for each in turn.
+## Who gets the floor on a pass
 
-**The backlog prompts a pass, and isn't a hard limit on memory.** No push is refused or paused for it, so
-the buffers can go on growing during the grace, and one pass may not empty them.
+A pass favors paused jobs, since the live job may be waiting for one of them. A paused job is *eligible*
+unless it has exited with code 0 and a failed job is waiting. While some paused job has exited with code 0,
+every waiting failure is eligible too, paused or not. The first of these rules that applies picks the job.
+
+1. If no job is eligible, the usual successor gets the floor.
+2. The fullest waiting failure that isn't lingering gets it, and on a tie the one that has waited longest.
+3. The eligible job that has waited longest gets it, and may itself have failed.
+
+The last rule is a pass's one exception to failures first.
 
 ## Call a job forward
 
@@ -203,13 +199,59 @@ that's still running follows those that aren't lingering. A failed job follows n
 first, in the same update. If one of them still has its output open, it keeps the floor and the job goes on
 waiting, so check `live_job()` and call again when you like.
 
-With pacing, the new turn counts afresh and is then paced like any other, so it may be due at once. A tool
-that keeps calling jobs forward can keep a paused job waiting.
+With pacing, the new turn counts afresh and is then paced like any other, so it may be due at once.
 
-**A success that's called forward can come between a failure's exit and its explanation,** if that's still
-in the pipe. It does follow the failure's notice.
+## Interrupting `together`
+
+On SIGINT or SIGTERM, `together` passes that signal to each job that hasn't exited, and kills any that's
+still running a second later. It shows all that the jobs have written by then, paused or not, with their
+status lines, and doesn't wait any longer for a pipe that stays open. Then it ends by that signal.
+
+## Limits
+
+These are limits on memory and speed.
+
+- **The capacity is for each job, and not for all of them.** A job that has ended keeps its buffer until
+  it's shown, so behind one slow job, memory grows with the number of jobs. 2,000 jobs of 200 KB take
+  800 MB by the time that they're shown.
+- **The backlog prompts a pass, and isn't a hard limit.** No push is refused or paused for it, so the
+  buffers can go on growing during the grace, and one pass may not empty them.
+- **Heavily colored text passes at about 200 MB/s,** on one core. The call that shows 100,000 short jobs
+  takes about 0.1 s, and twice as many take about twice as long. A job costs about as much in a huge build
+  as in a small one.
+
+These are limits on how soon a job is shown.
+
+- **Two or more failed jobs that keep writing can hang the build.** They hold up a paused job that has
+  exited with code 0 for as long as they write. If they're waiting for a process that it left behind, and
+  that process is stuck on the paused pipe, the build never ends.
+- **A tool that keeps calling jobs forward can keep a job paused,** even with pacing.
+- **A success that's called forward can come between a failure's exit and its explanation,** if that's
+  still in the pipe. It does follow the failure's notice. In the same way, once a lingering failure with an
+  empty buffer loses the floor, successes may come before its next text.
+- **A job that writes no line feed holds each wanted turn for the whole grace,** as a progress bar that
+  only uses carriage returns does. If many such jobs fill their buffers, the build waits a grace for each.
+- **A successful job that said little may be left to the end of the build,** since a long wait only breaks
+  ties for the usual successor.
+
+These are limits on how the stream looks.
+
+- **Only text, colors and erasing within a line pass unchanged.** The sequences that pass are `ESC [ … m`,
+  `ESC [ … K` and `ESC ( B`, of up to 256 bytes. Others could reach another job's lines, so they're
+  *spelled out*, and that includes hyperlinks. An ESC is shown as `^[`, a shift-out as `^N`, and a C1 control
+  as in `<U+009B>`.
+- **The terminal is taken to use UTF-8.** Bytes that aren't valid UTF-8 pass unchanged. An unfinished
+  character or sequence is *held back* until it's whole or its job ends.
+- **A terminal in raw mode isn't served.** The library's own lines end in a bare line feed, so there each
+  would start further to the right.
+- **A slow reader can make `together` cut lines.** It tells the real time, so a grace can run out while its
+  own output is blocked.
+
+NOTES.md has the finer rules of labels, colors and `together`.
 
 ## What's proved
+
+`stet prove --thorough` checks the proofs, and `stet test --thorough --scripts` runs the tests.
 
 These hold of the text that the updates return, after any calls with any bytes, with or without pacing.
 
@@ -227,8 +269,6 @@ These hold of the text that the updates return, after any calls with any bytes, 
 - **Failures first.** Until each waiting failure has had its status line, a call shows nothing of a job that
   hasn't failed, unless it was already live. The one exception is that a job that's still running may go
   ahead of a lingering failure, if it's called forward, or if it's paused and the floor is passed.
-- A job is *waiting* if it has buffered text, has ended, or has failed and isn't lingering. A lingering
-  failure with an empty buffer isn't, so once it loses the floor, successes may come before its next text.
 - **No hidden failure.** Once a failure is reported, no job that hasn't failed gets the floor before that
   failure's notice or status line. If a pass or a call forward takes the floor from a failed job that has
   had no notice, the notice comes first, and gives the exit that was reported. No job has two.
@@ -236,12 +276,11 @@ These hold of the text that the updates return, after any calls with any bytes, 
 These hold of the buffers and the calls.
 
 - **Then the fullest.** Unless the floor is passed or a job is called forward, the live job keeps the floor
-  until it ends. The fullest waiting failure follows it, or else the fullest buffer, and on a tie the job
-  that has waited longest.
+  until it ends, and the usual successor follows it.
 - **Each pass brings an eligible job nearer to the floor.** It gives the floor to that job or an eligible one
   that has waited longer, or else gives a turn to a failure that wasn't lingering, which then lingers or has
-  ended. A waiting job keeps its place in line until it's shown, and a newcomer goes to the back.
-- If a job is eligible, a pass gives a turn to the one that rule 2 or 3 under "Call it" names.
+  ended. A waiting job keeps its place until it's shown, and a newcomer goes to the back.
+- If a job is eligible, a pass gives a turn to the one that rule 2 or 3 of a pass names.
 - **Calling a waiting job forward** ends the live job's turn. The job then has the floor or has had its
   status line, unless a failure that it has to follow has the floor. No other job has a turn before that
   line, apart from those failures. Calling any other job changes nothing, and is refused just when the job
@@ -286,22 +325,24 @@ The claims about lines and colors are about a model terminal, in core/tty.stet a
 
 ## What's only tested
 
-- That labels, notices and status lines have the name that the job was given, and when a label says
-  `(continued)`.
-- That a notice never comes before its job's turn has ended.
-- That colors and erases pass, and aren't spelled out too.
-- That only an unfinished character or sequence is held back, and that a switch never splits a character.
-- That jobs which come out in one update are in the order picked.
-- That the fullest goes first within a pass or a call forward: when a pass finds no eligible job, among
-  the failures ahead of the job that's called, and after a job that ends in that update.
-- That a push is split at its last line feed, and not at an earlier one.
-- That a pause ends: a paused job that hasn't exited with code 0 sits through at most three passes for
-  each other job. With pacing, it waits no more than a grace for each pass, if no job is called forward.
-  One that has exited with code 0 is resumed too, once at most one failed job keeps writing.
-- That no needless label or line break is added.
-- That a job, a paced call, a pass or a call forward takes about as long in a huge build as in a small one.
-- The Rust crate, and `together`, which is run on real processes, with interrupts and with what it may
-  inherit.
+These are tested, and not proved.
+
+- Labels, notices and status lines have the name that the job was given, and a label says `(continued)`
+  just when it should.
+- A notice never comes before its job's turn has ended.
+- Colors and erases pass, and aren't spelled out too.
+- Only an unfinished character or sequence is held back, and a switch never splits a character.
+- Jobs that come out in one update are in the order picked.
+- The fullest goes first within a pass or a call forward: when a pass finds no eligible job, among the
+  failures ahead of the job that's called, and after a job that ends in that update.
+- A push is split at its last line feed, and not at an earlier one.
+- A pause ends. A paused job that hasn't exited with code 0 sits through at most three passes for each
+  other job. With pacing, it waits no more than a grace for each pass, if no job is called forward. One
+  that has exited with code 0 is resumed too, once at most one failed job keeps writing.
+- No needless label or line break is added.
+- A job, a paced call, a pass or a call forward takes about as long in a huge build as in a small one.
+- The Rust crate and `together` work. `together` is run on real processes, with interrupts and with what it
+  may inherit.
 
 Random builds of up to twelve jobs, with and without pacing and calls forward, are shown on a simulated
 terminal that has rows, a cursor, wrapping, erasing and fifteen attributes. The screen has to match a plain
