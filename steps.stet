@@ -15,7 +15,7 @@ fn Update.add(edit self, take later: Update) {
 // Passes the floor if the turn is due. Call this after the usual work of a call that began with
 // `live` on the floor. A turn never ends early in the call that began it, so an update still has at
 // most one pipe to resume. The proof needs the state `before` that call, and its kind of `pass`.
-fn Sequencer.pass_if_due(
+inline fn Sequencer.pass_if_due(
   edit self,
   live: JobId?,
   edit update: Update,

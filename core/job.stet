@@ -54,6 +54,7 @@ pub fn Job.has_failed(self) -> Bool { @exit is some(exit) and exit != :code(0) }
 // A failed job lingers once it has had the floor, for as long as something holds its pipe open.
 pub fn Job.is_lingering(self) -> Bool { @has_failed() and @is_open and @has_had_floor_since_exit }
 
+// A waiting failure is urgent unless it's lingering.
 pub fn Job.is_urgent(self) -> Bool { @place is not none and @has_failed() and not @is_lingering() }
 
 // A process can exit while its pipe still holds text, so a job ends only when both are done.

@@ -169,10 +169,10 @@ pub fn Queue.has_failed(self, id: JobId) -> Bool {
 // Call this before taking the floor from the live job.
 pub fn Queue.take_notice(edit self) -> Notice? { @notice.take() }
 
-// Takes the floor from the live job, which waits again when it has more to show. If any
-// job is eligible, urgent failures go first, and then the eligible job that has waited longest. If
-// the fullest or a lingering failure did, jobs that talk as they wait for a paused one could trade
-// the floor forever.
+// Takes the floor from the live job, which waits again when it has more to show. If any job is
+// eligible, urgent failures go first, and then the eligible job that has waited longest. If the
+// fullest or a lingering failure did, jobs that talk as they wait for a paused one could trade the
+// floor forever.
 pub fn Queue.pass_floor(edit self) {
   proved require @notice is none
   claim identical(@jobs, old @jobs)
@@ -274,6 +274,8 @@ pub fn Queue.take_turn(edit self, id: JobId) -> Turn {
   edit job = @jobs.get(id) else panic("the floor only goes to a job that's in the queue")
   was_paused = job.is_paused(@buffering)
   @ranking.set_aside(id, job)
+
+  // The lemma below needs this, which is hard to prove once the job has changed.
   prove @ranking.agrees_with(before.jobs) and @ranking.unsorted.has(id)
   @tally.remove(job, @buffering)
   job.place = none

@@ -31,7 +31,8 @@ pub data Rank { priority: Int, place: Size, job: JobId }
 
 pub Rank is Ordered
 
-// Failures go first, and then the fullest buffers. Only a failure's priority is below 0.
+// Only a failure's priority is below 0, so those go first. Among the failures or the rest, a
+// fuller buffer has a lower one.
 inline fn priority_of(job: Job, buffering: Buffering) -> Int {
   if job.has_failed() { -1 - job.buffer.size } else { job.room(buffering) }
 }
