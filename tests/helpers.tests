@@ -1,6 +1,5 @@
 // The set-ups and expected updates that the tests of the library's calls share.
 
-import arrays
 import random
 import sequencer { Buffering, JobId, Pacing, Sequencer, Update }
 
@@ -28,8 +27,8 @@ pub fn start<n>(
   pacing: Pacing? = none,
   buffering: Buffering = small,
 ) -> (Sequencer, [JobId; n]) {
-  var jobs = new_sequencer(pacing, buffering)
-  ids = arrays.map(names, name => jobs.add_job(name))
+  var jobs = new_sequencer(pacing, buffering), ids = [JobId(0); n]
+  for at, name in names { ids[at] = jobs.add_job(name) }
   (jobs, ids)
 }
 

@@ -96,7 +96,7 @@ test "however jobs fail and go on writing, only a job that has succeeded can sta
   }
 }
 
-// Each job that's ahead of a success may be followed by the failure going through the whole line.
+// Each job that's ahead of a success may be followed by the failure waiting behind all the rest.
 test "once at most one failed job keeps writing, even a job that has succeeded is resumed" (
   seed: u32,
 ) {
@@ -152,7 +152,7 @@ test "with pacing, a pause lasts for no more than a grace for each pass that it 
       }
     }
 
-    // Each of these shows a waiting job, and nothing new gets in line.
+    // Each of these shows a waiting job, and no other begins to wait.
     for _ in plans {
       if jobs.deadline() == u64(time) { _ = jobs.tell_time(u64(time)) }
     }
